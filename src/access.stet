@@ -1,0 +1,41 @@
+// Who is calling, and what they may do. The roles don't nest: each has its own routes, and a
+// handler asks for one by the type of its first parameter.
+import codec
+import error
+import server/auth
+import server/config
+import server/http { SignedIn }
+import server/verbs { NoDatabase }
+import ./state { database, Grant }
+
+// An admin's token comes from the settings, and has no grant.
+pub data Identity { id: Text, grant: Grant? }
+
+pub fn sign_in(admins: config.Tokens, request: http.SignInRequest) -> auth.SignIn<Identity> {
+  if auth.verify_token(request.bearer(), admins) is some(proof) {
+    return auth.by_proof_lookup_with_id(
+      proof,
+      proved => :found(Identity { id: "admin:{proved.id}", grant: none }, 0),
+      identity => identity.id,
+    )
+  }
+
+  auth.by_hash_with_id(request.bearer(), hash => find_key(codec.hex(hash)), identity => identity.id)
+}
+
+fn find_key(token_hash: Str) -> auth.LookupResult<Identity> {
+  (id, key) = database.state().keys.find(it => it.token_hash, token_hash) else return :unknown
+  :found(Identity { id, grant: key.grant }, 0)
+}
+
+// Issues and revokes keys.
+pub check Admin { pub caller: SignedIn<Identity> }
+
+pub Admin is verbs.Caller<Identity> {
+  checks = ["admin"]
+
+  fn admit(take by: SignedIn<Identity>, _given: (), edit _tx: NoDatabase) -> Admin {
+    if by.id.grant is not none { fail error.forbidden() }
+    Admin { caller: by }
+  }
+}

@@ -1,0 +1,45 @@
+// The admin's routes, for the keys that everyone else signs in with.
+import codec
+import error
+import json { Json }
+import server/auth
+import server/http { Request, Response }
+import server/verbs { Verbs }
+import ./access { Admin, Identity }
+import ./names { Domain }
+import ./state { database, ApiKey, Grant }
+
+pub fn add_routes(edit router: http.Router<Identity>) { router.write("POST /keys", issue) }
+
+type Role = reporter | analyst | sender
+type KeyName = Text where 1 <= it.size <= 200
+
+data NewKey is Json { name: KeyName, role: Role, domain: Domain? }
+data KeyView is Json { id: Text, name: Text, role: Role, domain: Domain? }
+
+fn NewKey.grant(self) -> Grant {
+  match (@role, @domain) {
+    (:reporter, none) => :reporter
+    (:analyst, none) => :analyst
+    (:sender, some(domain)) => :sender(domain)
+    else => fail error.bad_request("A sender's key needs a domain, and no other key takes one.")
+  }
+}
+
+fn view(id: Str, key: ApiKey) -> KeyView {
+  match key.grant {
+    :reporter => KeyView { id, name: key.name, role: :reporter, domain: none }
+    :analyst => KeyView { id, name: key.name, role: :analyst, domain: none }
+    :sender(domain) => KeyView { id, name: key.name, role: :sender, domain }
+  }
+}
+
+fn issue(admin: Admin, request: Request, new: NewKey) -> Response {
+  token = auth.new_token()
+  key = ApiKey { name: new.name, grant: new.grant(), token_hash: codec.hex(token.hash) }
+  database.write(request, admin.caller, (state, tx) => {
+    id = tx.new_id()
+    state.keys.insert(id, key)
+    http.json_of(201, view(id, key)).with_token("token", token)
+  })
+}

@@ -1,0 +1,37 @@
+// The stored data, and the rules that every change has to follow.
+import error
+import server/saved_state { Tx }
+import server/store
+import ./names { Domain }
+
+// What a key is for. A sender's key is for one domain.
+pub type Grant = reporter | analyst | sender(Domain)
+
+pub data ApiKey { name: Text, grant: Grant, token_hash: Text }
+
+pub data ApiKeyIndexes { token_hash: store.Index<Text> }
+
+ApiKeyIndexes is store.Indexes<Text, ApiKey> {
+  fn add_keys(edit self, _id: Text, key: ApiKey) { @token_hash.add_unique(key.token_hash) }
+}
+
+pub type State {
+  pub keys: store.Table<Text, ApiKey, store.InMemory, ApiKeyIndexes> = store.Table(),  // by id
+}
+
+pub State is store.Tables
+
+pub const database = saved_state.Database<State>.new()
+
+pub State is saved_state.Stored {
+  fn rules(_before: State, after: State, edit _tx: Tx) {
+    // A new table won't compile until it's listed here. Give it a rule, or write `name: _`.
+    State { keys: _ } = after
+  }
+
+  // A key that's revoked while its request is under way saves nothing.
+  fn check_caller(self, user: saved_state.AppUser, _now: Moment) {
+    hash = user.key_hash else return
+    if @keys.find(it => it.token_hash, hash) is none { fail error.new(401, code: "key_revoked") }
+  }
+}

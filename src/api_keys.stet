@@ -7,9 +7,14 @@ import server/http { Request, Response }
 import server/verbs { Verbs }
 import ./access { Admin, Identity }
 import ./names { Domain }
+import ./paging { Listing, Paging, listing }
 import ./state { database, ApiKey, Grant }
 
-pub fn add_routes(edit router: http.Router<Identity>) { router.write("POST /keys", issue) }
+pub fn add_routes(edit router: http.Router<Identity>) {
+  router.write("POST /keys", issue)
+  router.read("GET /keys", list)
+  router.write("DELETE /keys/:id", revoke)
+}
 
 type Role = reporter | analyst | sender
 type KeyName = Text where 1 <= it.size <= 200
@@ -41,5 +46,20 @@ fn issue(admin: Admin, request: Request, new: NewKey) -> Response {
     id = tx.new_id()
     state.keys.insert(id, key)
     http.json_of(201, view(id, key)).with_token("token", token)
+  })
+}
+
+fn list(_: Admin, request: Request, paging: Paging) -> Listing<KeyView> {
+  database.read(request, state => {
+    listing(state.keys.all().page(paging.cursor, paging.limit, (id, key) => some(view(id, key))))
+  })
+}
+
+fn revoke(admin: Admin, request: Request, id: Str) -> Response {
+  database.write(request, admin.caller, (state, tx) => {
+    if not state.keys.has(id) { fail error.not_found() }
+    tx.allow_when_full()
+    state.keys.remove(id)
+    http.empty(204)
   })
 }

@@ -24,3 +24,18 @@ test "a sender's key has a domain, and no other key does" {
     expect admin().post("/keys", `{"name":"a","role":"admin"}`).status() == 400
   })
 }
+
+test "a revoked key no longer signs in, and is no longer listed" {
+  with_server(() => {
+    (revoked, kept) = (issue_key("analyst"), issue_key("reporter"))
+    path = "/keys/{revoked.text_at("id")}"
+    expect admin().delete(path).status() == 204
+    expect admin().delete(path).status() == 404
+    expect holder_of(revoked).get("/keys").status() == 401
+    expect holder_of(kept).get("/keys").status() == 403
+
+    listed = admin().get("/keys")
+    expect listed.int_at("items.size") == 1 and listed.text_at("items.0.id") == kept.text_at("id")
+    expect not listed.contains("token")
+  })
+}

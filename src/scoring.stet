@@ -89,3 +89,61 @@ pub fn risk(record: Record, inherited: Risk) -> Risk {
 }
 
 pub fn score(of_risk: Risk) -> Score { 100 * middle_risk / (middle_risk + of_risk) }
+
+// What's proved of all this. The numbers are written out, so that a slip in a constant above
+// doesn't change the claims too.
+
+pub proof fn older_never_weighs_more(age: Int, older: Int) {
+  require age <= older
+
+  claim weight(older) <= weight(age)
+  claim if 0 <= age and older == age + 14 { weight(older) == weight(age) / 2 }
+}
+
+// `now` is no better a record than `was`, for the same settled deliveries.
+pub spec fn is_no_better(now: Record, was: Record) -> Bool {
+  now.volume == was.volume and now.harm >= was.harm
+}
+
+pub proof fn a_recent_day_never_helps(days: [Evidence], recent: Evidence, with_it: [Evidence]) {
+  require recent.age < 4 and with_it == days + [recent]
+
+  claim is_no_better(weigh(with_it), weigh(days))
+}
+
+// Nor can a flood of recent deliveries water down the complaints that a recent day already has.
+pub proof fn recent_deliveries_change_nothing(
+  was: [Evidence],
+  now: [Evidence],
+  at: Int,
+  day: Evidence,
+) {
+  require 0 <= at < was.size and was[at].age < 4 and now == was.with_item_at(at, day)
+  require day.age == was[at].age
+  require day.tally.complaints == was[at].tally.complaints
+  require day.tally.bad_addresses == was[at].tally.bad_addresses
+
+  claim weigh(now) == weigh(was)
+}
+
+pub proof fn a_complaint_never_helps(was: [Evidence], now: [Evidence], at: Int, day: Evidence) {
+  require 0 <= at < was.size and now == was.with_item_at(at, day)
+  require day.age == was[at].age and day.tally.delivered == was[at].tally.delivered
+  require day.tally.complaints >= was[at].tally.complaints
+  require day.tally.bad_addresses >= was[at].tally.bad_addresses
+
+  claim is_no_better(weigh(now), weigh(was))
+}
+
+pub proof fn no_better_record_scores_no_higher(now: Record, was: Record, inherited: Risk) {
+  require is_no_better(now, was)
+
+  claim score(risk(now, inherited)) <= score(risk(was, inherited))
+}
+
+// Nobody is punished for mail that people wanted.
+pub proof fn clean_mail_never_hurts(now: Record, was: Record, inherited: Risk) {
+  require now.volume >= was.volume and now.harm == was.harm
+
+  claim score(risk(now, inherited)) >= score(risk(was, inherited))
+}

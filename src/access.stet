@@ -39,3 +39,15 @@ pub Admin is verbs.Caller<Identity> {
     Admin { caller: by }
   }
 }
+
+// One of the provider's systems. It posts reports, and reads nothing.
+pub check Reporter { pub caller: SignedIn<Identity> }
+
+pub Reporter is verbs.Caller<Identity> {
+  checks = ["reporter"]
+
+  fn admit(take by: SignedIn<Identity>, _given: (), edit _tx: NoDatabase) -> Reporter {
+    if by.id.grant is not some(:reporter) { fail error.forbidden() }
+    Reporter { caller: by }
+  }
+}

@@ -4,7 +4,7 @@
 const label_characters = ascii_set("abcdefghijklmnopqrstuvwxyz0123456789-_")
 
 // A sender: a domain name of two labels or more, in lower-case ASCII and with no final dot.
-pub type Domain { name: Text }
+pub type Domain { pub readonly name: Text }
 
 pub Domain is Shown {
   fn text(self) -> Text { copy @name }

@@ -21,3 +21,21 @@ pub fn issue_key(role: Str) -> Reply {
 pub fn holder_of(key: Reply) -> TestClient {
   as_user(key.text_at("name")).with_header("authorization", "Bearer {key.text_at("token")}")
 }
+
+pub fn reporter() -> TestClient { holder_of(issue_key("reporter")) }
+
+// Reports a batch that was sent at 08:00 UTC on `date`.
+pub fn deliver(by: TestClient, batch: Str, sender: Str, date: Str, delivered: Int) -> Reply {
+  deliver_at(by, batch, sender, "{date}T08:00:00Z", delivered)
+}
+
+pub fn deliver_at(by: TestClient, batch: Str, sender: Str, sent_at: Str, delivered: Int) -> Reply {
+  report = json.object().put("batch", batch).put("sender", sender).put("sent_at", sent_at)
+  by.post("/deliveries", report.put("delivered", delivered).finish())
+}
+
+// Whether a report changed a count. It has to have been accepted.
+pub fn changed(reply: Reply) -> Bool {
+  expect reply.status() == 200
+  reply.json_at("changed") == "true"
+}

@@ -2,6 +2,7 @@
 import error
 import server/saved_state { Tx }
 import server/store
+import ./ledger { Ledger }
 import ./names { Domain }
 
 // What a key is for. A sender's key is for one domain.
@@ -17,6 +18,7 @@ ApiKeyIndexes is store.Indexes<Text, ApiKey> {
 
 pub type State {
   pub keys: store.Table<Text, ApiKey, store.InMemory, ApiKeyIndexes> = store.Table(),  // by id
+  pub ledger: Ledger = Ledger(),
 }
 
 pub State is store.Tables
@@ -26,7 +28,7 @@ pub const database = saved_state.Database<State>.new()
 pub State is saved_state.Stored {
   fn rules(_before: State, after: State, edit _tx: Tx) {
     // A new table won't compile until it's listed here. Give it a rule, or write `name: _`.
-    State { keys: _ } = after
+    State { keys: _, ledger: _ } = after
   }
 
   // A key that's revoked while its request is under way saves nothing.

@@ -1,5 +1,7 @@
 // The names that come in from outside. Each has one spelling, so that no rule can be got around by
 // writing a name another way.
+import sha256
+import unicode
 
 const label_characters = ascii_set("abcdefghijklmnopqrstuvwxyz0123456789-_")
 
@@ -29,6 +31,23 @@ fn is_label(label: Str) -> Bool {
   1 <= label.size <= 63 and label.bytes.all(byte => label_characters.has(byte))
 }
 
+// A recipient. It can't be printed, sent or saved, and all that it gives out is a digest.
+pub type Mailbox { address: Text }
+
+// Case and a +tag don't make a different mailbox. The part before the @ isn't checked further,
+// since a bad address can be anything.
+pub fn Mailbox.read(text: Str) -> Mailbox? {
+  (local, rest) = text.trim().cut_last('@')
+  domain = try Domain.read(try rest)
+  if local.is_empty() { return none }
+  untagged = if local.starts_with("+") { local } else { local.cut('+').0 }
+  Mailbox { address: "{unicode.fold_simple(untagged)}@{domain}" }
+}
+
+pub type Digest = [u8; 32]
+
+pub fn Mailbox.digest(self) -> Digest { sha256.sha256(@address) }
+
 expect Domain.read("News.Example.COM.")?.name == "news.example.com"
 
 test "what isn't a domain name is refused" {
@@ -36,3 +55,13 @@ test "what isn't a domain name is refused" {
   malformed = each("", "com", "com.", ".a.com", "a..com", "a.com..", "a b.com", "é.com", "a@b.com")
   expect Domain.read(too_long) is none and Domain.read(malformed) is none
 }
+
+test "a mailbox is the same however it's spelled" {
+  ann = Mailbox.read("ann@mail.example")?.digest()
+  spelling = each("ANN@Mail.Example.", "ann+shop@mail.example", " ann@mail.example\n")
+  expect ann is not none and Mailbox.read(spelling)?.digest() == ann
+  expect Mailbox.read("ann@other.example")?.digest() != ann
+}
+
+expect Mailbox.read("+1@mail.example")?.digest() != Mailbox.read("+2@mail.example")?.digest()
+expect Mailbox.read(each("ann", "@mail.example", "ann@", "Ann <ann@mail.example>")) is none

@@ -6,12 +6,16 @@ import server/http { Request, Response }
 import server/verbs { Verbs }
 import ./access { Identity, Reporter }
 import ./ledger { Batch, BatchId, Refusal }
-import ./names { Domain }
+import ./names { Domain, Mailbox }
+import ./reactions { Reaction }
 import ./scoring { Count }
 import ./state { database }
 
 pub fn add_routes(edit router: http.Router<Identity>) {
   router.write("POST /deliveries", add_deliveries)
+  router.write("POST /bad-addresses", add_bad_address)
+  router.write("POST /complaints", add_complaint)
+  router.write("POST /retractions", add_retraction)
 }
 
 data Deliveries is Json { batch: BatchId, sender: Domain, sent_at: Moment, delivered: Count }
@@ -31,11 +35,48 @@ fn add_deliveries(reporter: Reporter, request: Request, report: Deliveries) -> R
   })
 }
 
+data BadAddress is Json { batch: BatchId, mailbox: Text }
+
+// `at` is when the recipient acted, and stays the same if the report is sent again.
+data Feedback is Json { batch: BatchId, mailbox: Text, at: Moment }
+
+fn add_bad_address(reporter: Reporter, request: Request, report: BadAddress) -> Response {
+  react(reporter, request, report.batch, report.mailbox, :bad_address)
+}
+
+fn add_complaint(reporter: Reporter, request: Request, report: Feedback) -> Response {
+  react(reporter, request, report.batch, report.mailbox, :complaint(report.at))
+}
+
+fn add_retraction(reporter: Reporter, request: Request, report: Feedback) -> Response {
+  react(reporter, request, report.batch, report.mailbox, :retraction(report.at))
+}
+
+fn react(
+  reporter: Reporter,
+  request: Request,
+  id: BatchId,
+  address: Str,
+  reaction: Reaction,
+) -> Response {
+  mailbox = error.check_field("mailbox", Mailbox.read(address), "must be an email address").digest()
+  database.write(request, reporter.caller, (state, tx) => {
+    {
+      changed = state.ledger.add_reaction(id, mailbox, reaction, tx.now)
+      receipt(state.ledger.batch(id), changed)
+    } catch e {
+      fail refused(e)
+    }
+  })
+}
+
 fn refused(why: Refusal) -> error.Error {
   match why {
     :in_the_future => error.new(422, "That time is in the future.", code: "{why}")
     :before_1970 => error.new(422, "That time is before 1970.", code: "{why}")
+    :before_sending => error.new(422, "That time is before the batch was sent.", code: "{why}")
     :too_many => error.new(422, "That's too many for one sender in one day.", code: "{why}")
+    :unknown_batch => error.conflict("Report the batch first, and then try again.", code: "{why}")
     :batch_differs => error.conflict("That batch was reported with other details.", code: "{why}")
   }
 }

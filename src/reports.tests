@@ -1,5 +1,5 @@
-import server/scenarios { kill, start }
-import ./scenes { changed, deliver, deliver_at, reporter, with_server }
+import server/scenarios { checkpoint, count_writes_containing, kill, start }
+import ./scenes { bounce, changed, complain, retract, deliver, deliver_at, reporter, with_server }
 
 with scenarios
 
@@ -33,5 +33,61 @@ test "deliveries that can't be true are refused" {
     expect deliver_at(mta, "b1", "a.com", "2027-03-01T09:06:00Z", 1).status() == 422
     expect changed(deliver_at(mta, "b1", "a.com", "2027-03-01T09:04:00Z", 10_000_000_000))
     expect deliver(mta, "b2", "a.com", "2027-03-01", 1).text_at("error") == "too_many"
+  })
+}
+
+test "a mailbox counts once for each sender and day of sending, and a retraction cancels just that" {
+  with_server(() => {
+    mta = reporter()
+    for batch in ["first", "second"] { _ = deliver(mta, batch, "shop.example", "2027-02-20", 9) }
+    _ = deliver(mta, "next day", "shop.example", "2027-02-21", 9)
+    _ = deliver(mta, "other sender", "news.example", "2027-02-20", 9)
+
+    expect complain(mta, "first", "ann@mail.example").text_at("sent_on") == "2027-02-20"
+    expect not changed(complain(mta, "second", "Ann+shop@mail.example"))
+    expect changed(complain(mta, "first", "bo@mail.example"))
+    expect changed(complain(mta, "next day", "ann@mail.example"))
+    expect changed(complain(mta, "other sender", "ann@mail.example"))
+
+    expect changed(retract(mta, "second", "ann@mail.example"))
+    expect not changed(retract(mta, "first", "ann@mail.example"))
+
+    // The other three complaints were still there to cancel.
+    expect changed(retract(mta, "first", "bo@mail.example"))
+    expect changed(retract(mta, "next day", "ann@mail.example"))
+    expect changed(retract(mta, "other sender", "ann@mail.example"))
+  })
+}
+
+test "a retraction that overtakes its complaint still cancels it" {
+  with_server(() => {
+    mta = reporter()
+    _ = deliver(mta, "b1", "shop.example", "2027-02-20", 9)
+    expect not changed(retract(mta, "b1", "ann@mail.example", "2027-02-22T10:00:00Z"))
+    expect not changed(complain(mta, "b1", "ann@mail.example", "2027-02-21T10:00:00Z"))
+    expect changed(complain(mta, "b1", "ann@mail.example", "2027-02-23T10:00:00Z"))
+  })
+}
+
+test "reactions that can't be tied to mail are refused" {
+  with_server(() => {
+    (mta, ann) = (reporter(), "ann@mail.example")
+    expect bounce(mta, "b1", ann).text_at("error") == "unknown_batch"
+    _ = deliver(mta, "b1", "shop.example", "2027-02-20", 9)
+    expect changed(bounce(mta, "b1", ann)) and not changed(bounce(mta, "b1", ann))
+    expect complain(mta, "b1", "ann").text_at("field") == "mailbox"
+    expect complain(mta, "b1", ann, "2027-02-20T07:54:00Z").text_at("error") == "before_sending"
+    expect retract(mta, "b1", ann, "2027-03-02T00:00:00Z").text_at("error") == "in_the_future"
+  })
+}
+
+test "a recipient's address is never saved or logged" {
+  with_server(() => {
+    (mta, since) = (reporter().with_header("idempotency-key", "k"), checkpoint())
+    _ = deliver(reporter(), "spring-sale", "shop.example", "2027-02-20", 9)
+    expect complain(mta, "no-such-batch", "annabel@mail.example").status() == 409
+    expect changed(complain(mta, "spring-sale", "annabel@mail.example"))
+    expect count_writes_containing("spring-sale") > 0
+    expect count_writes_containing("annabel") == 0 and since.places_reached("annabel").is_empty()
   })
 }

@@ -34,6 +34,25 @@ pub fn deliver_at(by: TestClient, batch: Str, sender: Str, sent_at: Str, deliver
   by.post("/deliveries", report.put("delivered", delivered).finish())
 }
 
+pub fn bounce(by: TestClient, batch: Str, mailbox: Str) -> Reply {
+  by.post("/bad-addresses", json.object().put("batch", batch).put("mailbox", mailbox).finish())
+}
+
+// The recipient acts at this time on the scene's first day, unless the test says otherwise.
+const early = "2027-03-01T08:30:00Z"
+
+pub fn complain(by: TestClient, batch: Str, mailbox: Str, at: Str = early) -> Reply {
+  by.post("/complaints", feedback(batch, mailbox, at))
+}
+
+pub fn retract(by: TestClient, batch: Str, mailbox: Str, at: Str = early) -> Reply {
+  by.post("/retractions", feedback(batch, mailbox, at))
+}
+
+fn feedback(batch: Str, mailbox: Str, at: Str) -> Text {
+  json.object().put("batch", batch).put("mailbox", mailbox).put("at", at).finish()
+}
+
 // Whether a report changed a count. It has to have been accepted.
 pub fn changed(reply: Reply) -> Bool {
   expect reply.status() == 200

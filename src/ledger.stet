@@ -18,6 +18,12 @@ pub type SendingDay = (Text, Date)
 
 fn Batch.day(self) -> SendingDay { (@sender.name, @sent_on()) }
 
+fn Batch.key_of(self, mailbox: Digest) -> (Text, Date, Digest) {
+  claim result == (@sender.name, time.date(@sent_at), mailbox)
+
+  (@sender.name, @sent_on(), mailbox)
+}
+
 // `day` repeats the start of the row's key, since `totals_match` sees only the row.
 data MailboxRow { day: SendingDay, reactions: Reactions }
 
@@ -62,6 +68,10 @@ pub fn Ledger.add_batch(edit self, id: BatchId, batch: Batch, now: Moment) -> Bo
 
 pub fn Ledger.batch(self, id: Str) -> Batch { @batches.get(id) else fail Refusal.unknown_batch }
 
+spec fn Ledger.reactions_of(self, batch: Batch, mailbox: Digest) -> Reactions {
+  @mailboxes.row(batch.key_of(mailbox))?.reactions else Reactions {}
+}
+
 // Returns whether the reaction changed a count.
 pub fn Ledger.add_reaction(
   edit self,
@@ -70,6 +80,14 @@ pub fn Ledger.add_reaction(
   reaction: Reaction,
   now: Moment,
 ) -> Bool {
+  // It reaches this mailbox's row for the batch's sender and day, and no other.
+  claim if succeeds {
+    @batches.row(id) is some(named)
+      and @mailboxes.differs_only_at(old @mailboxes, named.key_of(mailbox))
+      and @reactions_of(named, mailbox)
+        == (old self).reactions_of(named, mailbox).and_then(reaction)
+  }
+
   batch = @batch(id)
   if reaction is :complaint(at) | :retraction(at) {
     if at > now + clock_skew { fail Refusal.in_the_future }
@@ -77,8 +95,10 @@ pub fn Ledger.add_reaction(
   }
 
   day = batch.day()
-  key = (day.0, day.1, mailbox)
-  was = @mailboxes.get(key)?.reactions else Reactions {}
+  key = batch.key_of(mailbox)
+  row = @mailboxes.get(key) else MailboxRow { day, reactions: Reactions {} }
+  if row.day != day { panic("a mailbox's row is filed under its own day") }
+  was = row.reactions
   reactions = was.and_then(reaction)
   @mailboxes.put(key, MailboxRow { day, reactions })
 
@@ -91,4 +111,44 @@ pub fn Ledger.add_reaction(
   tally.bad_addresses += bad_addresses
   @days.put(day, tally)
   true
+}
+
+// The rules below are about a change, from `before` to this ledger. State.rules holds every change
+// to them.
+
+pub fn Ledger.counts_each_batch_once(self, before: Ledger) -> Bool {
+  @batches.all_old_rows(before.batches, _ => false)
+    and @batches.totals_match(
+      before.batches,
+      key: batch => batch.day(),
+      amount: batch => batch.delivered,
+      totals: @days,
+      totals_before: before.days,
+      total: tally => tally.delivered,
+    )
+}
+
+// A mailbox has one row for each sender and day, which adds at most 1 to each of that day's counts.
+pub fn Ledger.counts_each_mailbox_once(self, before: Ledger) -> Bool {
+  is_under_its_day = @mailboxes.all_changes(before.mailboxes, ((sender, sent_on, _), _, row) => {
+    row?.day == (sender, sent_on)
+  })
+
+  is_under_its_day
+    and @mailboxes.totals_match(
+      before.mailboxes,
+      key: row => row.day,
+      amount: row => row.reactions.complaints(),
+      totals: @days,
+      totals_before: before.days,
+      total: tally => tally.complaints,
+    )
+    and @mailboxes.totals_match(
+      before.mailboxes,
+      key: row => row.day,
+      amount: row => row.reactions.bad_addresses(),
+      totals: @days,
+      totals_before: before.days,
+      total: tally => tally.bad_addresses,
+    )
 }

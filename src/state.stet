@@ -26,9 +26,17 @@ pub State is store.Tables
 pub const database = saved_state.Database<State>.new()
 
 pub State is saved_state.Stored {
-  fn rules(_before: State, after: State, edit _tx: Tx) {
+  fn rules(before: State, after: State, edit tx: Tx) {
     // A new table won't compile until it's listed here. Give it a rule, or write `name: _`.
-    State { keys: _, ledger: _ } = after
+    State { keys: _, ledger } = after
+
+    kept_batches =
+      tx.keeps_rule("a batch counts once", ledger.counts_each_batch_once(before.ledger))
+    proved require kept_batches
+
+    kept_mailboxes =
+      tx.keeps_rule("a mailbox counts once", ledger.counts_each_mailbox_once(before.ledger))
+    proved require kept_mailboxes
   }
 
   // A key that's revoked while its request is under way saves nothing.

@@ -1,0 +1,48 @@
+// These break each rule on purpose. The routes never do, so nothing else would notice if one were
+// weakened.
+import ./names { Mailbox }
+
+fn sale() -> Batch {
+  sender = Domain.read("shop.example") else panic("that's a domain")
+  Batch { sender, sent_at: Moment.epoch(), delivered: 9 }
+}
+
+fn digest(name: Str) -> Digest {
+  Mailbox.read("{name}@mail.example")?.digest() else panic("that's an address")
+}
+
+// Whether the rules allow this edit of a ledger that has a batch, and Ann's complaint about it.
+fn is_allowed(make_edit: fn(edit Ledger) fails Refusal) -> Bool {
+  var before = Ledger()
+  _ = before.add_batch("sale", sale(), Moment.epoch())
+  _ = before.add_reaction("sale", digest("ann"), :complaint(Moment.epoch()), Moment.epoch())
+  var after = copy before
+  make_edit(edit after)
+  after.counts_each_batch_once(before) and after.counts_each_mailbox_once(before)
+}
+
+test "a count moves only with the report behind it" {
+  now = Moment.epoch()
+  expect is_allowed(it => {
+    _ = it.add_reaction("sale", digest("ann"), :retraction(now), now)
+  })
+
+  wrong = each(
+    Tally { delivered: 10, complaints: 1 },
+    Tally { delivered: 9, complaints: 0 },
+    Tally { delivered: 9, complaints: 2 },
+    Tally { delivered: 9, complaints: 1, bad_addresses: 1 },
+  )
+
+  expect not is_allowed(it => it.days.put(sale().day(), wrong))
+}
+
+test "a batch is never edited, and a mailbox's row is never removed or filed under another day" {
+  later = Batch { ..sale(), sent_at: Moment.epoch() + 1m }
+  expect not is_allowed(it => it.batches.put("sale", later))
+  expect not is_allowed(it => it.mailboxes.remove(sale().key_of(digest("ann"))))
+
+  misfiled = ("other.example", sale().sent_on(), digest("bo"))
+  row = MailboxRow { day: sale().day(), reactions: Reactions {} }
+  expect not is_allowed(it => it.mailboxes.put(misfiled, row))
+}

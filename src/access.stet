@@ -51,3 +51,15 @@ pub Reporter is verbs.Caller<Identity> {
     Reporter { caller: by }
   }
 }
+
+// Reads every sender's standing and evidence.
+pub check Analyst {}
+
+pub Analyst is verbs.Caller<Identity> {
+  checks = ["analyst"]
+
+  fn admit(take by: SignedIn<Identity>, _given: (), edit _tx: NoDatabase) -> Analyst {
+    if by.id.grant is not some(:analyst) { fail error.forbidden() }
+    Analyst {}
+  }
+}

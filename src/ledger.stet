@@ -27,7 +27,10 @@ fn Batch.key_of(self, mailbox: Digest) -> (Text, Date, Digest) {
 // `day` repeats the start of the row's key, since `totals_match` sees only the row.
 data MailboxRow { day: SendingDay, reactions: Reactions }
 
+pub data KnownSender { domain: Domain }
+
 pub type Ledger {
+  pub readonly senders: Table<Text, KnownSender, OnDisk> = Table(),
   pub readonly batches: Table<Text, Batch, OnDisk> = Table(),
   pub readonly days: Table<SendingDay, Tally, OnDisk> = Table(),
   mailboxes: Table<(Text, Date, Digest), MailboxRow, OnDisk> = Table(),
@@ -63,6 +66,7 @@ pub fn Ledger.add_batch(edit self, id: BatchId, batch: Batch, now: Moment) -> Bo
   tally.delivered = Count.of(tally.delivered + batch.delivered) else fail Refusal.too_many
   @days.put(day, tally)
   @batches.insert(id, batch)
+  @senders.put(batch.sender.name, KnownSender { domain: batch.sender })
   true
 }
 

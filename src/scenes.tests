@@ -22,6 +22,7 @@ pub fn holder_of(key: Reply) -> TestClient {
   as_user(key.text_at("name")).with_header("authorization", "Bearer {key.text_at("token")}")
 }
 
+pub fn analyst() -> TestClient { holder_of(issue_key("analyst")) }
 pub fn reporter() -> TestClient { holder_of(issue_key("reporter")) }
 
 // Reports a batch that was sent at 08:00 UTC on `date`.

@@ -9,7 +9,7 @@ const half_life = 14
 
 // Mail has had time to draw complaints at this age, which is three whole days after the day that it
 // was sent. Its deliveries count only from then on.
-pub const settled_age = 4
+const settled_age = 4
 
 const bad_addresses_per_complaint = 20
 
@@ -40,6 +40,7 @@ pub type Count = Int where 0 <= it <= 10_000_000_000
 
 // What's known of the mail that one sender sent on one day.
 pub data Tally { delivered: Count = 0, bad_addresses: Count = 0, complaints: Count = 0 }
+pub Tally is Json
 
 // `age` is in days. It's negative for mail from a clock that's ahead of ours.
 pub data Evidence { age: Int, tally: Tally }
@@ -63,8 +64,10 @@ pub fn weight(age: Int) -> Weight {
 // in millionths of a bad address.
 pub data Record { volume: i128, harm: i128 } where volume >= 0 and harm >= 0
 
+pub fn Evidence.is_settled(self) -> Bool { @age >= settled_age }
+
 fn Evidence.volume(self) -> Size {
-  if @age >= settled_age { weight(@age) * @tally.delivered } else { 0 }
+  if @is_settled() { weight(@age) * @tally.delivered } else { 0 }
 }
 
 fn Evidence.harm(self) -> Int {

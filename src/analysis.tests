@@ -1,0 +1,103 @@
+import tasks
+import server/scenarios { TestClient, day, move_clock }
+import ./scenes { analyst, bounce, changed, complain, deliver, reporter, retract, with_server }
+
+with scenarios
+
+fn score(reader: TestClient, sender: Str) -> Int { reader.get("/senders/{sender}").int_at("score") }
+
+fn complain_times(mta: TestClient, batch: Str, times: Int) {
+  for n in 0..times { expect changed(complain(mta, batch, "{n}@mail.example")) }
+}
+
+test "a standing shows late reactions under the day of sending" {
+  with_server(() => {
+    (mta, reader) = (reporter(), analyst())
+    _ = deliver(mta, "b1", "shop.example", "2027-02-15", 4000)
+    complain_times(mta, "b1", 3)
+    _ = retract(mta, "b1", "0@mail.example")
+    _ = bounce(mta, "b1", "nobody@mail.example")
+
+    // That's 2.05 complaints in 4,000.
+    standing = reader.get("/senders/Shop.Example")
+    expect standing.int_at("risk") == 512 and standing.int_at("score") == 85
+    expect standing.text_at("grade") == "good" and standing.int_at("evidence.size") == 1
+    expect standing.json_at("evidence.0")
+      == `{"sent_on":"2027-02-15","weight":0.500000,`
+        + `"settled":true,"delivered":4000,"bad_addresses":1,"complaints":2}`
+  })
+}
+
+test "a flood of new mail helps only once it has had three whole days to draw complaints" {
+  with_server(() => {
+    (mta, reader) = (reporter(), analyst())
+    _ = deliver(mta, "spam", "shop.example", "2027-03-01", 100)
+    complain_times(mta, "spam", 7)
+    expect score(reader, "shop.example") == 25
+    _ = deliver(mta, "flood", "shop.example", "2027-03-01", 10_000_000)
+    expect score(reader, "shop.example") == 25
+
+    move_clock(day * 3 + 14h + 58m)
+    expect score(reader, "shop.example") == 27  // The complaints have faded a little.
+    move_clock(2m)
+    expect score(reader, "shop.example") == 100
+  })
+}
+
+test "a sender that stops sending fades back to a stranger" {
+  with_server(() => {
+    (mta, reader) = (reporter(), analyst())
+    _ = deliver(mta, "b1", "shop.example", "2027-02-15", 2000)
+    complain_times(mta, "b1", 24)
+    expect score(reader, "shop.example") == 20
+    move_clock(day * 14)
+    expect score(reader, "shop.example") == 30
+    move_clock(day * 251)
+    expect reader.get("/senders/shop.example").int_at("evidence.size") == 1
+    move_clock(day)
+    expect reader.get("/senders/shop.example").int_at("evidence.size") == 0
+    expect score(reader, "shop.example") == 60
+  })
+}
+
+test "senders are listed by name, in pages" {
+  with_server(() => {
+    (mta, reader) = (reporter(), analyst())
+    for sender in ["b.com", "a.com", "c.com"] {
+      _ = deliver(mta, sender, sender, "2027-02-15", 9000)
+    }
+
+    first = reader.get("/senders?limit=2")
+    expect first.json_at("items.0") == `{"sender":"a.com","score":100,"grade":"good","risk":0}`
+    rest = reader.get("/senders?cursor={first.text_at("next")}")
+    expect rest.int_at("items.size") == 1 and rest.text_at("items.0.sender") == "c.com"
+  })
+}
+
+// Ann complains twice, and Bo's complaint races with his retraction.
+fn send_report(mta: TestClient, i: Int) -> scenarios.Reply {
+  match i {
+    0 | 1 => complain(mta, "b1", "ann@mail.example")
+    2 => complain(mta, "b1", "bo@mail.example")
+    3 => retract(mta, "b1", "bo@mail.example")
+    else => deliver(mta, "b2", "shop.example", "2027-02-15", 5)
+  }
+}
+
+test "whatever fails, reports that are sent at once and then retried count once" {
+  set_time_limit(5m)
+  with_server(() => {
+    (mta, reader) = (reporter(), analyst())
+    _ = deliver(mta, "b1", "shop.example", "2027-02-15", 10)
+    replies = simulate(() => tasks.map_index(6, i => send_report(mta, i)))
+
+    // An accepted report isn't sent again, so it has to have been kept.
+    for i, reply in replies {
+      if reply.end is not :status(200) { expect send_report(mta, i).status() == 200 }
+    }
+
+    standing = reader.get("/senders/shop.example")
+    expect standing.int_at("evidence.0.complaints") == 1
+    expect standing.int_at("evidence.0.delivered") == 15
+  })
+}

@@ -60,6 +60,28 @@ test "a sender that stops sending fades back to a stranger" {
   })
 }
 
+test "a subdomain starts from its parent's record, until it earns its own" {
+  with_server(() => {
+    (mta, reader) = (reporter(), analyst())
+    _ = deliver(mta, "parent", "shop.example", "2027-02-15", 2000)
+    complain_times(mta, "parent", 24)
+    expect score(reader, "news.shop.example") == 20 and score(reader, "a.news.shop.example") == 20
+    expect score(reader, "workshop.example") == 60
+
+    _ = deliver(mta, "too recent", "news.shop.example", "2027-02-26", 1_000_000)
+    expect score(reader, "news.shop.example") == 20
+
+    _ = deliver(mta, "half", "news.shop.example", "2027-02-15", 1000)
+    standing = reader.get("/senders/news.shop.example")
+    expect standing.int_at("score") == 33
+    expect standing.json_at("inherited") == `{"parent":"shop.example","risk":12000,"percent":50}`
+
+    _ = deliver(mta, "other half", "news.shop.example", "2027-02-15", 1000)
+    expect score(reader, "news.shop.example") == 100 and score(reader, "a.news.shop.example") == 100
+    expect score(reader, "shop.example") == 20 and score(reader, "ads.shop.example") == 20
+  })
+}
+
 test "senders are listed by name, in pages" {
   with_server(() => {
     (mta, reader) = (reporter(), analyst())

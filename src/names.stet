@@ -27,6 +27,17 @@ pub Domain is FromText {
 
 pub Domain is Equal
 
+// This domain, then its parent, and so on. A top-level domain is nobody's parent.
+pub fn Domain.lineage(self) -> List<Domain> {
+  var lineage: List<Domain> = [self], rest: Str = @name
+  while rest.cut('.').1 is some(parent) and parent.contains(".") {
+    lineage.push(Domain { name: parent })
+    rest = parent
+  }
+
+  lineage
+}
+
 fn is_label(label: Str) -> Bool {
   1 <= label.size <= 63 and label.bytes.all(byte => label_characters.has(byte))
 }
@@ -49,6 +60,11 @@ pub type Digest = [u8; 32]
 pub fn Mailbox.digest(self) -> Digest { sha256.sha256(@address) }
 
 expect Domain.read("News.Example.COM.")?.name == "news.example.com"
+
+test "a lineage stops short of the top-level domain" {
+  domain = Domain.read("a.b.c.com") else panic("that's a domain")
+  expect domain.lineage().map(it => it.name).join(" ") == "a.b.c.com b.c.com c.com"
+}
 
 test "what isn't a domain name is refused" {
   too_long = each("a".repeat(64) + ".com", "a.".repeat(126) + "co")

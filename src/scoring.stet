@@ -17,7 +17,7 @@ const bad_addresses_per_complaint = 20
 const deliveries_to_earn = 1_000
 
 // The risk of a sender that nothing is known about, and the risk that scores 50.
-pub const stranger_risk = 2_000
+const stranger_risk = 2_000
 const middle_risk = 3_000
 
 pub type Grade = good | fair | poor
@@ -62,7 +62,10 @@ pub fn weight(age: Int) -> Weight {
 
 // A sender's own evidence, faded and added up. `volume` is in millionths of a delivery, and `harm`
 // in millionths of a bad address.
-pub data Record { volume: i128, harm: i128 } where volume >= 0 and harm >= 0
+pub data Record { volume: Total, harm: Total }
+
+// This holds the sum of any list of days.
+pub type Total = i128 where 0 <= it <= 1 << 110
 
 pub fn Evidence.is_settled(self) -> Bool { @age >= settled_age }
 
@@ -75,7 +78,25 @@ fn Evidence.harm(self) -> Int {
 }
 
 pub fn weigh(days: [Evidence]) -> Record {
-  Record { volume: days.sum(day => i128(day.volume())), harm: days.sum(day => i128(day.harm())) }
+  claim result.volume == days.sum(defined_volume) and result.harm == days.sum(defined_harm)
+
+  var volume: i128 = 0, harm: i128 = 0
+  for at, day in days {
+    invariant volume == days[..at].sum(defined_volume) and harm == days[..at].sum(defined_harm)
+
+    volume += day.volume()
+    harm += day.harm()
+  }
+
+  Record { volume, harm }
+}
+
+spec fn defined_volume(day: Evidence) -> Int {
+  if day.age < 4 { 0 } else { weight(day.age) * day.tally.delivered }
+}
+
+spec fn defined_harm(day: Evidence) -> Int {
+  weight(day.age) * (20 * day.tally.complaints + day.tally.bad_addresses)
 }
 
 const volume_to_earn = deliveries_to_earn * million
@@ -89,6 +110,26 @@ pub fn risk(record: Record, inherited: Risk) -> Risk {
   own = record.harm * (million / bad_addresses_per_complaint)
   blended = (own + record.borrowed() * inherited) / (record.volume + record.borrowed())
   Int(min(blended, million))
+}
+
+pub fn Record.borrowed_percent(self) -> Int { Int(@borrowed() * 100).ceil_div(volume_to_earn) }
+
+// `lineage` is a sender's record, then its parent's, and so on up.
+pub fn lineage_risk(lineage: [Record]) -> Risk {
+  claim result == defined_risk(lineage)
+
+  var so_far: Risk = stranger_risk
+  for at, record in reverse lineage {
+    invariant so_far == defined_risk(lineage[at..])
+
+    so_far = risk(record, so_far)
+  }
+
+  so_far
+}
+
+spec fn defined_risk(lineage: [Record]) -> Risk {
+  if lineage.size == 0 { stranger_risk } else { risk(lineage[0], defined_risk(lineage[1..])) }
 }
 
 pub fn score(of_risk: Risk) -> Score { 100 * middle_risk / (middle_risk + of_risk) }
@@ -138,10 +179,34 @@ pub proof fn a_complaint_never_helps(was: [Evidence], now: [Evidence], at: Int, 
   claim is_no_better(weigh(now), weigh(was))
 }
 
-pub proof fn no_better_record_scores_no_higher(now: Record, was: Record, inherited: Risk) {
-  require is_no_better(now, was)
+// So neither recent mail nor a complaint raises the score of its sender, or of any subdomain.
+pub proof fn no_better_records_score_no_higher(now: [Record], was: [Record]) {
+  require now.size == was.size, every i in 0..now.size { is_no_better(now[i], was[i]) }
 
-  claim score(risk(now, inherited)) <= score(risk(was, inherited))
+  claim score(lineage_risk(now)) <= score(lineage_risk(was))
+
+  no_better_records_risk_no_less(now, was)
+}
+
+proof fn no_better_records_risk_no_less(now: [Record], was: [Record]) {
+  require now.size == was.size, every i in 0..now.size { is_no_better(now[i], was[i]) }
+
+  claim defined_risk(now) >= defined_risk(was)
+
+  if now.size > 0 { no_better_records_risk_no_less(now[1..], was[1..]) }
+}
+
+pub proof fn a_new_subdomain_starts_from_its_parent(lineage: [Record]) {
+  require lineage.size > 0 and lineage[0] == weigh([])
+
+  claim lineage_risk(lineage) == lineage_risk(lineage[1..])
+}
+
+// 1,000 deliveries, in millionths.
+pub proof fn an_earned_record_owes_nothing_to_its_parents(a: [Record], b: [Record]) {
+  require a.size > 0 and b.size > 0 and a[0] == b[0] and a[0].volume >= 1_000_000_000
+
+  claim lineage_risk(a) == lineage_risk(b)
 }
 
 // Nobody is punished for mail that people wanted.

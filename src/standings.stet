@@ -23,16 +23,32 @@ type Fraction = Decimal(6)
 data DayView { sent_on: Date, weight: Fraction, settled: Bool, tally: format.Flat<Tally> }
 
 pub data Summary is Json { sender: Domain, score: Score, grade: Grade, risk: Risk }
-pub data Standing is Json { summary: format.Flat<Summary>, date: Date, evidence: List<DayView> }
+
+// `percent` of the standing is borrowed at this `risk`, which is the parent's or a stranger's.
+data Inherited { parent: Domain?, risk: Risk, percent: Int }
+
+pub data Standing is Json {
+  summary: format.Flat<Summary>,
+  date: Date,
+  inherited: Inherited,
+  evidence: List<DayView>,
+}
 
 pub fn standing(ledger: Ledger, sender: Domain, today: Date) -> Standing {
-  days = evidence(ledger, sender, today)
-  risk = scoring.risk(scoring.weigh(days), scoring.stranger_risk)
+  lineage = sender.lineage()
+  days = lineage.map(domain => evidence(ledger, domain, today))
+  records = days.map(it => scoring.weigh(it))
+  risk = scoring.lineage_risk(records)
   score = scoring.score(risk)
   Standing {
     summary: format.Flat(Summary { sender, score, grade: scoring.grade(score), risk }),
     date: today,
-    evidence: days.map(day => view(day, today)),
+    inherited: Inherited {
+      parent: lineage.get(1),
+      risk: scoring.lineage_risk(records[1..]),
+      percent: records[0].borrowed_percent(),
+    },
+    evidence: days[0].map(day => view(day, today)),
   }
 }
 

@@ -9,13 +9,13 @@ import server/verbs { NoDatabase }
 import ./state { database, Grant }
 
 // An admin's token comes from the settings, and has no grant.
-pub data Identity { id: Text, grant: Grant? }
+pub data Identity { id: Text, name: Text, grant: Grant? }
 
 pub fn sign_in(admins: config.Tokens, request: http.SignInRequest) -> auth.SignIn<Identity> {
   if auth.verify_token(request.bearer(), admins) is some(proof) {
     return auth.by_proof_lookup_with_id(
       proof,
-      proved => :found(Identity { id: "admin:{proved.id}", grant: none }, 0),
+      proved => :found(Identity { id: "admin:{proved.id}", name: proved.id, grant: none }, 0),
       identity => identity.id,
     )
   }
@@ -25,7 +25,7 @@ pub fn sign_in(admins: config.Tokens, request: http.SignInRequest) -> auth.SignI
 
 fn find_key(token_hash: Str) -> auth.LookupResult<Identity> {
   (id, key) = database.state().keys.find(it => it.token_hash, token_hash) else return :unknown
-  :found(Identity { id, grant: key.grant }, 0)
+  :found(Identity { id, name: key.name, grant: key.grant }, 0)
 }
 
 // Issues and revokes keys.

@@ -1,8 +1,9 @@
 // The analysts' routes.
-import time
+import time { Date }
 import server/http { Request }
 import server/verbs { Verbs }
 import ./access { Analyst, Identity }
+import ./events { Event }
 import ./names { Domain }
 import ./paging { Listing, Paging, listing }
 import ./standings { Standing, Summary }
@@ -11,6 +12,7 @@ import ./state { database }
 pub fn add_routes(edit router: http.Router<Identity>) {
   router.read("GET /senders", list)
   router.read("GET /senders/:sender", show)
+  router.read("GET /senders/:sender/reports/:date", list_reports)
 }
 
 fn list(_: Analyst, request: Request, paging: Paging) -> Listing<Summary> {
@@ -26,4 +28,18 @@ fn list(_: Analyst, request: Request, paging: Paging) -> Listing<Summary> {
 fn show(_: Analyst, request: Request, sender: Domain) -> Standing {
   today = time.date(Clock.now())
   database.read(request, state => standings.standing(state.ledger, sender, today))
+}
+
+// The reports that were heard on that date and changed a count, oldest first.
+fn list_reports(
+  _: Analyst,
+  request: Request,
+  sender: Domain,
+  date: Date,
+  paging: Paging,
+) -> Listing<Event> {
+  database.read(request, state => {
+    heard = state.ledger.events.all().under((sender.name, date))
+    listing(heard.page(paging.cursor, paging.limit, (_, event) => some(copy event)))
+  })
 }

@@ -96,6 +96,25 @@ test "senders are listed by name, in pages" {
   })
 }
 
+test "each report that changed a count is listed under the day that it was heard" {
+  with_server(() => {
+    (mta, reader) = (reporter(), analyst())
+    _ = deliver(mta, "b1", "shop.example", "2027-02-15", 10)
+    for _ in 0..2 { _ = complain(mta, "b1", "ann@mail.example") }
+    move_clock(day)
+    _ = retract(mta, "b1", "ann@mail.example")
+
+    first = reader.get("/senders/shop.example/reports/2027-03-01")
+    expect first.int_at("items.size") == 2 and first.int_at("items.0.count") == 10
+    expect first.text_at("items.1.kind") == "complaint" and first.text_at("items.1.batch") == "b1"
+    expect first.text_at("items.1.reported_by") == "reporter" and not first.contains("ann")
+
+    second = reader.get("/senders/shop.example/reports/2027-03-02")
+    expect second.text_at("items.0.kind") == "retraction"
+    expect second.text_at("items.0.sent_on") == "2027-02-15"
+  })
+}
+
 // Ann complains twice, and Bo's complaint races with his retraction.
 fn send_report(mta: TestClient, i: Int) -> scenarios.Reply {
   match i {

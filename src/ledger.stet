@@ -1,6 +1,7 @@
 // All that has been reported about senders. Only this module changes it.
 import time { Date }
 import server/store { OnDisk, Table }
+import ./events { Event, Kind, Stamp }
 import ./names { Digest, Domain }
 import ./reactions { Reaction, Reactions }
 import ./scoring { Count, Tally }
@@ -24,8 +25,9 @@ fn Batch.key_of(self, mailbox: Digest) -> (Text, Date, Digest) {
   (@sender.name, @sent_on(), mailbox)
 }
 
-// `day` repeats the start of the row's key, since `totals_match` sees only the row.
-data MailboxRow { day: SendingDay, reactions: Reactions }
+// `day` repeats the start of the row's key, since `totals_match` sees only the row. `heard_on` is
+// the day of its latest report.
+data MailboxRow { day: SendingDay, reactions: Reactions, heard_on: Date }
 
 pub data KnownSender { domain: Domain }
 
@@ -34,6 +36,9 @@ pub type Ledger {
   pub readonly batches: Table<Text, Batch, OnDisk> = Table(),
   pub readonly days: Table<SendingDay, Tally, OnDisk> = Table(),
   mailboxes: Table<(Text, Date, Digest), MailboxRow, OnDisk> = Table(),
+
+  // by sender, the day that the report was heard, and id
+  pub readonly events: Table<(Text, Date, Text), Event, OnDisk> = Table(),
 }
 
 pub Ledger is store.Tables
@@ -52,13 +57,13 @@ pub type Refusal =
 const clock_skew = 5m
 
 // Returns false if the batch had been reported already.
-pub fn Ledger.add_batch(edit self, id: BatchId, batch: Batch, now: Moment) -> Bool {
+pub fn Ledger.add_batch(edit self, id: BatchId, batch: Batch, stamp: Stamp) -> Bool {
   if @batches.get(id) is some(known) {
     if known != batch { fail Refusal.batch_differs }
     return false
   }
 
-  if batch.sent_at > now + clock_skew { fail Refusal.in_the_future }
+  if batch.sent_at > stamp.now + clock_skew { fail Refusal.in_the_future }
   if batch.sent_at < Moment.epoch() { fail Refusal.before_1970 }
 
   day = batch.day()
@@ -67,6 +72,7 @@ pub fn Ledger.add_batch(edit self, id: BatchId, batch: Batch, now: Moment) -> Bo
   @days.put(day, tally)
   @batches.insert(id, batch)
   @senders.put(batch.sender.name, KnownSender { domain: batch.sender })
+  @add_event(id, batch, :deliveries, time.date(stamp.now), stamp)
   true
 }
 
@@ -82,7 +88,7 @@ pub fn Ledger.add_reaction(
   id: BatchId,
   mailbox: Digest,
   reaction: Reaction,
-  now: Moment,
+  stamp: Stamp,
 ) -> Bool {
   // It reaches this mailbox's row for the batch's sender and day, and no other.
   claim if succeeds {
@@ -94,17 +100,21 @@ pub fn Ledger.add_reaction(
 
   batch = @batch(id)
   if reaction is :complaint(at) | :retraction(at) {
-    if at > now + clock_skew { fail Refusal.in_the_future }
+    if at > stamp.now + clock_skew { fail Refusal.in_the_future }
     if at < batch.sent_at - clock_skew { fail Refusal.before_sending }
   }
 
   day = batch.day()
   key = batch.key_of(mailbox)
-  row = @mailboxes.get(key) else MailboxRow { day, reactions: Reactions {} }
+  today = time.date(stamp.now)
+  row = @mailboxes.get(key) else MailboxRow { day, reactions: Reactions {}, heard_on: today }
   if row.day != day { panic("a mailbox's row is filed under its own day") }
   was = row.reactions
   reactions = was.and_then(reaction)
-  @mailboxes.put(key, MailboxRow { day, reactions })
+
+  // Even if the clock is set back, a retraction is never dated before the complaint it cancels.
+  heard_on = max(today, row.heard_on)
+  @mailboxes.put(key, MailboxRow { day, reactions, heard_on })
 
   complaints = reactions.complaints() - was.complaints()
   bad_addresses = reactions.bad_addresses() - was.bad_addresses()
@@ -114,7 +124,28 @@ pub fn Ledger.add_reaction(
   tally.complaints += complaints
   tally.bad_addresses += bad_addresses
   @days.put(day, tally)
+
+  kind: Kind = match reaction {
+    :bad_address => :bad_address
+    :complaint(_) => :complaint
+    :retraction(_) => :retraction
+  }
+
+  @add_event(id, batch, kind, heard_on, stamp)
   true
+}
+
+fn Ledger.add_event(edit self, id: Str, batch: Batch, kind: Kind, heard_on: Date, stamp: Stamp) {
+  event = Event {
+    kind,
+    count: if kind == :deliveries { batch.delivered } else { 1 },
+    batch: id,
+    sent_on: batch.sent_on(),
+    reported_at: stamp.now,
+    reported_by: stamp.by,
+  }
+
+  @events.insert((batch.sender.name, heard_on, stamp.id), event)
 }
 
 // The rules below are about a change, from `before` to this ledger. State.rules holds every change
@@ -154,5 +185,18 @@ pub fn Ledger.counts_each_mailbox_once(self, before: Ledger) -> Bool {
       totals: @days,
       totals_before: before.days,
       total: tally => tally.bad_addresses,
+    )
+}
+
+// The trail only grows, and the counts move by just what its new events say.
+pub fn Ledger.explains_each_count(self, before: Ledger) -> Bool {
+  @events.all_old_rows(before.events, _ => false)
+    and @days.total_change(before.days, tally => tally.delivered)
+      == @events.total_change(before.events, event => event.count_of(:deliveries))
+    and @days.total_change(before.days, tally => tally.bad_addresses)
+      == @events.total_change(before.events, event => event.count_of(:bad_address))
+    and @days.total_change(before.days, tally => tally.complaints) == @events.total_change(
+      before.events,
+      event => event.count_of(:complaint) - event.count_of(:retraction),
     )
 }

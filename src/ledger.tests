@@ -11,20 +11,24 @@ fn digest(name: Str) -> Digest {
   Mailbox.read("{name}@mail.example")?.digest() else panic("that's an address")
 }
 
+fn stamp(id: Str) -> Stamp { Stamp { id, now: Moment.epoch(), by: "mta" } }
+
 // Whether the rules allow this edit of a ledger that has a batch, and Ann's complaint about it.
 fn is_allowed(make_edit: fn(edit Ledger) fails Refusal) -> Bool {
   var before = Ledger()
-  _ = before.add_batch("sale", sale(), Moment.epoch())
-  _ = before.add_reaction("sale", digest("ann"), :complaint(Moment.epoch()), Moment.epoch())
+  _ = before.add_batch("sale", sale(), stamp("1"))
+  _ = before.add_reaction("sale", digest("ann"), :complaint(Moment.epoch()), stamp("2"))
   var after = copy before
   make_edit(edit after)
-  after.counts_each_batch_once(before) and after.counts_each_mailbox_once(before)
+  after.counts_each_batch_once(before)
+    and after.counts_each_mailbox_once(before)
+    and after.explains_each_count(before)
 }
 
 test "a count moves only with the report behind it" {
   now = Moment.epoch()
   expect is_allowed(it => {
-    _ = it.add_reaction("sale", digest("ann"), :retraction(now), now)
+    _ = it.add_reaction("sale", digest("ann"), :retraction(now), stamp("3"))
   })
 
   wrong = each(
@@ -43,6 +47,14 @@ test "a batch is never edited, and a mailbox's row is never removed or filed und
   expect not is_allowed(it => it.mailboxes.remove(sale().key_of(digest("ann"))))
 
   misfiled = ("other.example", sale().sent_on(), digest("bo"))
-  row = MailboxRow { day: sale().day(), reactions: Reactions {} }
+  row = MailboxRow { day: sale().day(), reactions: Reactions {}, heard_on: sale().sent_on() }
   expect not is_allowed(it => it.mailboxes.put(misfiled, row))
+}
+
+test "an event is never lost or left out" {
+  expect not is_allowed(it => it.events.remove(("shop.example", sale().sent_on(), "2")))
+  expect not is_allowed(it => {
+    _ = it.add_reaction("sale", digest("bo"), :bad_address, stamp("3"))
+    it.events.remove(("shop.example", sale().sent_on(), "3"))
+  })
 }

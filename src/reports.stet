@@ -3,8 +3,10 @@ import error
 import json { Json }
 import time { Date }
 import server/http { Request, Response }
+import server/saved_state { Tx }
 import server/verbs { Verbs }
 import ./access { Identity, Reporter }
+import ./events { Stamp }
 import ./ledger { Batch, BatchId, Refusal }
 import ./names { Domain, Mailbox }
 import ./reactions { Reaction }
@@ -27,10 +29,17 @@ fn receipt(batch: Batch, changed: Bool) -> Response {
   http.json_of(200, Receipt { sender: batch.sender, sent_on: batch.sent_on(), changed })
 }
 
+fn stamp(edit tx: Tx, reporter: Reporter) -> Stamp {
+  Stamp { id: tx.new_id(), now: tx.now, by: reporter.caller.id.name }
+}
+
 fn add_deliveries(reporter: Reporter, request: Request, report: Deliveries) -> Response {
   batch = Batch { sender: report.sender, sent_at: report.sent_at, delivered: report.delivered }
   database.write(request, reporter.caller, (state, tx) => {
-    changed = state.ledger.add_batch(report.batch, batch, tx.now) catch e { fail refused(e) }
+    changed = state.ledger.add_batch(report.batch, batch, stamp(edit tx, reporter)) catch e {
+      fail refused(e)
+    }
+
     receipt(batch, changed)
   })
 }
@@ -62,7 +71,7 @@ fn react(
   mailbox = error.check_field("mailbox", Mailbox.read(address), "must be an email address").digest()
   database.write(request, reporter.caller, (state, tx) => {
     {
-      changed = state.ledger.add_reaction(id, mailbox, reaction, tx.now)
+      changed = state.ledger.add_reaction(id, mailbox, reaction, stamp(edit tx, reporter))
       receipt(state.ledger.batch(id), changed)
     } catch e {
       fail refused(e)

@@ -37,6 +37,10 @@ pub State is saved_state.Stored {
     kept_mailboxes =
       tx.keeps_rule("a mailbox counts once", ledger.counts_each_mailbox_once(before.ledger))
     proved require kept_mailboxes
+
+    kept_trail =
+      tx.keeps_rule("every count has its trace", ledger.explains_each_count(before.ledger))
+    proved require kept_trail
   }
 
   // A key that's revoked while its request is under way saves nothing.

@@ -1,0 +1,25 @@
+// The trail of reports that changed a count. It never says which mailbox one was about.
+import json { Json }
+import time { Date }
+import ./scoring { Count }
+
+pub type Kind = deliveries | bad_address | complaint | retraction
+
+// `count` is 1, except for deliveries. `reported_by` is the name of the reporter's key.
+pub data Event {
+  kind: Kind,
+  count: Count,
+  batch: Text,
+  sent_on: Date,
+  reported_at: Moment,
+  reported_by: Text,
+}
+
+pub Event is Json
+
+pub fn Event.count_of(self, kind: Kind) -> Count {
+  if @kind == kind { @count } else { 0 }
+}
+
+// When a report came, and who from. `id` is unique, and later reports have greater ones.
+pub data Stamp { id: Text, now: Moment, by: Text }

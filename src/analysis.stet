@@ -1,9 +1,11 @@
 // The analysts' routes.
+import error
 import time { Date }
 import server/http { Request }
 import server/verbs { Verbs }
 import ./access { Analyst, Identity }
 import ./events { Event }
+import ./history { History }
 import ./names { Domain }
 import ./paging { Listing, Paging, listing }
 import ./standings { Standing, Summary }
@@ -12,6 +14,7 @@ import ./state { database }
 pub fn add_routes(edit router: http.Router<Identity>) {
   router.read("GET /senders", list)
   router.read("GET /senders/:sender", show)
+  router.read("GET /senders/:sender/history", show_history)
   router.read("GET /senders/:sender/reports/:date", list_reports)
 }
 
@@ -28,6 +31,17 @@ fn list(_: Analyst, request: Request, paging: Paging) -> Listing<Summary> {
 fn show(_: Analyst, request: Request, sender: Domain) -> Standing {
   today = time.date(Clock.now())
   database.read(request, state => standings.standing(state.ledger, sender, today))
+}
+
+type DayCount = Int where 1 <= it <= 366
+data Period is http.Query { until: Date?, days: DayCount = 30 }
+
+fn show_history(_: Analyst, request: Request, sender: Domain, period: Period) -> History {
+  today = time.date(Clock.now())
+  last = period.until else today
+  if last > today or last.year < 1970 { fail error.bad_request("until must be from 1970 to today") }
+  first = standings.shifted(last, 1 - period.days)
+  database.read(request, state => history.history(state.ledger, sender, first, last))
 }
 
 // The reports that were heard on that date and changed a count, oldest first.

@@ -23,3 +23,22 @@ pub fn Event.count_of(self, kind: Kind) -> Count {
 
 // When a report came, and who from. `id` is unique, and later reports have greater ones.
 pub data Stamp { id: Text, now: Moment, by: Text }
+
+// Events, added up by kind.
+pub data Reported {
+  delivered: Size = 0,
+  bad_addresses: Size = 0,
+  complaints: Size = 0,
+  retractions: Size = 0,
+}
+
+pub Reported is Json
+
+pub fn Reported.add(edit self, event: Event) {
+  match event.kind {
+    :deliveries => @delivered += event.count
+    :bad_address => @bad_addresses += event.count
+    :complaint => @complaints += event.count
+    :retraction => @retractions += event.count
+  }
+}

@@ -1,7 +1,7 @@
 // All that has been reported about senders. Only this module changes it.
 import time { Date }
 import server/store { OnDisk, Table }
-import ./events { Event, Kind, Stamp }
+import ./events { Event, Kind, Reported, Stamp }
 import ./names { Digest, Domain }
 import ./reactions { Reaction, Reactions }
 import ./scoring { Count, Tally }
@@ -39,6 +39,9 @@ pub type Ledger {
 
   // by sender, the day that the report was heard, and id
   pub readonly events: Table<(Text, Date, Text), Event, OnDisk> = Table(),
+
+  // The events' sums, by sender, the day that they were heard, and the day of sending.
+  pub readonly reported: Table<(Text, Date, Date), Reported, OnDisk> = Table(),
 }
 
 pub Ledger is store.Tables
@@ -145,6 +148,10 @@ fn Ledger.add_event(edit self, id: Str, batch: Batch, kind: Kind, heard_on: Date
     reported_by: stamp.by,
   }
 
+  key = (batch.sender.name, heard_on, event.sent_on)
+  var sums = @reported.get(key) else Reported {}
+  sums.add(event)
+  @reported.put(key, sums)
   @events.insert((batch.sender.name, heard_on, stamp.id), event)
 }
 

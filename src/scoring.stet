@@ -9,7 +9,7 @@ const half_life = 14
 
 // Mail has had time to draw complaints at this age, which is three whole days after the day that it
 // was sent. Its deliveries count only from then on.
-const settled_age = 4
+pub const settled_age = 4
 
 const bad_addresses_per_complaint = 20
 

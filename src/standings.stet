@@ -7,11 +7,13 @@ import ./names { Domain }
 import ./scoring { Evidence, Grade, Risk, Score, Tally }
 
 // The evidence that still has any weight `today`, newest first.
-pub fn evidence(ledger: Ledger, sender: Domain, today: Date) -> List<Evidence> {
-  oldest = shifted(today, 1 - scoring.forgotten_age)
+fn evidence(ledger: Ledger, sender: Domain, today: Date) -> List<Evidence> {
+  oldest = oldest_with_weight(today)
   days = ledger.days.all().under(sender.name).from((sender.name, oldest)).reversed()
   days.map(row => Evidence { age: time.days_between(row.key().1, today), tally: row.value() })
 }
+
+pub fn oldest_with_weight(today: Date) -> Date { shifted(today, 1 - scoring.forgotten_age) }
 
 pub fn shifted(date: Date, days: Int) -> Date {
   date.plus_days(days) else panic("the service's dates are far from the ends of the calendar")

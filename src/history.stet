@@ -1,0 +1,127 @@
+// How a standing changed from day to day, and why. Each day is shown as it was known when it ended,
+// so a late complaint changes the day that it was heard, and doesn't rewrite the days before.
+import format
+import json { Json }
+import time { Date }
+import ./events { Reported }
+import ./ledger { Ledger }
+import ./names { Domain }
+import ./scoring { Evidence, Grade, Record, Score, Tally }
+import ./standings { shifted }
+
+// The points that each cause added to the score, taken in this order. They add up to the change.
+data Causes { fading: Int, settling: Int, reports: Int, parent: Int }
+
+// The mail whose deliveries began to count that day.
+data Settled { sent_on: Date, delivered: Int }
+
+data Heard { sent_on: Date, reported: format.Flat<Reported> }
+
+data Change {
+  date: Date,
+  score: Score,
+  grade: Grade,
+  change: Int,
+  causes: Causes,
+  settled: Settled,
+  reports: List<Heard>,
+}
+
+pub data History is Json { sender: Domain, days: List<Change> }
+
+// The days from `first` through `last`, newest first.
+pub fn history(ledger: Ledger, sender: Domain, first: Date, last: Date) -> History {
+  lineage = sender.lineage().map(domain => replay(ledger, domain, shifted(first, -1), last))
+  var days = List<Change>()
+  for at in 0..=time.days_between(first, last) {
+    (today, yesterday) = (lineage[0][at], lineage[0][at + 1])
+    parents_today = scoring.lineage_risk(lineage[1..].map(steps => steps[at].at_end))
+    parents_yesterday = scoring.lineage_risk(lineage[1..].map(steps => steps[at + 1].at_end))
+
+    start = score_of(yesterday.at_end, parents_yesterday)
+    faded = score_of(today.after_fading, parents_yesterday)
+    settled = score_of(today.after_settling, parents_yesterday)
+    reported = score_of(today.at_end, parents_yesterday)
+    score = score_of(today.at_end, parents_today)
+    days.push(Change {
+      date: shifted(last, -at),
+      score,
+      grade: scoring.grade(score),
+      change: score - start,
+      causes: Causes {
+        fading: faded - start,
+        settling: settled - faded,
+        reports: reported - settled,
+        parent: score - reported,
+      },
+      settled: today.settled,
+      reports: today.reports,
+    })
+  }
+
+  History { sender, days }
+}
+
+fn score_of(own: Record, inherited: scoring.Risk) -> Score {
+  scoring.score(scoring.risk(own, inherited))
+}
+
+// One domain's own record as one day goes by: its evidence gets a day older, a day's mail settles,
+// and reports come in.
+data Step {
+  after_fading: Record,
+  after_settling: Record,
+  at_end: Record,
+  settled: Settled,
+  reports: List<Heard>,
+}
+
+// Returns a step for each day, from `last` back to `first`. It starts from what's known now, and
+// takes back each day's reports in turn.
+fn replay(ledger: Ledger, domain: Domain, first: Date, last: Date) -> List<Step> {
+  name = domain.name
+  days = ledger.days.all().under(name).from((name, standings.oldest_with_weight(first)))
+  var known = Map.of_pairs(days.map(row => (row.key().1, row.value())))
+  for row in ledger.reported.all().under(name).after((name, last)).reversed() {
+    take_back(edit known, row.key().2, row.value())
+  }
+
+  var steps = List<Step>()
+  for date in reverse first.through(last) {
+    at_end = scoring.weigh(aged(known, date))
+    heard = ledger.reported.all().under((name, date))
+    reports = heard.map(row => Heard { sent_on: row.key().2, reported: format.Flat(row.value()) })
+    for report in reports { take_back(edit known, report.sent_on, report.reported.value) }
+
+    settled_from = shifted(date, -scoring.settled_age)
+    var evidence = aged(known, date)
+    after_settling = scoring.weigh(evidence)
+    for edit day in evidence {
+      if day.age == scoring.settled_age { day.tally.delivered = 0 }
+    }
+
+    steps.push(Step {
+      after_fading: scoring.weigh(evidence),
+      after_settling,
+      at_end,
+      settled: Settled {
+        sent_on: settled_from,
+        delivered: known.get(settled_from)?.delivered else 0,
+      },
+      reports,
+    })
+  }
+
+  steps
+}
+
+fn take_back(edit known: Map<Date, Tally>, sent_on: Date, reported: Reported) {
+  edit tally = known.get(sent_on) else return  // That mail is too old to weigh anything.
+  tally.delivered -= reported.delivered
+  tally.bad_addresses -= reported.bad_addresses
+  tally.complaints -= reported.complaints - reported.retractions
+}
+
+fn aged(known: Map<Date, Tally>, today: Date) -> List<Evidence> {
+  known.map((sent_on, tally) => Evidence { age: time.days_between(sent_on, today), tally })
+}

@@ -6,6 +6,7 @@ import server/auth
 import server/config
 import server/http { SignedIn }
 import server/verbs { NoDatabase }
+import ./names { Domain }
 import ./state { database, Grant }
 
 // An admin's token comes from the settings, and has no grant.
@@ -61,5 +62,17 @@ pub Analyst is verbs.Caller<Identity> {
   fn admit(take by: SignedIn<Identity>, _given: (), edit _tx: NoDatabase) -> Analyst {
     if by.id.grant is not some(:analyst) { fail error.forbidden() }
     Analyst {}
+  }
+}
+
+// A verified sender, which reads the totals of this one domain.
+pub check Sender { pub readonly domain: Domain }
+
+pub Sender is verbs.Caller<Identity> {
+  checks = ["sender"]
+
+  fn admit(take by: SignedIn<Identity>, _given: (), edit _tx: NoDatabase) -> Sender {
+    some(:sender(domain)) = by.id.grant else fail error.forbidden()
+    Sender { domain }
   }
 }

@@ -4,6 +4,7 @@ import time { Date }
 import server/http { Request }
 import server/verbs { Verbs }
 import ./access { Analyst, Identity }
+import ./dates
 import ./events { Event }
 import ./history { History }
 import ./names { Domain }
@@ -40,7 +41,7 @@ fn show_history(_: Analyst, request: Request, sender: Domain, period: Period) ->
   today = time.date(Clock.now())
   last = period.until else today
   if last > today or last.year < 1970 { fail error.bad_request("until must be from 1970 to today") }
-  first = standings.shifted(last, 1 - period.days)
+  first = dates.shifted(last, 1 - period.days)
   database.read(request, state => history.history(state.ledger, sender, first, last))
 }
 

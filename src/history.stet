@@ -3,11 +3,12 @@
 import format
 import json { Json }
 import time { Date }
+import ./dates { shifted }
 import ./events { Reported }
 import ./ledger { Ledger }
 import ./names { Domain }
 import ./scoring { Evidence, Grade, Record, Score, Tally }
-import ./standings { shifted }
+import ./standings
 
 // The points that each cause added to the score, taken in this order. They add up to the change.
 data Causes { fading: Int, settling: Int, reports: Int, parent: Int }

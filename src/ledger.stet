@@ -5,6 +5,7 @@ import ./events { Event, Kind, Reported, Stamp }
 import ./names { Digest, Domain }
 import ./reactions { Reaction, Reactions }
 import ./scoring { Count, Tally }
+import ./weeks { Week }
 
 pub type BatchId = Text where 1 <= it.size <= 200
 
@@ -42,6 +43,9 @@ pub type Ledger {
 
   // The events' sums, by sender, the day that they were heard, and the day of sending.
   pub readonly reported: Table<(Text, Date, Date), Reported, OnDisk> = Table(),
+
+  // All that senders are shown, by sender and the Monday of the week of sending.
+  pub readonly weeks: Table<(Text, Date), Week, OnDisk> = Table(),
 }
 
 pub Ledger is store.Tables
@@ -152,6 +156,12 @@ fn Ledger.add_event(edit self, id: Str, batch: Batch, kind: Kind, heard_on: Date
   var sums = @reported.get(key) else Reported {}
   sums.add(event)
   @reported.put(key, sums)
+
+  monday = event.sent_on.monday()
+  var week = @weeks.get((batch.sender.name, monday)) else Week.open(monday, heard_on)
+  week.add(event, heard_on)
+  @weeks.put((batch.sender.name, monday), week)
+
   @events.insert((batch.sender.name, heard_on, stamp.id), event)
 }
 
@@ -206,4 +216,12 @@ pub fn Ledger.explains_each_count(self, before: Ledger) -> Bool {
       before.events,
       event => event.count_of(:complaint) - event.count_of(:retraction),
     )
+}
+
+// Once a sender can see a week's figure for complaints, it never moves.
+pub fn Ledger.keeps_shown_figures(self, before: Ledger, today: Date) -> Bool {
+  @weeks.all_changes(before.weeks, (_, old_week, new_week) => {
+    shown = old_week?.approximate_complaints(today) else return true
+    new_week?.approximate_complaints(today) == shown
+  })
 }

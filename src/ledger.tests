@@ -58,3 +58,12 @@ test "an event is never lost or left out" {
     it.events.remove(("shop.example", sale().sent_on(), "3"))
   })
 }
+
+test "a week that has been shown can't be removed, to be blurred afresh" {
+  var before = Ledger()
+  _ = before.add_batch("sale", sale(), stamp("1"))
+  var after = copy before
+  after.weeks.remove(("shop.example", sale().sent_on().monday()))
+  expect after.keeps_shown_figures(before, sale().sent_on())
+  expect not after.keeps_shown_figures(before, time.date(Moment.epoch() + 24h * 30))
+}

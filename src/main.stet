@@ -13,11 +13,13 @@ import ./analysis
 import ./api_keys
 import ./reports
 import ./state { database }
+import ./totals
 
 fn add_routes(edit router: http.Router<Identity>) {
   api_keys.add_routes(edit router)
   reports.add_routes(edit router)
   analysis.add_routes(edit router)
+  totals.add_routes(edit router)
   router.health("/healthz", () => true)
 }
 

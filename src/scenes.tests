@@ -25,6 +25,13 @@ pub fn holder_of(key: Reply) -> TestClient {
 pub fn analyst() -> TestClient { holder_of(issue_key("analyst")) }
 pub fn reporter() -> TestClient { holder_of(issue_key("reporter")) }
 
+pub fn issue_sender_key(domain: Str) -> Reply {
+  key = json.object().put("name", domain).put("role", "sender").put("domain", domain)
+  admin().post("/keys", key.finish())
+}
+
+pub fn sender(domain: Str) -> TestClient { holder_of(issue_sender_key(domain)) }
+
 // Reports a batch that was sent at 08:00 UTC on `date`.
 pub fn deliver(by: TestClient, batch: Str, sender: Str, date: Str, delivered: Int) -> Reply {
   deliver_at(by, batch, sender, "{date}T08:00:00Z", delivered)

@@ -2,6 +2,7 @@
 import format
 import json { Json }
 import time { Date }
+import ./dates { shifted }
 import ./ledger { Ledger }
 import ./names { Domain }
 import ./scoring { Evidence, Grade, Risk, Score, Tally }
@@ -14,10 +15,6 @@ fn evidence(ledger: Ledger, sender: Domain, today: Date) -> List<Evidence> {
 }
 
 pub fn oldest_with_weight(today: Date) -> Date { shifted(today, 1 - scoring.forgotten_age) }
-
-pub fn shifted(date: Date, days: Int) -> Date {
-  date.plus_days(days) else panic("the service's dates are far from the ends of the calendar")
-}
 
 type Fraction = Decimal(6)
 

@@ -1,5 +1,6 @@
 // The stored data, and the rules that every change has to follow.
 import error
+import time
 import server/saved_state { Tx }
 import server/store
 import ./ledger { Ledger }
@@ -41,6 +42,10 @@ pub State is saved_state.Stored {
     kept_trail =
       tx.keeps_rule("every count has its trace", ledger.explains_each_count(before.ledger))
     proved require kept_trail
+
+    figures_stay = ledger.keeps_shown_figures(before.ledger, time.date(tx.now))
+    kept_figures = tx.keeps_rule("a figure that a sender has seen never moves", figures_stay)
+    proved require kept_figures
   }
 
   // A key that's revoked while its request is under way saves nothing.

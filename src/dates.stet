@@ -1,0 +1,6 @@
+import time { Date }
+
+// Dates from outside are refused unless they're from 1970 to about today.
+pub fn shifted(date: Date, days: Int) -> Date {
+  date.plus_days(days) else panic("the service's dates are far from the ends of the calendar")
+}

@@ -1,0 +1,44 @@
+import server/scenarios { day, kill, move_clock, start }
+import ./scenes { bounce, complain, deliver, reporter, retract, sender, with_server }
+
+with scenarios
+
+test "a sender sees its own weeks, and not its parent's or its subdomain's" {
+  with_server(() => {
+    mta = reporter()
+    _ = deliver(mta, "monday", "news.shop.example", "2027-02-22", 100)
+    _ = deliver(mta, "sunday", "news.shop.example", "2027-02-28", 20)
+    _ = deliver(mta, "next week", "news.shop.example", "2027-03-01", 3)
+    _ = deliver(mta, "parent", "shop.example", "2027-02-22", 4000)
+    _ = deliver(mta, "child", "a.news.shop.example", "2027-02-22", 50_000)
+    _ = bounce(mta, "sunday", "nobody@mail.example")
+
+    totals = sender("news.shop.example").get("/totals")
+    expect totals.int_at("items.size") == 2 and totals.int_at("items.0.delivered") == 3
+    expect totals.json_at("items.1")
+      == `{"week_of":"2027-02-22","delivered":120,"bad_addresses":1,"approximate_complaints":null}`
+  })
+}
+
+test "a week's complaints are hidden until it has closed, and then the figure never moves" {
+  with_server(() => {
+    (mta, shop) = (reporter(), sender("shop.example"))
+    _ = deliver(mta, "b1", "shop.example", "2027-03-01", 5000)
+    before = shop.get("/totals").body
+    for n in 0..150 { _ = complain(mta, "b1", "{n}@mail.example") }
+    move_clock(day * 14)
+    expect shop.get("/totals").body == before
+
+    // The blur is past 80 less than once in a billion weeks.
+    move_clock(day)
+    shown = shop.get("/totals")
+    expect 70 <= shown.int_at("items.0.approximate_complaints") <= 230
+
+    for n in 0..20 { _ = retract(mta, "b1", "{n}@mail.example") }
+    kill()
+    start([])
+    expect shop.get("/totals").body == shown.body
+    for n in 150..200 { _ = complain(mta, "b1", "{n}@mail.example") }
+    expect shop.get("/totals").body == shown.body
+  })
+}

@@ -1,0 +1,66 @@
+// What a sender may know of its own mail from one week.
+//
+// An exact count of complaints would name a recipient, to a sender that mails one person, or one
+// person and its own test accounts. So would a count that moves as complaints come in. The count
+// therefore stays in this module, and what comes out is a blurred figure that's fixed before it's
+// first shown. Asking again gives the same figure, so the blur can't be averaged away.
+import time { Date }
+import server/store
+import ./dates { shifted }
+import ./events { Event }
+
+pub type Week {
+  pub readonly delivered: Size = 0,
+  pub readonly bad_addresses: Size = 0,
+  complaints: Size = 0,  // as they stood when the week closed
+  blur: Int,
+  closes_on: Date,
+}
+
+pub Week is store.Row
+pub Week is Equal
+
+// Complaints have this many days to come in, after the week's last day or its first report.
+const days_open = 7
+
+// The week that starts on `monday`, when its first batch is reported.
+pub fn Week.open(monday: Date, today: Date) -> Week {
+  last_day = max(shifted(monday, 6), today)
+  Week { blur: run_length() - run_length(), closes_on: shifted(last_day, days_open + 1) }
+}
+
+// The difference of two of these can be any whole number, and is 3/4 as likely with each step away
+// from 0. So one complaint changes the odds of any figure by a third at most.
+fn run_length() -> Int {
+  var length = 0
+  while Random.below(4) != 0 { length += 1 }
+  length
+}
+
+pub fn Week.add(edit self, event: Event, heard_on: Date) {
+  is_open = heard_on < @closes_on
+  match event.kind {
+    :deliveries => @delivered += event.count
+    :bad_address => @bad_addresses += event.count
+    :complaint => if is_open { @complaints += event.count }
+    :retraction => if is_open { @complaints -= event.count }
+  }
+}
+
+// Rounded down to a ten, with anything under 20 as 0, so that the blur alone seldom accuses a clean
+// sender. It's none until the day after the week closes, by when no report is still being saved.
+pub fn Week.approximate_complaints(self, today: Date) -> Int? {
+  claim (result is none) == (today <= @closes_on)
+
+  if today <= @closes_on { return none }
+  blurred = @complaints + @blur
+  if blurred < 20 { 0 } else { blurred / 10 * 10 }
+}
+
+// Whatever figure a sender sees, it could have seen the same with any other number of complaints.
+pub proof fn every_figure_is_deniable(week: Week, other: Week, today: Date) {
+  require other.closes_on == week.closes_on
+  require other.blur == week.blur + week.complaints - other.complaints
+
+  claim other.approximate_complaints(today) == week.approximate_complaints(today)
+}

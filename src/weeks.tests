@@ -1,0 +1,39 @@
+import ./events { Kind }
+
+fn march(day: Int) -> Date { Date.of(2027, 3, day) else panic("that's a date") }
+
+fn hear(edit week: Week, kind: Kind, heard_on: Date) {
+  at = heard_on.start_of_day()
+  week.add(
+    Event { kind, count: 1, batch: "b", sent_on: march(1), reported_at: at, reported_by: "mta" },
+    heard_on,
+  )
+}
+
+expect Week.open(march(1), march(1)).closes_on == march(15)
+expect Week.open(march(1), march(20)).closes_on == march(28)
+
+test "the figure is blurred and rounded, and is 0 under 20" {
+  (complaints, blur, figure) = each((0, -3, 0), (25, -6, 0), (15, 5, 20), (131, -2, 120))
+  week = Week { complaints, blur, closes_on: march(15) }
+  expect week.approximate_complaints(march(15)) is none
+  expect week.approximate_complaints(march(16)) == figure
+}
+
+test "complaints and retractions count until the week closes, and bad addresses after that too" {
+  var week = Week { blur: 0, closes_on: march(15) }
+  for kind in [Kind.complaint, :complaint, :retraction] { hear(edit week, kind, march(14)) }
+  hear(edit week, each(:complaint, :retraction), march(15))
+  hear(edit week, :bad_address, march(15))
+  expect week.complaints == 1 and week.bad_addresses == 1
+}
+
+// The shares are 1/7 for 0, and 3/4 as much for each step. The margin is over 7 standard
+// deviations.
+test "the blur is spread as its comment says" {
+  blurs = List.filled_by(20_000, _ => Week.open(march(1), march(1)).blur)
+  for blur in -12..=12 {
+    share = F64(blurs.count(it => it == blur)) / 20_000.0
+    expect (share - F64(0.75).powi(blur.abs()) / 7.0).abs() < 0.018
+  }
+}

@@ -1,0 +1,103 @@
+import server/access_test { Customer }
+import server/request_search
+import server/scenarios { anonymous, day, move_clock }
+import server/two_worlds
+import ./scenes {
+  admin, analyst, bounce, complain, deliver, holder_of, issue_key, issue_sender_key, reporter,
+  retract, sender, with_server,
+}
+
+with scenarios
+
+const routes: List<(Text, Text, Text)> = [
+  ("admin", "GET", "/keys"),
+  ("admin", "POST", "/keys"),
+  ("admin", "DELETE", "/keys/1"),
+  ("reporter", "POST", "/deliveries"),
+  ("reporter", "POST", "/bad-addresses"),
+  ("reporter", "POST", "/complaints"),
+  ("reporter", "POST", "/retractions"),
+  ("analyst", "GET", "/senders"),
+  ("analyst", "GET", "/senders/shop.example"),
+  ("analyst", "GET", "/senders/shop.example/history"),
+  ("analyst", "GET", "/senders/shop.example/reports/2027-03-01"),
+  ("shop.example", "GET", "/totals"),
+]
+
+test "each route is for one role" {
+  with_server(() => {
+    clients = [admin(), reporter(), analyst(), sender("shop.example")]
+    for (role, method, path) in routes {
+      body = if method == "POST" { "\{}" } else { "" }
+      expect anonymous().call(method, path, body).status() == 401
+      for client in clients {
+        expect (client.call(method, path, body).status() == 403) == (client.name != role)
+      }
+    }
+  })
+}
+
+test "a sender can't tell which recipient complained" {
+  two_worlds.run(with_server, worlds => {
+    (mta, shop) = (reporter(), sender("shop.example"))
+    for name in ["ann", "bo"] {
+      _ = deliver(mta, "to {name}", "shop.example", "2027-03-01", 1)
+    }
+
+    _ = worlds.secretly_either(
+      owner: analyst(),
+      outsiders: [shop, anonymous()],
+      () => complain(mta, "to ann", "ann@mail.example"),
+      () => complain(mta, "to bo", "bo@mail.example"),
+    )
+
+    _ = shop.get("/totals")
+    move_clock(day * 15)
+  })
+}
+
+test "a sender can't see a complaint arrive" {
+  two_worlds.run(with_server, worlds => {
+    (mta, shop) = (reporter(), sender("shop.example"))
+    _ = deliver(mta, "to ann", "shop.example", "2027-03-01", 1)
+    _ = worlds.secretly(
+      owner: analyst(),
+      outsiders: [shop, anonymous()],
+      () => complain(mta, "to ann", "ann@mail.example"),
+    )
+  })
+}
+
+// A customer is a sender, and the provider's own people and systems are staff.
+fn set_up_sender(name: Str) -> Customer {
+  (mta, reader, domain) = (reporter(), analyst(), "{name}.example")
+  _ = deliver(mta, name, domain, "2027-02-20", 100)
+  _ = bounce(mta, name, "nobody@mail.example")
+  _ = complain(mta, name, "{name}@mail.example")
+  _ = retract(mta, name, "{name}@mail.example")
+  for path in ["", "/history", "/reports/2027-03-01"] { _ = reader.get("/senders/{domain}{path}") }
+
+  spare = issue_sender_key(domain)
+  Customer {
+    people: [sender(domain)],
+    staff: [admin(), mta, reader],
+    staff_only: ["/* except /totals /healthz"],
+    leavers: [(holder_of(spare), admin().new_request("DELETE", "/keys/{spare.text_at("id")}", ""))],
+  }
+}
+
+// This finds the routes by itself, so it covers any that are added.
+test "senders are kept apart, and from every route but their own" {
+  set_time_limit(5m)
+  access_test.run(with_server, set_up_sender)
+}
+
+fn set_up_everyone(name: Str) -> Customer {
+  customer = set_up_sender(name)
+  Customer { people: customer.staff + customer.people }
+}
+
+test "no sequence of requests breaks a rule or gets a 500" (seed: request_search.Seed) {
+  set_time_limit(5m)
+  request_search.run(with_server, seed, set_up_everyone)
+}

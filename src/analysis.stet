@@ -22,9 +22,9 @@ pub fn add_routes(edit router: http.Router<Identity>) {
 fn list(_: Analyst, request: Request, paging: Paging) -> Listing<Summary> {
   today = time.date(Clock.now())
   database.read(request, state => {
-    listing(state.ledger.senders.all().page(paging.cursor, paging.limit, (_, known) => {
-      some(standings.standing(state.ledger, known.domain, today).summary.value)
-    }))
+    senders = state.ledger.senders.all()
+    page = senders.page(paging.cursor, paging.limit, (_, known) => some(copy known.domain))
+    Listing { items: standings.summaries(state.ledger, page.items, today), next: page.next }
   })
 }
 

@@ -102,6 +102,15 @@ fn check_history(model: Model, reader: TestClient, domain: Int, until: Int) {
   }
 }
 
+fn check_list(model: Model, reader: TestClient, today: Int) {
+  listed = reader.get("/senders")
+  have_sent = Set.of(model.mail.map(it => it.domain)).keys().sorted()
+  expect listed.int_at("items.size") == have_sent.size
+  for i, domain in have_sent {
+    expect listed.int_at("items.{i}.score") == model.score(domain, today)
+  }
+}
+
 fn check_totals(model: Model, domain: Int) {
   totals = sender(domains[domain]).get("/totals")
   for i in 0..totals.int_at("items.size") {
@@ -137,6 +146,7 @@ test "standings, their histories and senders' totals agree with a plain model" (
       expect scores(reader) == List.filled_by(3, domain => model.score(domain, today))
     }
 
+    check_list(model, reader, today)
     for domain in 0..3 {
       check_history(model, reader, domain, today)
       check_history(model, reader, domain, Sim.below(today + 1))

@@ -5,7 +5,7 @@ import time { Date }
 import ./dates { shifted }
 import ./ledger { Ledger }
 import ./names { Domain }
-import ./scoring { Evidence, Grade, Risk, Score, Tally }
+import ./scoring { Evidence, Grade, Record, Risk, Score, Tally }
 
 // The evidence that still has any weight `today`, newest first.
 fn evidence(ledger: Ledger, sender: Domain, today: Date) -> List<Evidence> {
@@ -37,10 +37,8 @@ pub fn standing(ledger: Ledger, sender: Domain, today: Date) -> Standing {
   lineage = sender.lineage()
   days = lineage.map(domain => evidence(ledger, domain, today))
   records = days.map(it => scoring.weigh(it))
-  risk = scoring.lineage_risk(records)
-  score = scoring.score(risk)
   Standing {
-    summary: format.Flat(Summary { sender, score, grade: scoring.grade(score), risk }),
+    summary: format.Flat(summary(sender, records)),
     date: today,
     inherited: Inherited {
       parent: lineage.get(1),
@@ -49,6 +47,27 @@ pub fn standing(ledger: Ledger, sender: Domain, today: Date) -> Standing {
     },
     evidence: days[0].map(day => view(day, today)),
   }
+}
+
+// Senders often share ancestors, so each domain is weighed only once.
+pub fn summaries(ledger: Ledger, senders: [Domain], today: Date) -> List<Summary> {
+  var weighed = Map<Text, Record>()
+  senders.map(sender => {
+    records = sender.lineage().map(domain => {
+      copy weighed.get_or_insert_by(
+        domain.name,
+        () => scoring.weigh(evidence(ledger, domain, today)),
+      )
+    })
+
+    summary(sender, records)
+  })
+}
+
+fn summary(sender: Domain, lineage: [Record]) -> Summary {
+  risk = scoring.lineage_risk(lineage)
+  score = scoring.score(risk)
+  Summary { sender, score, grade: scoring.grade(score), risk }
 }
 
 fn view(day: Evidence, today: Date) -> DayView {

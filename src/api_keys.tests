@@ -1,5 +1,6 @@
-import server/scenarios { anonymous, count_writes_containing, kill, start }
-import ./scenes { admin, holder_of, issue_key, with_server }
+import tasks
+import server/scenarios { anonymous, count_writes_containing, kill, start, wait }
+import ./scenes { admin, analyst, deliver, holder_of, issue_key, with_server }
 
 with scenarios
 
@@ -37,5 +38,24 @@ test "a revoked key no longer signs in, and is no longer listed" {
     listed = admin().get("/keys")
     expect listed.int_at("items.size") == 1 and listed.text_at("items.0.id") == kept.text_at("id")
     expect not listed.contains("token")
+  })
+}
+
+// The store refuses the first. After a long body, the server library notices sooner, and turns the
+// request away before it starts.
+test "a key that's revoked while its report is arriving saves nothing" {
+  (upload, status) = each((500ms, 401), (5s, 503))
+  with_server(() => {
+    key = issue_key("reporter")
+    (reply, _) = tasks.all(
+      () => deliver(holder_of(key).with_slow_body(upload), "b1", "shop.example", "2027-02-20", 1),
+      () => {
+        wait(200ms)
+        expect admin().delete("/keys/{key.text_at("id")}").status() == 204
+      },
+    )
+
+    expect reply.status() == status
+    expect analyst().get("/senders").int_at("items.size") == 0
   })
 }

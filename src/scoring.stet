@@ -81,9 +81,7 @@ pub fn weigh(days: [Evidence]) -> Record {
   claim result.volume == days.sum(defined_volume) and result.harm == days.sum(defined_harm)
 
   var volume: i128 = 0, harm: i128 = 0
-  for at, day in days {
-    invariant volume == days[..at].sum(defined_volume) and harm == days[..at].sum(defined_harm)
-
+  for day in days {
     volume += day.volume()
     harm += day.harm()
   }
@@ -119,11 +117,7 @@ pub fn lineage_risk(lineage: [Record]) -> Risk {
   claim result == defined_risk(lineage)
 
   var so_far: Risk = stranger_risk
-  for at, record in reverse lineage {
-    invariant so_far == defined_risk(lineage[at..])
-
-    so_far = risk(record, so_far)
-  }
+  for record in reverse lineage { so_far = risk(record, so_far) }
 
   so_far
 }

@@ -8,7 +8,7 @@ SPEC.md is a short brief. These are the readings that were chosen, for the owner
    retraction cancels that one complaint, whichever of the three it names.
 2. **How much may a sender learn about complaints?** Any exact count names a recipient, since a
    sender can mail one person, or one person and its own test accounts. So a sender gets only a
-   blurred figure for a whole week, once, and never its score. The blur makes every figure
+   blurred, fixed figure for a whole week, and never its score. The blur makes every figure
    deniable, but it's statistical: a sender that repeats one experiment for many weeks could grow
    more confident. If that's too much, the figure has to go altogether.
 3. **May recent mail worsen a standing?** Yes. Its complaints and bad addresses count at once, while
@@ -28,7 +28,33 @@ SPEC.md is a short brief. These are the readings that were chosen, for the owner
 2. A retraction cancels exactly that complaint, however late, early or often either is reported.
 3. Mail that's too recent to have drawn complaints never improves a standing.
 4. A sender never learns which recipient complained, and sees no totals but its own.
-5. Evidence never weighs more as it gets older.
+5. A day's mail never weighs more as it gets older.
 6. A new subdomain starts from its parent's record, and once it has earned its own, the parent's no
    longer matters.
 7. A report that was accepted is counted once, on the day of sending, and its trace is never lost.
+
+## Other rules
+- A batch's id is unique across all reporters and senders. Its details are final, so the same id
+  with other details gets 409. Later deliveries go in a batch of their own.
+- Names are ASCII, so an international domain is given in its `xn--` form. Case and a final dot are
+  ignored, and a sender needs at least two labels.
+- Case and a `+tag` don't make a different mailbox. Other aliases are the reporter's to resolve.
+- No recipient's address is saved, logged or shown to anyone. The store keeps its SHA-256, which
+  someone who has the data folder could check a guess against.
+- A bad address counts once for each sender and day of sending, and can't be retracted.
+- Of a mailbox's latest complaint and latest retraction, the later `at` wins, and a retraction wins a
+  tie. So a recipient can complain again after retracting.
+- A complaint is never too late. It gets the weight of its day of sending.
+- These get 422: a time over five minutes ahead of the server's clock, a reaction over five minutes
+  before its batch was sent, mail from before 1970, and over ten billion deliveries from one sender
+  in a day.
+- Any domain has a standing, even one that has sent nothing. Only those that have sent are listed.
+- A risk stops at a million. A sender whose evidence fades goes back to borrowing its parent's.
+- A history shows each day as it was known when that day ended. A late report changes the day that
+  it was heard, and not the days before.
+- A sender's key covers one exact domain, and not its subdomains.
+- A sender's weeks run from Monday. A week takes complaints and retractions for seven days after its
+  Sunday, or after its first report if that's later. Its `approximate_complaints` is null until one
+  more whole day has passed. Later ones count toward the standing, but not that figure.
+- That figure is the count plus a secret blur, which is usually within 5 either way, rounded down to
+  a ten. Under 20, it's 0.

@@ -1,156 +1,295 @@
 // Compares the whole server with a slow, plain model, which keeps every report and calls none of
-// the server's code. Days are counted from the scene's first.
+// the server's code. Days are counted from the scene's first, which is a Monday.
+import json
 import sim
 import time
 import server/scenarios { TestClient, day, move_clock }
-import ./scenes { analyst, bounce, complain, deliver, reporter, retract, sender, with_server }
+import ./scenes {
+  analyst, bounce, changed, complain, deliver, reporter, retract, sender, with_unblurred_server,
+}
 
-// Each is the parent of the next.
-const domains: List<Text> = ["a.example", "b.a.example", "c.b.a.example"]
+// A chain of three, a sibling, one whose parent never sends, and two whose names only begin or end
+// like a relative's.
+const senders: List<Text> = [
+  "a.example", "b.a.example", "c.b.a.example", "d.a.example", "e.silent.a.example", "a.example.net",
+  "ba.example",
+]
 
-data Mail { domain: Int, sent: Int, heard: Int, delivered: Int }
+table parent_of(domain: Str) -> Str? {
+  "b.a.example" or "d.a.example" or "silent.a.example" => "a.example"
+  "c.b.a.example"      => "b.a.example"
+  "e.silent.a.example" => "silent.a.example"
+  "a.example.net"      => "example.net"
+  else                 => none
+}
+
+data Mail { domain: Text, sent: Int }
 
 type Act = bounced | complained | retracted
-data Reaction { act: Act, domain: Int, sent: Int, heard: Int, mailbox: Int, minute: Int }
+data Reaction { act: Act, mail: Mail, mailbox: Int, minute: Int }
 
-data Model { mail: List<Mail> = [], reactions: List<Reaction> = [] }
+// A report that changed a count.
+data Trace { kind: Text, count: Int, batch: Int, mail: Mail, heard: Int }
+
+data Model { batches: List<Mail> = [], reactions: List<Reaction> = [], traces: List<Trace> = [] }
+
+fn has_complaint(acts: [Reaction]) -> Bool {
+  acts.any(complaint => {
+    complaint.act == :complained
+      and not acts.any(it => it.act == :retracted and it.minute >= complaint.minute)
+  })
+}
+
+// The kind of trace that this reaction leaves, if it changes anything.
+fn Model.effect_of(self, new: Reaction) -> Text? {
+  earlier = @reactions.filter(it => it.mail == new.mail and it.mailbox == new.mailbox)
+  if new.act == :bounced and not earlier.any(it => it.act == :bounced) { return "bad_address" }
+  match (has_complaint(earlier), has_complaint(earlier + [new])) {
+    (false, true) => "complaint"
+    (true, false) => "retraction"
+    else => none
+  }
+}
+
+fn total(traces: [Trace], kind: Str) -> Int {
+  traces.filter(it => it.kind == kind).sum(it => it.count)
+}
+
+fn complaints(traces: [Trace]) -> Int { total(traces, "complaint") - total(traces, "retraction") }
+
+fn sending_days(traces: [Trace]) -> List<Int> {
+  Set.of(traces.map(it => it.mail.sent)).keys().sorted()
+}
 
 fn weight(age: Int) -> Int {
   first = (1e6 * F64(0.5).pow(F64(age % 14) / 14.0)).round().to_int() else panic("it's small")
   if age >= 280 { 0 } else { first / 2.pow(age / 14) }
 }
 
-// A day's harm, in bad addresses, as it was known at the end of `today`.
-fn Model.harm(self, domain: Int, sent: Int, today: Int) -> Int {
-  var harm = 0
-  for mailbox in 0..3 {
-    acts = @reactions.filter(it => {
-      it.domain == domain and it.sent == sent and it.mailbox == mailbox and it.heard <= today
-    })
+// The days as of which evidence has faded, mail has settled, and reports have been heard.
+data AsOf { faded: Int, settled: Int, heard: Int }
 
-    stands = acts.any(complaint => {
-      complaint.act == :complained
-        and not acts.any(it => it.act == :retracted and it.minute >= complaint.minute)
-    })
+fn end_of(today: Int) -> AsOf { AsOf { faded: today, settled: today, heard: today } }
 
-    if stands { harm += 20 }
-    if acts.any(it => it.act == :bounced) { harm += 1 }
+fn Model.blended_risk(self, domain: Str, as_of: AsOf, inherited: Int) -> Int {
+  var volume = 0, harm = 0
+  for it in @traces.filter(it => it.mail.domain == domain and it.heard <= as_of.heard) {
+    faded = it.count * weight(as_of.faded - it.mail.sent)
+    match it.kind {
+      "deliveries" => if as_of.settled - it.mail.sent > 3 { volume += faded }
+      "complaint" => harm += 20 * faded
+      "retraction" => harm -= 20 * faded
+      else => harm += faded
+    }
   }
 
-  harm
+  lacking = max(1_000_000_000 - volume, 0)
+  min((harm * 50_000 + lacking * inherited) / (volume + lacking), 1_000_000)
 }
 
-fn Model.score(self, of_domain: Int, today: Int) -> Int {
-  var risk = 2000
-  for domain in 0..=of_domain {
-    mail = @mail.filter(it => it.domain == domain and it.heard <= today)
-    volume =
-      mail.filter(it => today - it.sent > 3).sum(it => it.delivered * weight(today - it.sent))
-    sending_days = Set.of(mail.map(it => it.sent)).keys()
-    harm = sending_days.sum(sent => @harm(domain, sent, today) * weight(today - sent))
-    lacking = max(1_000_000_000 - volume, 0)
-    risk = min((harm * 50_000 + lacking * risk) / (volume + lacking), 1_000_000)
-  }
-
-  300_000 / (3000 + risk)
+fn Model.inherited_risk(self, domain: Str, today: Int) -> Int {
+  parent = parent_of(domain) else return 2000
+  @blended_risk(parent, end_of(today), @inherited_risk(parent, today))
 }
+
+fn Model.score_with(self, domain: Str, as_of: AsOf, parents_as_of: Int) -> Int {
+  300_000 / (3000 + @blended_risk(domain, as_of, @inherited_risk(domain, parents_as_of)))
+}
+
+fn Model.score(self, domain: Str, today: Int) -> Int { @score_with(domain, end_of(today), today) }
 
 fn date(n: Int) -> Text {
   "{time.Date.of(2027, 3, 1)?.plus_days(n) else panic("that's a date")}"
 }
 
 fn scores(reader: TestClient) -> List<Int> {
-  domains.map(domain => reader.get("/senders/{domain}").int_at("score"))
+  senders.map(domain => reader.get("/senders/{domain}").int_at("score"))
 }
 
-fn send_mail(edit model: Model, mta: TestClient, reader: TestClient, today: Int) {
+fn send_mail(edit model: Model, mta: TestClient, reader: TestClient, domain: Str, today: Int) {
   age = sim.one_of([0, 1, 3, 4, 5, 20, 278])
-  delivered = sim.one_of([0, 40, 700, 3000, 900_000])
-  mail = Mail { domain: Sim.below(3), sent: today - age, heard: today, delivered }
+  count = sim.one_of([0, 40, 700, 3000, 900_000])
+  (mail, batch) = (Mail { domain, sent: today - age }, model.batches.size)
   before = scores(reader)
-  reply = deliver(mta, "{model.mail.size}", domains[mail.domain], date(mail.sent), delivered)
-  expect reply.status() == 200
+  expect changed(deliver(mta, "{batch}", domain, date(mail.sent), count))
   if age <= 3 { expect scores(reader) == before }
-  model.mail.push(mail)
+  model.batches.push(mail)
+  model.traces.push(Trace { kind: "deliveries", count, batch, mail, heard: today })
 }
 
 // The recipients' times are in any order, and often tie.
-fn react(edit model: Model, mta: TestClient, today: Int) {
-  batch = Sim.below(model.mail.size)
-  Mail { domain, sent, .. } = model.mail[batch]
-  (act, mailbox, minute) = (sim.one_of(Act.all), Sim.below(3), Sim.below(3))
-  (address, at) = ("{mailbox}@mail.example", "{date(sent)}T08:0{minute}:00Z")
+fn react(edit model: Model, mta: TestClient, batch: Int, act: Act, mailbox: Int, today: Int) {
+  mail = model.batches[batch]
+  reaction = Reaction { act, mail, mailbox, minute: Sim.below(3) }
+  (address, at) = ("{mailbox}@mail.example", "{date(mail.sent)}T08:0{reaction.minute}:00Z")
   reply = match act {
     :bounced => bounce(mta, "{batch}", address)
     :complained => complain(mta, "{batch}", address, at)
     :retracted => retract(mta, "{batch}", address, at)
   }
 
-  expect reply.status() == 200
-  model.reactions.push(Reaction { act, domain, sent, heard: today, mailbox, minute })
+  effect = model.effect_of(reaction)
+  expect changed(reply) == (effect is not none)
+  expect reply.text_at("sender") == mail.domain and reply.text_at("sent_on") == date(mail.sent)
+  model.reactions.push(reaction)
+  if effect is some(kind) {
+    model.traces.push(Trace { kind, count: 1, batch, mail, heard: today })
+  }
 }
 
-fn check_history(model: Model, reader: TestClient, domain: Int, until: Int) {
-  history = reader.get("/senders/{domains[domain]}/history?days=8&until={date(until)}")
+fn check_standing(model: Model, reader: TestClient, domain: Str, today: Int) {
+  standing = reader.get("/senders/{domain}")
+  expect standing.int_at("inherited.risk") == model.inherited_risk(domain, today)
+  if parent_of(domain) is some(parent) { expect standing.text_at("inherited.parent") == parent }
+
+  own = model.traces.filter(it => it.mail.domain == domain and today - it.mail.sent < 280)
+  days = sending_days(own).reversed()
+  expect standing.int_at("evidence.size") == days.size
+  for i, sent in days {
+    traces = own.filter(it => it.mail.sent == sent)
+    expect standing.text_at("evidence.{i}.sent_on") == date(sent)
+    expect standing.json_at("evidence.{i}.settled") == "{today - sent > 3}"
+    expect standing.int_at("evidence.{i}.delivered") == total(traces, "deliveries")
+    expect standing.int_at("evidence.{i}.bad_addresses") == total(traces, "bad_address")
+    expect standing.int_at("evidence.{i}.complaints") == complaints(traces)
+  }
+}
+
+// Each cause is what the score gains when one more thing is brought up to date.
+fn Model.causes(self, domain: Str, today: Int) -> Text {
+  was = today - 1
+  faded = @score_with(domain, AsOf { faded: today, settled: was, heard: was }, was)
+  settled = @score_with(domain, AsOf { faded: today, settled: today, heard: was }, was)
+  reported = @score_with(domain, end_of(today), was)
+  json.object()
+    .put("fading", faded - @score(domain, was))
+    .put("settling", settled - faded)
+    .put("reports", reported - settled)
+    .put("parent", @score(domain, today) - reported)
+    .finish()
+}
+
+fn sums_by_day_of_sending(heard: [Trace]) -> Text {
+  rows = sending_days(heard).map(sent => {
+    traces = heard.filter(it => it.mail.sent == sent)
+    json.object()
+      .put("sent_on", date(sent))
+      .put("delivered", total(traces, "deliveries"))
+      .put("bad_addresses", total(traces, "bad_address"))
+      .put("complaints", total(traces, "complaint"))
+      .put("retractions", total(traces, "retraction"))
+      .finish()
+  })
+
+  "[{rows.join(",")}]"
+}
+
+fn check_history(model: Model, reader: TestClient, domain: Str, until: Int) {
+  history = reader.get("/senders/{domain}/history?days=8&until={date(until)}")
+  own = model.traces.filter(it => it.mail.domain == domain)
+  expect history.int_at("days.size") == 8
   for back in 0..8 {
-    score = model.score(domain, until - back)
-    change = score - model.score(domain, until - back - 1)
-    causes = ["fading", "settling", "reports", "parent"]
+    today = until - back
+    score = model.score(domain, today)
+    expect history.text_at("days.{back}.date") == date(today)
     expect history.int_at("days.{back}.score") == score
-    expect history.int_at("days.{back}.change") == change
-    expect causes.sum(cause => history.int_at("days.{back}.causes.{cause}")) == change
+    expect history.int_at("days.{back}.change") == score - model.score(domain, today - 1)
+    expect history.json_at("days.{back}.causes") == model.causes(domain, today)
+
+    settling = own.filter(it => it.mail.sent == today - 4 and it.heard < today)
+    expect history.text_at("days.{back}.settled.sent_on") == date(today - 4)
+    expect history.int_at("days.{back}.settled.delivered") == total(settling, "deliveries")
+    expect history.json_at("days.{back}.reports")
+      == sums_by_day_of_sending(own.filter(it => it.heard == today))
+  }
+}
+
+fn check_trail(model: Model, reader: TestClient, domain: Str, heard: Int) {
+  traces = model.traces.filter(it => it.mail.domain == domain and it.heard == heard)
+  trail = reader.get("/senders/{domain}/reports/{date(heard)}?limit=200")
+  expect trail.int_at("items.size") == min(traces.size, 200)
+  for i, it in traces.first_items(200) {
+    expect trail.text_at("items.{i}.kind") == it.kind
+    expect trail.int_at("items.{i}.count") == it.count
+    expect trail.text_at("items.{i}.batch") == "{it.batch}"
+    expect trail.text_at("items.{i}.sent_on") == date(it.mail.sent)
   }
 }
 
 fn check_list(model: Model, reader: TestClient, today: Int) {
   listed = reader.get("/senders")
-  have_sent = Set.of(model.mail.map(it => it.domain)).keys().sorted()
+  have_sent = Set.of(model.batches.map(it => copy it.domain)).keys().sorted()
   expect listed.int_at("items.size") == have_sent.size
   for i, domain in have_sent {
+    expect listed.text_at("items.{i}.sender") == domain
     expect listed.int_at("items.{i}.score") == model.score(domain, today)
   }
 }
 
-fn check_totals(model: Model, domain: Int) {
-  totals = sender(domains[domain]).get("/totals")
-  for i in 0..totals.int_at("items.size") {
-    in_week = model.mail.filter(it => {
-      it.domain == domain and date(it.sent.floor_div(7) * 7) == totals.text_at("items.{i}.week_of")
-    })
+// `week` is the traces of one sender's mail from the week of `monday`.
+fn figure(week: [Trace], monday: Int, today: Int) -> Int? {
+  last_open_day = max(monday + 6, week[0].heard) + 7
+  if today <= last_open_day + 1 { return none }
+  count = complaints(week.filter(it => it.heard <= last_open_day))
+  if count < 20 { 0 } else { count - count % 10 }
+}
 
-    expect totals.int_at("items.{i}.delivered") == in_week.sum(it => it.delivered)
+fn check_totals(model: Model, client: TestClient, domain: Str, today: Int) {
+  own = model.traces.filter(it => it.mail.domain == domain)
+  mondays = Set.of(own.map(it => it.mail.sent.floor_div(7) * 7)).keys().sorted().reversed()
+  totals = client.get("/totals")
+  expect totals.int_at("items.size") == mondays.size
+  for i, monday in mondays {
+    week = own.filter(it => monday <= it.mail.sent < monday + 7)
+    expect totals.text_at("items.{i}.week_of") == date(monday)
+    expect totals.int_at("items.{i}.delivered") == total(week, "deliveries")
+    expect totals.int_at("items.{i}.bad_addresses") == total(week, "bad_address")
+    expect totals.json_at("items.{i}.approximate_complaints")
+      == json.encode(figure(week, monday, today))
   }
 }
 
-type Step = send | react | react_often | next_day | next_week
+// `outcry` is 19 to 21 complaints at once, since a figure first shows at 20.
+type Step = send | react | react_often | outcry | next_day | next_week
 
 test "standings, their histories and senders' totals agree with a plain model" (steps: [Step; 24])
     with scenarios {
   set_time_limit(5m)
-  with_server(() => {
-    (mta, reader) = (reporter(), analyst())
+  with_unblurred_server(() => {
+    (mta, reader, clients) = (reporter(), analyst(), senders.map(domain => sender(domain)))
     var model = Model {}, today = 0
-    send_mail(edit model, mta, reader, today)
+    for domain in senders[..4] { send_mail(edit model, mta, reader, domain, today) }
     for step in steps {
+      batch = Sim.below(model.batches.size)
       match step {
-        :send => send_mail(edit model, mta, reader, today)
-        :react => react(edit model, mta, today)
-        :react_often => for _ in 0..5 { react(edit model, mta, today) }
+        :send => send_mail(edit model, mta, reader, senders[Sim.below(senders.size)], today)
+        :react => react(edit model, mta, batch, sim.one_of(Act.all), Sim.below(3), today)
+        :react_often => for _ in 0..5 {
+          react(edit model, mta, batch, sim.one_of(Act.all), Sim.below(3), today)
+        }
+        :outcry => for mailbox in 0..19 + Sim.below(3) {
+          react(edit model, mta, batch, :complained, mailbox, today)
+        }
         :next_day | :next_week => {
           days = if step == :next_day { 1 } else { 7 }
           move_clock(day * days)
           today += days
+          for i, domain in senders { check_totals(model, clients[i], domain, today) }
         }
       }
 
-      expect scores(reader) == List.filled_by(3, domain => model.score(domain, today))
+      expect scores(reader) == senders.map(domain => model.score(domain, today))
     }
 
     check_list(model, reader, today)
-    for domain in 0..3 {
+    for i, domain in senders {
+      check_standing(model, reader, domain, today)
       check_history(model, reader, domain, today)
       check_history(model, reader, domain, Sim.below(today + 1))
-      check_totals(model, domain)
+      check_totals(model, clients[i], domain, today)
+      for heard in Set.of(model.traces.map(it => it.heard)) {
+        check_trail(model, reader, domain, heard)
+      }
     }
   })
 }

@@ -18,7 +18,11 @@ pub fn Batch.sent_on(self) -> Date { time.date(@sent_at) }
 // A sender, and a day on which it sent mail.
 pub type SendingDay = (Text, Date)
 
-fn Batch.day(self) -> SendingDay { (@sender.name, @sent_on()) }
+fn Batch.day(self) -> SendingDay {
+  claim result == (@sender.name, time.date(@sent_at))
+
+  (@sender.name, @sent_on())
+}
 
 fn Batch.key_of(self, mailbox: Digest) -> (Text, Date, Digest) {
   claim result == (@sender.name, time.date(@sent_at), mailbox)
@@ -63,8 +67,37 @@ pub type Refusal =
 // How far a reporter's clock may be ahead of ours.
 const clock_skew = 5m
 
+pub spec fn Ledger.tally_of(self, day: SendingDay) -> Tally { @days.row(day) else Tally {} }
+
+// The limits in this and `takes_reaction` are written out, so that a slip in a constant doesn't
+// change them too.
+spec fn Ledger.takes_batch(self, id: Text, batch: Batch, now: Moment) -> Bool {
+  if @batches.row(id) is some(known) { return known == batch }
+  Moment.epoch() <= batch.sent_at <= now + 5m
+    and @tally_of(batch.day()).delivered + batch.delivered <= 10_000_000_000
+}
+
 // Returns false if the batch had been reported already.
 pub fn Ledger.add_batch(edit self, id: BatchId, batch: Batch, stamp: Stamp) -> Bool {
+  // Every valid batch is accepted, and only a new one changes anything.
+  claim succeeds == (old self).takes_batch(id, batch, stamp.now)
+  claim if succeeds {
+    result == ((old @batches).row(id) is none) and @batches.row(id) == batch
+  }
+
+  claim if fails or not result { identical(self, old self) }
+
+  // A new one lists its sender, and adds to the deliveries of its own sender and day alone.
+  spec was = (old self).tally_of(batch.day())
+  claim if succeeds and result {
+    @senders.row(batch.sender.name)?.domain == batch.sender
+      and @days.differs_only_at(old @days, batch.day())
+      and @tally_of(batch.day()) is Tally { delivered, bad_addresses, complaints }
+      and delivered == was.delivered + batch.delivered
+      and bad_addresses == was.bad_addresses
+      and complaints == was.complaints
+  }
+
   if @batches.get(id) is some(known) {
     if known != batch { fail Refusal.batch_differs }
     return false
@@ -89,6 +122,15 @@ spec fn Ledger.reactions_of(self, batch: Batch, mailbox: Digest) -> Reactions {
   @mailboxes.row(batch.key_of(mailbox))?.reactions else Reactions {}
 }
 
+// A reaction is never too late.
+spec fn Ledger.takes_reaction(self, id: Text, reaction: Reaction, now: Moment) -> Bool {
+  batch = @batches.row(id) else return false
+  match reaction {
+    :bad_address => true
+    :complaint(at) | :retraction(at) => batch.sent_at - 5m <= at <= now + 5m
+  }
+}
+
 // Returns whether the reaction changed a count.
 pub fn Ledger.add_reaction(
   edit self,
@@ -97,6 +139,16 @@ pub fn Ledger.add_reaction(
   reaction: Reaction,
   stamp: Stamp,
 ) -> Bool {
+  // Every valid reaction is accepted, and one that's refused changes nothing.
+  claim succeeds == (old self).takes_reaction(id, reaction, stamp.now)
+  claim if fails { identical(self, old self) }
+
+  // It says whether a count moved, and only those of the batch's sender and day can.
+  claim if succeeds and @batches.row(id) is some(named) {
+    @days.differs_only_at(old @days, named.day())
+      and result == (@tally_of(named.day()) != (old self).tally_of(named.day()))
+  }
+
   // It reaches this mailbox's row for the batch's sender and day, and no other.
   claim if succeeds {
     @batches.row(id) is some(named)

@@ -81,6 +81,18 @@ test "reactions that can't be tied to mail are refused" {
   })
 }
 
+test "reports at the very limits are accepted, and a complaint is never too late" {
+  with_server(() => {
+    (mta, longest_id) = (reporter(), "b".repeat(200))
+    expect changed(deliver_at(mta, longest_id, "a.com", "1970-01-01T00:00:00Z", 0))
+    expect deliver_at(mta, "b2", "a.com", "1969-12-31T23:59:59Z", 0).status() == 422
+    expect changed(complain(mta, longest_id, "ann@mail.example", "1969-12-31T23:55:00Z"))
+    expect changed(retract(mta, longest_id, "ann@mail.example", "2027-03-01T09:05:00Z"))
+    expect changed(complain(mta, longest_id, "bo@mail.example", "2027-03-01T09:05:00Z"))
+    expect changed(bounce(mta, longest_id, "nobody@mail.example"))
+  })
+}
+
 test "a recipient's address is never saved or logged" {
   with_server(() => {
     (mta, since) = (reporter().with_header("idempotency-key", "k"), checkpoint())

@@ -257,17 +257,70 @@ pub fn Ledger.counts_each_mailbox_once(self, before: Ledger) -> Bool {
     )
 }
 
-// The trail only grows, and the counts move by just what its new events say.
+// The trail only grows, by one report at a time. That report moves the counts of its own sender and
+// days by just what it says, and nothing else moves a count.
+//
+// An event's sender is only in its key, which `totals_match` doesn't see. So a route that took many
+// reports in one change would need that in the row too, and a rule on sums in place of this one.
 pub fn Ledger.explains_each_count(self, before: Ledger) -> Bool {
   @events.all_old_rows(before.events, _ => false)
-    and @days.total_change(before.days, tally => tally.delivered)
-      == @events.total_change(before.events, event => event.count_of(:deliveries))
-    and @days.total_change(before.days, tally => tally.bad_addresses)
-      == @events.total_change(before.events, event => event.count_of(:bad_address))
-    and @days.total_change(before.days, tally => tally.complaints) == @events.total_change(
-      before.events,
-      event => event.count_of(:complaint) - event.count_of(:retraction),
-    )
+    and @events.total_change(before.events, _ => 1) <= 1
+    and @events.all_changes(before.events, ((sender, heard_on, _), _, added) => {
+      added is some(event)
+        and @names_its_batch(sender, event)
+        and @day_follows(before, sender, event)
+        and @sums_follow(before, sender, heard_on, event)
+        and @week_follows(before, sender, heard_on, event)
+    })
+    and @days.all_changes(before.days, (key, _, _) => {
+      @has_new_event(before, (sender, _, sent_on) => key == (sender, sent_on))
+    })
+    and @reported.all_changes(before.reported, (key, _, _) => {
+      @has_new_event(before, (sender, heard_on, sent_on) => key == (sender, heard_on, sent_on))
+    })
+    and @weeks.all_changes(before.weeks, (key, _, _) => {
+      @has_new_event(before, (sender, _, sent_on) => key == (sender, sent_on.monday()))
+    })
+}
+
+// `matches` is given an event's sender, the day that it was heard, and the day of sending.
+fn Ledger.has_new_event(self, before: Ledger, matches: fn(Text, Date, Date) -> Bool) -> Bool {
+  not @events.all_changes(before.events, ((sender, heard_on, _), _, added) => {
+    not (added is some(event) and matches(sender, heard_on, event.sent_on))
+  })
+}
+
+fn Ledger.names_its_batch(self, sender: Text, event: Event) -> Bool {
+  batch = @batches.get(event.batch) else return false
+  batch.day() == (sender, event.sent_on)
+}
+
+fn Ledger.day_follows(self, before: Ledger, sender: Text, event: Event) -> Bool {
+  was = before.days.get((sender, event.sent_on)) else Tally {}
+  now = @days.get((sender, event.sent_on)) else return false
+  now.delivered - was.delivered == event.count_of(:deliveries)
+    and now.bad_addresses - was.bad_addresses == event.count_of(:bad_address)
+    and now.complaints - was.complaints == event.count_of(:complaint) - event.count_of(:retraction)
+}
+
+fn Ledger.sums_follow(self, before: Ledger, sender: Text, heard_on: Date, event: Event) -> Bool {
+  was = before.reported.get((sender, heard_on, event.sent_on)) else Reported {}
+  now = @reported.get((sender, heard_on, event.sent_on)) else return false
+  now.delivered - was.delivered == event.count_of(:deliveries)
+    and now.bad_addresses - was.bad_addresses == event.count_of(:bad_address)
+    and now.complaints - was.complaints == event.count_of(:complaint)
+    and now.retractions - was.retractions == event.count_of(:retraction)
+}
+
+fn Ledger.week_follows(self, before: Ledger, sender: Text, heard_on: Date, event: Event) -> Bool {
+  key = (sender, event.sent_on.monday())
+  now = @weeks.get(key) else return false
+  now.follows(before.weeks.get(key), event, heard_on)
+}
+
+// A report is never filed under a day that's over, which would rewrite that day's history.
+pub fn Ledger.keeps_the_past(self, before: Ledger, today: Date) -> Bool {
+  @events.all_changes(before.events, ((_, heard_on, _), _, _) => heard_on >= today)
 }
 
 // Once a sender can see a week's figure for complaints, it never moves.

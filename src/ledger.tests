@@ -59,6 +59,85 @@ test "an event is never lost or left out" {
   })
 }
 
+fn hear_from_bo(edit ledger: Ledger) {
+  _ = ledger.add_reaction("sale", digest("bo"), :complaint(Moment.epoch()), stamp("3"))
+}
+
+test "an event can't be filed under another sender, day of sending, day heard or batch" {
+  (day, next) = (sale().sent_on(), time.date(Moment.epoch() + 24h))
+  (sender, heard_on, sent_on, batch) = each(
+    ("shop.example", day, day, "sale"),
+    ("other.example", day, day, "sale"),
+    ("shop.example", next, day, "sale"),
+    ("shop.example", day, next, "sale"),
+    ("shop.example", day, day, "no such batch"),
+  )
+
+  is_right = sender == "shop.example" and heard_on == day and sent_on == day and batch == "sale"
+  expect is_right == is_allowed(it => {
+    hear_from_bo(edit it)
+    event = it.events.get(("shop.example", day, "3")) else panic("Bo's complaint has a trace")
+    it.events.remove(("shop.example", day, "3"))
+    it.events.insert((sender, heard_on, "3"), Event { ..event, sent_on, batch })
+  })
+}
+
+test "one complaint can't leave two events" {
+  expect not is_allowed(it => {
+    hear_from_bo(edit it)
+    event = it.events.get(("shop.example", sale().sent_on(), "3")) else panic("it has a trace")
+    it.events.insert(("shop.example", sale().sent_on(), "4"), event)
+  })
+}
+
+test "the sums behind a history move by just what the event says, and never without one" {
+  key = ("shop.example", sale().sent_on(), sale().sent_on())
+  right = Reported { delivered: 9, complaints: 2 }
+  sums = each(
+    right,
+    Reported { ..right, delivered: 10 },
+    Reported { ..right, bad_addresses: 1 },
+    Reported { ..right, complaints: 1 },
+    Reported { ..right, retractions: 1 },
+  )
+
+  expect (sums == right) == is_allowed(it => {
+    hear_from_bo(edit it)
+    it.reported.put(key, sums)
+  })
+
+  expect not is_allowed(it => it.reported.remove(key))
+  expect not is_allowed(it => {
+    hear_from_bo(edit it)
+    it.reported.put(("other.example", key.1, key.2), right)
+  })
+}
+
+test "a week moves by just what the event says, and never without one" {
+  (day, kind) = (sale().sent_on(), each(Kind.all))
+  key = ("shop.example", day.monday())
+  at = Moment.epoch()
+  extra = Event { kind, count: 1, batch: "sale", sent_on: day, reported_at: at, reported_by: "mta" }
+  expect not is_allowed(it => { _ = it.weeks.update(key, week => week.add(extra, day)) })
+  expect not is_allowed(it => {
+    hear_from_bo(edit it)
+    _ = it.weeks.update(key, week => week.add(extra, day))
+  })
+
+  expect not is_allowed(it => {
+    hear_from_bo(edit it)
+    it.weeks.put(("other.example", key.1), Week.open(key.1, day))
+  })
+}
+
+test "a report can't be filed under a day that's over" {
+  before = Ledger()
+  var after = copy before
+  _ = after.add_batch("sale", sale(), stamp("1"))
+  expect after.keeps_the_past(before, time.date(Moment.epoch()))
+  expect not after.keeps_the_past(before, time.date(Moment.epoch() + 24h))
+}
+
 test "a week that has been shown can't be removed, to be blurred afresh" {
   var before = Ledger()
   _ = before.add_batch("sale", sale(), stamp("1"))

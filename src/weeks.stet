@@ -47,6 +47,18 @@ pub fn Week.add(edit self, event: Event, heard_on: Date) {
   }
 }
 
+// Whether this is the week that `event` should leave, for the ledger's rules. It doesn't call
+// `add`, since that's what it checks. A week is never blurred afresh, or kept open for longer.
+pub fn Week.follows(self, before: Week?, event: Event, heard_on: Date) -> Bool {
+  was = before else Week { blur: @blur, closes_on: @closes_on }
+  complaints = event.count_of(:complaint) - event.count_of(:retraction)
+  @blur == was.blur
+    and @closes_on == was.closes_on
+    and @delivered - was.delivered == event.count_of(:deliveries)
+    and @bad_addresses - was.bad_addresses == event.count_of(:bad_address)
+    and @complaints - was.complaints == if heard_on < @closes_on { complaints } else { 0 }
+}
+
 // Rounded down to a ten, with anything under 20 as 0, so that the blur alone seldom accuses a clean
 // sender. It's none until the day after the week closes, by when no report is still being saved.
 pub fn Week.approximate_complaints(self, today: Date) -> Int? {

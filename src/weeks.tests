@@ -2,13 +2,12 @@ import ./events { Kind }
 
 fn march(day: Int) -> Date { Date.of(2027, 3, day) else panic("that's a date") }
 
-fn hear(edit week: Week, kind: Kind, heard_on: Date) {
-  at = heard_on.start_of_day()
-  week.add(
-    Event { kind, count: 1, batch: "b", sent_on: march(1), reported_at: at, reported_by: "mta" },
-    heard_on,
-  )
+fn event(kind: Kind) -> Event {
+  at = march(1).start_of_day()
+  Event { kind, count: 1, batch: "b", sent_on: march(1), reported_at: at, reported_by: "mta" }
 }
+
+fn hear(edit week: Week, kind: Kind, heard_on: Date) { week.add(event(kind), heard_on) }
 
 expect Week.open(march(1), march(1)).closes_on == march(15)
 expect Week.open(march(1), march(20)).closes_on == march(28)
@@ -26,6 +25,15 @@ test "complaints and retractions count until the week closes, and bad addresses 
   hear(edit week, each(:complaint, :retraction), march(15))
   hear(edit week, :bad_address, march(15))
   expect week.complaints == 1 and week.bad_addresses == 1
+}
+
+test "the rules don't let a week be blurred afresh, kept open, or counted once it has closed" {
+  was = Week { complaints: 3, blur: 2, closes_on: march(15) }
+  (counted, complaint) = (Week { ..was, complaints: 4 }, event(:complaint))
+  expect counted.follows(was, complaint, march(14)) and was.follows(was, complaint, march(15))
+  expect not counted.follows(was, complaint, march(15))
+  wrong = each(Week { ..counted, blur: 0 }, Week { ..counted, closes_on: march(16) })
+  expect not wrong.follows(was, complaint, march(14))
 }
 
 // The shares are 1/7 for 0, and 3/4 as much for each step. The margin is over 7 standard

@@ -27,10 +27,25 @@ pub Domain is FromText {
 
 pub Domain is Equal
 
-// This domain, then its parent, and so on. A top-level domain is nobody's parent.
+// The name without its first label. A top-level domain is nobody's parent.
+pub spec fn parent_of(name: Str) -> Str? {
+  claim if result is some(parent) { parent.size < name.size }
+
+  dot = try name.bytes.find('.')
+  if name.bytes[dot + 1..].has('.') { name[dot + 1..] } else { none }
+}
+
+// This domain, then its parent, and so on.
 pub fn Domain.lineage(self) -> List<Domain> {
+  claim result.size > 0 and result[0] == self
+  claim every i in 1..result.size { parent_of(result[i - 1].name) == result[i].name }
+  claim parent_of(result[result.size - 1].name) is none
+
   var lineage: List<Domain> = [self], rest: Str = @name
   while rest.cut('.').1 is some(parent) and parent.contains(".") {
+    invariant lineage.size > 0 and lineage[0] == self and lineage[lineage.size - 1].name == rest
+    invariant every i in 1..lineage.size { parent_of(lineage[i - 1].name) == lineage[i].name }
+
     lineage.push(Domain { name: parent })
     rest = parent
   }

@@ -89,11 +89,11 @@ pub fn weigh(days: [Evidence]) -> Record {
   Record { volume, harm }
 }
 
-spec fn defined_volume(day: Evidence) -> Int {
+pub spec fn defined_volume(day: Evidence) -> Int {
   if day.age < 4 { 0 } else { weight(day.age) * day.tally.delivered }
 }
 
-spec fn defined_harm(day: Evidence) -> Int {
+pub spec fn defined_harm(day: Evidence) -> Int {
   weight(day.age) * (20 * day.tally.complaints + day.tally.bad_addresses)
 }
 
@@ -105,6 +105,10 @@ fn Record.borrowed(self) -> i128 { max(volume_to_earn - @volume, 0) }
 // Until a sender has earned its own record, the deliveries that it lacks are made up with ones
 // that have the `inherited` risk. A risk stops at a complaint for every message.
 pub fn risk(record: Record, inherited: Risk) -> Risk {
+  spec lacking = max(1_000_000_000 - record.volume, 0)
+  claim result
+    == min((record.harm * 50_000 + lacking * inherited) / (record.volume + lacking), 1_000_000)
+
   own = record.harm * (million / bad_addresses_per_complaint)
   blended = (own + record.borrowed() * inherited) / (record.volume + record.borrowed())
   Int(min(blended, million))
@@ -122,7 +126,7 @@ pub fn lineage_risk(lineage: [Record]) -> Risk {
   so_far
 }
 
-spec fn defined_risk(lineage: [Record]) -> Risk {
+pub spec fn defined_risk(lineage: [Record]) -> Risk {
   if lineage.size == 0 { stranger_risk } else { risk(lineage[0], defined_risk(lineage[1..])) }
 }
 

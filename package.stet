@@ -7,7 +7,9 @@ limits src/main.stet
   // `including` lets an operator link a subfolder to another disk, which they name in MORE_DATA.
   may edit ($DATA or data) including $MORE_DATA
   // Standings and evidence are for analysts, and only reporters change the ledger.
-  only src/analysis, src/history may use src/standings.stet
+  only src/analysis, src/fairness, src/history may use src/standings.stet
   only src/analysis may use src/history.stet
-  only src/reports may use src/ledger.Ledger.add_batch, src/ledger.Ledger.add_reaction
+  only src/fairness, src/reports may use src/ledger.Ledger.add_batch, src/ledger.Ledger.add_reaction
+  // This is only there to be proved.
+  nobody may use src/fairness.stet
   only src/access may use http.SignedIn.admit, http.Anyone.admit

@@ -143,18 +143,23 @@ pub fn Ledger.add_reaction(
   claim succeeds == (old self).takes_reaction(id, reaction, stamp.now)
   claim if fails { identical(self, old self) }
 
-  // It says whether a count moved, and only those of the batch's sender and day can.
-  claim if succeeds and @batches.row(id) is some(named) {
-    @days.differs_only_at(old @days, named.day())
-      and result == (@tally_of(named.day()) != (old self).tally_of(named.day()))
-  }
-
   // It reaches this mailbox's row for the batch's sender and day, and no other.
   claim if succeeds {
     @batches.row(id) is some(named)
       and @mailboxes.differs_only_at(old @mailboxes, named.key_of(mailbox))
       and @reactions_of(named, mailbox)
         == (old self).reactions_of(named, mailbox).and_then(reaction)
+  }
+
+  // That day's counts move with that row, no other day's do, and the result says whether they did.
+  claim if succeeds and @batches.row(id) is some(named) {
+    (was, now) = ((old self).tally_of(named.day()), @tally_of(named.day()))
+    (had, has) = ((old self).reactions_of(named, mailbox), @reactions_of(named, mailbox))
+    @days.differs_only_at(old @days, named.day())
+      and now.delivered == was.delivered
+      and now.complaints - was.complaints == has.complaints() - had.complaints()
+      and now.bad_addresses - was.bad_addresses == has.bad_addresses() - had.bad_addresses()
+      and result == (now != was)
   }
 
   batch = @batch(id)

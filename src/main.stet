@@ -11,6 +11,7 @@ import server/saved_state_disk
 import ./access { Identity }
 import ./analysis
 import ./api_keys
+import ./fairness
 import ./reports
 import ./state { database }
 import ./totals

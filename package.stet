@@ -9,7 +9,7 @@ limits src/main.stet
   // Standings and evidence are for analysts, and only reporters change the ledger.
   only src/analysis, src/fairness, src/history may use src/standings.stet
   only src/analysis may use src/history.stet
-  only src/fairness, src/reports may use src/ledger.Ledger.add_batch, src/ledger.Ledger.add_reaction
-  // This is only there to be proved.
-  nobody may use src/fairness.stet
+  only src/fairness, src/privacy, src/reports may use src/ledger.Ledger.add_batch, src/ledger.Ledger.add_reaction
+  // These are only there to be proved.
+  nobody may use src/fairness.stet, src/privacy.stet
   only src/access may use http.SignedIn.admit, http.Anyone.admit

@@ -24,6 +24,8 @@ fn Batch.day(self) -> SendingDay {
   (@sender.name, @sent_on())
 }
 
+pub spec fn Batch.week(self) -> (Text, Date) { (@sender.name, time.date(@sent_at).monday()) }
+
 fn Batch.key_of(self, mailbox: Digest) -> (Text, Date, Digest) {
   claim result == (@sender.name, time.date(@sent_at), mailbox)
 
@@ -87,10 +89,12 @@ pub fn Ledger.add_batch(edit self, id: BatchId, batch: Batch, stamp: Stamp) -> B
 
   claim if fails or not result { identical(self, old self) }
 
-  // A new one lists its sender, and adds to the deliveries of its own sender and day alone.
+  // A new one lists its sender, opens its week, and adds to the deliveries of its own sender and
+  // day alone.
   spec was = (old self).tally_of(batch.day())
   claim if succeeds and result {
     @senders.row(batch.sender.name)?.domain == batch.sender
+      and @weeks.row(batch.week()) is not none
       and @days.differs_only_at(old @days, batch.day())
       and @tally_of(batch.day()) is Tally { delivered, bad_addresses, complaints }
       and delivered == was.delivered + batch.delivered
@@ -120,6 +124,10 @@ pub fn Ledger.batch(self, id: Str) -> Batch { @batches.get(id) else fail Refusal
 
 spec fn Ledger.reactions_of(self, batch: Batch, mailbox: Digest) -> Reactions {
   @mailboxes.row(batch.key_of(mailbox))?.reactions else Reactions {}
+}
+
+pub spec fn Ledger.last_heard(self, batch: Batch, mailbox: Digest) -> Date? {
+  @mailboxes.row(batch.key_of(mailbox))?.heard_on
 }
 
 // A reaction is never too late.
@@ -160,6 +168,22 @@ pub fn Ledger.add_reaction(
       and now.complaints - was.complaints == has.complaints() - had.complaints()
       and now.bad_addresses - was.bad_addresses == has.bad_addresses() - had.bad_addresses()
       and result == (now != was)
+  }
+
+  // So do those of that day's week.
+  claim if succeeds and @batches.row(id) is some(named) {
+    (had, has) = ((old self).reactions_of(named, mailbox), @reactions_of(named, mailbox))
+    today = time.date(stamp.now)
+    @weeks.differs_only_at(old @weeks, named.week())
+      and if (old @weeks).row(named.week()) is some(was) {
+        @weeks.row(named.week()) is some(now)
+          and now.is_moved_from(
+            was,
+            has.complaints() - had.complaints(),
+            has.bad_addresses() - had.bad_addresses(),
+            heard_on: max(today, (old self).last_heard(named, mailbox) else today),
+          )
+      }
   }
 
   batch = @batch(id)

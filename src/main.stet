@@ -12,6 +12,7 @@ import ./access { Identity }
 import ./analysis
 import ./api_keys
 import ./fairness
+import ./privacy
 import ./reports
 import ./state { database }
 import ./totals

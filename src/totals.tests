@@ -20,6 +20,27 @@ test "a sender sees its own weeks, and not its parent's or its subdomain's" {
   })
 }
 
+test "weeks come newest first, in pages" {
+  with_server(() => {
+    (mta, shop) = (reporter(), sender("shop.example"))
+    mondays = ["2027-03-01", "2027-02-22", "2026-12-28", "1970-01-05"]
+    for monday in mondays.reversed() { _ = deliver(mta, monday, "shop.example", monday, 1) }
+
+    limit = each(1, 2, 3, 4, 5)
+    var seen = List<Text>(), cursor = each("", "not a cursor")
+    loop {
+      page = shop.get("/totals?limit={limit}&cursor={cursor.percent_encode()}")
+      expect page.int_at("items.size") == min(limit, 4 - seen.size)
+      for i in 0..page.int_at("items.size") { seen.push(page.text_at("items.{i}.week_of")) }
+      expect (page.json_at("next") == "null") == (seen.size == 4)
+      if seen.size == 4 { break }
+      cursor = page.text_at("next")
+    }
+
+    expect seen.join(" ") == mondays.join(" ")
+  })
+}
+
 test "a week's complaints are hidden until it has closed, and then the figure never moves" {
   with_server(() => {
     (mta, shop) = (reporter(), sender("shop.example"))

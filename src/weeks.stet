@@ -59,14 +59,36 @@ pub fn Week.follows(self, before: Week?, event: Event, heard_on: Date) -> Bool {
     and @complaints - was.complaints == if heard_on < @closes_on { complaints } else { 0 }
 }
 
+// Whether this is `was`, once the counts of one of its days have moved by this much.
+pub spec fn Week.is_moved_from(
+  self,
+  was: Week,
+  complaints: Int,
+  bad_addresses: Int,
+  heard_on: Date,
+) -> Bool {
+  @blur == was.blur
+    and @closes_on == was.closes_on
+    and @delivered == was.delivered
+    and @bad_addresses == was.bad_addresses + bad_addresses
+    and @complaints == was.complaints + if heard_on < @closes_on { complaints } else { 0 }
+}
+
 // Rounded down to a ten, with anything under 20 as 0, so that the blur alone seldom accuses a clean
 // sender. It's none until the day after the week closes, by when no report is still being saved.
 pub fn Week.approximate_complaints(self, today: Date) -> Int? {
   claim (result is none) == (today <= @closes_on)
+  claim result == @figure(today)
 
   if today <= @closes_on { return none }
   blurred = @complaints + @blur
   if blurred < 20 { 0 } else { blurred / 10 * 10 }
+}
+
+pub spec fn Week.figure(self, today: Date) -> Int? {
+  if today <= @closes_on { return none }
+  blurred = @complaints + @blur
+  if blurred < 20 { 0 } else { blurred - blurred % 10 }
 }
 
 // Whatever figure a sender sees, it could have seen the same with any other number of complaints.

@@ -1,10 +1,10 @@
 import server/access_test { Customer }
 import server/request_search
-import server/scenarios { anonymous, day, move_clock }
+import server/scenarios { Reply, TestClient, anonymous, day, move_clock }
 import server/two_worlds
 import ./scenes {
-  admin, analyst, bounce, complain, deliver, holder_of, issue_key, issue_sender_key, reporter,
-  retract, sender, with_server,
+  admin, analyst, bounce, changed, complain, deliver, holder_of, issue_key, issue_sender_key,
+  reporter, retract, sender, with_server,
 }
 
 with scenarios
@@ -65,6 +65,61 @@ test "a sender can't see a complaint arrive" {
       outsiders: [shop, anonymous()],
       () => complain(mta, "to ann", "ann@mail.example"),
     )
+  })
+}
+
+// Returns the last reply.
+fn outcry(mta: TestClient, batch: Str, crowd: Str, size: Int) -> Reply {
+  for n in 1..size {
+    expect changed(complain(mta, batch, "{crowd}{n}@mail.example"))
+  }
+
+  complain(mta, batch, "{crowd}0@mail.example")
+}
+
+// The sender's own accounts complain too, so that its week shows a figure. Each crowd is ten
+// strong, so the rounding can't hide it if one counts and the other doesn't.
+test "nor can a sender tell who complained, once its week shows a figure" {
+  set_time_limit(5m)
+  two_worlds.run(with_server, worlds => {
+    (mta, shop) = (reporter(), sender("shop.example"))
+    _ = deliver(mta, "to its own accounts", "shop.example", "2027-02-22", 100)
+    _ = deliver(mta, "to the anns", "shop.example", "2027-02-22", 10)
+    _ = deliver(mta, "to the bos", "shop.example", "2027-02-28", 10)
+    _ = outcry(mta, "to its own accounts", "own", 60)
+    _ = worlds.secretly_either(
+      owner: analyst(),
+      outsiders: [shop, anonymous()],
+      () => outcry(mta, "to the anns", "ann", 10),
+      () => outcry(mta, "to the bos", "bo", 10),
+    )
+
+    move_clock(day * 9)
+    expect shop.get("/totals").int_at("items.0.approximate_complaints") >= 20
+  })
+}
+
+test "a sender can't tell what other senders did, even its parent and its subdomain" {
+  set_time_limit(5m)
+  two_worlds.run(with_server, worlds => {
+    (mta, shop) = (reporter(), sender("news.shop.example"))
+    for date in ["2027-02-15", "2027-02-22"] {
+      _ = deliver(mta, date, "news.shop.example", date, 99)
+    }
+
+    _ = outcry(mta, "2027-02-22", "reader", 60)
+    _ = worlds.secretly(owner: analyst(), outsiders: [shop, anonymous()], () => {
+      for other in ["shop.example", "a.news.shop.example", "news.shop.example.net"] {
+        _ = deliver(mta, other, other, "2027-02-22", 5000)
+        _ = outcry(mta, other, "reader", 30)
+      }
+
+      bounce(mta, "shop.example", "nobody@mail.example")
+    })
+
+    move_clock(day * 9)
+    expect shop.get("/totals").int_at("items.0.approximate_complaints") >= 20
+    worlds.also_get(["/totals?limit=1"])
   })
 }
 

@@ -126,6 +126,10 @@ spec fn Ledger.reactions_of(self, batch: Batch, mailbox: Digest) -> Reactions {
   @mailboxes.row(batch.key_of(mailbox))?.reactions else Reactions {}
 }
 
+pub spec fn Ledger.complaints_from(self, mailbox: Digest, sender: Text, sent_on: Date) -> Int {
+  (@mailboxes.row((sender, sent_on, mailbox))?.reactions else Reactions {}).complaints()
+}
+
 pub spec fn Ledger.last_heard(self, batch: Batch, mailbox: Digest) -> Date? {
   @mailboxes.row(batch.key_of(mailbox))?.heard_on
 }

@@ -94,6 +94,60 @@ pub fn no_reply_says_who_complained(
   proof_only(not is_comparable or has_same_weeks(after_a, after_b) and is_same)
 }
 
+// A week's count is its mailboxes' shares, of up to seven each, as they stood when it closed.
+pub fn a_reaction_moves_only_its_mailboxs_share(
+  ledger: Ledger,
+  report: Report,
+  other: Digest,
+) -> ProofOnly<Bool> fails nothing {
+  claim result
+
+  key = week_named(ledger, report) else return proof_only(true)
+  was = ledger.weeks.get(key) else return proof_only(true)
+  after = hear(ledger, report).0
+  now = after.weeks.get(key) else return proof_only(false)
+  batch = ledger.batches.get(report.id) else return proof_only(false)
+  spec sent_on = time.date(batch.sent_at)
+  spec weekday = time.days_between(key.1, sent_on)
+  proof time.epoch_day_round_trip(sent_on)
+  prove 0 <= weekday < 7 and key.1.plus_days(weekday) == sent_on
+  prove every n in 0..7 { n == weekday or key.1.plus_days(n) != sent_on } by {
+    time.date_round_trip_from_day(time.epoch_day(key.1) + n)
+  }
+
+  proof sum_differs_at(
+    range_list(0, 7),
+    weekday,
+    n => share_of_day(after, report.mailbox, key, n),
+    n => share_of_day(ledger, report.mailbox, key, n),
+  )
+  proof if other != report.mailbox {
+    sum_same(
+      range_list(0, 7),
+      n => share_of_day(after, other, key, n),
+      n => share_of_day(ledger, other, key, n),
+    )
+  }
+
+  spec gained = share(after, report.mailbox, key) - share(ledger, report.mailbox, key)
+  spec counted = if was.is_open(time.date(report.stamp.now)) { gained } else { 0 }
+  proof_only(
+    (is_clock_set_back(ledger, report) or now.count() - was.count() == counted)
+      and (other == report.mailbox or share(after, other, key) == share(ledger, other, key)),
+  )
+}
+
+spec fn share(ledger: Ledger, mailbox: Digest, week: (Text, Date)) -> Int {
+  claim 0 <= result <= 7
+
+  range_list(0, 7).sum(n => share_of_day(ledger, mailbox, week, n))
+}
+
+// `n` counts from Monday.
+spec fn share_of_day(ledger: Ledger, mailbox: Digest, week: (Text, Date), n: Int) -> Int {
+  if week.1.plus_days(n) is some(day) { ledger.complaints_from(mailbox, week.0, day) } else { 0 }
+}
+
 // Returns the ledger that the report would leave, and whether it changed a count.
 fn hear(ledger: Ledger, report: Report) -> (Ledger, Bool) fails nothing {
   Report { id, mailbox, reaction, stamp } = report

@@ -1,5 +1,9 @@
+import time
 import server/scenarios { day, kill, move_clock, start }
-import ./scenes { bounce, complain, deliver, reporter, retract, sender, with_server }
+import ./scenes {
+  bounce, complain, deliver, deliver_at, reporter, retract, sender, with_server,
+  with_unblurred_server,
+}
 
 with scenarios
 
@@ -61,5 +65,41 @@ test "a week's complaints are hidden until it has closed, and then the figure ne
     expect shop.get("/totals").body == shown.body
     for n in 150..200 { _ = complain(mta, "b1", "{n}@mail.example") }
     expect shop.get("/totals").body == shown.body
+  })
+}
+
+test "one mailbox adds seven to a week at most, however often it complains" {
+  (others, figure) = each((12, 0), (13, 20))
+  with_unblurred_server(() => {
+    mta = reporter()
+    for n in 22..=28 {
+      for batch in ["{n} morning", "{n} evening"] {
+        _ = deliver(mta, batch, "shop.example", "2027-02-{n}", 100)
+        _ = complain(mta, batch, "ann@mail.example", "2027-03-01T08:00:00Z")
+        _ = retract(mta, batch, "ann@mail.example", "2027-03-01T08:01:00Z")
+        _ = complain(mta, batch, "Ann+{n}@mail.example", "2027-03-01T08:02:00Z")
+      }
+    }
+
+    for n in 0..others { _ = complain(mta, "22 morning", "{n}@mail.example") }
+    move_clock(day * 9)
+    expect sender("shop.example").get("/totals").int_at("items.0.approximate_complaints") == figure
+  })
+}
+
+// A count of 20 shows as 0 three times in seven, so this fails by chance once in a billion runs.
+test "weeks with the same complaints don't all show the same figure" {
+  with_server(() => {
+    mta = reporter()
+    for week in 0..40 {
+      sent_at = time.format(Moment.epoch() + day * 7 * week)
+      _ = deliver_at(mta, "{week}", "shop.example", sent_at, 100)
+      for n in 0..20 { _ = complain(mta, "{week}", "{n}@mail.example") }
+    }
+
+    move_clock(day * 9)
+    totals = sender("shop.example").get("/totals")
+    figures = List.filled_by(40, i => totals.int_at("items.{i}.approximate_complaints"))
+    expect figures.has(0) and figures.any(it => it >= 20)
   })
 }

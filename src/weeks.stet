@@ -25,13 +25,24 @@ const days_open = 7
 
 // The week that starts on `monday`, when its first batch is reported.
 pub fn Week.open(monday: Date, today: Date) -> Week {
+  claim run_length.calls.size == 2
+    and run_length.calls[0].result is some(up)
+    and run_length.calls[1].result is some(down)
+    and result.blur == up - down
+
   last_day = max(shifted(monday, 6), today)
   Week { blur: run_length() - run_length(), closes_on: shifted(last_day, days_open + 1) }
 }
 
 // The difference of two of these can be any whole number, and is 3/4 as likely with each step away
-// from 0. So one complaint changes the odds of any figure by a third at most.
+// from 0. So one complaint changes the odds of any figure by a third at most. But a mailbox can add
+// one for each day of the week, which changes them by up to (4/3)^7, or 7.5 times.
 fn run_length() -> Int {
+  // It counts the rolls of a four-sided die, up to the first 0.
+  claim before Random.below(sides) { sides == 4 }
+  claim result == Random.below.calls.size - 1
+  claim every i, roll in Random.below.calls { (roll.result == 0) == (i == result) }
+
   var length = 0
   while Random.below(4) != 0 { length += 1 }
   length
@@ -91,10 +102,20 @@ pub spec fn Week.figure(self, today: Date) -> Int? {
   if blurred < 20 { 0 } else { blurred - blurred % 10 }
 }
 
-// Whatever figure a sender sees, it could have seen the same with any other number of complaints.
+pub spec fn Week.count(self) -> Int { @complaints }
+
+pub spec fn Week.is_open(self, day: Date) -> Bool { day < @closes_on }
+
+// Whatever figure a sender sees, it could have seen the same with any other number of complaints,
+// by a blur that's at most a step further from 0 for each one of difference. So with or without the
+// seven that one mailbox can add, neither blur is over 7.5 times as likely as the other.
 pub proof fn every_figure_is_deniable(week: Week, other: Week, today: Date) {
   require other.closes_on == week.closes_on
   require other.blur == week.blur + week.complaints - other.complaints
 
-  claim other.approximate_complaints(today) == week.approximate_complaints(today)
+  spec difference = (week.complaints - other.complaints).abs()
+  spec steps = (other.blur.abs() - week.blur.abs()).abs()
+  claim other.figure(today) == week.figure(today)
+  claim steps <= difference
+  claim if difference <= 7 { 10 * 4.power(steps) <= 75 * 3.power(steps) }
 }

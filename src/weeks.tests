@@ -45,3 +45,29 @@ test "the blur is spread as its comment says" {
     expect (share - F64(0.75).powi(blur.abs()) / 7.0).abs() < 0.018
   }
 }
+
+// The chance of each figure, for a week with this many complaints. A blur past 200 is too rare to
+// show in these sums.
+fn chance(figure: Int, complaints: Size) -> F64 {
+  var total = 0.0
+  for blur in -200..=200 {
+    week = Week { complaints, blur, closes_on: march(15) }
+    if week.approximate_complaints(march(16)) == figure { total += 0.75.powi(blur.abs()) / 7.0 }
+  }
+
+  total
+}
+
+test "one complaint changes the odds of a figure by up to a third, and seven by up to 7.5 times" {
+  (added, odds) = each((1, 1.333), (7, 7.492))
+  var worst = 0.0
+  for complaints in 0..50 {
+    for figure in [0, 20, 30, 40, 50, 60, 70] {
+      (without, with_them) = (chance(figure, complaints), chance(figure, complaints + added))
+      expect without > 0.0 and with_them > 0.0
+      worst = max(worst, max(without / with_them, with_them / without))
+    }
+  }
+
+  expect (worst - odds).abs() < 0.001
+}

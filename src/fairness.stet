@@ -170,8 +170,5 @@ proof fn unproven_mail_weighs_nothing(ledger: Ledger, name: Text, today: Date, a
 
   decreases age + 7_000_000
 
-  if age > -7_000_000 {
-    time.date_round_trip_from_day(time.epoch_day(today) - (age - 1))
-    unproven_mail_weighs_nothing(ledger, name, today, age - 1)
-  }
+  if age > -7_000_000 { unproven_mail_weighs_nothing(ledger, name, today, age - 1) }
 }

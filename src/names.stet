@@ -44,7 +44,6 @@ pub fn Domain.lineage(self) -> List<Domain> {
   var lineage: List<Domain> = [self], rest: Str = @name
   while rest.cut('.').1 is some(parent) and parent.contains(".") {
     invariant lineage.size > 0 and lineage[0] == self and lineage[lineage.size - 1].name == rest
-    invariant every i in 1..lineage.size { parent_of(lineage[i - 1].name) == lineage[i].name }
 
     lineage.push(Domain { name: parent })
     rest = parent

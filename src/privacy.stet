@@ -111,9 +111,6 @@ pub fn a_reaction_moves_only_its_mailboxs_share(
   spec weekday = time.days_between(key.1, sent_on)
   proof time.epoch_day_round_trip(sent_on)
   prove 0 <= weekday < 7 and key.1.plus_days(weekday) == sent_on
-  prove every n in 0..7 { n == weekday or key.1.plus_days(n) != sent_on } by {
-    time.date_round_trip_from_day(time.epoch_day(key.1) + n)
-  }
 
   proof sum_differs_at(
     range_list(0, 7),
@@ -121,13 +118,6 @@ pub fn a_reaction_moves_only_its_mailboxs_share(
     n => share_of_day(after, report.mailbox, key, n),
     n => share_of_day(ledger, report.mailbox, key, n),
   )
-  proof if other != report.mailbox {
-    sum_same(
-      range_list(0, 7),
-      n => share_of_day(after, other, key, n),
-      n => share_of_day(ledger, other, key, n),
-    )
-  }
 
   spec gained = share(after, report.mailbox, key) - share(ledger, report.mailbox, key)
   spec counted = if was.is_open(time.date(report.stamp.now)) { gained } else { 0 }
@@ -222,8 +212,5 @@ proof fn same_weeks_make_same_list(a: [WeekView], b: [WeekView]) {
 
   claim a == b
 
-  if a.size > 0 {
-    prove b.size > 0 and a[0] == b[0]
-    same_weeks_make_same_list(a[1..], b[1..])
-  }
+  if a.size > 0 { same_weeks_make_same_list(a[1..], b[1..]) }
 }

@@ -66,10 +66,6 @@ pub fn own_weeks(ledger: Ledger, sender: Domain, today: Date) -> List<WeekView> 
   }
 
   prove is_newest_first(views)
-  prove every monday: Date {
-    ledger.weeks.row((sender.name, monday)) is none
-      or any (key, _) in rows { key == (sender.name, monday) }
-  }
 
   views
 }

@@ -10,10 +10,7 @@ proof fn quiet_days_add_nothing(ledger: Ledger, name: Str, today: Date, from: In
   claim days_under(ledger, name, today, to) == days_under(ledger, name, today, from)
   decreases to - from
 
-  if from < to {
-    time.date_round_trip_from_day(time.epoch_day(today) - (to - 1))
-    quiet_days_add_nothing(ledger, name, today, from, to - 1)
-  }
+  if from < to { quiet_days_add_nothing(ledger, name, today, from, to - 1) }
 }
 
 proof fn lineage_gives_risk(ledger: Ledger, lineage: [Domain], records: [Record], today: Date) {

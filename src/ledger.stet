@@ -296,59 +296,60 @@ pub fn Ledger.counts_each_mailbox_once(self, before: Ledger) -> Bool {
 // An event's sender is only in its key, which `totals_match` doesn't see. So a route that took many
 // reports in one change would need that in the row too, and a rule on sums in place of this one.
 pub fn Ledger.explains_each_count(self, before: Ledger) -> Bool {
-  @events.all_old_rows(before.events, _ => false)
-    and @events.total_change(before.events, _ => 1) <= 1
-    and @events.all_changes(before.events, ((sender, heard_on, _), _, added) => {
-      added is some(event)
-        and @names_its_batch(sender, event)
-        and @day_follows(before, sender, event)
+  if @events.all_changes(before.events, (_, _, _) => false) {
+    return @days.all_changes(before.days, (_, _, _) => false)
+      and @reported.all_changes(before.reported, (_, _, _) => false)
+      and @weeks.all_changes(before.weeks, (_, _, _) => false)
+  }
+
+  @events.total_change(before.events, _ => 1) == 1
+    and @events.all_changes(before.events, ((sender, heard_on, _), replaced, added) => {
+      replaced is none
+        and added is some(event)
+        and @batches.get(event.batch)?.day() == (sender, event.sent_on)
+        and @days_follow(before, sender, event)
         and @sums_follow(before, sender, heard_on, event)
-        and @week_follows(before, sender, heard_on, event)
-    })
-    and @days.all_changes(before.days, (key, _, _) => {
-      @has_new_event(before, (sender, _, sent_on) => key == (sender, sent_on))
-    })
-    and @reported.all_changes(before.reported, (key, _, _) => {
-      @has_new_event(before, (sender, heard_on, sent_on) => key == (sender, heard_on, sent_on))
-    })
-    and @weeks.all_changes(before.weeks, (key, _, _) => {
-      @has_new_event(before, (sender, _, sent_on) => key == (sender, sent_on.monday()))
+        and @weeks_follow(before, sender, heard_on, event)
     })
 }
 
-// `matches` is given an event's sender, the day that it was heard, and the day of sending.
-fn Ledger.has_new_event(self, before: Ledger, matches: fn(Text, Date, Date) -> Bool) -> Bool {
-  not @events.all_changes(before.events, ((sender, heard_on, _), _, added) => {
-    not (added is some(event) and matches(sender, heard_on, event.sent_on))
+// These take the old rows from `all_changes`, since `get` would read them from the disk again.
+
+fn Ledger.days_follow(self, before: Ledger, sender: Text, event: Event) -> Bool {
+  if @days.all_changes(before.days, (_, _, _) => false) { return event.count == 0 }
+  @days.all_changes(before.days, (key, old_tally, new_tally) => {
+    was = old_tally else Tally {}
+    now = new_tally else return false
+    key == (sender, event.sent_on)
+      and now.delivered - was.delivered == event.count_of(:deliveries)
+      and now.bad_addresses - was.bad_addresses == event.count_of(:bad_address)
+      and now.complaints - was.complaints
+        == event.count_of(:complaint) - event.count_of(:retraction)
   })
 }
 
-fn Ledger.names_its_batch(self, sender: Text, event: Event) -> Bool {
-  batch = @batches.get(event.batch) else return false
-  batch.day() == (sender, event.sent_on)
-}
-
-fn Ledger.day_follows(self, before: Ledger, sender: Text, event: Event) -> Bool {
-  was = before.days.get((sender, event.sent_on)) else Tally {}
-  now = @days.get((sender, event.sent_on)) else return false
-  now.delivered - was.delivered == event.count_of(:deliveries)
-    and now.bad_addresses - was.bad_addresses == event.count_of(:bad_address)
-    and now.complaints - was.complaints == event.count_of(:complaint) - event.count_of(:retraction)
-}
-
 fn Ledger.sums_follow(self, before: Ledger, sender: Text, heard_on: Date, event: Event) -> Bool {
-  was = before.reported.get((sender, heard_on, event.sent_on)) else Reported {}
-  now = @reported.get((sender, heard_on, event.sent_on)) else return false
-  now.delivered - was.delivered == event.count_of(:deliveries)
-    and now.bad_addresses - was.bad_addresses == event.count_of(:bad_address)
-    and now.complaints - was.complaints == event.count_of(:complaint)
-    and now.retractions - was.retractions == event.count_of(:retraction)
+  if @reported.all_changes(before.reported, (_, _, _) => false) { return event.count == 0 }
+  @reported.all_changes(before.reported, (key, old_sums, new_sums) => {
+    was = old_sums else Reported {}
+    now = new_sums else return false
+    key == (sender, heard_on, event.sent_on)
+      and now.delivered - was.delivered == event.count_of(:deliveries)
+      and now.bad_addresses - was.bad_addresses == event.count_of(:bad_address)
+      and now.complaints - was.complaints == event.count_of(:complaint)
+      and now.retractions - was.retractions == event.count_of(:retraction)
+  })
 }
 
-fn Ledger.week_follows(self, before: Ledger, sender: Text, heard_on: Date, event: Event) -> Bool {
-  key = (sender, event.sent_on.monday())
-  now = @weeks.get(key) else return false
-  now.follows(before.weeks.get(key), event, heard_on)
+fn Ledger.weeks_follow(self, before: Ledger, sender: Text, heard_on: Date, event: Event) -> Bool {
+  its_week = (sender, event.sent_on.monday())
+  if @weeks.all_changes(before.weeks, (_, _, _) => false) {
+    return @weeks.get(its_week) is some(week) and week.follows(week, event, heard_on)
+  }
+
+  @weeks.all_changes(before.weeks, (key, old_week, new_week) => {
+    key == its_week and new_week is some(week) and week.follows(old_week, event, heard_on)
+  })
 }
 
 // A report is never filed under a day that's over, which would rewrite that day's history.

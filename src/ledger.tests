@@ -15,14 +15,25 @@ fn stamp(id: Str) -> Stamp { Stamp { id, now: Moment.epoch(), by: "mta" } }
 
 // Whether the rules allow this edit of a ledger that has a batch, and Ann's complaint about it.
 fn is_allowed(make_edit: fn(edit Ledger) fails Refusal) -> Bool {
+  holds(make_edit, (before, after) => {
+    after.counts_each_batch_once(before)
+      and after.counts_each_mailbox_once(before)
+      and after.explains_each_count(before)
+  })
+}
+
+// The same for the rule about the trail alone, where the others would refuse the edit anyway.
+fn is_explained(make_edit: fn(edit Ledger) fails Refusal) -> Bool {
+  holds(make_edit, (before, after) => after.explains_each_count(before))
+}
+
+fn holds(make_edit: fn(edit Ledger) fails Refusal, rule: fn(Ledger, Ledger) -> Bool) -> Bool {
   var before = Ledger()
   _ = before.add_batch("sale", sale(), stamp("1"))
   _ = before.add_reaction("sale", digest("ann"), :complaint(Moment.epoch()), stamp("2"))
   var after = copy before
   make_edit(edit after)
-  after.counts_each_batch_once(before)
-    and after.counts_each_mailbox_once(before)
-    and after.explains_each_count(before)
+  rule(before, after)
 }
 
 test "a count moves only with the report behind it" {
@@ -82,11 +93,34 @@ test "an event can't be filed under another sender, day of sending, day heard or
   })
 }
 
-test "one complaint can't leave two events" {
+test "one complaint can't leave two events, or rewrite an earlier one" {
+  id = each("4", "2")
   expect not is_allowed(it => {
     hear_from_bo(edit it)
     event = it.events.get(("shop.example", sale().sent_on(), "3")) else panic("it has a trace")
-    it.events.insert(("shop.example", sale().sent_on(), "4"), event)
+    it.events.put(("shop.example", sale().sent_on(), id), Event { ..event, reported_by: "mx2" })
+  })
+}
+
+test "a day moves by just what the event says, and never without one" {
+  right = Tally { delivered: 9, complaints: 2 }
+  tally = each(
+    right,
+    Tally { ..right, delivered: 10 },
+    Tally { ..right, bad_addresses: 1 },
+    Tally { ..right, complaints: 1 },
+    Tally { ..right, complaints: 3 },
+  )
+
+  expect (tally == right) == is_explained(it => {
+    hear_from_bo(edit it)
+    it.days.put(sale().day(), tally)
+  })
+
+  expect not is_explained(it => it.days.put(sale().day(), right))
+  expect not is_explained(it => {
+    hear_from_bo(edit it)
+    it.days.put(("other.example", sale().sent_on()), Tally { complaints: 1 })
   })
 }
 
@@ -98,6 +132,7 @@ test "the sums behind a history move by just what the event says, and never with
     Reported { ..right, delivered: 10 },
     Reported { ..right, bad_addresses: 1 },
     Reported { ..right, complaints: 1 },
+    Reported { ..right, complaints: 3 },
     Reported { ..right, retractions: 1 },
   )
 
@@ -109,7 +144,7 @@ test "the sums behind a history move by just what the event says, and never with
   expect not is_allowed(it => it.reported.remove(key))
   expect not is_allowed(it => {
     hear_from_bo(edit it)
-    it.reported.put(("other.example", key.1, key.2), right)
+    it.reported.put(("other.example", key.1, key.2), each(right, Reported { complaints: 1 }))
   })
 }
 
@@ -122,6 +157,13 @@ test "a week moves by just what the event says, and never without one" {
   expect not is_allowed(it => {
     hear_from_bo(edit it)
     _ = it.weeks.update(key, week => week.add(extra, day))
+  })
+
+  expect not is_allowed(it => {
+    hear_from_bo(edit it)
+    var others = Week.open(key.1, day)
+    others.add(Event { ..extra, kind: :complaint }, day)
+    it.weeks.put(("other.example", key.1), others)
   })
 
   expect not is_allowed(it => {

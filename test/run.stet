@@ -1,6 +1,6 @@
 // Runs the built server on its largest input: a domain about as deep as its length allows, with
 // mail from each of its ancestors on every day that still has weight, and a page of senders below
-// it.
+// it. Another sender has sent in every week since 1970.
 import exec
 import json { Json }
 import settings
@@ -17,6 +17,8 @@ data Receipt is Json { changed: Bool }
 data Standing is Json { score: Int }
 data History is Json { days: List<Standing> }
 data Senders is Json { items: List<Standing> }
+data Week is Json { delivered: Int }
+data Totals is Json { items: List<Week>, next: Text? }
 
 // Starts the server, and waits until it says that it's ready.
 fn start() -> exec.Child {
@@ -56,6 +58,27 @@ fn timed<E>(what: Str, f: fn() fails E) {
   began = Clock.monotonic()
   f()
   Console.print("{what}: {Clock.monotonic() - began}")
+}
+
+// Each page of totals is cut from all of the sender's weeks.
+fn read_every_week(reporter: web.Client, now: Moment) {
+  weeks = (now - Moment.epoch()).seconds() / (7 * 86_400)
+  _ = tasks.map_index(weeks, max_tasks: 32, i => {
+    deliver(reporter, "week {i}", "old.example", Moment.epoch() + 24h * 7 * i, 1)
+  })
+
+  key = `{"name":"Old","role":"sender","domain":"old.example"}`
+  sender = client(client(admin_token).post_json<Key>("/keys", key).token)
+  timed("{weeks} weeks of totals, 200 at a time", () => {
+    var delivered = 0, cursor = ""
+    loop {
+      page = sender.get_json<Totals>("/totals?limit=200&cursor={cursor}")
+      delivered += page.items.sum(week => week.delivered)
+      cursor = page.next else break
+    }
+
+    if delivered != weeks { panic("a week is missing or repeated") }
+  })
 }
 
 fn main() {
@@ -99,5 +122,6 @@ fn main() {
     if page.items.size != 200 or page.items[199].score < 90 { panic("the page is wrong") }
   })
 
+  read_every_week(reporter, now)
   if exec.stop(server, :term, 10s) is not :exited(0) { panic("the server didn't stop cleanly") }
 }

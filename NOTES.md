@@ -9,8 +9,11 @@ SPEC.md is a short brief. These are the readings that were chosen, for the owner
 2. **How much may a sender learn about complaints?** Any exact count names a recipient, since a
    sender can mail one person, or one person and its own test accounts. So a sender gets only a
    blurred, fixed figure for a whole week, and never its score. The blur makes every figure
-   deniable, but it's statistical: a sender that repeats one experiment for many weeks could grow
-   more confident. If that's too much, the figure has to go altogether.
+   deniable, but it's statistical, which falls short of the brief's "never". One complaint changes
+   the odds of a figure by up to a third. A mailbox that complains about each of the week's seven
+   days changes them by up to 7.5 times, and a sender that repeats the experiment, over weeks or
+   over several domains of its own, multiplies that each time. Counting a mailbox once a week in the
+   figure would bring 7.5 down to 4/3. To make it "never", the figure has to go altogether.
 3. **May recent mail worsen a standing?** Yes. Its complaints and bad addresses count at once, while
    its deliveries wait. So a sender whose volume jumps looks worse than it is for a few days. The
    other choice gives a spammer those days for free.
@@ -42,8 +45,8 @@ SPEC.md is a short brief. These are the readings that were chosen, for the owner
 - No recipient's address is saved, logged or shown to anyone. The store keeps its SHA-256, which
   someone who has the data folder could check a guess against.
 - A bad address counts once for each sender and day of sending, and can't be retracted.
-- Of a mailbox's latest complaint and latest retraction, the later `at` wins, and a retraction wins a
-  tie. So a recipient can complain again after retracting.
+- Of a mailbox's latest complaint and latest retraction, the later `at` wins, and a retraction wins
+  a tie. So a recipient can complain again after retracting.
 - A complaint is never too late. It gets the weight of its day of sending.
 - These get 422: a time over five minutes ahead of the server's clock, a reaction over five minutes
   before its batch was sent, mail from before 1970, and over ten billion deliveries from one sender

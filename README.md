@@ -58,26 +58,59 @@ is the last page's `next`.
   below that `poor`. A stranger scores 60.
 
 ## What's proved
-The proofs take the store's word for how its tables behave.
-- No route can make a day's complaints or bad addresses differ from what its mailboxes add up to, at
-  one each at most, or its deliveries from what its batches add up to.
+The proofs take the store's word for how its tables behave, and say nothing of a call that panics.
+
+**Of every route** (src/state.stet). These are also checked at every write.
+- A day's complaints and bad addresses never differ from what its mailboxes add up to, at one each
+  at most, or its deliveries from what its batches add up to.
+- No count moves without a new entry in the trail, under the sender and day of sending of the batch
+  that it names. That entry moves its own day, its own sums in the history and its own week by just
+  what it says, except that a closed week's complaints stay as they were.
+- Nothing in the trail is altered, lost, or filed under a day that's over.
+- A week is never blurred afresh. Its figure never changes once it can be shown, unless the clock is
+  set back.
+
+**Of taking a report** (src/ledger.stet, src/reactions.stet)
+- A report is refused only for the reasons in NOTES.md, or for an unknown batch. Any other is
+  accepted. One that's refused changes nothing, and nor does a repeated batch.
 - An accepted reaction changes only its mailbox's record for its batch's sender and day. There, a
   retraction cancels all but a later complaint, and order and repeats make no difference.
-- No route can change the counts without adding as much to the trail, or alter what's in the trail.
-- In the arithmetic of a score:
-  - Recent deliveries change nothing, and neither recent mail nor a complaint raises the score of a
-    sender or its subdomains. More clean mail never lowers the sender's own.
-  - A day's weight never grows with age.
-  - A subdomain with no evidence has its parent's risk, and one with 1,000 weighted deliveries owes
-    nothing to its parents.
-- No route can change a week's figure for complaints once it can be shown, unless the clock is set
-  back. Any figure could have come from any number of complaints, with another blur.
+
+**Of a standing** (src/standings.stet, src/fairness.stet, src/scoring.stet)
+- The risk, score and grade of a sender, alone or in the list, are the formula above, applied to
+  just its own saved days and its parents', at their true ages.
+- A batch that's too recent changes nobody's score. Only a retraction, of all reactions, can raise a
+  score, and it never lowers one. No report changes the score of a parent, a sibling or a stranger.
+- A subdomain that has sent nothing, or only recent mail with no complaints or bad addresses, has
+  its parent's risk. One with 1,000 weighted deliveries owes nothing to its parents.
+- A day's weight never grows with age, and halves every 14 days. In the formula, more clean mail
+  never lowers the sender's own score.
+
+**Of a sender's totals** (src/privacy.stet, src/weeks.stet)
+- No report about another sender changes the reply, and no complaint or retraction changes it on the
+  day that it arrives.
+- If a complaint or a retraction counts, every reply is the same whichever mailbox it came from, and
+  whichever of that week's batches it names, unless the clock has been set back. A bad address is
+  no secret, and shows at once.
+- *How many* complained does affect the figure. A reaction moves the week's count only by the change
+  in its own mailbox's share, which is from 0 to 7. The figure is that count plus a blur from fresh
+  random draws, rounded. With or without a mailbox, a blur at most seven steps away gives the same
+  figure. So one figure can change the odds that a given mailbox complained by up to 7.5 times.
+  That's a bound, and not secrecy (NOTES.md, question 2).
+
+These stop at the functions that the handlers call. They don't cover how long a reply takes.
 
 ## What's only tested
-- Finding a sender's days and parents for that arithmetic, and its history. Both are compared with a
-  plain model, through the whole server.
-- That different spellings of a mailbox or a domain are one.
-- That each role keeps to its routes, that a sender sees only its own totals, that its replies are
-  the same whichever recipient complained, and that the blur is spread as it should be.
+- That the handlers pass on the right report, caller and date, and send what they're given. That a
+  valid report never meets a panic.
+- A history and each of its causes, the evidence that a standing lists, the trail as it's served,
+  and which weeks are on a page of totals.
+- The first 14 days' weights, and that different spellings of a mailbox or a domain are one.
+- That each role keeps to its routes, and that a sender's replies through the whole server are the
+  same whoever complained and whatever other senders did.
+- That the draws spread the blur as they should, on which the 7.5 rests.
 - That accepted reports survive crashes and bad disks, and count once when they race or are retried.
-- Size: test/run.stet loads a domain 123 levels deep, with 280 days of mail at each level.
+
+src/model.tests compares the whole server with a plain model, on seven related and look-alike
+senders. test/run.stet loads the built server with a domain 123 levels deep, with 280 days of mail
+at each level, and a sender with every week since 1970.

@@ -11,7 +11,8 @@ fn digest(name: Str) -> Digest {
   Mailbox.read("{name}@mail.example")?.digest() else panic("that's an address")
 }
 
-fn stamp(id: Str) -> Stamp { Stamp { id, now: Moment.epoch(), by: "mta" } }
+// The store makes these ids, and never repeats one. A text here would be fuzzed as outside input.
+fn stamp(n: Int) -> Stamp { Stamp { id: "{n}", now: Moment.epoch(), by: "mta" } }
 
 // Whether the rules allow this edit of a ledger that has a batch, and Ann's complaint about it.
 fn is_allowed(make_edit: fn(edit Ledger) fails Refusal) -> Bool {
@@ -29,8 +30,8 @@ fn is_explained(make_edit: fn(edit Ledger) fails Refusal) -> Bool {
 
 fn holds(make_edit: fn(edit Ledger) fails Refusal, rule: fn(Ledger, Ledger) -> Bool) -> Bool {
   var before = Ledger()
-  _ = before.add_batch("sale", sale(), stamp("1"))
-  _ = before.add_reaction("sale", digest("ann"), :complaint(Moment.epoch()), stamp("2"))
+  _ = before.add_batch("sale", sale(), stamp(1))
+  _ = before.add_reaction("sale", digest("ann"), :complaint(Moment.epoch()), stamp(2))
   var after = copy before
   make_edit(edit after)
   rule(before, after)
@@ -39,7 +40,7 @@ fn holds(make_edit: fn(edit Ledger) fails Refusal, rule: fn(Ledger, Ledger) -> B
 test "a count moves only with the report behind it" {
   now = Moment.epoch()
   expect is_allowed(it => {
-    _ = it.add_reaction("sale", digest("ann"), :retraction(now), stamp("3"))
+    _ = it.add_reaction("sale", digest("ann"), :retraction(now), stamp(3))
   })
 
   wrong = each(
@@ -65,13 +66,13 @@ test "a batch is never edited, and a mailbox's row is never removed or filed und
 test "an event is never lost or left out" {
   expect not is_allowed(it => it.events.remove(("shop.example", sale().sent_on(), "2")))
   expect not is_allowed(it => {
-    _ = it.add_reaction("sale", digest("bo"), :bad_address, stamp("3"))
+    _ = it.add_reaction("sale", digest("bo"), :bad_address, stamp(3))
     it.events.remove(("shop.example", sale().sent_on(), "3"))
   })
 }
 
 fn hear_from_bo(edit ledger: Ledger) {
-  _ = ledger.add_reaction("sale", digest("bo"), :complaint(Moment.epoch()), stamp("3"))
+  _ = ledger.add_reaction("sale", digest("bo"), :complaint(Moment.epoch()), stamp(3))
 }
 
 test "an event can't be filed under another sender, day of sending, day heard or batch" {
@@ -175,14 +176,14 @@ test "a week moves by just what the event says, and never without one" {
 test "a report can't be filed under a day that's over" {
   before = Ledger()
   var after = copy before
-  _ = after.add_batch("sale", sale(), stamp("1"))
+  _ = after.add_batch("sale", sale(), stamp(1))
   expect after.keeps_the_past(before, time.date(Moment.epoch()))
   expect not after.keeps_the_past(before, time.date(Moment.epoch() + 24h))
 }
 
 test "a week that has been shown can't be removed, to be blurred afresh" {
   var before = Ledger()
-  _ = before.add_batch("sale", sale(), stamp("1"))
+  _ = before.add_batch("sale", sale(), stamp(1))
   var after = copy before
   after.weeks.remove(("shop.example", sale().sent_on().monday()))
   expect after.keeps_shown_figures(before, sale().sent_on())

@@ -99,6 +99,39 @@ test "nor can a sender tell who complained, once its week shows a figure" {
   })
 }
 
+// Reports a complaint about each day's mail to `name`, and returns the last reply.
+fn complain_daily(mta: TestClient, name: Str) -> Reply {
+  for weekday in 1..7 {
+    expect changed(complain(mta, "{name} {weekday}", "{name}@mail.example"))
+  }
+
+  complain(mta, "{name} 0", "{name}@mail.example")
+}
+
+// Its own accounts complain too, so that one more complaint could tip a total that's rounded.
+test "nor can it tell by mailing them in different weeks" {
+  set_time_limit(5m)
+  two_worlds.run(with_server, worlds => {
+    (mta, shop) = (reporter(), sender("shop.example"))
+    for (name, monday) in [("ann", 15), ("bo", 22)] {
+      for weekday in 0..7 {
+        _ = deliver(mta, "{name} {weekday}", "shop.example", "2027-02-{monday + weekday}", 17)
+      }
+
+      _ = outcry(mta, "{name} 0", "own", 16)
+    }
+
+    _ = worlds.secretly_either(
+      owner: analyst(),
+      outsiders: [shop, anonymous()],
+      () => complain_daily(mta, "ann"),
+      () => complain_daily(mta, "bo"),
+    )
+
+    move_clock(day * 9)
+  })
+}
+
 test "a sender can't tell what other senders did, even its parent and its subdomain" {
   set_time_limit(5m)
   two_worlds.run(with_server, worlds => {

@@ -42,6 +42,19 @@ pub fn a_reaction_to_anothers_mail_changes_no_reply(
   is_same_reply(ledger, hear(ledger, report).0, ask)
 }
 
+// A sender chooses whom it mails and when, so anything that shows whether or how many complained
+// can be made to show who did.
+pub fn no_complaint_or_retraction_changes_a_reply(
+  ledger: Ledger,
+  report: Report,
+  ask: Ask,
+) -> ProofOnly<Bool> fails nothing {
+  claim result
+
+  if report.reaction is :bad_address { return proof_only(true) }
+  is_same_reply(ledger, hear(ledger, report).0, ask)
+}
+
 // So a sender can't match a complaint to when a recipient read its mail.
 pub fn no_complaint_or_retraction_is_seen_to_arrive(
   ledger: Ledger,

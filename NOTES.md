@@ -6,14 +6,11 @@ SPEC.md is a short brief. These are the readings that were chosen, for the owner
 1. **Which day is "per day"?** The UTC day on which the mail was sent, and not the day of the
    complaint. A mailbox that complains about three of Monday's mailings counts once, and one
    retraction cancels that one complaint, whichever of the three it names.
-2. **How much may a sender learn about complaints?** Any exact count names a recipient, since a
-   sender can mail one person, or one person and its own test accounts. So a sender gets only a
-   blurred, fixed figure for a whole week, and never its score. The blur makes every figure
-   deniable, but it's statistical, which falls short of the brief's "never". One complaint changes
-   the odds of a figure by up to a third. A mailbox that complains about each of the week's seven
-   days changes them by up to 7.5 times, and a sender that repeats the experiment, over weeks or
-   over several domains of its own, multiplies that each time. Counting a mailbox once a week in the
-   figure would bring 7.5 down to 4/3. To make it "never", the figure has to go altogether.
+2. **Do a sender's "own totals" include complaints?** No, since the brief says that it can *never*
+   learn who complained. A sender can mail one person and its own accounts, so any count names a
+   recipient, and a blurred one does after a few tries. For the same reason it never sees its score.
+   So an honest sender can't see from here that its mail is unwanted. The other choice is a blurred
+   weekly count, and "hard to learn" in place of "never".
 3. **May recent mail worsen a standing?** Yes. Its complaints and bad addresses count at once, while
    its deliveries wait. So a sender whose volume jumps looks worse than it is for a few days. The
    other choice gives a spammer those days for free.
@@ -30,7 +27,8 @@ SPEC.md is a short brief. These are the readings that were chosen, for the owner
 1. One mailbox counts as at most one complaint against a sender for each day of sending.
 2. A retraction cancels exactly that complaint, however late, early or often either is reported.
 3. Mail that's too recent to have drawn complaints never improves a standing.
-4. A sender never learns which recipient complained, and sees no totals but its own.
+4. A sender never learns which recipient complained, so nothing that it sees depends on complaints
+   or retractions. It sees no totals but its own.
 5. A day's mail never weighs more as it gets older.
 6. A new subdomain starts from its parent's record, and once it has earned its own, the parent's no
    longer matters.
@@ -56,8 +54,4 @@ SPEC.md is a short brief. These are the readings that were chosen, for the owner
 - A history shows each day as it was known when that day ended. A late report changes the day that
   it was heard, and not the days before.
 - A sender's key covers one exact domain, and not its subdomains.
-- A sender's weeks run from Monday. A week takes complaints and retractions for seven days after its
-  Sunday, or after its first report if that's later. Its `approximate_complaints` is null until one
-  more whole day has passed. Later ones count toward the standing, but not that figure.
-- That figure is the count plus a secret blur, which is usually within 5 either way, rounded down to
-  a ten. Under 20, it's 0.
+- A sender's weeks run from Monday, and go by the day of sending. A late report updates its week.

@@ -38,7 +38,7 @@ Each is for one role. Times are RFC 3339, and dates are in UTC.
 | analyst | `GET /senders/:sender` | Its score, what it inherits, and each day's counts and weight |
 | analyst | `GET /senders/:sender/history?days=&until=` | Each day's score, and the points due to `fading`, mail `settling`, new `reports` and the `parent`. Up to 366 days, or 30 by default |
 | analyst | `GET /senders/:sender/reports/:date` | Each report that changed a count that day, and who sent it |
-| sender | `GET /totals` | Its own deliveries, bad addresses and approximate complaints, by week |
+| sender | `GET /totals` | Its own deliveries and bad addresses, by week. Nothing about complaints |
 | anyone | `GET /healthz` | Whether the server is up |
 
 A report's reply has the `sender` and day (`sent_on`) that it was tied to, and whether it `changed`
@@ -65,10 +65,8 @@ The proofs take the store's word for how its tables behave, and say nothing of a
   at most, or its deliveries from what its batches add up to.
 - No count moves without a new entry in the trail, under the sender and day of sending of the batch
   that it names. That entry moves its own day, its own sums in the history and its own week by just
-  what it says, except that a closed week's complaints stay as they were.
+  what it says, except that a complaint or a retraction moves no week.
 - Nothing in the trail is altered, lost, or filed under a day that's over.
-- A week is never blurred afresh. Its figure never changes once it can be shown, unless the clock is
-  set back.
 
 **Of taking a report** (src/ledger.stet, src/reactions.stet)
 - A report is refused only for the reasons in NOTES.md, or for an unknown batch. Any other is
@@ -86,17 +84,9 @@ The proofs take the store's word for how its tables behave, and say nothing of a
 - A day's weight never grows with age, and halves every 14 days. In the formula, more clean mail
   never lowers the sender's own score.
 
-**Of a sender's totals** (src/privacy.stet, src/weeks.stet)
-- No report about another sender changes the reply, and no complaint or retraction changes it on the
-  day that it arrives.
-- If a complaint or a retraction counts, every reply is the same whichever mailbox it came from, and
-  whichever of that week's batches it names, unless the clock has been set back. A bad address is
-  no secret, and shows at once.
-- *How many* complained does affect the figure. A reaction moves the week's count only by the change
-  in its own mailbox's share, which is from 0 to 7. The figure is that count plus a blur from fresh
-  random draws, rounded. With or without a mailbox, a blur at most seven steps away gives the same
-  figure. So one figure can change the odds that a given mailbox complained by up to 7.5 times.
-  That's a bound, and not secrecy (NOTES.md, question 2).
+**Of a sender's totals** (src/privacy.stet)
+- No complaint or retraction changes the reply, and nor does any report about another sender. A bad
+  address is no secret, and shows at once.
 
 These stop at the functions that the handlers call. They don't cover how long a reply takes.
 
@@ -108,7 +98,6 @@ These stop at the functions that the handlers call. They don't cover how long a 
 - The first 14 days' weights, and that different spellings of a mailbox or a domain are one.
 - That each role keeps to its routes, and that a sender's replies through the whole server are the
   same whoever complained and whatever other senders did.
-- That the draws spread the blur as they should, on which the 7.5 rests.
 - That accepted reports survive crashes and bad disks, and count once when they race or are retried.
 
 src/model.tests compares the whole server with a plain model, on seven related and look-alike

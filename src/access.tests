@@ -56,7 +56,7 @@ test "a sender can't tell which recipient complained" {
   })
 }
 
-test "a sender can't see a complaint arrive" {
+test "a sender can't tell whether anyone complained" {
   two_worlds.run(with_server, worlds => {
     (mta, shop) = (reporter(), sender("shop.example"))
     _ = deliver(mta, "to ann", "shop.example", "2027-03-01", 1)
@@ -65,6 +65,9 @@ test "a sender can't see a complaint arrive" {
       outsiders: [shop, anonymous()],
       () => complain(mta, "to ann", "ann@mail.example"),
     )
+
+    _ = shop.get("/totals")
+    move_clock(day * 15)
   })
 }
 
@@ -77,9 +80,7 @@ fn outcry(mta: TestClient, batch: Str, crowd: Str, size: Int) -> Reply {
   complain(mta, batch, "{crowd}0@mail.example")
 }
 
-// The sender's own accounts complain too, so that its week shows a figure. Each crowd is ten
-// strong, so the rounding can't hide it if one counts and the other doesn't.
-test "nor can a sender tell who complained, once its week shows a figure" {
+test "nor can a sender tell who complained, when whole crowds do" {
   set_time_limit(5m)
   two_worlds.run(with_server, worlds => {
     (mta, shop) = (reporter(), sender("shop.example"))
@@ -95,7 +96,7 @@ test "nor can a sender tell who complained, once its week shows a figure" {
     )
 
     move_clock(day * 9)
-    expect shop.get("/totals").int_at("items.0.approximate_complaints") >= 20
+    expect shop.get("/totals").int_at("items.0.delivered") == 120
   })
 }
 
@@ -151,7 +152,7 @@ test "a sender can't tell what other senders did, even its parent and its subdom
     })
 
     move_clock(day * 9)
-    expect shop.get("/totals").int_at("items.0.approximate_complaints") >= 20
+    expect shop.get("/totals").int_at("items.0.delivered") == 99
     worlds.also_get(["/totals?limit=1"])
   })
 }

@@ -126,14 +126,6 @@ spec fn Ledger.reactions_of(self, batch: Batch, mailbox: Digest) -> Reactions {
   @mailboxes.row(batch.key_of(mailbox))?.reactions else Reactions {}
 }
 
-pub spec fn Ledger.complaints_from(self, mailbox: Digest, sender: Text, sent_on: Date) -> Int {
-  (@mailboxes.row((sender, sent_on, mailbox))?.reactions else Reactions {}).complaints()
-}
-
-pub spec fn Ledger.last_heard(self, batch: Batch, mailbox: Digest) -> Date? {
-  @mailboxes.row(batch.key_of(mailbox))?.heard_on
-}
-
 // A reaction is never too late.
 spec fn Ledger.takes_reaction(self, id: Text, reaction: Reaction, now: Moment) -> Bool {
   batch = @batches.row(id) else return false
@@ -174,20 +166,14 @@ pub fn Ledger.add_reaction(
       and result == (now != was)
   }
 
-  // So do those of that day's week.
-  claim if succeeds and @batches.row(id) is some(named) {
-    (had, has) = ((old self).reactions_of(named, mailbox), @reactions_of(named, mailbox))
-    today = time.date(stamp.now)
+  // Its sender's week takes a new bad address, and nothing of a complaint or a retraction.
+  claim if reaction is not :bad_address or fails or not result { identical(@weeks, old @weeks) }
+  claim if reaction is :bad_address and succeeds and result and @batches.row(id) is some(named) {
+    was = (old @weeks).row(named.week()) else Week {}
     @weeks.differs_only_at(old @weeks, named.week())
-      and if (old @weeks).row(named.week()) is some(was) {
-        @weeks.row(named.week()) is some(now)
-          and now.is_moved_from(
-            was,
-            has.complaints() - had.complaints(),
-            has.bad_addresses() - had.bad_addresses(),
-            heard_on: max(today, (old self).last_heard(named, mailbox) else today),
-          )
-      }
+      and @weeks.row(named.week()) is some(now)
+      and now.delivered == was.delivered
+      and now.bad_addresses == was.bad_addresses + 1
   }
 
   batch = @batch(id)
@@ -242,10 +228,13 @@ fn Ledger.add_event(edit self, id: Str, batch: Batch, kind: Kind, heard_on: Date
   sums.add(event)
   @reported.put(key, sums)
 
-  monday = event.sent_on.monday()
-  var week = @weeks.get((batch.sender.name, monday)) else Week.open(monday, heard_on)
-  week.add(event, heard_on)
-  @weeks.put((batch.sender.name, monday), week)
+  if kind is :deliveries | :bad_address {
+    its_week = (batch.sender.name, event.sent_on.monday())
+    var week = @weeks.get(its_week) else Week {}
+    week.delivered += event.count_of(:deliveries)
+    week.bad_addresses += event.count_of(:bad_address)
+    @weeks.put(its_week, week)
+  }
 
   @events.insert((batch.sender.name, heard_on, stamp.id), event)
 }
@@ -309,7 +298,7 @@ pub fn Ledger.explains_each_count(self, before: Ledger) -> Bool {
         and @batches.get(event.batch)?.day() == (sender, event.sent_on)
         and @days_follow(before, sender, event)
         and @sums_follow(before, sender, heard_on, event)
-        and @weeks_follow(before, sender, heard_on, event)
+        and @weeks_follow(before, sender, event)
     })
 }
 
@@ -341,26 +330,23 @@ fn Ledger.sums_follow(self, before: Ledger, sender: Text, heard_on: Date, event:
   })
 }
 
-fn Ledger.weeks_follow(self, before: Ledger, sender: Text, heard_on: Date, event: Event) -> Bool {
-  its_week = (sender, event.sent_on.monday())
-  if @weeks.all_changes(before.weeks, (_, _, _) => false) {
-    return @weeks.get(its_week) is some(week) and week.follows(week, event, heard_on)
-  }
+// Senders see the weeks, so a complaint or a retraction leaves them all alone.
+fn Ledger.weeks_follow(self, before: Ledger, sender: Text, event: Event) -> Bool {
+  is_unchanged = @weeks.all_changes(before.weeks, (_, _, _) => false)
+  if event.kind is :complaint | :retraction { return is_unchanged }
 
+  its_week = (sender, event.sent_on.monday())
+  if is_unchanged { return event.count == 0 and @weeks.has(its_week) }
   @weeks.all_changes(before.weeks, (key, old_week, new_week) => {
-    key == its_week and new_week is some(week) and week.follows(old_week, event, heard_on)
+    was = old_week else Week {}
+    now = new_week else return false
+    key == its_week
+      and now.delivered - was.delivered == event.count_of(:deliveries)
+      and now.bad_addresses - was.bad_addresses == event.count_of(:bad_address)
   })
 }
 
 // A report is never filed under a day that's over, which would rewrite that day's history.
 pub fn Ledger.keeps_the_past(self, before: Ledger, today: Date) -> Bool {
   @events.all_changes(before.events, ((_, heard_on, _), _, _) => heard_on >= today)
-}
-
-// Once a sender can see a week's figure for complaints, it never moves.
-pub fn Ledger.keeps_shown_figures(self, before: Ledger, today: Date) -> Bool {
-  @weeks.all_changes(before.weeks, (_, old_week, new_week) => {
-    shown = old_week?.approximate_complaints(today) else return true
-    new_week?.approximate_complaints(today) == shown
-  })
 }

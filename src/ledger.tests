@@ -150,26 +150,38 @@ test "the sums behind a history move by just what the event says, and never with
 }
 
 test "a week moves by just what the event says, and never without one" {
-  (day, kind) = (sale().sent_on(), each(Kind.all))
-  key = ("shop.example", day.monday())
+  key = ("shop.example", sale().sent_on().monday())
+  right = Week { delivered: 9, bad_addresses: 1 }
+  week = each(
+    right,
+    Week { ..right, delivered: 10 },
+    Week { ..right, bad_addresses: 0 },
+    Week { ..right, bad_addresses: 2 },
+  )
+
+  expect (week == right) == is_allowed(it => {
+    _ = it.add_reaction("sale", digest("bo"), :bad_address, stamp(3))
+    it.weeks.put(key, week)
+  })
+
+  expect not is_allowed(it => it.weeks.put(key, right))
+  expect not is_allowed(it => it.weeks.remove(key))
+  expect not is_allowed(it => {
+    _ = it.add_reaction("sale", digest("bo"), :bad_address, stamp(3))
+    it.weeks.put(("other.example", key.1), each(Week {}, Week { bad_addresses: 1 }))
+  })
+}
+
+test "a complaint or a retraction can't move any week" {
   at = Moment.epoch()
-  extra = Event { kind, count: 1, batch: "sale", sent_on: day, reported_at: at, reported_by: "mta" }
-  expect not is_allowed(it => { _ = it.weeks.update(key, week => week.add(extra, day)) })
+  (name, reaction) = each(("bo", Reaction.complaint(at)), ("ann", Reaction.retraction(at)))
+  key = (each("shop.example", "other.example"), sale().sent_on().monday())
   expect not is_allowed(it => {
-    hear_from_bo(edit it)
-    _ = it.weeks.update(key, week => week.add(extra, day))
-  })
-
-  expect not is_allowed(it => {
-    hear_from_bo(edit it)
-    var others = Week.open(key.1, day)
-    others.add(Event { ..extra, kind: :complaint }, day)
-    it.weeks.put(("other.example", key.1), others)
-  })
-
-  expect not is_allowed(it => {
-    hear_from_bo(edit it)
-    it.weeks.put(("other.example", key.1), Week.open(key.1, day))
+    expect it.add_reaction("sale", digest(name), reaction, stamp(3))
+    it.weeks.put(
+      key,
+      each(Week {}, Week { delivered: 10 }, Week { delivered: 9, bad_addresses: 1 }),
+    )
   })
 }
 
@@ -179,13 +191,4 @@ test "a report can't be filed under a day that's over" {
   _ = after.add_batch("sale", sale(), stamp(1))
   expect after.keeps_the_past(before, time.date(Moment.epoch()))
   expect not after.keeps_the_past(before, time.date(Moment.epoch() + 24h))
-}
-
-test "a week that has been shown can't be removed, to be blurred afresh" {
-  var before = Ledger()
-  _ = before.add_batch("sale", sale(), stamp(1))
-  var after = copy before
-  after.weeks.remove(("shop.example", sale().sent_on().monday()))
-  expect after.keeps_shown_figures(before, sale().sent_on())
-  expect not after.keeps_shown_figures(before, time.date(Moment.epoch() + 24h * 30))
 }

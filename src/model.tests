@@ -5,7 +5,7 @@ import sim
 import time
 import server/scenarios { TestClient, day, move_clock }
 import ./scenes {
-  analyst, bounce, changed, complain, deliver, reporter, retract, sender, with_unblurred_server,
+  analyst, bounce, changed, complain, deliver, reporter, retract, sender, with_server,
 }
 
 // A chain of three, a sibling, one whose parent never sends, and two whose names only begin or end
@@ -226,36 +226,29 @@ fn check_list(model: Model, reader: TestClient, today: Int) {
   }
 }
 
-// `week` is the traces of one sender's mail from the week of `monday`.
-fn figure(week: [Trace], monday: Int, today: Int) -> Int? {
-  last_open_day = max(monday + 6, week[0].heard) + 7
-  if today <= last_open_day + 1 { return none }
-  count = complaints(week.filter(it => it.heard <= last_open_day))
-  if count < 20 { 0 } else { count - count % 10 }
-}
-
-fn check_totals(model: Model, client: TestClient, domain: Str, today: Int) {
+fn check_totals(model: Model, client: TestClient, domain: Str) {
   own = model.traces.filter(it => it.mail.domain == domain)
   mondays = Set.of(own.map(it => it.mail.sent.floor_div(7) * 7)).keys().sorted().reversed()
   totals = client.get("/totals")
   expect totals.int_at("items.size") == mondays.size
   for i, monday in mondays {
     week = own.filter(it => monday <= it.mail.sent < monday + 7)
-    expect totals.text_at("items.{i}.week_of") == date(monday)
-    expect totals.int_at("items.{i}.delivered") == total(week, "deliveries")
-    expect totals.int_at("items.{i}.bad_addresses") == total(week, "bad_address")
-    expect totals.json_at("items.{i}.approximate_complaints")
-      == json.encode(figure(week, monday, today))
+    expect totals.json_at("items.{i}")
+      == json.object()
+        .put("week_of", date(monday))
+        .put("delivered", total(week, "deliveries"))
+        .put("bad_addresses", total(week, "bad_address"))
+        .finish()
   }
 }
 
-// `outcry` is 19 to 21 complaints at once, since a figure first shows at 20.
+// `outcry` is 19 to 21 complaints at once.
 type Step = send | react | react_often | outcry | next_day | next_week
 
 test "standings, their histories and senders' totals agree with a plain model" (steps: [Step; 24])
     with scenarios {
   set_time_limit(5m)
-  with_unblurred_server(() => {
+  with_server(() => {
     (mta, reader, clients) = (reporter(), analyst(), senders.map(domain => sender(domain)))
     var model = Model {}, today = 0
     for domain in senders[..4] { send_mail(edit model, mta, reader, domain, today) }
@@ -274,7 +267,7 @@ test "standings, their histories and senders' totals agree with a plain model" (
           days = if step == :next_day { 1 } else { 7 }
           move_clock(day * days)
           today += days
-          for i, domain in senders { check_totals(model, clients[i], domain, today) }
+          for i, domain in senders { check_totals(model, clients[i], domain) }
         }
       }
 
@@ -286,7 +279,7 @@ test "standings, their histories and senders' totals agree with a plain model" (
       check_standing(model, reader, domain, today)
       check_history(model, reader, domain, today)
       check_history(model, reader, domain, Sim.below(today + 1))
-      check_totals(model, clients[i], domain, today)
+      check_totals(model, clients[i], domain)
       for heard in Set.of(model.traces.map(it => it.heard)) {
         check_trail(model, reader, domain, heard)
       }

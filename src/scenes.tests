@@ -10,22 +10,6 @@ pub fn with_server(scene: fn()) {
   scenarios.run(main.main, settings: ["ADMIN_TOKENS=root:{admin_token}"], scene)
 }
 
-shared type NoBlur {}
-
-NoBlur is Random {
-  fn below(self, _n: Int) -> Int { 0 }
-  forward bytes
-}
-
-fn unblurred_main() -> u8 {
-  with Random = NoBlur {} { main.main() }
-}
-
-// Every blur is 0 on this server, so that a test knows each figure exactly.
-pub fn with_unblurred_server(scene: fn()) {
-  scenarios.run(unblurred_main, settings: ["ADMIN_TOKENS=root:{admin_token}"], scene)
-}
-
 pub fn admin() -> TestClient {
   as_user("admin").with_header("authorization", "Bearer {admin_token}")
 }

@@ -46,10 +46,6 @@ pub State is saved_state.Stored {
     today = time.date(tx.now)
     kept_past = tx.keeps_rule("no report is backdated", ledger.keeps_the_past(before.ledger, today))
     proved require kept_past
-
-    figures_stay = ledger.keeps_shown_figures(before.ledger, today)
-    kept_figures = tx.keeps_rule("a figure that a sender has seen never moves", figures_stay)
-    proved require kept_figures
   }
 
   // A key that's revoked while its request is under way saves nothing.

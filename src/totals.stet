@@ -12,35 +12,25 @@ import ./weeks { Week }
 
 pub fn add_routes(edit router: http.Router<Identity>) { router.read("GET /totals", list) }
 
-pub data WeekView {
-  week_of: Date,
-  delivered: Int,
-  bad_addresses: Int,
-  approximate_complaints: Int?,
-}
-
-pub WeekView is Json { writes_null = true }
+pub data WeekView is Json { week_of: Date, delivered: Int, bad_addresses: Int }
 
 // privacy.stet proves what `reply` gives away, so keep all of the work in there.
 fn list(sender: Sender, request: Request, paging: Paging) -> Listing<WeekView> {
-  today = time.date(Clock.now())
-  database.read(request, state => reply(state.ledger, sender.domain, paging, today))
+  database.read(request, state => reply(state.ledger, sender.domain, paging))
 }
 
-pub fn reply(ledger: Ledger, sender: Domain, paging: Paging, today: Date) -> Listing<WeekView> {
-  page(own_weeks(ledger, sender, today), paging)
+pub fn reply(ledger: Ledger, sender: Domain, paging: Paging) -> Listing<WeekView> {
+  page(own_weeks(ledger, sender), paging)
 }
 
-spec fn WeekView.shows(self, week: Week, today: Date) -> Bool {
-  @delivered == week.delivered
-    and @bad_addresses == week.bad_addresses
-    and @approximate_complaints == week.figure(today)
+spec fn WeekView.shows(self, week: Week) -> Bool {
+  @delivered == week.delivered and @bad_addresses == week.bad_addresses
 }
 
 // Whether this is each of the sender's weeks and nothing else, newest first.
-pub spec fn are_own_weeks(views: [WeekView], ledger: Ledger, sender: Domain, today: Date) -> Bool {
+pub spec fn are_own_weeks(views: [WeekView], ledger: Ledger, sender: Domain) -> Bool {
   are_own = every it in views {
-    ledger.weeks.row((sender.name, it.week_of)) is some(week) and it.shows(week, today)
+    ledger.weeks.row((sender.name, it.week_of)) is some(week) and it.shows(week)
   }
 
   are_all = every monday: Date {
@@ -56,13 +46,13 @@ pub spec fn is_newest_first(views: [WeekView]) -> Bool {
   }
 }
 
-pub fn own_weeks(ledger: Ledger, sender: Domain, today: Date) -> List<WeekView> {
-  claim are_own_weeks(result, ledger, sender, today)
+pub fn own_weeks(ledger: Ledger, sender: Domain) -> List<WeekView> {
+  claim are_own_weeks(result, ledger, sender)
 
   rows = ledger.weeks.all().under(sender.name).reversed().to_list()
-  views = rows.map((((_, monday), week)) => view(monday, week, today))
+  views = rows.map((((_, monday), week)) => view(monday, week))
   prove every i, it in views {
-    rows[i].0 == (sender.name, it.week_of) and it.shows(rows[i].1, today)
+    rows[i].0 == (sender.name, it.week_of) and it.shows(rows[i].1)
   }
 
   prove is_newest_first(views)
@@ -70,13 +60,8 @@ pub fn own_weeks(ledger: Ledger, sender: Domain, today: Date) -> List<WeekView> 
   views
 }
 
-fn view(monday: Date, week: Week, today: Date) -> WeekView {
-  WeekView {
-    week_of: monday,
-    delivered: week.delivered,
-    bad_addresses: week.bad_addresses,
-    approximate_complaints: week.approximate_complaints(today),
-  }
+fn view(monday: Date, week: Week) -> WeekView {
+  WeekView { week_of: monday, delivered: week.delivered, bad_addresses: week.bad_addresses }
 }
 
 // A proof can't tell which rows the store's own `page` picks, and a sender has only 52 of these a

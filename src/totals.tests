@@ -1,9 +1,5 @@
-import time
 import server/scenarios { day, kill, move_clock, start }
-import ./scenes {
-  bounce, complain, deliver, deliver_at, reporter, retract, sender, with_server,
-  with_unblurred_server,
-}
+import ./scenes { bounce, changed, complain, deliver, reporter, retract, sender, with_server }
 
 with scenarios
 
@@ -19,8 +15,7 @@ test "a sender sees its own weeks, and not its parent's or its subdomain's" {
 
     totals = sender("news.shop.example").get("/totals")
     expect totals.int_at("items.size") == 2 and totals.int_at("items.0.delivered") == 3
-    expect totals.json_at("items.1")
-      == `{"week_of":"2027-02-22","delivered":120,"bad_addresses":1,"approximate_complaints":null}`
+    expect totals.json_at("items.1") == `{"week_of":"2027-02-22","delivered":120,"bad_addresses":1}`
   })
 }
 
@@ -45,61 +40,20 @@ test "weeks come newest first, in pages" {
   })
 }
 
-test "a week's complaints are hidden until it has closed, and then the figure never moves" {
+test "complaints and retractions never show, however many there are and however long ago" {
   with_server(() => {
     (mta, shop) = (reporter(), sender("shop.example"))
     _ = deliver(mta, "b1", "shop.example", "2027-03-01", 5000)
     before = shop.get("/totals").body
-    for n in 0..150 { _ = complain(mta, "b1", "{n}@mail.example") }
-    move_clock(day * 14)
-    expect shop.get("/totals").body == before
+    for n in 0..150 { expect changed(complain(mta, "b1", "{n}@mail.example")) }
+    for days in [0, 14, 1, 300] {
+      move_clock(day * days)
+      expect shop.get("/totals").body == before
+    }
 
-    // The blur is past 80 less than once in a billion weeks.
-    move_clock(day)
-    shown = shop.get("/totals")
-    expect 70 <= shown.int_at("items.0.approximate_complaints") <= 230
-
-    for n in 0..20 { _ = retract(mta, "b1", "{n}@mail.example") }
+    for n in 0..20 { expect changed(retract(mta, "b1", "{n}@mail.example")) }
     kill()
     start([])
-    expect shop.get("/totals").body == shown.body
-    for n in 150..200 { _ = complain(mta, "b1", "{n}@mail.example") }
-    expect shop.get("/totals").body == shown.body
-  })
-}
-
-test "one mailbox adds seven to a week at most, however often it complains" {
-  (others, figure) = each((12, 0), (13, 20))
-  with_unblurred_server(() => {
-    mta = reporter()
-    for n in 22..=28 {
-      for batch in ["{n} morning", "{n} evening"] {
-        _ = deliver(mta, batch, "shop.example", "2027-02-{n}", 100)
-        _ = complain(mta, batch, "ann@mail.example", "2027-03-01T08:00:00Z")
-        _ = retract(mta, batch, "ann@mail.example", "2027-03-01T08:01:00Z")
-        _ = complain(mta, batch, "Ann+{n}@mail.example", "2027-03-01T08:02:00Z")
-      }
-    }
-
-    for n in 0..others { _ = complain(mta, "22 morning", "{n}@mail.example") }
-    move_clock(day * 9)
-    expect sender("shop.example").get("/totals").int_at("items.0.approximate_complaints") == figure
-  })
-}
-
-// A count of 20 shows as 0 three times in seven, so this fails by chance once in a billion runs.
-test "weeks with the same complaints don't all show the same figure" {
-  with_server(() => {
-    mta = reporter()
-    for week in 0..40 {
-      sent_at = time.format(Moment.epoch() + day * 7 * week)
-      _ = deliver_at(mta, "{week}", "shop.example", sent_at, 100)
-      for n in 0..20 { _ = complain(mta, "{week}", "{n}@mail.example") }
-    }
-
-    move_clock(day * 9)
-    totals = sender("shop.example").get("/totals")
-    figures = List.filled_by(40, i => totals.int_at("items.{i}.approximate_complaints"))
-    expect figures.has(0) and figures.any(it => it >= 20)
+    expect shop.get("/totals").body == before
   })
 }

@@ -85,8 +85,9 @@ The proofs take the store's word for how its tables behave, and say nothing of a
   never lowers the sender's own score.
 
 **Of a sender's totals** (src/privacy.stet)
-- No complaint or retraction changes the reply, and nor does any report about another sender. A bad
-  address is no secret, and shows at once.
+- The reply is the same whoever complained or retracted, and whether anyone did. That holds whatever
+  is reported before or after. A bad address is no secret, and shows at once.
+- No report about another sender changes the reply.
 
 These stop at the functions that the handlers call. They don't cover how long a reply takes.
 

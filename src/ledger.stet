@@ -89,17 +89,27 @@ pub fn Ledger.add_batch(edit self, id: BatchId, batch: Batch, stamp: Stamp) -> B
 
   claim if fails or not result { identical(self, old self) }
 
-  // A new one lists its sender, opens its week, and adds to the deliveries of its own sender and
+  // A new one lists its sender, and adds to the deliveries of its own sender and
   // day alone.
   spec was = (old self).tally_of(batch.day())
   claim if succeeds and result {
     @senders.row(batch.sender.name)?.domain == batch.sender
-      and @weeks.row(batch.week()) is not none
       and @days.differs_only_at(old @days, batch.day())
       and @tally_of(batch.day()) is Tally { delivered, bad_addresses, complaints }
       and delivered == was.delivered + batch.delivered
       and bad_addresses == was.bad_addresses
       and complaints == was.complaints
+      and identical(@mailboxes, old @mailboxes)
+      and @batches.differs_only_at(old @batches, id)
+  }
+
+  // It does the same to its week.
+  claim if succeeds and result {
+    had = (old @weeks).row(batch.week()) else Week {}
+    @weeks.differs_only_at(old @weeks, batch.week())
+      and @weeks.row(batch.week()) is some(has)
+      and has.delivered == had.delivered + batch.delivered
+      and has.bad_addresses == had.bad_addresses
   }
 
   if @batches.get(id) is some(known) {
@@ -124,6 +134,19 @@ pub fn Ledger.batch(self, id: Str) -> Batch { @batches.get(id) else fail Refusal
 
 spec fn Ledger.reactions_of(self, batch: Batch, mailbox: Digest) -> Reactions {
   @mailboxes.row(batch.key_of(mailbox))?.reactions else Reactions {}
+}
+
+// Whether the two have the same deliveries and bad addresses, whatever their complaints are.
+pub spec fn Ledger.has_same_mail(self, other: Ledger) -> Bool {
+  same_batches = every id: Text { @batches.row(id) == other.batches.row(id) }
+  same_days = every day: SendingDay { @tally_of(day).delivered == other.tally_of(day).delivered }
+  same_weeks = every week: (Text, Date) { @weeks.row(week) == other.weeks.row(week) }
+  same_bad_addresses = every key: (Text, Date, Digest) {
+    (@mailboxes.row(key)?.reactions.is_bad_address else false)
+      == (other.mailboxes.row(key)?.reactions.is_bad_address else false)
+  }
+
+  same_batches and same_days and same_weeks and same_bad_addresses
 }
 
 // A reaction is never too late.

@@ -24,11 +24,7 @@ pub fn anothers_batch_changes_no_reply(
   claim result
 
   if batch.sender == ask.sender { return proof_only(true) }
-  var after = copy ledger
-
-  // allow(lost-edit): it only asks what the report would do.
-  _ = after.add_batch(id, batch, stamp) catch _ { false }
-  is_same_reply(ledger, after, ask)
+  is_same_reply(ledger, hear_batch(ledger, id, batch, stamp), ask)
 }
 
 pub fn a_reaction_to_anothers_mail_changes_no_reply(
@@ -55,7 +51,49 @@ pub fn no_complaint_or_retraction_changes_a_reply(
   is_same_reply(ledger, hear(ledger, report), ask)
 }
 
-// Returns the ledger that the report would leave.
+// Nor does one show later, through what another report does. Take two worlds with the same mail.
+// Either may hear complaints and retractions of its own, and both hear every other report. By the
+// next two claims they always have the same mail, and by the third, the same replies.
+pub fn reactions_keep_the_same_mail(a: Ledger, b: Ledger, report: Report) -> ProofOnly<Bool>
+    fails nothing {
+  claim result
+
+  after_a = hear(a, report)
+  after_b = if report.reaction is :bad_address { hear(b, report) } else { copy b }
+  proof_only(not a.has_same_mail(b) or after_a.has_same_mail(after_b))
+}
+
+pub fn batches_keep_the_same_mail(
+  a: Ledger,
+  b: Ledger,
+  id: BatchId,
+  batch: Batch,
+  stamp: Stamp,
+) -> ProofOnly<Bool> fails nothing {
+  claim result
+
+  (after_a, after_b) = (hear_batch(a, id, batch, stamp), hear_batch(b, id, batch, stamp))
+  proof_only(not a.has_same_mail(b) or after_a.has_same_mail(after_b))
+}
+
+pub fn the_same_mail_gets_the_same_reply(a: Ledger, b: Ledger, ask: Ask) -> ProofOnly<Bool>
+    fails nothing {
+  claim result
+
+  is_same = is_same_reply(a, b, ask)
+  proof_only(not a.has_same_mail(b) or is_same)
+}
+
+// These return the ledger that a report would leave.
+
+fn hear_batch(ledger: Ledger, id: BatchId, batch: Batch, stamp: Stamp) -> Ledger fails nothing {
+  var after = copy ledger
+
+  // allow(lost-edit): it only asks what the report would do.
+  _ = after.add_batch(id, batch, stamp) catch _ { false }
+  after
+}
+
 fn hear(ledger: Ledger, report: Report) -> Ledger fails nothing {
   Report { id, mailbox, reaction, stamp } = report
   var after = copy ledger

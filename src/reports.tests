@@ -59,6 +59,21 @@ test "a mailbox counts once for each sender and day of sending, and a retraction
   })
 }
 
+test "a mailbox is the same in quotes, and however its accents are encoded" {
+  (one, other) = each(
+    ("ann@mail.example", `"ann"@mail.example`),
+    ("jos\u{e9}@mail.example", "jose\u{301}@mail.example"),
+  )
+
+  with_server(() => {
+    mta = reporter()
+    _ = deliver(mta, "b1", "shop.example", "2027-02-20", 9)
+    expect changed(complain(mta, "b1", one))
+    expect not changed(complain(mta, "b1", other))
+    expect changed(retract(mta, "b1", other))
+  })
+}
+
 test "a retraction that overtakes its complaint still cancels it" {
   with_server(() => {
     mta = reporter()

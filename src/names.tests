@@ -1,0 +1,68 @@
+// Writes mailboxes in the ways that mail's standards allow (RFC 5321, 5322 and 6532).
+import unicode
+
+// Names that differ in any of these are different mailboxes.
+table Letter | text: Str | needs_quotes: Bool {
+  e          | "e"       | false
+  e_acute    | "é"       | false
+  e_grave    | "è"       | false
+  short_i    | "й"       | false
+  hangul     | "한"      | false
+  one        | "1"       | false
+  circled    | "①"       | false
+  dot        | "."       | false
+  space      | " "       | true
+  at         | "@"       | true
+}
+
+data Written { letter: Letter, is_upper: Bool, is_decomposed: Bool, is_escaped: Bool }
+
+type Tag = no_tag | empty_tag | word
+type Padding = no_padding | ascii | no_break
+
+data Spelling { name: [Written; 3], is_quoted: Bool, tag: Tag, padding: Padding, has_dot: Bool }
+
+fn Spelling.text(self) -> Text {
+  is_quoted = @is_quoted or @name.any(it => it.letter.needs_quotes)
+  var local = ""
+  for it in @name {
+    cased = if it.is_upper { unicode.upper(it.letter.text) } else { copy it.letter.text }
+    if is_quoted and it.is_escaped { local.add(`\`) }
+    local.add(if it.is_decomposed { unicode.nfd(cased) } else { cased })
+  }
+
+  local.add(match @tag {
+    :no_tag => ""
+    :empty_tag => "+"
+    :word => "+shop"
+  })
+
+  pad = match @padding {
+    :no_padding => ""
+    :ascii => " \t"
+    :no_break => "\u{a0}"
+  }
+
+  quote = if is_quoted { `"` } else { "" }
+  domain = if @has_dot { "Mail.Example." } else { "mail.example" }
+  "{pad}{quote}{local}{quote}{pad}@{domain}{pad}"
+}
+
+fn Spelling.digest(self) -> Digest {
+  Mailbox.read(@text())?.digest() else panic("every spelling is an address")
+}
+
+test "two spellings are one mailbox just when they have the same letters" (
+  a: Spelling,
+  b: Spelling,
+) {
+  // `other` is b's way of writing a's name, with at most one of b's letters.
+  differs_at = each(-1, 0, 1, 2)
+  var other = b
+  for i in 0..3 {
+    if i != differs_at { other.name[i].letter = a.name[i].letter }
+  }
+
+  is_same = a.name.map(it => it.letter) == other.name.map(it => it.letter)
+  expect (a.digest() == other.digest()) == is_same
+}

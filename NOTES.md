@@ -39,7 +39,9 @@ SPEC.md is a short brief. These are the readings that were chosen, for the owner
   with other details gets 409. Later deliveries go in a batch of their own.
 - Names are ASCII, so an international domain is given in its `xn--` form. Case and a final dot are
   ignored, and a sender needs at least two labels.
-- Case and a `+tag` don't make a different mailbox. Other aliases are the reporter's to resolve.
+- Case, a `+tag`, quotes, backslashes, spaces around the name and the encoding of an accent don't
+  make a different mailbox. Other aliases are the reporter's to resolve. It has to send the bare
+  address, too, since `mailto:ann@…` would be another mailbox.
 - No recipient's address is saved, logged or shown to anyone. The store keeps its SHA-256, which
   someone who has the data folder could check a guess against.
 - A bad address counts once for each sender and day of sending, and can't be retracted.

@@ -2,7 +2,7 @@
 import time { Date }
 import server/store { OnDisk, Table }
 import ./events { Event, Kind, Reported, Stamp }
-import ./names { Digest, Domain }
+import ./names { Digest, Domain, Mailbox }
 import ./reactions { Reaction, Reactions }
 import ./scoring { Count, Tally }
 import ./weeks { Week }
@@ -131,6 +131,13 @@ pub fn Ledger.add_batch(edit self, id: BatchId, batch: Batch, stamp: Stamp) -> B
 }
 
 pub fn Ledger.batch(self, id: Str) -> Batch { @batches.get(id) else fail Refusal.unknown_batch }
+
+// A digest can't be converted, so a row that the first release saved stays under its own. This
+// finds it there, so that its complaint can still be retracted, and isn't counted again.
+pub fn Ledger.digest_of(self, mailbox: Mailbox, batch: Batch) -> Digest {
+  (first, current) = (mailbox.first_digest(), mailbox.digest())
+  if first != current and @mailboxes.has(batch.key_of(first)) { first } else { current }
+}
 
 spec fn Ledger.reactions_of(self, batch: Batch, mailbox: Digest) -> Reactions {
   @mailboxes.row(batch.key_of(mailbox))?.reactions else Reactions {}

@@ -1,6 +1,6 @@
 // These break each rule on purpose. The routes never do, so nothing else would notice if one were
 // weakened.
-import ./names { Mailbox }
+import sha256
 
 fn sale() -> Batch {
   sender = Domain.read("shop.example") else panic("that's a domain")
@@ -51,6 +51,25 @@ test "a count moves only with the report behind it" {
   )
 
   expect not is_allowed(it => it.days.put(sale().day(), wrong))
+}
+
+test "a mailbox is found under the digest that the first release saved it by" {
+  (written, saved) = each(
+    ("Ann+shop@mail.example", "ann@mail.example"),
+    ("Jos\u{e9}@mail.example", "jos\u{e9}@mail.example"),
+    ("Jose\u{301}@mail.example", "jose\u{301}@mail.example"),
+    (`"Ann"@mail.example`, `"ann"@mail.example`),
+  )
+
+  mailbox = Mailbox.read(written) else panic("that's an address")
+  var ledger = Ledger()
+  _ = ledger.add_batch("sale", sale(), stamp(1))
+  expect ledger.digest_of(mailbox, sale()) == mailbox.digest()
+
+  _ = ledger.add_reaction("sale", sha256.sha256(saved), :complaint(Moment.epoch()), stamp(2))
+  expect ledger.digest_of(mailbox, sale()) == sha256.sha256(saved)
+  next_day = Batch { ..sale(), sent_at: Moment.epoch() + 24h }
+  expect ledger.digest_of(mailbox, next_day) == mailbox.digest()
 }
 
 test "a batch is never edited, and a mailbox's row is never removed or filed under another day" {

@@ -57,21 +57,33 @@ fn is_label(label: Str) -> Bool {
 }
 
 // A recipient. It can't be printed, sent or saved, and all that it gives out is a digest.
-pub type Mailbox { address: Text }
+pub type Mailbox { local: Text, domain: Domain }
 
-// Case and a +tag don't make a different mailbox. The part before the @ isn't checked further,
-// since a bad address can be anything.
+// The part before the @ isn't checked, since a bad address can be anything.
 pub fn Mailbox.read(text: Str) -> Mailbox? {
   (local, rest) = text.trim().cut_last('@')
-  domain = try Domain.read(try rest)
+  domain = try Domain.read(unicode.trim(try rest))
   if local.is_empty() { return none }
-  untagged = if local.starts_with("+") { local } else { local.cut('+').0 }
-  Mailbox { address: "{unicode.fold_simple(untagged)}@{domain}" }
+  Mailbox { local, domain }
 }
 
 pub type Digest = [u8; 32]
 
-pub fn Mailbox.digest(self) -> Digest { sha256.sha256(@address) }
+// Case, a +tag, quotes and the way that an accent is encoded don't make a different mailbox.
+pub fn Mailbox.digest(self) -> Digest {
+  unquoted = unicode.trim(@local).replace(`"`, "").replace(`\`, "")
+  folded = unicode.nfc(unicode.fold_simple(unicode.nfd(unquoted)))
+  sha256.sha256("{untagged(folded)}@{@domain}")
+}
+
+// The digest that the first release saved, which only ignored case and a +tag.
+pub fn Mailbox.first_digest(self) -> Digest {
+  sha256.sha256("{unicode.fold_simple(untagged(@local))}@{@domain}")
+}
+
+fn untagged(local: Str) -> Str {
+  if local.starts_with("+") { local } else { local.cut('+').0 }
+}
 
 expect Domain.read("News.Example.COM.")?.name == "news.example.com"
 

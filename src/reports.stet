@@ -68,11 +68,12 @@ fn react(
   address: Str,
   reaction: Reaction,
 ) -> Response {
-  mailbox = error.check_field("mailbox", Mailbox.read(address), "must be an email address").digest()
+  mailbox = error.check_field("mailbox", Mailbox.read(address), "must be an email address")
   database.write(request, reporter.caller, (state, tx) => {
     {
-      changed = state.ledger.add_reaction(id, mailbox, reaction, stamp(edit tx, reporter))
-      receipt(state.ledger.batch(id), changed)
+      batch = state.ledger.batch(id)
+      digest = state.ledger.digest_of(mailbox, batch)
+      receipt(batch, state.ledger.add_reaction(id, digest, reaction, stamp(edit tx, reporter)))
     } catch e {
       fail refused(e)
     }

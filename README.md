@@ -31,7 +31,7 @@ Each is for one role. Times are RFC 3339, and dates are in UTC.
 |-|-|-|
 | admin | `POST /keys` | `name`, `role`, and for a sender its `domain`. The `token` is shown once |
 | admin | `GET /keys`, `DELETE /keys/:id` | Lists keys, and revokes one |
-| reporter | `POST /deliveries` | `batch` (an id of your own), `sender`, `sent_at`, `delivered` |
+| reporter | `POST /deliveries` | `batch` (an id that no other batch has, from any reporter), `sender`, `sent_at`, `delivered` |
 | reporter | `POST /bad-addresses` | `batch`, `mailbox` |
 | reporter | `POST /complaints`, `POST /retractions` | `batch`, `mailbox`, and `at`, when the recipient acted |
 | analyst | `GET /senders` | Each sender's score, by name |
@@ -96,7 +96,8 @@ These stop at the functions that the handlers call. They don't cover how long a 
   valid report never meets a panic.
 - A history and each of its causes, the evidence that a standing lists, the trail as it's served,
   and which weeks are on a page of totals.
-- The first 14 days' weights, and that different spellings of a mailbox or a domain are one.
+- The first 14 days' weights, and that the spellings of a mailbox or a domain that NOTES.md lists
+  are one. To the proofs, any other spelling is another mailbox or sender.
 - That each role keeps to its routes, and that a sender's replies through the whole server are the
   same whoever complained and whatever other senders did.
 - That accepted reports survive crashes and bad disks, and count once when they race or are retried.

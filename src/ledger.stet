@@ -89,8 +89,7 @@ pub fn Ledger.add_batch(edit self, id: BatchId, batch: Batch, stamp: Stamp) -> B
 
   claim if fails or not result { identical(self, old self) }
 
-  // A new one lists its sender, and adds to the deliveries of its own sender and
-  // day alone.
+  // A new one lists its sender, and adds to the deliveries of its own sender and day alone.
   spec was = (old self).tally_of(batch.day())
   claim if succeeds and result {
     @senders.row(batch.sender.name)?.domain == batch.sender

@@ -1,6 +1,6 @@
 # Sender reputation
 An HTTP service that turns deliveries, bad addresses and delayed spam complaints into fading
-reputations for mail senders. SPEC.md is the brief. NOTES.md has the open questions and the rules.
+reputations for mail senders. SPEC.md is the brief. NOTES.md has the decisions and the rules.
 
 ## Running it
     stet build
@@ -43,8 +43,8 @@ Each is for one role. Times are RFC 3339, and dates are in UTC.
 
 A report's reply has the `sender` and day (`sent_on`) that it was tied to, and whether it `changed`
 a count. Any report is safe to send again. A reaction that comes before its batch gets 409
-`unknown_batch`, and should be sent again later. Lists take `limit` (up to 200) and `cursor`, which
-is the last page's `next`.
+`unknown_batch`, so **send refused reactions again straight after reporting a late batch.** Lists
+take `limit` (up to 200) and `cursor`, which is the last page's `next`.
 
 ## How a standing is worked out
 - Each day's mail has a weight that halves every 14 days from the day of sending, and is 0 at 280.
@@ -56,6 +56,14 @@ is the last page's `next`.
   last parent, that's a stranger's risk of 2,000.
 - **Score** is 300,000 / (3,000 + risk), rounded down. From 75 it's `good`, from 50 `fair`, and
   below that `poor`. A stranger scores 60.
+
+That has three limits.
+- A sender whose volume jumps looks worse than it is until its deliveries count. A new one with 100
+  complaints in a million messages scores 2, and then 96.
+- A subdomain's mail never touches its parent or its siblings. So when a.spam.example scores 2, a
+  fresh b.spam.example still scores 60, if spam.example itself never sends.
+- A batch that's reported over three days late counts at once, while the reactions that were refused
+  for want of it are still missing. Its sender looks better than it is until they're sent again.
 
 ## What's proved
 The proofs take the store's word for how its tables behave, and say nothing of a call that panics.

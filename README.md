@@ -108,6 +108,7 @@ These stop at the functions that the handlers call. They don't cover how long a 
   are one. To the proofs, any other spelling is another mailbox or sender.
 - That each role keeps to its routes, and that a sender's replies through the whole server are the
   same whoever complained and whatever other senders did.
+- That a revoked key of each role stops working.
 - That accepted reports survive crashes and bad disks, and count once when they race or are retried.
 
 src/model.tests compares the whole server with a plain model, on seven related and look-alike

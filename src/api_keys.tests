@@ -1,6 +1,6 @@
 import tasks
 import server/scenarios { anonymous, count_writes_containing, kill, start, wait }
-import ./scenes { admin, analyst, deliver, holder_of, issue_key, with_server }
+import ./scenes { admin, analyst, deliver, holder_of, issue_key, issue_sender_key, with_server }
 
 with scenarios
 
@@ -38,6 +38,28 @@ test "a revoked key no longer signs in, and is no longer listed" {
     listed = admin().get("/keys")
     expect listed.int_at("items.size") == 1 and listed.text_at("items.0.id") == kept.text_at("id")
     expect not listed.contains("token")
+  })
+}
+
+// A new role won't compile until it has a request here.
+fn use_key(role: Role, key: scenarios.Reply) -> scenarios.Reply {
+  match role {
+    :reporter => deliver(holder_of(key), "b1", "a.example", "2027-02-20", 1)
+    :analyst => holder_of(key).get("/senders")
+    :sender => holder_of(key).get("/totals")
+  }
+}
+
+test "a key of any role works until it's revoked, and then gets 401, even after a restart" {
+  role = each(Role.all)
+  with_server(() => {
+    key = if role == :sender { issue_sender_key("a.example") } else { issue_key(role.name) }
+    expect use_key(role, key).status() == 200
+    expect admin().delete("/keys/{key.text_at("id")}").status() == 204
+    expect use_key(role, key).status() == 401
+    kill()
+    start([])
+    expect use_key(role, key).status() == 401
   })
 }
 

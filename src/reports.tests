@@ -1,5 +1,8 @@
 import server/scenarios { checkpoint, count_writes_containing, kill, start }
-import ./scenes { bounce, changed, complain, retract, deliver, deliver_at, reporter, with_server }
+import ./scenes {
+  analyst, bounce, changed, complain, deliver, deliver_at, refusal, reporter, retract,
+  risk_and_score, with_server,
+}
 
 with scenarios
 
@@ -93,6 +96,37 @@ test "reactions that can't be tied to mail are refused" {
     expect complain(mta, "b1", "ann").text_at("field") == "mailbox"
     expect complain(mta, "b1", ann, "2027-02-20T07:54:00Z").text_at("error") == "before_sending"
     expect retract(mta, "b1", ann, "2027-03-02T00:00:00Z").text_at("error") == "in_the_future"
+  })
+}
+
+test "a report that names a sender is refused if the batch is another's" {
+  other = each("spam.example", "news.bank.example")
+  with_server(() => {
+    (mta, reader, ann) = (reporter(), analyst(), "ann@mail.example")
+    _ = deliver(mta, "1001", "bank.example", "2027-02-15", 2000)
+    expect refusal(deliver(mta, "1001", other, "2027-02-15", 2000)) == "409 batch_differs"
+    expect refusal(complain(mta, "1001", ann, sender: other)) == "409 wrong_sender"
+    expect refusal(retract(mta, "1001", ann, sender: other)) == "409 wrong_sender"
+    expect refusal(bounce(mta, "1001", ann, sender: other)) == "409 wrong_sender"
+    expect risk_and_score(reader, "bank.example") == (0, 100)
+
+    // The refused retraction would have cancelled this, had it been kept.
+    expect changed(complain(mta, "1001", ann, sender: "BANK.example."))
+    expect risk_and_score(reader, "bank.example") == (500, 85)
+  })
+}
+
+test "a sender has to be a domain, and is checked after the batch and before the times" {
+  with_server(() => {
+    (mta, ann) = (reporter(), "ann@mail.example")
+    expect refusal(complain(mta, "b1", ann, sender: "spam.example")) == "409 unknown_batch"
+    _ = deliver(mta, "b1", "shop.example", "2027-02-20", 9)
+    for at in ["2027-02-01T00:00:00Z", "2027-04-01T00:00:00Z"] {
+      expect refusal(complain(mta, "b1", ann, at, "spam.example")) == "409 wrong_sender"
+      expect complain(mta, "b1", ann, at, "shop.example").status() == 422
+    }
+
+    for name in ["", "example"] { expect bounce(mta, "b1", ann, name).status() == 400 }
   })
 }
 

@@ -42,27 +42,50 @@ pub fn deliver_at(by: TestClient, batch: Str, sender: Str, sent_at: Str, deliver
   by.post("/deliveries", report.put("delivered", delivered).finish())
 }
 
-pub fn bounce(by: TestClient, batch: Str, mailbox: Str) -> Reply {
-  by.post("/bad-addresses", json.object().put("batch", batch).put("mailbox", mailbox).finish())
+pub fn bounce(by: TestClient, batch: Str, mailbox: Str, sender: Str? = none) -> Reply {
+  by.post("/bad-addresses", reaction(batch, mailbox, none, sender))
 }
 
 // The recipient acts at this time on the scene's first day, unless the test says otherwise.
 const early = "2027-03-01T08:30:00Z"
 
-pub fn complain(by: TestClient, batch: Str, mailbox: Str, at: Str = early) -> Reply {
-  by.post("/complaints", feedback(batch, mailbox, at))
+pub fn complain(
+  by: TestClient,
+  batch: Str,
+  mailbox: Str,
+  at: Str = early,
+  sender: Str? = none,
+) -> Reply {
+  by.post("/complaints", reaction(batch, mailbox, at, sender))
 }
 
-pub fn retract(by: TestClient, batch: Str, mailbox: Str, at: Str = early) -> Reply {
-  by.post("/retractions", feedback(batch, mailbox, at))
+pub fn retract(
+  by: TestClient,
+  batch: Str,
+  mailbox: Str,
+  at: Str = early,
+  sender: Str? = none,
+) -> Reply {
+  by.post("/retractions", reaction(batch, mailbox, at, sender))
 }
 
-fn feedback(batch: Str, mailbox: Str, at: Str) -> Text {
-  json.object().put("batch", batch).put("mailbox", mailbox).put("at", at).finish()
+fn reaction(batch: Str, mailbox: Str, at: Str?, sender: Str?) -> Text {
+  var report = json.object().put("batch", batch).put("mailbox", mailbox)
+  if at is some(time) { report = report.put("at", time) }
+  if sender is some(name) { report = report.put("sender", name) }
+  report.finish()
 }
 
 // Whether a report changed a count. It has to have been accepted.
 pub fn changed(reply: Reply) -> Bool {
   expect reply.status() == 200
   reply.json_at("changed") == "true"
+}
+
+// A refusal's status and code, such as "409 unknown_batch".
+pub fn refusal(reply: Reply) -> Text { "{reply.status()} {reply.text_at("error")}" }
+
+pub fn risk_and_score(reader: TestClient, sender: Str) -> (Int, Int) {
+  standing = reader.get("/senders/{sender}")
+  (standing.int_at("risk"), standing.int_at("score"))
 }

@@ -48,10 +48,11 @@ pub fn only_settled_mail_from_above_counts(
 }
 
 // Only a retraction can raise a score, and it never lowers one. No reaction reaches a parent, a
-// sibling or a stranger.
+// sibling or a stranger, either of its batch's sender or of a `sender` that it names.
 pub fn a_reaction_moves_scores_one_way(
   ledger: Ledger,
   id: BatchId,
+  sender: Domain?,
   mailbox: Digest,
   reaction: Reaction,
   stamp: Stamp,
@@ -65,9 +66,10 @@ pub fn a_reaction_moves_scores_one_way(
   var after = copy ledger
 
   // allow(lost-edit): it only asks what the report would do.
-  _ = after.add_reaction(id, mailbox, reaction, stamp) catch _ { false }
+  _ = after.add_reaction(id, sender, mailbox, reaction, stamp) catch _ { false }
   (was, now) = (score(ledger, domain, today), score(after, domain, today))
   spec is_reached = is_at_or_above(batch.sender.name, domain.name)
+    and is_at_or_above((sender else batch.sender).name, domain.name)
   spec may_rise = is_reached and reaction is :retraction(_)
   spec may_fall = is_reached and reaction is not :retraction(_)
   proof if not may_rise {

@@ -168,6 +168,7 @@ spec fn Ledger.takes_reaction(self, id: Text, reaction: Reaction, now: Moment) -
 pub fn Ledger.add_reaction(
   edit self,
   id: BatchId,
+  _sender: Domain?,
   mailbox: Digest,
   reaction: Reaction,
   stamp: Stamp,

@@ -31,7 +31,7 @@ fn is_explained(make_edit: fn(edit Ledger) fails Refusal) -> Bool {
 fn holds(make_edit: fn(edit Ledger) fails Refusal, rule: fn(Ledger, Ledger) -> Bool) -> Bool {
   var before = Ledger()
   _ = before.add_batch("sale", sale(), stamp(1))
-  _ = before.add_reaction("sale", digest("ann"), :complaint(Moment.epoch()), stamp(2))
+  _ = before.add_reaction("sale", none, digest("ann"), :complaint(Moment.epoch()), stamp(2))
   var after = copy before
   make_edit(edit after)
   rule(before, after)
@@ -40,7 +40,7 @@ fn holds(make_edit: fn(edit Ledger) fails Refusal, rule: fn(Ledger, Ledger) -> B
 test "a count moves only with the report behind it" {
   now = Moment.epoch()
   expect is_allowed(it => {
-    _ = it.add_reaction("sale", digest("ann"), :retraction(now), stamp(3))
+    _ = it.add_reaction("sale", none, digest("ann"), :retraction(now), stamp(3))
   })
 
   wrong = each(
@@ -66,7 +66,7 @@ test "a mailbox is found under the digest that the first release saved it by" {
   _ = ledger.add_batch("sale", sale(), stamp(1))
   expect ledger.digest_of(mailbox, sale()) == mailbox.digest()
 
-  _ = ledger.add_reaction("sale", sha256.sha256(saved), :complaint(Moment.epoch()), stamp(2))
+  _ = ledger.add_reaction("sale", none, sha256.sha256(saved), :complaint(Moment.epoch()), stamp(2))
   expect ledger.digest_of(mailbox, sale()) == sha256.sha256(saved)
   next_day = Batch { ..sale(), sent_at: Moment.epoch() + 24h }
   expect ledger.digest_of(mailbox, next_day) == mailbox.digest()
@@ -85,13 +85,13 @@ test "a batch is never edited, and a mailbox's row is never removed or filed und
 test "an event is never lost or left out" {
   expect not is_allowed(it => it.events.remove(("shop.example", sale().sent_on(), "2")))
   expect not is_allowed(it => {
-    _ = it.add_reaction("sale", digest("bo"), :bad_address, stamp(3))
+    _ = it.add_reaction("sale", none, digest("bo"), :bad_address, stamp(3))
     it.events.remove(("shop.example", sale().sent_on(), "3"))
   })
 }
 
 fn hear_from_bo(edit ledger: Ledger) {
-  _ = ledger.add_reaction("sale", digest("bo"), :complaint(Moment.epoch()), stamp(3))
+  _ = ledger.add_reaction("sale", none, digest("bo"), :complaint(Moment.epoch()), stamp(3))
 }
 
 test "an event can't be filed under another sender, day of sending, day heard or batch" {
@@ -179,14 +179,14 @@ test "a week moves by just what the event says, and never without one" {
   )
 
   expect (week == right) == is_allowed(it => {
-    _ = it.add_reaction("sale", digest("bo"), :bad_address, stamp(3))
+    _ = it.add_reaction("sale", none, digest("bo"), :bad_address, stamp(3))
     it.weeks.put(key, week)
   })
 
   expect not is_allowed(it => it.weeks.put(key, right))
   expect not is_allowed(it => it.weeks.remove(key))
   expect not is_allowed(it => {
-    _ = it.add_reaction("sale", digest("bo"), :bad_address, stamp(3))
+    _ = it.add_reaction("sale", none, digest("bo"), :bad_address, stamp(3))
     it.weeks.put(("other.example", key.1), each(Week {}, Week { bad_addresses: 1 }))
   })
 }
@@ -196,7 +196,7 @@ test "a complaint or a retraction can't move any week" {
   (name, reaction) = each(("bo", Reaction.complaint(at)), ("ann", Reaction.retraction(at)))
   key = (each("shop.example", "other.example"), sale().sent_on().monday())
   expect not is_allowed(it => {
-    expect it.add_reaction("sale", digest(name), reaction, stamp(3))
+    expect it.add_reaction("sale", none, digest(name), reaction, stamp(3))
     it.weeks.put(
       key,
       each(Week {}, Week { delivered: 10 }, Week { delivered: 9, bad_addresses: 1 }),

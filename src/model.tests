@@ -5,7 +5,7 @@ import sim
 import time
 import server/scenarios { TestClient, day, move_clock }
 import ./scenes {
-  analyst, bounce, changed, complain, deliver, reporter, retract, sender, with_server,
+  analyst, bounce, changed, complain, deliver, refusal, reporter, retract, sender, with_server,
 }
 
 // A chain of three, a sibling, one whose parent never sends, and two whose names only begin or end
@@ -117,15 +117,26 @@ fn send_mail(edit model: Model, mta: TestClient, reader: TestClient, domain: Str
   model.traces.push(Trace { kind: "deliveries", count, batch, mail, heard: today })
 }
 
+// Usually the right sender, but a reporter may have another's batch in mind.
+fn some_sender(mail: Mail) -> Text {
+  if Sim.below(4) == 0 { senders[Sim.below(senders.size)] } else { mail.domain }
+}
+
 // The recipients' times are in any order, and often tie.
 fn react(edit model: Model, mta: TestClient, batch: Int, act: Act, mailbox: Int, today: Int) {
   mail = model.batches[batch]
+  named = if Sim.below(2) == 0 { some(some_sender(mail)) } else { none }
   reaction = Reaction { act, mail, mailbox, minute: Sim.below(3) }
   (address, at) = ("{mailbox}@mail.example", "{date(mail.sent)}T08:0{reaction.minute}:00Z")
   reply = match act {
-    :bounced => bounce(mta, "{batch}", address)
-    :complained => complain(mta, "{batch}", address, at)
-    :retracted => retract(mta, "{batch}", address, at)
+    :bounced => bounce(mta, "{batch}", address, named)
+    :complained => complain(mta, "{batch}", address, at, named)
+    :retracted => retract(mta, "{batch}", address, at, named)
+  }
+
+  if named is some(name) and name != mail.domain {
+    expect refusal(reply) == "409 wrong_sender"
+    return
   }
 
   effect = model.effect_of(reaction)

@@ -12,7 +12,7 @@ import ./totals { WeekView, are_own_weeks, is_newest_first }
 pub data Ask { sender: Domain, paging: Paging }
 
 // A reaction, with all that could say whose it is.
-pub data Report { id: BatchId, mailbox: Digest, reaction: Reaction, stamp: Stamp }
+pub data Report { id: BatchId, sender: Domain?, mailbox: Digest, reaction: Reaction, stamp: Stamp }
 
 pub fn anothers_batch_changes_no_reply(
   ledger: Ledger,
@@ -95,11 +95,11 @@ fn hear_batch(ledger: Ledger, id: BatchId, batch: Batch, stamp: Stamp) -> Ledger
 }
 
 fn hear(ledger: Ledger, report: Report) -> Ledger fails nothing {
-  Report { id, mailbox, reaction, stamp } = report
+  Report { id, sender, mailbox, reaction, stamp } = report
   var after = copy ledger
 
   // allow(lost-edit): it only asks what the report would do.
-  _ = after.add_reaction(id, mailbox, reaction, stamp) catch _ { false }
+  _ = after.add_reaction(id, sender, mailbox, reaction, stamp) catch _ { false }
   after
 }
 

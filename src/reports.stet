@@ -73,7 +73,7 @@ fn react(
     {
       batch = state.ledger.batch(id)
       digest = state.ledger.digest_of(mailbox, batch)
-      receipt(batch, state.ledger.add_reaction(id, digest, reaction, stamp(edit tx, reporter)))
+      receipt(batch, state.ledger.add_reaction(id, none, digest, reaction, stamp(edit tx, reporter)))
     } catch e {
       fail refused(e)
     }

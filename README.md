@@ -18,7 +18,7 @@ It listens on `HOST`:`PORT` (127.0.0.1:8080), and keeps its data in the folder `
 
     SENT=$(date -u -d '5 days ago' +%FT%TZ) NOW=$(date -u +%FT%TZ)
     call $MTA /deliveries '{"batch":"b1","sender":"shop.example","sent_at":"'$SENT'","delivered":5000}'
-    call $MTA /complaints '{"batch":"b1","mailbox":"ann@mail.example","at":"'$NOW'"}'
+    call $MTA /complaints '{"batch":"b1","sender":"shop.example","mailbox":"ann@mail.example","at":"'$NOW'"}'
     call $ANALYST /senders/shop.example          # scores 93
     call $ANALYST /senders/news.shop.example     # inherits that
     call $ANALYST '/senders/shop.example/history?days=1'
@@ -32,8 +32,8 @@ Each is for one role. Times are RFC 3339, and dates are in UTC.
 | admin | `POST /keys` | `name`, `role`, and for a sender its `domain`. The `token` is shown once |
 | admin | `GET /keys`, `DELETE /keys/:id` | Lists keys, and revokes one |
 | reporter | `POST /deliveries` | `batch` (an id that no other batch has, from any reporter), `sender`, `sent_at`, `delivered` |
-| reporter | `POST /bad-addresses` | `batch`, `mailbox` |
-| reporter | `POST /complaints`, `POST /retractions` | `batch`, `mailbox`, and `at`, when the recipient acted |
+| reporter | `POST /bad-addresses` | `batch`, `mailbox`, and optionally `sender` |
+| reporter | `POST /complaints`, `POST /retractions` | The same, and `at`, when the recipient acted |
 | analyst | `GET /senders` | Each sender's score, by name |
 | analyst | `GET /senders/:sender` | Its score, what it inherits, and each day's counts and weight |
 | analyst | `GET /senders/:sender/history?days=&until=` | Each day's score, and the points due to `fading`, mail `settling`, new `reports` and the `parent`. Up to 366 days, or 30 by default |
@@ -45,6 +45,13 @@ A report's reply has the `sender` and day (`sent_on`) that it was tied to, and w
 a count. Any report is safe to send again. A reaction that comes before its batch gets 409
 `unknown_batch`, so **send refused reactions again straight after reporting a late batch.** Lists
 take `limit` (up to 200) and `cursor`, which is the last page's `next`.
+
+**Send `sender` with every reaction.** If another reporter has used the same batch id for another
+sender, the reaction then gets 409 `wrong_sender` and changes nothing. A shared id still goes
+unnoticed in two cases.
+- A reaction without `sender` counts against whichever batch took the id first.
+- Two batches of one sender can't be told apart. The second gets 409 `batch_differs`, or is taken for
+  a repeat if all its details match, and later reports about it are applied to the first.
 
 ## How a standing is worked out
 - Each day's mail has a weight that halves every 14 days from the day of sending, and is 0 at 280.
@@ -77,8 +84,9 @@ The proofs take the store's word for how its tables behave, and say nothing of a
 - Nothing in the trail is altered, lost, or filed under a day that's over.
 
 **Of taking a report** (src/ledger.stet, src/reactions.stet)
-- A report is refused only for the reasons in NOTES.md, or for an unknown batch. Any other is
-  accepted. One that's refused changes nothing, and nor does a repeated batch.
+- A report is refused only for the reasons in NOTES.md, for an unknown batch, or for naming a
+  sender that isn't its batch's. Any other is accepted. One that's refused changes nothing, and nor
+  does a repeated batch.
 - An accepted reaction changes only its mailbox's record for its batch's sender and day. There, a
   retraction cancels all but a later complaint, and order and repeats make no difference.
 
@@ -87,6 +95,7 @@ The proofs take the store's word for how its tables behave, and say nothing of a
   just its own saved days and its parents', at their true ages.
 - A batch that's too recent changes nobody's score. Only a retraction, of all reactions, can raise a
   score, and it never lowers one. No report changes the score of a parent, a sibling or a stranger.
+- A report that names a sender changes no score but that sender's and its subdomains'.
 - A subdomain that has sent nothing, or only recent mail with no complaints or bad addresses, has
   its parent's risk. One with 1,000 weighted deliveries owes nothing to its parents.
 - A day's weight never grows with age, and halves every 14 days. In the formula, more clean mail

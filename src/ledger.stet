@@ -64,6 +64,7 @@ pub type Refusal =
   | batch_differs
   | too_many
   | unknown_batch
+  | wrong_sender
   | before_sending
 
 // How far a reporter's clock may be ahead of ours.
@@ -129,7 +130,13 @@ pub fn Ledger.add_batch(edit self, id: BatchId, batch: Batch, stamp: Stamp) -> B
   true
 }
 
-pub fn Ledger.batch(self, id: Str) -> Batch { @batches.get(id) else fail Refusal.unknown_batch }
+// The batch that a report is about. Two reporters may have used one id, so a report can say whose
+// batch it means.
+pub fn Ledger.batch(self, id: Str, sender: Domain?) -> Batch {
+  batch = @batches.get(id) else fail Refusal.unknown_batch
+  if sender is some(named) and named != batch.sender { fail Refusal.wrong_sender }
+  batch
+}
 
 // A digest can't be converted, so a row that the first release saved stays under its own. This
 // finds it there, so that its complaint can still be retracted, and isn't counted again.
@@ -156,8 +163,15 @@ pub spec fn Ledger.has_same_mail(self, other: Ledger) -> Bool {
 }
 
 // A reaction is never too late.
-spec fn Ledger.takes_reaction(self, id: Text, reaction: Reaction, now: Moment) -> Bool {
+spec fn Ledger.takes_reaction(
+  self,
+  id: Text,
+  sender: Domain?,
+  reaction: Reaction,
+  now: Moment,
+) -> Bool {
   batch = @batches.row(id) else return false
+  if sender is some(named) and named.name != batch.sender.name { return false }
   match reaction {
     :bad_address => true
     :complaint(at) | :retraction(at) => batch.sent_at - 5m <= at <= now + 5m
@@ -168,13 +182,13 @@ spec fn Ledger.takes_reaction(self, id: Text, reaction: Reaction, now: Moment) -
 pub fn Ledger.add_reaction(
   edit self,
   id: BatchId,
-  _sender: Domain?,
+  sender: Domain?,
   mailbox: Digest,
   reaction: Reaction,
   stamp: Stamp,
 ) -> Bool {
   // Every valid reaction is accepted, and one that's refused changes nothing.
-  claim succeeds == (old self).takes_reaction(id, reaction, stamp.now)
+  claim succeeds == (old self).takes_reaction(id, sender, reaction, stamp.now)
   claim if fails { identical(self, old self) }
 
   // It reaches this mailbox's row for the batch's sender and day, and no other.
@@ -206,7 +220,7 @@ pub fn Ledger.add_reaction(
       and now.bad_addresses == was.bad_addresses + 1
   }
 
-  batch = @batch(id)
+  batch = @batch(id, sender)
   if reaction is :complaint(at) | :retraction(at) {
     if at > stamp.now + clock_skew { fail Refusal.in_the_future }
     if at < batch.sent_at - clock_skew { fail Refusal.before_sending }

@@ -44,36 +44,38 @@ fn add_deliveries(reporter: Reporter, request: Request, report: Deliveries) -> R
   })
 }
 
-data BadAddress is Json { batch: BatchId, mailbox: Text }
+data BadAddress is Json { batch: BatchId, sender: Domain?, mailbox: Text }
 
 // `at` is when the recipient acted, and stays the same if the report is sent again.
-data Feedback is Json { batch: BatchId, mailbox: Text, at: Moment }
+data Feedback is Json { batch: BatchId, sender: Domain?, mailbox: Text, at: Moment }
 
 fn add_bad_address(reporter: Reporter, request: Request, report: BadAddress) -> Response {
-  react(reporter, request, report.batch, report.mailbox, :bad_address)
+  react(reporter, request, report.batch, report.sender, report.mailbox, :bad_address)
 }
 
 fn add_complaint(reporter: Reporter, request: Request, report: Feedback) -> Response {
-  react(reporter, request, report.batch, report.mailbox, :complaint(report.at))
+  react(reporter, request, report.batch, report.sender, report.mailbox, :complaint(report.at))
 }
 
 fn add_retraction(reporter: Reporter, request: Request, report: Feedback) -> Response {
-  react(reporter, request, report.batch, report.mailbox, :retraction(report.at))
+  react(reporter, request, report.batch, report.sender, report.mailbox, :retraction(report.at))
 }
 
 fn react(
   reporter: Reporter,
   request: Request,
   id: BatchId,
+  sender: Domain?,
   address: Str,
   reaction: Reaction,
 ) -> Response {
   mailbox = error.check_field("mailbox", Mailbox.read(address), "must be an email address")
   database.write(request, reporter.caller, (state, tx) => {
     {
-      batch = state.ledger.batch(id)
+      batch = state.ledger.batch(id, sender)
       digest = state.ledger.digest_of(mailbox, batch)
-      receipt(batch, state.ledger.add_reaction(id, none, digest, reaction, stamp(edit tx, reporter)))
+      changed = state.ledger.add_reaction(id, sender, digest, reaction, stamp(edit tx, reporter))
+      receipt(batch, changed)
     } catch e {
       fail refused(e)
     }
@@ -87,6 +89,7 @@ fn refused(why: Refusal) -> error.Error {
     :before_sending => error.new(422, "That time is before the batch was sent.", code: "{why}")
     :too_many => error.new(422, "That's too many for one sender in one day.", code: "{why}")
     :unknown_batch => error.conflict("Report the batch first, and then try again.", code: "{why}")
+    :wrong_sender => error.conflict("That batch is another sender's.", code: "{why}")
     :batch_differs => error.conflict("That batch was reported with other details.", code: "{why}")
   }
 }

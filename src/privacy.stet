@@ -3,7 +3,7 @@
 import time { Date }
 import ./events { Stamp }
 import ./ledger { Batch, BatchId, Ledger }
-import ./names { Digest, Domain }
+import ./names { Domain, Mailbox }
 import ./paging { Paging }
 import ./reactions { Reaction }
 import ./totals { WeekView, are_own_weeks, is_newest_first }
@@ -12,7 +12,7 @@ import ./totals { WeekView, are_own_weeks, is_newest_first }
 pub data Ask { sender: Domain, paging: Paging }
 
 // A reaction, with all that could say whose it is.
-pub data Report { id: BatchId, sender: Domain?, mailbox: Digest, reaction: Reaction, stamp: Stamp }
+pub data Report { id: BatchId, sender: Domain?, mailbox: Mailbox, reaction: Reaction, stamp: Stamp }
 
 pub fn anothers_batch_changes_no_reply(
   ledger: Ledger,
@@ -97,9 +97,11 @@ fn hear_batch(ledger: Ledger, id: BatchId, batch: Batch, stamp: Stamp) -> Ledger
 fn hear(ledger: Ledger, report: Report) -> Ledger fails nothing {
   Report { id, sender, mailbox, reaction, stamp } = report
   var after = copy ledger
+  batch = ledger.batches.get(id) else return after
+  digest = ledger.digest_of(mailbox, batch)
 
   // allow(lost-edit): it only asks what the report would do.
-  _ = after.add_reaction(id, sender, mailbox, reaction, stamp) catch _ { false }
+  _ = after.add_reaction(id, sender, digest, reaction, stamp) catch _ { false }
   after
 }
 

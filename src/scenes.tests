@@ -12,10 +12,14 @@ pub fn with_server(scene: fn()) {
 
 // `save` fills the store each time, just before the server starts.
 pub fn with_saved_data<E>(save: concurrent fn() fails E, scene: fn()) {
-  scenarios.run(() => {
-    save() catch _ { panic("the rows weren't saved") }
-    main.main()
-  }, settings: ["ADMIN_TOKENS=root:{admin_token}"], scene)
+  scenarios.run(
+    () => {
+      save() catch _ { panic("the rows weren't saved") }
+      main.main()
+    },
+    settings: ["ADMIN_TOKENS=root:{admin_token}"],
+    scene,
+  )
 }
 
 pub fn admin() -> TestClient {

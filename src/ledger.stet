@@ -139,10 +139,19 @@ pub fn Ledger.batch(self, id: Str, sender: Domain?) -> Batch {
 }
 
 // A digest can't be converted, so a row that the first release saved stays under its own. This
-// finds it there, so that its complaint can still be retracted, and isn't counted again.
-pub fn Ledger.digest_of(self, mailbox: Mailbox, batch: Batch) -> Digest {
+// finds it there, so that its complaint can still be retracted, and isn't counted again. Senders
+// see bad addresses, so where one of those goes mustn't depend on who has complained.
+pub fn Ledger.digest_of(self, mailbox: Mailbox, batch: Batch, reaction: Reaction) -> Digest {
   (first, current) = (mailbox.first_digest(), mailbox.digest())
-  if first != current and @mailboxes.has(batch.key_of(first)) { first } else { current }
+  if first == current { return current }
+  saved = @mailboxes.get(batch.key_of(first))?.reactions else Reactions {}
+  is_there = if reaction is :bad_address {
+    saved.is_bad_address
+  } else {
+    saved.complained_at is not none or saved.retracted_at is not none
+  }
+
+  if is_there { first } else { current }
 }
 
 spec fn Ledger.reactions_of(self, batch: Batch, mailbox: Digest) -> Reactions {

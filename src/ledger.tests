@@ -62,14 +62,15 @@ test "a mailbox is found under the digest that the first release saved it by" {
   )
 
   mailbox = Mailbox.read(written) else panic("that's an address")
+  retraction = Reaction.retraction(Moment.epoch())
   var ledger = Ledger()
   _ = ledger.add_batch("sale", sale(), stamp(1))
-  expect ledger.digest_of(mailbox, sale()) == mailbox.digest()
+  expect ledger.digest_of(mailbox, sale(), retraction) == mailbox.digest()
 
   _ = ledger.add_reaction("sale", none, sha256.sha256(saved), :complaint(Moment.epoch()), stamp(2))
-  expect ledger.digest_of(mailbox, sale()) == sha256.sha256(saved)
+  expect ledger.digest_of(mailbox, sale(), retraction) == sha256.sha256(saved)
   next_day = Batch { ..sale(), sent_at: Moment.epoch() + 24h }
-  expect ledger.digest_of(mailbox, next_day) == mailbox.digest()
+  expect ledger.digest_of(mailbox, next_day, retraction) == mailbox.digest()
 }
 
 test "a batch is never edited, and a mailbox's row is never removed or filed under another day" {

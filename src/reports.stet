@@ -73,7 +73,7 @@ fn react(
   database.write(request, reporter.caller, (state, tx) => {
     {
       batch = state.ledger.batch(id, sender)
-      digest = state.ledger.digest_of(mailbox, batch)
+      digest = state.ledger.digest_of(mailbox, batch, reaction)
       changed = state.ledger.add_reaction(id, sender, digest, reaction, stamp(edit tx, reporter))
       receipt(batch, changed)
     } catch e {

@@ -77,6 +77,21 @@ test "a mailbox is the same in quotes, and however its accents are encoded" {
   })
 }
 
+test "a mailbox is the same after mailto: or rfc822;" {
+  with_server(() => {
+    (mta, reader) = (reporter(), analyst())
+    _ = deliver(mta, "m", "m.example", "2027-02-15", 2000)
+    expect changed(complain(mta, "m", "rfc822; ann@mail.example"))
+    expect not changed(complain(mta, "m", "MAILTO:Ann+x@mail.example"))
+    expect changed(retract(mta, "m", "ann@mail.example", "2027-03-01T08:45:00Z"))
+    expect reader.get("/senders/m.example").int_at("evidence.0.complaints") == 0
+
+    expect changed(complain(mta, "m", "mailto@mail.example"))
+    expect changed(complain(mta, "m", "rfc822@mail.example"))
+    expect reader.get("/senders/m.example").int_at("evidence.0.complaints") == 2
+  })
+}
+
 test "a retraction that overtakes its complaint still cancels it" {
   with_server(() => {
     mta = reporter()

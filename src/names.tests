@@ -1,4 +1,4 @@
-// Writes mailboxes in the ways that mail's standards allow (RFC 5321, 5322 and 6532).
+// Writes mailboxes in the ways that mail's standards allow (RFC 3464, 5321, 5322, 6068 and 6532).
 import unicode
 
 // Names that differ in any of these are different mailboxes.
@@ -13,6 +13,10 @@ table Letter | text: Str | needs_quotes: Bool {
   dot        | "."       | false
   space      | " "       | true
   at         | "@"       | true
+  colon      | ":"       | true
+  semicolon  | ";"       | true
+  mailto     | "mailto"  | false
+  rfc822     | "rfc822"  | false
 }
 
 data Written { letter: Letter, is_upper: Bool, is_decomposed: Bool, is_escaped: Bool }
@@ -20,7 +24,22 @@ data Written { letter: Letter, is_upper: Bool, is_decomposed: Bool, is_escaped: 
 type Tag = no_tag | empty_tag | word
 type Padding = no_padding | ascii | no_break
 
-data Spelling { name: [Written; 3], is_quoted: Bool, tag: Tag, padding: Padding, has_dot: Bool }
+table Prefix   | text: Str {
+  no_prefix    | ""
+  mailto       | "mailto:"
+  upper_mailto | "MAILTO:  "
+  rfc822       | "rfc822; "
+  mixed_rfc822 | "Rfc822;"
+}
+
+data Spelling {
+  prefix: Prefix,
+  name: [Written; 3],
+  is_quoted: Bool,
+  tag: Tag,
+  padding: Padding,
+  has_dot: Bool,
+}
 
 fn Spelling.text(self) -> Text {
   is_quoted = @is_quoted or @name.any(it => it.letter.needs_quotes)
@@ -45,7 +64,7 @@ fn Spelling.text(self) -> Text {
 
   quote = if is_quoted { `"` } else { "" }
   domain = if @has_dot { "Mail.Example." } else { "mail.example" }
-  "{pad}{quote}{local}{quote}{pad}@{domain}{pad}"
+  "{pad}{@prefix.text}{pad}{quote}{local}{quote}{pad}@{domain}{pad}"
 }
 
 fn Spelling.digest(self) -> Digest {

@@ -49,8 +49,11 @@ None. SPEC.md is a short brief, and the owner has decided these readings of it.
 - Names are ASCII, so an international domain is given in its `xn--` form. Case and a final dot are
   ignored, and a sender needs at least two labels.
 - Case, a `+tag`, quotes, backslashes, spaces around the name and the encoding of an accent don't
-  make a different mailbox. Other aliases are the reporter's to resolve. It has to send the bare
-  address, too, since `mailto:ann@…` would be another mailbox.
+  make a different mailbox. Nor does one leading `mailto:` or `rfc822;`. Other aliases are the
+  reporter's to resolve. An address with only that prefix before its @ gets 400.
+- A reaction that an earlier release saved under a prefix, quotes or the like is found only by that
+  spelling, since just its hash was kept. To any other spelling it's another mailbox's, so a
+  mailbox that was counted twice stays so until each spelling retracts.
 - No recipient's address is saved, logged or shown to anyone. The store keeps its SHA-256, which
   someone who has the data folder could check a guess against.
 - A bad address counts once for each sender and day of sending, and can't be retracted.

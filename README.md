@@ -53,6 +53,10 @@ unnoticed in two cases.
 - Two batches of one sender can't be told apart. The second gets 409 `batch_differs`, or is taken for
   a repeat if all its details match, and later reports about it are applied to the first.
 
+A `mailbox` may begin with one `mailto:` or `rfc822;`, in any case and with spaces after it. Any
+other wrapping, such as a display name, angle brackets or a second prefix, is the reporter's to
+strip. Otherwise it gets 400, or counts as another mailbox.
+
 ## How a standing is worked out
 - Each day's mail has a weight that halves every 14 days from the day of sending, and is 0 at 280.
 - **Risk** is weighted complaints for each million weighted deliveries. Twenty bad addresses count
@@ -113,6 +117,7 @@ These stop at the functions that the handlers call. They don't cover how long a 
   valid report never meets a panic.
 - A history and each of its causes, the evidence that a standing lists, the trail as it's served,
   and which weeks are on a page of totals.
+- That rows which earlier releases saved are found by their old spellings.
 - The first 14 days' weights, and that the spellings of a mailbox or a domain that NOTES.md lists
   are one. To the proofs, any other spelling is another mailbox or sender.
 - That each role keeps to its routes, and that a sender's replies through the whole server are the

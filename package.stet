@@ -10,8 +10,8 @@ limits src/main.stet
   only src/analysis, src/fairness, src/history may use src/standings.stet
   only src/analysis may use src/history.stet
   only src/fairness, src/privacy, src/reports may use src/ledger.Ledger.add_batch, src/ledger.Ledger.add_reaction
-  // A mailbox's row is found through Ledger.digest_of, which knows both digests.
-  only src/ledger may use src/names.Mailbox.digest, src/names.Mailbox.first_digest
+  // A mailbox's row is found through Ledger.digest_of, which knows all of its digests.
+  only src/ledger may use src/names.Mailbox.digest, src/names.Mailbox.old_digests
   // These are only there to be proved.
   nobody may use src/fairness.stet, src/privacy.stet
   only src/access may use http.SignedIn.admit, http.Anyone.admit

@@ -138,20 +138,46 @@ pub fn Ledger.batch(self, id: Str, sender: Domain?) -> Batch {
   batch
 }
 
-// A digest can't be converted, so a row that the first release saved stays under its own. This
-// finds it there, so that its complaint can still be retracted, and isn't counted again. Senders
-// see bad addresses, so where one of those goes mustn't depend on who has complained.
-pub fn Ledger.digest_of(self, mailbox: Mailbox, batch: Batch, reaction: Reaction) -> Digest {
-  (first, current) = (mailbox.first_digest(), mailbox.digest())
-  if first == current { return current }
-  saved = @mailboxes.get(batch.key_of(first))?.reactions else Reactions {}
-  is_there = if reaction is :bad_address {
-    saved.is_bad_address
-  } else {
-    saved.complained_at is not none or saved.retracted_at is not none
+// A digest can't be converted, so a row that an earlier release saved stays under its own. This
+// finds it there, so that its complaint can still be retracted, and isn't counted again. Returns
+// none for a spelling that's no longer an address, unless it has such a row.
+pub fn Ledger.digest_of(self, mailbox: Mailbox, batch: Batch, reaction: Reaction) -> Digest? {
+  // Senders see bad addresses, so where one goes doesn't depend on who has complained.
+  claim if reaction is :bad_address {
+    [a, b] = mailbox.old_digests()
+    if @reactions_of(batch, a).is_bad_address {
+      result == a
+    } else if @reactions_of(batch, b).is_bad_address {
+      result == b
+    } else {
+      result == mailbox.digest()
+    }
   }
 
-  if is_there { first } else { current }
+  ([first, second], current) = (mailbox.old_digests(), mailbox.digest())
+  if first == current and second == current { return current }
+
+  (at_first, at_second) = (@reactions_at(batch, first), @reactions_at(batch, second))
+  if reaction is :bad_address {
+    if at_first.is_bad_address { return first }
+    if at_second.is_bad_address { return second }
+    return current
+  }
+
+  // A complaint's row comes first, since an old one may only have a retraction that missed it.
+  if at_first.complained_at is not none { return first }
+  if at_second.complained_at is not none { return second }
+  if current is some(digest) and @reactions_at(batch, digest).complained_at is not none {
+    return digest
+  }
+
+  if at_first.retracted_at is not none { return first }
+  if at_second.retracted_at is not none { return second }
+  current
+}
+
+fn Ledger.reactions_at(self, batch: Batch, mailbox: Digest) -> Reactions {
+  @mailboxes.get(batch.key_of(mailbox))?.reactions else Reactions {}
 }
 
 spec fn Ledger.reactions_of(self, batch: Batch, mailbox: Digest) -> Reactions {

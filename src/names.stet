@@ -69,16 +69,38 @@ pub fn Mailbox.read(text: Str) -> Mailbox? {
 
 pub type Digest = [u8; 32]
 
-// Case, a +tag, quotes and the way that an accent is encoded don't make a different mailbox.
-pub fn Mailbox.digest(self) -> Digest {
-  unquoted = unicode.trim(@local).replace(`"`, "").replace(`\`, "")
-  folded = unicode.nfc(unicode.fold_simple(unicode.nfd(unquoted)))
-  sha256.sha256("{untagged(folded)}@{@domain}")
+// A prefix, case, a +tag, quotes and the way that an accent is encoded don't make a different
+// mailbox. Returns none if there's only a prefix before the @.
+pub fn Mailbox.digest(self) -> Digest? {
+  var name = unicode.trim(@local)
+  if after_prefix(name) is some(rest) {
+    if rest.is_empty() { return none }
+    name = rest
+  }
+
+  // A name that still has a prefix is marked, or this would be an old digest of the name after it.
+  plain = plain_name(name)
+  mark = if after_prefix(plain) is none { "" } else { `\` }
+  sha256.sha256("{mark}{plain}@{@domain}")
 }
 
-// The digest that the first release saved, which only ignored case and a +tag.
-pub fn Mailbox.first_digest(self) -> Digest {
-  sha256.sha256("{unicode.fold_simple(untagged(@local))}@{@domain}")
+// The digests that earlier releases gave this spelling, oldest first. Both kept a prefix, and the
+// first only ignored case and a +tag.
+pub fn Mailbox.old_digests(self) -> [Digest; 2] {
+  [
+    sha256.sha256("{unicode.fold_simple(untagged(@local))}@{@domain}"),
+    sha256.sha256("{plain_name(@local)}@{@domain}"),
+  ]
+}
+
+fn after_prefix(name: Str) -> Str? {
+  start = name.first_bytes(7)
+  if start.lower_ascii() is "mailto:" | "rfc822;" { name[start.size..] } else { none }
+}
+
+fn plain_name(local: Str) -> Text {
+  unquoted = unicode.trim(local).replace(`"`, "").replace(`\`, "")
+  untagged(unicode.nfc(unicode.fold_simple(unicode.nfd(unquoted))))
 }
 
 fn untagged(local: Str) -> Str {

@@ -85,3 +85,10 @@ test "two spellings are one mailbox just when they have the same letters" (
   is_same = a.name.map(it => it.letter) == other.name.map(it => it.letter)
   expect (a.digest() == other.digest()) == is_same
 }
+
+test "only one prefix is ignored, and only at the start" {
+  other = each("mailto:mailto:ann", "rfc822;mailto:ann", `"mailto:ann"`, "xmailto:ann", "<ann")
+  ann = Mailbox.read("mailto:ann@mail.example") else panic("that's an address")
+  digest = Mailbox.read("{other}@mail.example")?.digest() else panic("so is that")
+  expect ann.digest() != digest and not ann.old_digests().has(digest)
+}

@@ -10,7 +10,7 @@ import ./events { Stamp }
 import ./ledger { Batch }
 import ./names { Domain }
 import ./reactions { Reaction }
-import ./scenes { bounce, changed, reporter, sender, with_saved_data }
+import ./scenes { analyst, bounce, changed, complain, reporter, retract, sender, with_saved_data }
 import ./state { database }
 
 with scenarios
@@ -35,13 +35,64 @@ fn save(reactions: [(Str, Reaction)]) {
   }
 }
 
+fn complaints() -> Int {
+  analyst().get("/senders/old.example").int_at("evidence.0.complaints")
+}
+
+test "a saved complaint still counts once, and is retracted, in the spelling that it came in" {
+  (written, hashed) = each(
+    ("mailto:bo@mail.example", "mailto:bo@mail.example"),
+    ("RFC822; Bo+x@mail.example", "rfc822; bo@mail.example"),
+    (`mailto:"Bo"@mail.example`, "mailto:bo@mail.example"),
+    (`mailto:"Bo"@mail.example`, `mailto:"bo"@mail.example`),
+    (`"mailto:bo"@mail.example`, "mailto:bo@mail.example"),
+    ("mailto:@mail.example", "mailto:@mail.example"),
+  )
+
+  with_saved_data(
+    () => save([(hashed, :complaint(on("2027-02-16")))]),
+    () => {
+      mta = reporter()
+      expect not changed(complain(mta, "old", written, "2027-02-16T08:00:00Z"))
+        and complaints() == 1
+      expect changed(retract(mta, "old", written)) and complaints() == 0
+      expect not changed(complain(mta, "old", written, "2027-02-16T08:00:00Z"))
+    },
+  )
+}
+
+test "a saved bad address or an early retraction holds for the spelling that it came in" {
+  bo = "mailto:bo@mail.example"
+  with_saved_data(
+    () => save([(bo, :bad_address), (bo, :retraction(on("2027-02-17")))]),
+    () => {
+      mta = reporter()
+      expect not changed(bounce(mta, "old", bo))
+      expect not changed(complain(mta, "old", bo, "2027-02-16T08:00:00Z"))
+    },
+  )
+}
+
+test "a saved retraction that missed its complaint cancels it when it's sent again" {
+  (bare, prefixed) = ("bo@mail.example", "mailto:bo@mail.example")
+  with_saved_data(
+    () => save([(bare, :complaint(on("2027-02-16"))), (prefixed, :retraction(on("2027-02-17")))]),
+    () => {
+      expect complaints() == 1
+      expect changed(retract(reporter(), "old", prefixed, "2027-02-17T08:00:00Z"))
+      expect complaints() == 0
+    },
+  )
+}
+
 test "a sender's bad addresses don't show whether a mailbox complained under an old digest" {
-  complainer = each(`"ann"@mail.example`, `"bo"@mail.example`)
+  spelling = each(`"bo"@mail.example`, "mailto:bo@mail.example")
+  complainer = each("ann@mail.example", spelling)
   with_saved_data(
     () => save([(complainer, :complaint(on("2027-02-16")))]),
     () => {
       mta = reporter()
-      expect changed(bounce(mta, "old", `"bo"@mail.example`))
+      expect changed(bounce(mta, "old", spelling))
       _ = bounce(mta, "old", "bo@mail.example")
       expect sender("old.example").get("/totals").int_at("items.0.bad_addresses") == 1
     },

@@ -98,7 +98,7 @@ fn hear(ledger: Ledger, report: Report) -> Ledger fails nothing {
   Report { id, sender, mailbox, reaction, stamp } = report
   var after = copy ledger
   batch = ledger.batches.get(id) else return after
-  digest = ledger.digest_of(mailbox, batch, reaction)
+  digest = ledger.digest_of(mailbox, batch, reaction) else return after
 
   // allow(lost-edit): it only asks what the report would do.
   _ = after.add_reaction(id, sender, digest, reaction, stamp) catch _ { false }

@@ -61,6 +61,8 @@ fn add_retraction(reporter: Reporter, request: Request, report: Feedback) -> Res
   react(reporter, request, report.batch, report.sender, report.mailbox, :retraction(report.at))
 }
 
+const not_an_address: Literal = "must be an email address"
+
 fn react(
   reporter: Reporter,
   request: Request,
@@ -69,15 +71,16 @@ fn react(
   address: Str,
   reaction: Reaction,
 ) -> Response {
-  mailbox = error.check_field("mailbox", Mailbox.read(address), "must be an email address")
+  mailbox = error.check_field("mailbox", Mailbox.read(address), not_an_address)
   database.write(request, reporter.caller, (state, tx) => {
     {
       batch = state.ledger.batch(id, sender)
-      digest = state.ledger.digest_of(mailbox, batch, reaction)
+      found = state.ledger.digest_of(mailbox, batch, reaction)
+      digest = error.check_field("mailbox", found, not_an_address)
       changed = state.ledger.add_reaction(id, sender, digest, reaction, stamp(edit tx, reporter))
       receipt(batch, changed)
-    } catch e {
-      fail refused(e)
+    } catch Refusal(why) {
+      fail refused(why)
     }
   })
 }

@@ -109,6 +109,7 @@ test "reactions that can't be tied to mail are refused" {
     _ = deliver(mta, "b1", "shop.example", "2027-02-20", 9)
     expect changed(bounce(mta, "b1", ann)) and not changed(bounce(mta, "b1", ann))
     expect complain(mta, "b1", "ann").text_at("field") == "mailbox"
+    expect complain(mta, "b1", "mailto: @mail.example").text_at("field") == "mailbox"
     expect complain(mta, "b1", ann, "2027-02-20T07:54:00Z").text_at("error") == "before_sending"
     expect retract(mta, "b1", ann, "2027-03-02T00:00:00Z").text_at("error") == "in_the_future"
   })

@@ -54,6 +54,11 @@ pub fn deliver_at(by: TestClient, batch: Str, sender: Str, sent_at: Str, deliver
   by.post("/deliveries", report.put("delivered", delivered).finish())
 }
 
+pub fn correct(by: TestClient, batch: Str, sender: Str, delivered: Int) -> Reply {
+  report = json.object().put("batch", batch).put("sender", sender).put("delivered", delivered)
+  by.post("/corrections", report.finish())
+}
+
 pub fn bounce(by: TestClient, batch: Str, mailbox: Str, sender: Str? = none) -> Reply {
   by.post("/bad-addresses", reaction(batch, mailbox, none, sender))
 }

@@ -1,0 +1,112 @@
+import server/scenarios { TestClient, day, kill, move_clock, start }
+import ./scenes {
+  analyst, changed, complain, correct, deliver, refusal, reporter, risk_and_score, sender,
+  with_server,
+}
+
+with scenarios
+
+// This is 14 days before a scene starts, so its mail weighs a half.
+const sent_on = "2027-02-15"
+
+// Reports a batch of 2,000 as 2,000,000, with its 20 complaints.
+fn overcount(mta: TestClient, batch: Str, domain: Str) {
+  expect changed(deliver(mta, batch, domain, sent_on, 2_000_000))
+  for n in 0..20 { expect changed(complain(mta, batch, "{n}@mail.example")) }
+}
+
+test "a correction lowers the standing, the evidence and the totals, and leaves a trace" {
+  with_server(() => {
+    (mta, reader) = (reporter(), analyst())
+    overcount(mta, "a", "a.example")
+    expect risk_and_score(reader, "a.example") == (10, 99)
+    expect correct(mta, "a", "a.example", 2000).body
+      == `{"sender":"a.example","sent_on":"2027-02-15","changed":true}`
+    expect risk_and_score(reader, "a.example") == (10_000, 23)
+    expect risk_and_score(reader, "news.a.example") == (10_000, 23)
+
+    standing = reader.get("/senders/a.example")
+    expect standing.int_at("evidence.0.delivered") == 2000
+    expect standing.int_at("evidence.0.complaints") == 20
+    expect sender("a.example").get("/totals").int_at("items.0.delivered") == 2000
+
+    trail = reader.get("/senders/a.example/reports/2027-03-01")
+    expect trail.int_at("items.size") == 22 and trail.text_at("items.21.kind") == "correction"
+    expect trail.int_at("items.21.count") == 1_998_000
+
+    history = reader.get("/senders/a.example/history")
+    expect history.int_at("days.0.reports.size") == 1
+    expect history.int_at("days.0.reports.0.delivered") == 2_000_000
+    expect history.int_at("days.0.reports.0.corrected") == 1_998_000
+  })
+}
+
+test "nothing restores a corrected count" {
+  with_server(() => {
+    (mta, reader) = (reporter(), analyst())
+    overcount(mta, "a", "a.example")
+    _ = correct(mta, "a", "a.example", 2000)
+
+    for count in [2000, 5000, 2_000_000] {
+      expect not changed(correct(mta, "a", "a.example", count))
+    }
+
+    expect not changed(deliver(mta, "a", "a.example", sent_on, 2_000_000))
+    expect refusal(deliver(mta, "a", "a.example", sent_on, 2000)) == "409 batch_differs"
+    for count in [2_000_001, 10_000_000_001] {
+      expect refusal(correct(mta, "a", "a.example", count)) == "422 above_reported"
+    }
+
+    expect correct(mta, "a", "a.example", -1).status() == 400
+    expect mta.post("/corrections", `{"batch":"a","delivered":0}`).status() == 400
+    expect mta.post("/corrections", `{"batch":"a","sender":"a.example"}`).status() == 400
+    expect refusal(correct(mta, "none", "a.example", 0)) == "409 unknown_batch"
+    for client in [reader, sender("a.example")] {
+      expect correct(client, "a", "a.example", 0).status() == 403
+    }
+
+    expect risk_and_score(reader, "a.example") == (10_000, 23)
+    kill()
+    start([])
+    expect not changed(correct(mta, "a", "a.example", 5000))
+    expect risk_and_score(reader, "a.example") == (10_000, 23)
+    expect reader.get("/senders/a.example/reports/2027-03-01").int_at("items.size") == 22
+  })
+}
+
+test "a batch that's corrected to 0 keeps its complaints, and takes more" {
+  with_server(() => {
+    (mta, reader) = (reporter(), analyst())
+    overcount(mta, "a", "a.example")
+    for count in [2000, 0] { expect changed(correct(mta, "a", "a.example", count)) }
+    expect risk_and_score(reader, "a.example") == (12_000, 20)
+    expect changed(complain(mta, "a", "20@mail.example"))
+    expect risk_and_score(reader, "a.example") == (12_500, 19)
+  })
+}
+
+test "a correction of another sender's batch is refused, whatever its count" {
+  (other, count) = (each("spam.example", "news.bank.example"), each(0, 2000, 2001))
+  with_server(() => {
+    mta = reporter()
+    _ = deliver(mta, "1001", "bank.example", sent_on, 2000)
+    expect refusal(correct(mta, "1001", other, count)) == "409 wrong_sender"
+    expect risk_and_score(analyst(), "bank.example") == (0, 100)
+    expect changed(correct(mta, "1001", "BANK.example.", 0))
+  })
+}
+
+test "a history shows a correction on the day that it was heard" {
+  with_server(() => {
+    (mta, reader) = (reporter(), analyst())
+    overcount(mta, "h", "h.example")
+    first_day = reader.get("/senders/h.example/history").json_at("days.0")
+    move_clock(day)
+    _ = correct(mta, "h", "h.example", 2000)
+
+    history = reader.get("/senders/h.example/history")
+    expect history.int_at("days.1.score") == 99 and history.json_at("days.1") == first_day
+    expect history.int_at("days.0.score") == 23
+    expect history.json_at("days.0.causes") == `{"fading":0,"settling":0,"reports":-76,"parent":0}`
+  })
+}

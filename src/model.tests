@@ -5,7 +5,8 @@ import sim
 import time
 import server/scenarios { TestClient, day, move_clock }
 import ./scenes {
-  analyst, bounce, changed, complain, deliver, refusal, reporter, retract, sender, with_server,
+  analyst, bounce, changed, complain, correct, deliver, refusal, reporter, retract, sender,
+  with_server,
 }
 
 // A chain of three, a sibling, one whose parent never sends, and two whose names only begin or end
@@ -55,6 +56,7 @@ fn total(traces: [Trace], kind: Str) -> Int {
   traces.filter(it => it.kind == kind).sum(it => it.count)
 }
 
+fn delivered(traces: [Trace]) -> Int { total(traces, "deliveries") - total(traces, "correction") }
 fn complaints(traces: [Trace]) -> Int { total(traces, "complaint") - total(traces, "retraction") }
 
 fn sending_days(traces: [Trace]) -> List<Int> {
@@ -77,6 +79,7 @@ fn Model.blended_risk(self, domain: Str, as_of: AsOf, inherited: Int) -> Int {
     faded = it.count * weight(as_of.faded - it.mail.sent)
     match it.kind {
       "deliveries" => if as_of.settled - it.mail.sent > 3 { volume += faded }
+      "correction" => if as_of.settled - it.mail.sent > 3 { volume -= faded }
       "complaint" => harm += 20 * faded
       "retraction" => harm -= 20 * faded
       else => harm += faded
@@ -148,6 +151,35 @@ fn react(edit model: Model, mta: TestClient, batch: Int, act: Act, mailbox: Int,
   }
 }
 
+// Sends a correction, and then the batch again as it was first reported.
+fn mend_count(edit model: Model, mta: TestClient, reader: TestClient, batch: Int, today: Int) {
+  (mail, own) = (model.batches[batch], model.traces.filter(it => it.batch == batch))
+  (first, lowest) = (total(own, "deliveries"), delivered(own))
+  count = sim.one_of([0, lowest / 100, lowest / 2, lowest, (lowest + first) / 2, first, first + 1])
+  (named, before) = (some_sender(mail), scores(reader))
+  reply = correct(mta, "{batch}", named, count)
+  expect not changed(deliver(mta, "{batch}", mail.domain, date(mail.sent), first))
+  for i, score in scores(reader) { expect score <= before[i] }
+
+  if named != mail.domain {
+    expect refusal(reply) == "409 wrong_sender"
+  } else if count > first {
+    expect refusal(reply) == "422 above_reported"
+  } else {
+    expect changed(reply) == (count < lowest)
+    expect reply.text_at("sender") == mail.domain and reply.text_at("sent_on") == date(mail.sent)
+    if count < lowest {
+      model.traces.push(Trace {
+        kind: "correction",
+        count: lowest - count,
+        batch,
+        mail,
+        heard: today,
+      })
+    }
+  }
+}
+
 fn check_standing(model: Model, reader: TestClient, domain: Str, today: Int) {
   standing = reader.get("/senders/{domain}")
   expect standing.int_at("inherited.risk") == model.inherited_risk(domain, today)
@@ -160,7 +192,7 @@ fn check_standing(model: Model, reader: TestClient, domain: Str, today: Int) {
     traces = own.filter(it => it.mail.sent == sent)
     expect standing.text_at("evidence.{i}.sent_on") == date(sent)
     expect standing.json_at("evidence.{i}.settled") == "{today - sent > 3}"
-    expect standing.int_at("evidence.{i}.delivered") == total(traces, "deliveries")
+    expect standing.int_at("evidence.{i}.delivered") == delivered(traces)
     expect standing.int_at("evidence.{i}.bad_addresses") == total(traces, "bad_address")
     expect standing.int_at("evidence.{i}.complaints") == complaints(traces)
   }
@@ -189,6 +221,7 @@ fn sums_by_day_of_sending(heard: [Trace]) -> Text {
       .put("bad_addresses", total(traces, "bad_address"))
       .put("complaints", total(traces, "complaint"))
       .put("retractions", total(traces, "retraction"))
+      .put("corrected", total(traces, "correction"))
       .finish()
   })
 
@@ -209,7 +242,7 @@ fn check_history(model: Model, reader: TestClient, domain: Str, until: Int) {
 
     settling = own.filter(it => it.mail.sent == today - 4 and it.heard < today)
     expect history.text_at("days.{back}.settled.sent_on") == date(today - 4)
-    expect history.int_at("days.{back}.settled.delivered") == total(settling, "deliveries")
+    expect history.int_at("days.{back}.settled.delivered") == delivered(settling)
     expect history.json_at("days.{back}.reports")
       == sums_by_day_of_sending(own.filter(it => it.heard == today))
   }
@@ -247,14 +280,14 @@ fn check_totals(model: Model, client: TestClient, domain: Str) {
     expect totals.json_at("items.{i}")
       == json.object()
         .put("week_of", date(monday))
-        .put("delivered", total(week, "deliveries"))
+        .put("delivered", delivered(week))
         .put("bad_addresses", total(week, "bad_address"))
         .finish()
   }
 }
 
 // `outcry` is 19 to 21 complaints at once.
-type Step = send | react | react_often | outcry | next_day | next_week
+type Step = send | react | react_often | outcry | mend | next_day | next_week
 
 test "standings, their histories and senders' totals agree with a plain model" (steps: [Step; 24])
     with scenarios {
@@ -274,6 +307,7 @@ test "standings, their histories and senders' totals agree with a plain model" (
         :outcry => for mailbox in 0..19 + Sim.below(3) {
           react(edit model, mta, batch, :complained, mailbox, today)
         }
+        :mend => for _ in 0..2 { mend_count(edit model, mta, reader, batch, today) }
         :next_day | :next_week => {
           days = if step == :next_day { 1 } else { 7 }
           move_clock(day * days)

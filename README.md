@@ -32,6 +32,7 @@ Each is for one role. Times are RFC 3339, and dates are in UTC.
 | admin | `POST /keys` | `name`, `role`, and for a sender its `domain`. The `token` is shown once |
 | admin | `GET /keys`, `DELETE /keys/:id` | Lists keys, and revokes one |
 | reporter | `POST /deliveries` | `batch` (an id that no other batch has, from any reporter), `sender`, `sent_at`, `delivered` |
+| reporter | `POST /corrections` | `batch`, `sender`, and the lower count that was really `delivered` |
 | reporter | `POST /bad-addresses` | `batch`, `mailbox`, and optionally `sender` |
 | reporter | `POST /complaints`, `POST /retractions` | The same, and `at`, when the recipient acted |
 | analyst | `GET /senders` | Each sender's score, by name |
@@ -42,9 +43,14 @@ Each is for one role. Times are RFC 3339, and dates are in UTC.
 | anyone | `GET /healthz` | Whether the server is up |
 
 A report's reply has the `sender` and day (`sent_on`) that it was tied to, and whether it `changed`
-a count. Any report is safe to send again. A reaction that comes before its batch gets 409
+a count. Any report is safe to send again. A reaction or a correction that comes before its batch gets 409
 `unknown_batch`, so **send refused reactions again straight after reporting a late batch.** Lists
 take `limit` (up to 200) and `cursor`, which is the last page's `next`.
+
+A correction takes back deliveries, down to 0. The lowest count wins, so it can't be undone, and a
+count that's too low is made up by a further batch. One above the count first reported gets 422
+`above_reported`. The difference shows in the trail as a `correction`, and in a history's `reports`
+as `corrected`.
 
 **Send `sender` with every reaction.** If another reporter has used the same batch id for another
 sender, the reaction then gets 409 `wrong_sender` and changes nothing. A shared id still goes

@@ -9,7 +9,7 @@ limits src/main.stet
   // Standings and evidence are for analysts, and only reporters change the ledger.
   only src/analysis, src/fairness, src/history may use src/standings.stet
   only src/analysis may use src/history.stet
-  only src/fairness, src/privacy, src/reports may use src/ledger.Ledger.add_batch, src/ledger.Ledger.add_reaction
+  only src/fairness, src/privacy, src/reports may use src/ledger.Ledger.add_batch, src/ledger.Ledger.add_correction, src/ledger.Ledger.add_reaction
   // A mailbox's row is found through Ledger.digest_of, which knows all of its digests.
   only src/ledger may use src/names.Mailbox.digest, src/names.Mailbox.old_digests
   // These are only there to be proved.

@@ -3,8 +3,8 @@ import server/request_search
 import server/scenarios { Reply, TestClient, anonymous, day, move_clock }
 import server/two_worlds
 import ./scenes {
-  admin, analyst, bounce, changed, complain, deliver, holder_of, issue_key, issue_sender_key,
-  reporter, retract, sender, with_server,
+  admin, analyst, bounce, changed, complain, correct, deliver, holder_of, issue_key,
+  issue_sender_key, reporter, retract, sender, with_server,
 }
 
 with scenarios
@@ -14,6 +14,7 @@ const routes: List<(Text, Text, Text)> = [
   ("admin", "POST", "/keys"),
   ("admin", "DELETE", "/keys/1"),
   ("reporter", "POST", "/deliveries"),
+  ("reporter", "POST", "/corrections"),
   ("reporter", "POST", "/bad-addresses"),
   ("reporter", "POST", "/complaints"),
   ("reporter", "POST", "/retractions"),
@@ -145,6 +146,7 @@ test "a sender can't tell what other senders did, even its parent and its subdom
     _ = worlds.secretly(owner: analyst(), outsiders: [shop, anonymous()], () => {
       for other in ["shop.example", "a.news.shop.example", "news.shop.example.net"] {
         _ = deliver(mta, other, other, "2027-02-22", 5000)
+        _ = correct(mta, other, other, 4000)
         _ = outcry(mta, other, "reader", 30)
       }
 
@@ -161,6 +163,7 @@ test "a sender can't tell what other senders did, even its parent and its subdom
 fn set_up_sender(name: Str) -> Customer {
   (mta, reader, domain) = (reporter(), analyst(), "{name}.example")
   _ = deliver(mta, name, domain, "2027-02-20", 100)
+  _ = correct(mta, name, domain, 90)
   _ = bounce(mta, name, "nobody@mail.example")
   _ = complain(mta, name, "{name}@mail.example")
   _ = retract(mta, name, "{name}@mail.example")

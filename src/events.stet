@@ -3,9 +3,10 @@ import json { Json }
 import time { Date }
 import ./scoring { Count }
 
-pub type Kind = deliveries | bad_address | complaint | retraction
+pub type Kind = deliveries | bad_address | complaint | retraction | correction
 
-// `count` is 1, except for deliveries. `reported_by` is the name of the reporter's key.
+// `count` is the deliveries that were added or taken back, or 1 for a reaction. `reported_by` is
+// the name of the reporter's key.
 pub data Event {
   kind: Kind,
   count: Count,
@@ -30,6 +31,7 @@ pub data Reported {
   bad_addresses: Size = 0,
   complaints: Size = 0,
   retractions: Size = 0,
+  corrected: Size = 0,
 }
 
 pub Reported is Json
@@ -40,5 +42,6 @@ pub fn Reported.add(edit self, event: Event) {
     :bad_address => @bad_addresses += event.count
     :complaint => @complaints += event.count
     :retraction => @retractions += event.count
+    :correction => @corrected += event.count
   }
 }

@@ -118,7 +118,7 @@ fn replay(ledger: Ledger, domain: Domain, first: Date, last: Date) -> List<Step>
 
 fn take_back(edit known: Map<Date, Tally>, sent_on: Date, reported: Reported) {
   edit tally = known.get(sent_on) else return  // That mail is too old to weigh anything.
-  tally.delivered -= reported.delivered
+  tally.delivered -= reported.delivered - reported.corrected
   tally.bad_addresses -= reported.bad_addresses
   tally.complaints -= reported.complaints - reported.retractions
 }

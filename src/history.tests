@@ -20,7 +20,8 @@ test "each change is put down to its cause, and a late complaint doesn't rewrite
 
     expect history.int_at("days.0.score") == 50 and history.int_at("days.0.causes.reports") == -50
     expect history.json_at("days.0.reports")
-      == `[{"sent_on":"2027-02-26","delivered":0,"bad_addresses":0,"complaints":30,"retractions":0}]`
+      == `[{"sent_on":"2027-02-26","delivered":0,"bad_addresses":0,"complaints":30,`
+        + `"retractions":0,"corrected":0}]`
 
     earlier = reader.get("/senders/shop.example/history?days=1&until=2027-03-02")
     expect earlier.json_at("days.0") == history.json_at("days.1")

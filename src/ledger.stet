@@ -10,8 +10,14 @@ import ./weeks { Week }
 pub type BatchId = Text where 1 <= it.size <= 200
 
 // Mail that one sender began to send at one time. Reactions name their batch, which is how they're
-// tied to the day of sending.
-pub data Batch { sender: Domain, sent_at: Moment, delivered: Count }
+// tied to the day of sending. `delivered` is as it was first reported, and `corrected` is how many
+// of those have been taken back.
+pub data Batch { sender: Domain, sent_at: Moment, delivered: Count, corrected: Count = 0 }
+  where corrected <= delivered
+
+pub fn Batch.count(self) -> Count { @delivered - @corrected }
+
+fn Batch.as_reported(self) -> Batch { Batch { ..self, corrected: 0 } }
 
 pub fn Batch.sent_on(self) -> Date { time.date(@sent_at) }
 
@@ -66,6 +72,7 @@ pub type Refusal =
   | unknown_batch
   | wrong_sender
   | before_sending
+  | above_reported
 
 // How far a reporter's clock may be ahead of ours.
 const clock_skew = 5m
@@ -75,17 +82,19 @@ pub spec fn Ledger.tally_of(self, day: SendingDay) -> Tally { @days.row(day) els
 // The limits in this and `takes_reaction` are written out, so that a slip in a constant doesn't
 // change them too.
 spec fn Ledger.takes_batch(self, id: Text, batch: Batch, now: Moment) -> Bool {
-  if @batches.row(id) is some(known) { return known == batch }
+  if @batches.row(id) is some(known) { return known.as_reported() == batch }
   Moment.epoch() <= batch.sent_at <= now + 5m
     and @tally_of(batch.day()).delivered + batch.delivered <= 10_000_000_000
 }
 
 // Returns false if the batch had been reported already.
 pub fn Ledger.add_batch(edit self, id: BatchId, batch: Batch, stamp: Stamp) -> Bool {
+  require batch.corrected == 0
+
   // Every valid batch is accepted, and only a new one changes anything.
   claim succeeds == (old self).takes_batch(id, batch, stamp.now)
   claim if succeeds {
-    result == ((old @batches).row(id) is none) and @batches.row(id) == batch
+    result == ((old @batches).row(id) is none) and @batches.row(id)?.as_reported() == batch
   }
 
   claim if fails or not result { identical(self, old self) }
@@ -93,7 +102,8 @@ pub fn Ledger.add_batch(edit self, id: BatchId, batch: Batch, stamp: Stamp) -> B
   // A new one lists its sender, and adds to the deliveries of its own sender and day alone.
   spec was = (old self).tally_of(batch.day())
   claim if succeeds and result {
-    @senders.row(batch.sender.name)?.domain == batch.sender
+    @batches.row(id) == batch
+      and @senders.row(batch.sender.name)?.domain == batch.sender
       and @days.differs_only_at(old @days, batch.day())
       and @tally_of(batch.day()) is Tally { delivered, bad_addresses, complaints }
       and delivered == was.delivered + batch.delivered
@@ -113,7 +123,7 @@ pub fn Ledger.add_batch(edit self, id: BatchId, batch: Batch, stamp: Stamp) -> B
   }
 
   if @batches.get(id) is some(known) {
-    if known != batch { fail Refusal.batch_differs }
+    if known.as_reported() != batch { fail Refusal.batch_differs }
     return false
   }
 
@@ -126,7 +136,7 @@ pub fn Ledger.add_batch(edit self, id: BatchId, batch: Batch, stamp: Stamp) -> B
   @days.put(day, tally)
   @batches.insert(id, batch)
   @senders.put(batch.sender.name, KnownSender { domain: batch.sender })
-  @add_event(id, batch, :deliveries, time.date(stamp.now), stamp)
+  @add_event(id, batch, :deliveries, batch.delivered, time.date(stamp.now), stamp)
   true
 }
 
@@ -136,6 +146,30 @@ pub fn Ledger.batch(self, id: Str, sender: Domain?) -> Batch {
   batch = @batches.get(id) else fail Refusal.unknown_batch
   if sender is some(named) and named != batch.sender { fail Refusal.wrong_sender }
   batch
+}
+
+// This has no upper limit, since a count that's too high is refused as `above_reported`.
+pub type Delivered = Int where it >= 0
+
+// Lowers a batch's count to `delivered`. Returns false if it was that low already.
+pub fn Ledger.add_correction(
+  edit self,
+  id: BatchId,
+  sender: Domain,
+  delivered: Delivered,
+  stamp: Stamp,
+) -> Bool {
+  batch = @batch(id, sender)
+  if delivered > batch.delivered { fail Refusal.above_reported }
+  if delivered >= batch.count() { return false }
+
+  taken_back = batch.count() - delivered
+  var tally = @days.get(batch.day()) else panic("a batch's day has a tally")
+  tally.delivered -= taken_back
+  @days.put(batch.day(), tally)
+  @batches.put(id, Batch { ..batch, corrected: batch.corrected + taken_back })
+  @add_event(id, batch, :correction, taken_back, time.date(stamp.now), stamp)
+  true
 }
 
 // A digest can't be converted, so a row that an earlier release saved stays under its own. This
@@ -288,14 +322,22 @@ pub fn Ledger.add_reaction(
     :retraction(_) => :retraction
   }
 
-  @add_event(id, batch, kind, heard_on, stamp)
+  @add_event(id, batch, kind, 1, heard_on, stamp)
   true
 }
 
-fn Ledger.add_event(edit self, id: Str, batch: Batch, kind: Kind, heard_on: Date, stamp: Stamp) {
+fn Ledger.add_event(
+  edit self,
+  id: Str,
+  batch: Batch,
+  kind: Kind,
+  count: Count,
+  heard_on: Date,
+  stamp: Stamp,
+) {
   event = Event {
     kind,
-    count: if kind == :deliveries { batch.delivered } else { 1 },
+    count,
     batch: id,
     sent_on: batch.sent_on(),
     reported_at: stamp.now,
@@ -307,10 +349,10 @@ fn Ledger.add_event(edit self, id: Str, batch: Batch, kind: Kind, heard_on: Date
   sums.add(event)
   @reported.put(key, sums)
 
-  if kind is :deliveries | :bad_address {
+  if kind is :deliveries | :correction | :bad_address {
     its_week = (batch.sender.name, event.sent_on.monday())
     var week = @weeks.get(its_week) else Week {}
-    week.delivered += event.count_of(:deliveries)
+    week.delivered += event.count_of(:deliveries) - event.count_of(:correction)
     week.bad_addresses += event.count_of(:bad_address)
     @weeks.put(its_week, week)
   }
@@ -321,12 +363,19 @@ fn Ledger.add_event(edit self, id: Str, batch: Batch, kind: Kind, heard_on: Date
 // The rules below are about a change, from `before` to this ledger. State.rules holds every change
 // to them.
 
+// A batch keeps the details that were first reported, and its count only ever falls.
 pub fn Ledger.counts_each_batch_once(self, before: Ledger) -> Bool {
-  @batches.all_old_rows(before.batches, _ => false)
+  only_falls = @batches.all_changes(before.batches, (_, old_batch, new_batch) => {
+    now = new_batch else return false
+    was = old_batch else return now.corrected == 0
+    now.as_reported() == was.as_reported() and now.count() < was.count()
+  })
+
+  only_falls
     and @batches.totals_match(
       before.batches,
       key: batch => batch.day(),
-      amount: batch => batch.delivered,
+      amount: batch => batch.count(),
       totals: @days,
       totals_before: before.days,
       total: tally => tally.delivered,
@@ -389,7 +438,7 @@ fn Ledger.days_follow(self, before: Ledger, sender: Text, event: Event) -> Bool 
     was = old_tally else Tally {}
     now = new_tally else return false
     key == (sender, event.sent_on)
-      and now.delivered - was.delivered == event.count_of(:deliveries)
+      and now.delivered - was.delivered == event.count_of(:deliveries) - event.count_of(:correction)
       and now.bad_addresses - was.bad_addresses == event.count_of(:bad_address)
       and now.complaints - was.complaints
         == event.count_of(:complaint) - event.count_of(:retraction)
@@ -406,6 +455,7 @@ fn Ledger.sums_follow(self, before: Ledger, sender: Text, heard_on: Date, event:
       and now.bad_addresses - was.bad_addresses == event.count_of(:bad_address)
       and now.complaints - was.complaints == event.count_of(:complaint)
       and now.retractions - was.retractions == event.count_of(:retraction)
+      and now.corrected - was.corrected == event.count_of(:correction)
   })
 }
 
@@ -420,7 +470,7 @@ fn Ledger.weeks_follow(self, before: Ledger, sender: Text, event: Event) -> Bool
     was = old_week else Week {}
     now = new_week else return false
     key == its_week
-      and now.delivered - was.delivered == event.count_of(:deliveries)
+      and now.delivered - was.delivered == event.count_of(:deliveries) - event.count_of(:correction)
       and now.bad_addresses - was.bad_addresses == event.count_of(:bad_address)
   })
 }

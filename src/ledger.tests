@@ -73,7 +73,7 @@ test "a mailbox is found under the digest that the first release saved it by" {
   expect ledger.digest_of(mailbox, next_day, retraction) == mailbox.digest()
 }
 
-test "a batch is never edited, and a mailbox's row is never removed or filed under another day" {
+test "a batch's details are never edited, and a mailbox's row is never removed or misfiled" {
   later = Batch { ..sale(), sent_at: Moment.epoch() + 1m }
   expect not is_allowed(it => it.batches.put("sale", later))
   expect not is_allowed(it => it.mailboxes.remove(sale().key_of(digest("ann"))))
@@ -81,6 +81,39 @@ test "a batch is never edited, and a mailbox's row is never removed or filed und
   misfiled = ("other.example", sale().sent_on(), digest("bo"))
   row = MailboxRow { day: sale().day(), reactions: Reactions {}, heard_on: sale().sent_on() }
   expect not is_allowed(it => it.mailboxes.put(misfiled, row))
+}
+
+test "a batch's count falls only with its day's, and never rises again" {
+  var before = Ledger()
+  _ = before.add_batch("sale", sale(), stamp(1))
+  _ = before.add_correction("sale", sale().sender, 5, stamp(2))
+  (delivered, corrected, of_day, is_right) =
+    each((9, 6, 3, true), (9, 6, 5, false), (9, 0, 9, false), (7, 4, 3, false))
+
+  var after = copy before
+  after.batches.put("sale", Batch { ..sale(), delivered, corrected })
+  after.days.put(sale().day(), Tally { delivered: of_day })
+  expect after.counts_each_batch_once(before) == is_right
+}
+
+test "a batch is never removed, or corrected before it's reported" {
+  expect not is_allowed(it => it.batches.remove("sale"))
+  expect not is_allowed(it => it.batches.put("new", Batch { ..sale(), corrected: 9 }))
+}
+
+test "a correction lowers its day and its week, and moves no other count" {
+  tally = each(
+    Tally { delivered: 5, complaints: 1 },
+    Tally { delivered: 13, complaints: 1 },
+    Tally { delivered: 5 },
+  )
+  week = each(Week { delivered: 5 }, Week { delivered: 9 }, Week { delivered: 13 })
+  expect (tally == Tally { delivered: 5, complaints: 1 } and week.delivered == 5)
+    == is_explained(it => {
+      _ = it.add_correction("sale", sale().sender, 5, stamp(3))
+      it.days.put(sale().day(), tally)
+      it.weeks.put(("shop.example", sale().sent_on().monday()), week)
+    })
 }
 
 test "an event is never lost or left out" {
@@ -155,6 +188,7 @@ test "the sums behind a history move by just what the event says, and never with
     Reported { ..right, complaints: 1 },
     Reported { ..right, complaints: 3 },
     Reported { ..right, retractions: 1 },
+    Reported { ..right, corrected: 1 },
   )
 
   expect (sums == right) == is_allowed(it => {

@@ -10,7 +10,9 @@ import ./events { Stamp }
 import ./ledger { Batch }
 import ./names { Domain }
 import ./reactions { Reaction }
-import ./scenes { analyst, bounce, changed, complain, reporter, retract, sender, with_saved_data }
+import ./scenes {
+  analyst, bounce, changed, complain, correct, reporter, retract, sender, with_saved_data,
+}
 import ./state { database }
 
 with scenarios
@@ -57,6 +59,16 @@ test "a saved complaint still counts once, and is retracted, in the spelling tha
         and complaints() == 1
       expect changed(retract(mta, "old", written)) and complaints() == 0
       expect not changed(complain(mta, "old", written, "2027-02-16T08:00:00Z"))
+    },
+  )
+}
+
+test "a saved batch can be corrected" {
+  with_saved_data(
+    () => save([("mailto:bo@mail.example", :complaint(on("2027-02-16")))]),
+    () => {
+      expect changed(correct(reporter(), "old", "old.example", 2000)) and complaints() == 1
+      expect sender("old.example").get("/totals").int_at("items.0.delivered") == 2000
     },
   )
 }

@@ -7,7 +7,7 @@ import server/saved_state { Tx }
 import server/verbs { Verbs }
 import ./access { Identity, Reporter }
 import ./events { Stamp }
-import ./ledger { Batch, BatchId, Refusal }
+import ./ledger { Batch, BatchId, Delivered, Refusal }
 import ./names { Domain, Mailbox }
 import ./reactions { Reaction }
 import ./scoring { Count }
@@ -15,6 +15,7 @@ import ./state { database }
 
 pub fn add_routes(edit router: http.Router<Identity>) {
   router.write("POST /deliveries", add_deliveries)
+  router.write("POST /corrections", add_correction)
   router.write("POST /bad-addresses", add_bad_address)
   router.write("POST /complaints", add_complaint)
   router.write("POST /retractions", add_retraction)
@@ -41,6 +42,20 @@ fn add_deliveries(reporter: Reporter, request: Request, report: Deliveries) -> R
     }
 
     receipt(batch, changed)
+  })
+}
+
+data Correction is Json { batch: BatchId, sender: Domain, delivered: Delivered }
+
+fn add_correction(reporter: Reporter, request: Request, report: Correction) -> Response {
+  Correction { batch: id, sender, delivered } = report
+  database.write(request, reporter.caller, (state, tx) => {
+    {
+      changed = state.ledger.add_correction(id, sender, delivered, stamp(edit tx, reporter))
+      receipt(state.ledger.batch(id, sender), changed)
+    } catch e {
+      fail refused(e)
+    }
   })
 }
 
@@ -91,6 +106,7 @@ fn refused(why: Refusal) -> error.Error {
     :before_1970 => error.new(422, "That time is before 1970.", code: "{why}")
     :before_sending => error.new(422, "That time is before the batch was sent.", code: "{why}")
     :too_many => error.new(422, "That's too many for one sender in one day.", code: "{why}")
+    :above_reported => error.new(422, "That's more than was first reported.", code: "{why}")
     :unknown_batch => error.conflict("Report the batch first, and then try again.", code: "{why}")
     :wrong_sender => error.conflict("That batch is another sender's.", code: "{why}")
     :batch_differs => error.conflict("That batch was reported with other details.", code: "{why}")

@@ -67,5 +67,7 @@ None. SPEC.md is a short brief, and the owner has decided these readings of it.
 - A risk stops at a million. A sender whose evidence fades goes back to borrowing its parent's.
 - A history shows each day as it was known when that day ended. A late report or a correction changes
   the day that it was heard, and not the days before.
+- If the clock is set back over midnight, a correction is filed no earlier than the other reports of
+  that day's deliveries, and a batch no earlier than their corrections.
 - A sender's key covers one exact domain, and not its subdomains.
 - A sender's weeks run from Monday, and go by the day of sending. A late report updates its week.

@@ -1,5 +1,5 @@
 import server/scenarios { day, move_clock }
-import ./scenes { analyst, complain, deliver, reporter, retract, with_server }
+import ./scenes { analyst, changed, complain, correct, deliver, reporter, retract, with_server }
 
 with scenarios
 
@@ -51,6 +51,32 @@ test "a retraction stays with its complaint when the clock is set back over midn
     move_clock(-day)
     _ = retract(mta, "b1", "ann@mail.example")
     expect reader.get("/senders/shop.example/history").int_at("days.0.score") == 100
+  })
+}
+
+test "a correction stays with its batch when the clock is set back over midnight" {
+  with_server(() => {
+    (mta, reader) = (reporter(), analyst())
+    move_clock(day)
+    _ = deliver(mta, "b1", "shop.example", "2027-02-15", 2_000_000)
+    move_clock(-day)
+    expect changed(correct(mta, "b1", "shop.example", 2000))
+    expect reader.get("/senders/shop.example/history").int_at("days.0.score") == 60
+    move_clock(day)
+    expect reader.get("/senders/shop.example/history").int_at("days.0.reports.0.corrected")
+      == 1_998_000
+  })
+}
+
+test "so does a batch with the correction that made room for it" {
+  with_server(() => {
+    (mta, reader, most) = (reporter(), analyst(), 10_000_000_000)
+    _ = deliver(mta, "b1", "shop.example", "2027-02-15", most)
+    move_clock(day)
+    _ = correct(mta, "b1", "shop.example", 0)
+    move_clock(-day)
+    expect changed(deliver(mta, "b2", "shop.example", "2027-02-15", most))
+    expect reader.get("/senders/shop.example/history").int_at("days.0.reports.0.delivered") == most
   })
 }
 

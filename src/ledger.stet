@@ -136,7 +136,8 @@ pub fn Ledger.add_batch(edit self, id: BatchId, batch: Batch, stamp: Stamp) -> B
   @days.put(day, tally)
   @batches.insert(id, batch)
   @senders.put(batch.sender.name, KnownSender { domain: batch.sender })
-  @add_event(id, batch, :deliveries, batch.delivered, time.date(stamp.now), stamp)
+  heard_on = @not_before(batch, stamp, sums => sums.corrected > 0)
+  @add_event(id, batch, :deliveries, batch.delivered, heard_on, stamp)
   true
 }
 
@@ -168,8 +169,22 @@ pub fn Ledger.add_correction(
   tally.delivered -= taken_back
   @days.put(batch.day(), tally)
   @batches.put(id, Batch { ..batch, corrected: batch.corrected + taken_back })
-  @add_event(id, batch, :correction, taken_back, time.date(stamp.now), stamp)
+  heard_on = @not_before(batch, stamp, sums => sums.delivered > 0 or sums.corrected > 0)
+  @add_event(id, batch, :correction, taken_back, heard_on, stamp)
   true
+}
+
+// Today, unless the clock has been set back past a day that heard such reports about this batch's
+// day of sending. Filed before those, a report could leave a history with deliveries below 0 or
+// over the limit.
+fn Ledger.not_before(self, batch: Batch, stamp: Stamp, is_such: fn(Reported) -> Bool) -> Date {
+  (name, today) = (batch.sender.name, time.date(stamp.now))
+  for row in @reported.all().under(name).after((name, today)).reversed() {
+    (_, heard_on, sent_on) = row.key()
+    if sent_on == batch.sent_on() and is_such(row.value()) { return heard_on }
+  }
+
+  today
 }
 
 // A digest can't be converted, so a row that an earlier release saved stays under its own. This

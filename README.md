@@ -88,15 +88,18 @@ The proofs take the store's word for how its tables behave, and say nothing of a
 **Of every route** (src/state.stet). These are also checked at every write.
 - A day's complaints and bad addresses never differ from what its mailboxes add up to, at one each
   at most, or its deliveries from what its batches add up to.
+- A batch keeps the details that were first reported, and its count can only fall.
 - No count moves without a new entry in the trail, under the sender and day of sending of the batch
   that it names. That entry moves its own day, its own sums in the history and its own week by just
   what it says, except that a complaint or a retraction moves no week.
 - Nothing in the trail is altered, lost, or filed under a day that's over.
 
 **Of taking a report** (src/ledger.stet, src/reactions.stet)
-- A report is refused only for the reasons in NOTES.md, for an unknown batch, or for naming a
-  sender that isn't its batch's. Any other is accepted. One that's refused changes nothing, and nor
-  does a repeated batch.
+- A report is refused only for the reasons in NOTES.md, for an unknown batch, for naming a sender
+  that isn't its batch's, or for correcting a count to more than was first reported. Any other is
+  accepted. One that's refused changes nothing, and nor does a repeated batch.
+- An accepted correction leaves its batch at the lower of its count and the batch's. That batch's
+  day and week fall by the difference, and no count of complaints or bad addresses moves.
 - An accepted reaction changes only its mailbox's record for its batch's sender and day. There, a
   retraction cancels all but a later complaint, and order and repeats make no difference.
 
@@ -105,6 +108,7 @@ The proofs take the store's word for how its tables behave, and say nothing of a
   just its own saved days and its parents', at their true ages.
 - A batch that's too recent changes nobody's score. Only a retraction, of all reactions, can raise a
   score, and it never lowers one. No report changes the score of a parent, a sibling or a stranger.
+- A correction never raises anyone's score.
 - A report that names a sender changes no score but that sender's and its subdomains'.
 - A subdomain that has sent nothing, or only recent mail with no complaints or bad addresses, has
   its parent's risk. One with 1,000 weighted deliveries owes nothing to its parents.
@@ -123,7 +127,8 @@ These stop at the functions that the handlers call. They don't cover how long a 
   valid report never meets a panic.
 - A history and each of its causes, the evidence that a standing lists, the trail as it's served,
   and which weeks are on a page of totals.
-- That rows which earlier releases saved are found by their old spellings.
+- That rows which earlier releases saved are found by their old spellings, and that their batches can
+  be corrected.
 - The first 14 days' weights, and that the spellings of a mailbox or a domain that NOTES.md lists
   are one. To the proofs, any other spelling is another mailbox or sender.
 - That each role keeps to its routes, and that a sender's replies through the whole server are the

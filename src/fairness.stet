@@ -2,7 +2,7 @@
 // answers an analyst. Nothing calls this module.
 import time { Date }
 import ./events { Stamp }
-import ./ledger { Batch, BatchId, Ledger }
+import ./ledger { Batch, BatchId, Delivered, Ledger }
 import ./names { Digest, Domain }
 import ./reactions { Reaction }
 import ./scoring { Score, defined_harm, defined_volume }
@@ -83,6 +83,33 @@ pub fn a_reaction_moves_scores_one_way(
   proof_only((may_rise or now <= was) and (may_fall or now >= was))
 }
 
+// A correction never raises anyone's score. It can only lower those of the sender that it names,
+// and the domains under that.
+pub fn a_correction_never_raises_a_score(
+  ledger: Ledger,
+  id: BatchId,
+  sender: Domain,
+  delivered: Delivered,
+  stamp: Stamp,
+  domain: Domain,
+  today: Date,
+) -> ProofOnly<Bool> fails nothing {
+  claim result
+
+  var after = copy ledger
+
+  // allow(lost-edit): it only asks what the report would do.
+  _ = after.add_correction(id, sender, delivered, stamp) catch _ { false }
+  (was, now) = (score(ledger, domain, today), score(after, domain, today))
+  spec may_fall = is_at_or_above(sender.name, domain.name)
+  proof no_better_days_risk_no_less(after, ledger, domain.name, today)
+  proof if not may_fall {
+    no_better_days_risk_no_less(ledger, after, domain.name, today)
+  }
+
+  proof_only(now <= was and (may_fall or now == was))
+}
+
 // It may have sent any amount of mail, so long as that's recent and has drawn no reactions.
 pub proof fn a_new_subdomain_has_its_parents_risk(
   ledger: Ledger,
@@ -120,14 +147,14 @@ pub proof fn an_earned_standing_rests_on_its_own_mail_alone(
 
 // The rest is the lemmas behind those claims.
 
-// On each of this sender's days, `a` has all the reactions that `b` has, and the same deliveries if
+// On each of this sender's days, `a` has all the reactions that `b` has, and no more deliveries if
 // they've settled.
 spec fn has_no_better_days(a: Ledger, b: Ledger, name: Text, today: Date) -> Bool {
   every sent_on: Date {
     (ours, theirs) = (a.tally_of((name, sent_on)), b.tally_of((name, sent_on)))
     ours.complaints >= theirs.complaints
       and ours.bad_addresses >= theirs.bad_addresses
-      and (ours.delivered == theirs.delivered or time.days_between(sent_on, today) <= 3)
+      and (ours.delivered <= theirs.delivered or time.days_between(sent_on, today) <= 3)
   }
 }
 
@@ -136,7 +163,7 @@ proof fn no_better_days_weigh_no_better(a: Ledger, b: Ledger, name: Text, today:
 
   spec ours = days_under(a, name, today, age)
   spec theirs = days_under(b, name, today, age)
-  claim ours.sum(defined_volume) == theirs.sum(defined_volume)
+  claim ours.sum(defined_volume) <= theirs.sum(defined_volume)
   claim ours.sum(defined_harm) >= theirs.sum(defined_harm)
 
   decreases age + 7_000_000

@@ -160,6 +160,38 @@ pub fn Ledger.add_correction(
   delivered: Delivered,
   stamp: Stamp,
 ) -> Bool {
+  // Every valid correction is accepted, and only a lower count changes anything.
+  claim succeeds
+    == ((old @batches).row(id) is some(known)
+      and known.sender.name == sender.name
+      and delivered <= known.delivered)
+  claim if fails or not result { identical(self, old self) }
+
+  // The lowest count wins, and the batch's details stay.
+  claim if succeeds and (old @batches).row(id) is some(was) {
+    @batches.differs_only_at(old @batches, id)
+      and @batches.row(id) is some(now)
+      and now.as_reported() == was.as_reported()
+      and now.delivered - now.corrected == min(was.delivered - was.corrected, delivered)
+      and result == (now != was)
+  }
+
+  // Its own day and week fall by the difference, and no complaint or bad address moves.
+  claim identical(@mailboxes, old @mailboxes)
+  claim if succeeds and result and (old @batches).row(id) is some(named) {
+    difference = named.count() - delivered
+    (was, now) = ((old self).tally_of(named.day()), @tally_of(named.day()))
+    had = (old @weeks).row(named.week()) else Week {}
+    @days.differs_only_at(old @days, named.day())
+      and now.delivered == was.delivered - difference
+      and now.complaints == was.complaints
+      and now.bad_addresses == was.bad_addresses
+      and @weeks.differs_only_at(old @weeks, named.week())
+      and @weeks.row(named.week()) is some(has)
+      and has.delivered == had.delivered - difference
+      and has.bad_addresses == had.bad_addresses
+  }
+
   batch = @batch(id, sender)
   if delivered > batch.delivered { fail Refusal.above_reported }
   if delivered >= batch.count() { return false }
@@ -178,9 +210,12 @@ pub fn Ledger.add_correction(
 // day of sending. Filed before those, a report could leave a history with deliveries below 0 or
 // over the limit.
 fn Ledger.not_before(self, batch: Batch, stamp: Stamp, is_such: fn(Reported) -> Bool) -> Date {
-  (name, today) = (batch.sender.name, time.date(stamp.now))
-  for row in @reported.all().under(name).after((name, today)).reversed() {
+  claim result >= time.date(stamp.now)
+
+  today = time.date(stamp.now)
+  for row in @reported.all().under(batch.sender.name).reversed() {
     (_, heard_on, sent_on) = row.key()
+    if heard_on <= today { break }
     if sent_on == batch.sent_on() and is_such(row.value()) { return heard_on }
   }
 

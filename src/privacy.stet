@@ -2,7 +2,7 @@
 // that answers the sender. Nothing calls this module.
 import time { Date }
 import ./events { Stamp }
-import ./ledger { Batch, BatchId, Ledger }
+import ./ledger { Batch, BatchId, Delivered, Ledger }
 import ./names { Domain, Mailbox }
 import ./paging { Paging }
 import ./reactions { Reaction }
@@ -13,6 +13,8 @@ pub data Ask { sender: Domain, paging: Paging }
 
 // A reaction, with all that could say whose it is.
 pub data Report { id: BatchId, sender: Domain?, mailbox: Mailbox, reaction: Reaction, stamp: Stamp }
+
+pub data Correction { id: BatchId, sender: Domain, delivered: Delivered, stamp: Stamp }
 
 pub fn anothers_batch_changes_no_reply(
   ledger: Ledger,
@@ -25,6 +27,17 @@ pub fn anothers_batch_changes_no_reply(
 
   if batch.sender == ask.sender { return proof_only(true) }
   is_same_reply(ledger, hear_batch(ledger, id, batch, stamp), ask)
+}
+
+pub fn anothers_correction_changes_no_reply(
+  ledger: Ledger,
+  correction: Correction,
+  ask: Ask,
+) -> ProofOnly<Bool> fails nothing {
+  claim result
+
+  if correction.sender == ask.sender { return proof_only(true) }
+  is_same_reply(ledger, hear_correction(ledger, correction), ask)
 }
 
 pub fn a_reaction_to_anothers_mail_changes_no_reply(
@@ -53,7 +66,7 @@ pub fn no_complaint_or_retraction_changes_a_reply(
 
 // Nor does one show later, through what another report does. Take two worlds with the same mail.
 // Either may hear complaints and retractions of its own, and both hear every other report. By the
-// next two claims they always have the same mail, and by the third, the same replies.
+// next three claims they always have the same mail, and by the fourth, the same replies.
 pub fn reactions_keep_the_same_mail(a: Ledger, b: Ledger, report: Report) -> ProofOnly<Bool>
     fails nothing {
   claim result
@@ -76,6 +89,17 @@ pub fn batches_keep_the_same_mail(
   proof_only(not a.has_same_mail(b) or after_a.has_same_mail(after_b))
 }
 
+pub fn corrections_keep_the_same_mail(
+  a: Ledger,
+  b: Ledger,
+  correction: Correction,
+) -> ProofOnly<Bool> fails nothing {
+  claim result
+
+  (after_a, after_b) = (hear_correction(a, correction), hear_correction(b, correction))
+  proof_only(not a.has_same_mail(b) or after_a.has_same_mail(after_b))
+}
+
 pub fn the_same_mail_gets_the_same_reply(a: Ledger, b: Ledger, ask: Ask) -> ProofOnly<Bool>
     fails nothing {
   claim result
@@ -91,6 +115,15 @@ fn hear_batch(ledger: Ledger, id: BatchId, batch: Batch, stamp: Stamp) -> Ledger
 
   // allow(lost-edit): it only asks what the report would do.
   _ = after.add_batch(id, batch, stamp) catch _ { false }
+  after
+}
+
+fn hear_correction(ledger: Ledger, correction: Correction) -> Ledger fails nothing {
+  Correction { id, sender, delivered, stamp } = correction
+  var after = copy ledger
+
+  // allow(lost-edit): it only asks what the report would do.
+  _ = after.add_correction(id, sender, delivered, stamp) catch _ { false }
   after
 }
 

@@ -135,6 +135,7 @@ These stop at the functions that the handlers call. They don't cover how long a 
   same whoever complained and whatever other senders did.
 - That a revoked key of each role stops working.
 - That accepted reports survive crashes and bad disks, and count once when they race or are retried.
+  That the lowest of racing corrections wins.
 
 src/model.tests compares the whole server with a plain model, on seven related and look-alike
 senders. test/run.stet loads the built server with a domain 123 levels deep, with 280 days of mail

@@ -1,3 +1,4 @@
+import tasks
 import server/scenarios { TestClient, day, kill, move_clock, start }
 import ./scenes {
   analyst, changed, complain, correct, deliver, refusal, reporter, risk_and_score, sender,
@@ -108,5 +109,35 @@ test "a history shows a correction on the day that it was heard" {
     expect history.int_at("days.1.score") == 99 and history.json_at("days.1") == first_day
     expect history.int_at("days.0.score") == 23
     expect history.json_at("days.0.causes") == `{"fading":0,"settling":0,"reports":-76,"parent":0}`
+  })
+}
+
+// Three corrections race with each other, with a complaint, and with the batch's repeat.
+fn send_report(mta: TestClient, i: Int) -> scenarios.Reply {
+  match i {
+    0 | 1 => correct(mta, "b1", "shop.example", 30)
+    2 => correct(mta, "b1", "shop.example", 70)
+    3 => complain(mta, "b1", "ann@mail.example")
+    else => deliver(mta, "b1", "shop.example", sent_on, 100)
+  }
+}
+
+test "whatever fails, corrections that are sent at once and then retried leave the lowest count" {
+  set_time_limit(5m)
+  with_server(() => {
+    (mta, reader, shop) = (reporter(), analyst(), sender("shop.example"))
+    _ = deliver(mta, "b1", "shop.example", sent_on, 100)
+    replies = simulate(() => tasks.map_index(5, i => send_report(mta, i)))
+
+    // An accepted report isn't sent again, so it has to have been kept.
+    for i, reply in replies {
+      if reply.end is not :status(200) { expect send_report(mta, i).status() == 200 }
+    }
+
+    standing = reader.get("/senders/shop.example")
+    expect standing.int_at("evidence.0.delivered") == 30
+    expect standing.int_at("evidence.0.complaints") == 1
+    expect shop.get("/totals").int_at("items.0.delivered") == 30
+    expect reader.get("/senders/shop.example/history").int_at("days.0.reports.0.corrected") == 70
   })
 }

@@ -15,6 +15,8 @@ const days = 280
 data Key is Json { token: Text }
 data Receipt is Json { changed: Bool }
 data Standing is Json { score: Int }
+data Day is Json { delivered: Int }
+data Evidence is Json { evidence: List<Day> }
 data History is Json { days: List<Standing> }
 data Senders is Json { items: List<Standing> }
 data Week is Json { delivered: Int }
@@ -81,6 +83,15 @@ fn read_every_week(reporter: web.Client, now: Moment) {
   })
 }
 
+// The largest count is corrected 1,000 times at once, in no order, and the lowest is 1.
+fn correct_in_a_race(reporter: web.Client, batch: Str, sender: Str) {
+  _ = tasks.map_index(1000, max_tasks: 32, i => {
+    report = json.object().put("batch", batch).put("sender", sender)
+    delivered = (i * 387 + 500) % 1000 * 10_000_000 + 1
+    reporter.post_json<Receipt>("/corrections", report.put("delivered", delivered).finish())
+  })
+}
+
 fn main() {
   var server = start()
   (reporter, analyst, now) = (client_for("reporter"), client_for("analyst"), Clock.now())
@@ -104,6 +115,9 @@ fn main() {
 
   if receipts.count(it => it.changed) != 1000 { panic("a mailbox didn't count exactly once") }
 
+  corrected = "001.{ancestor(depth - 1)}"
+  timed("1000 corrections", () => correct_in_a_race(reporter, "leaf 1", corrected))
+
   // All of that is really on the disk.
   _ = exec.stop(server, :kill, 0s)
   server = start()
@@ -111,6 +125,10 @@ fn main() {
   timed("a standing", () => {
     if analyst.get_json<Standing>("/senders/{leaf}").score != 0 { panic("the complaints are lost") }
   })
+
+  if analyst.get_json<Evidence>("/senders/{corrected}").evidence[0].delivered != 1 {
+    panic("the lowest count didn't win")
+  }
 
   timed("a year's history", () => {
     history = analyst.get_json<History>("/senders/{leaf}/history?days=366")

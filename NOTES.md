@@ -65,8 +65,8 @@ None. SPEC.md is a short brief, and the owner has decided these readings of it.
   in a day, after corrections.
 - Any domain has a standing, even one that has sent nothing. Only those that have sent are listed.
 - A risk stops at a million. A sender whose evidence fades goes back to borrowing its parent's.
-- A history shows each day as it was known when that day ended. A late report or a correction changes
-  the day that it was heard, and not the days before.
+- A history shows each day as it was known when that day ended. A late report or a correction
+  changes the day that it was heard, and not the days before.
 - If the clock is set back over midnight, a correction is filed no earlier than the other reports of
   that day's deliveries, and a batch no earlier than their corrections.
 - A sender's key covers one exact domain, and not its subdomains.

@@ -43,9 +43,9 @@ Each is for one role. Times are RFC 3339, and dates are in UTC.
 | anyone | `GET /healthz` | Whether the server is up |
 
 A report's reply has the `sender` and day (`sent_on`) that it was tied to, and whether it `changed`
-a count. Any report is safe to send again. A reaction or a correction that comes before its batch gets 409
-`unknown_batch`, so **send refused reactions again straight after reporting a late batch.** Lists
-take `limit` (up to 200) and `cursor`, which is the last page's `next`.
+a count. Any report is safe to send again. A reaction or a correction that comes before its batch
+gets 409 `unknown_batch`, so **send those again straight after reporting a late batch.**
+Lists take `limit` (up to 200) and `cursor`, which is the last page's `next`.
 
 A correction takes back deliveries, down to 0. The lowest count wins, so it can't be undone, and a
 count that's too low is made up by a further batch. One above the count first reported gets 422
@@ -56,8 +56,8 @@ as `corrected`.
 sender, the reaction then gets 409 `wrong_sender` and changes nothing. A shared id still goes
 unnoticed in two cases.
 - A reaction without `sender` counts against whichever batch took the id first.
-- Two batches of one sender can't be told apart. The second gets 409 `batch_differs`, or is taken for
-  a repeat if all its details match, and later reports about it are applied to the first.
+- Two batches of one sender can't be told apart. The second gets 409 `batch_differs`, or is taken
+  for a repeat if all its details match, and later reports about it are applied to the first.
 
 A `mailbox` may begin with one `mailto:` or `rfc822;`, in any case and with spaces after it. Any
 other wrapping, such as a display name, angle brackets or a second prefix, is the reporter's to
@@ -127,8 +127,8 @@ These stop at the functions that the handlers call. They don't cover how long a 
   valid report never meets a panic.
 - A history and each of its causes, the evidence that a standing lists, the trail as it's served,
   and which weeks are on a page of totals.
-- That rows which earlier releases saved are found by their old spellings, and that their batches can
-  be corrected.
+- That rows which earlier releases saved are found by their old spellings, and that their batches
+  can be corrected.
 - The first 14 days' weights, and that the spellings of a mailbox or a domain that NOTES.md lists
   are one. To the proofs, any other spelling is another mailbox or sender.
 - That each role keeps to its routes, and that a sender's replies through the whole server are the
@@ -139,4 +139,4 @@ These stop at the functions that the handlers call. They don't cover how long a 
 
 src/model.tests compares the whole server with a plain model, on seven related and look-alike
 senders. test/run.stet loads the built server with a domain 123 levels deep, with 280 days of mail
-at each level, and a sender with every week since 1970.
+at each level, a sender with every week since 1970, and 1,000 racing corrections.

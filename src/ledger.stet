@@ -17,7 +17,11 @@ pub data Batch { sender: Domain, sent_at: Moment, delivered: Count, corrected: C
 
 pub fn Batch.count(self) -> Count { @delivered - @corrected }
 
-fn Batch.as_reported(self) -> Batch { Batch { ..self, corrected: 0 } }
+fn Batch.as_reported(self) -> Batch {
+  claim result == Batch { sender: @sender, sent_at: @sent_at, delivered: @delivered, corrected: 0 }
+
+  Batch { ..self, corrected: 0 }
+}
 
 pub fn Batch.sent_on(self) -> Date { time.date(@sent_at) }
 

@@ -12,8 +12,9 @@ None. SPEC.md is a short brief, and the owner has decided these readings of it.
    same reason it never sees its score.
 3. **Recent mail may worsen a standing.** Its complaints and bad addresses count at once, while its
    deliveries wait.
-4. **The relatives that count are the domains above a sender.** Without a list of public suffixes,
-   anything more would have strangers under `co.uk` share a record.
+4. **A sender's relatives are all the others in its family:** above, below and beside it. A family
+   is named by the domain where its line of parents ends. An admin marks a domain such as `co.uk` as
+   shared, and it's then nobody's parent.
 5. **The mailbox team verifies a sender,** outside this service. An admin then issues a key for that
    one domain.
 6. **The half-life, the wait, the weights and the grades** are the constants at the top of
@@ -31,14 +32,18 @@ None. SPEC.md is a short brief, and the owner has decided these readings of it.
 4. A sender never learns which recipient complained, so nothing that it sees depends on complaints
    or retractions. It sees no totals but its own.
 5. A day's mail never weighs more as it gets older.
-6. A new subdomain starts from its parent's record, and once it has earned its own, the parent's no
-   longer matters.
+6. A new subdomain starts from its parent's record, or its relatives' if that's worse. So one that
+   has sent nothing never scores above its parent. Once it has earned its own, neither matters.
 7. A report that was accepted is counted once, on the day of sending, and its trace is never lost.
 8. A batch counts once, at the lowest count accepted for it, however reports race or repeat.
 9. A correction never raises anyone's score, and never changes a count of complaints or bad
    addresses.
-10. A report that names a sender never counts against another.
+10. A report that names a sender is never counted under another.
 11. A revoked key stops working, whatever its role.
+12. Relatives never raise a score above what its own and its parents' mail give, and never change
+    one that's been earned.
+13. No report changes a score outside its sender's family.
+14. A sender's own complaints never come back to it through its parent.
 
 ## Other rules
 - A batch's id is unique across all reporters and senders. Its details are those first reported,
@@ -64,9 +69,9 @@ None. SPEC.md is a short brief, and the owner has decided these readings of it.
   before its batch was sent, mail from before 1970, and over ten billion deliveries from one sender
   in a day, after corrections.
 - Any domain has a standing, even one that has sent nothing. Only those that have sent are listed.
-- A risk stops at a million. A sender whose evidence fades goes back to borrowing its parent's.
-- A history shows each day as it was known when that day ended. A late report or a correction
-  changes the day that it was heard, and not the days before.
+- A risk stops at a million. A sender whose evidence fades goes back to borrowing.
+- A history shows each day as it was known when that day ended. A late report, a correction or a
+  change to a mark affects the day that it was heard, and not the days before.
 - If the clock is set back over midnight, a correction is filed no earlier than the other reports of
   that day's deliveries, and a batch no earlier than their corrections.
 - A sender's key covers one exact domain, and not its subdomains.

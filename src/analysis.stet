@@ -22,7 +22,7 @@ pub fn add_routes(edit router: http.Router<Identity>) {
 fn list(_: Analyst, request: Request, paging: Paging) -> Listing<Summary> {
   today = time.date(Clock.now())
   database.read(request, state => {
-    senders = state.ledger.senders.all()
+    senders = state.ledger.senders.all_by(it => it.name)
     page = senders.page(paging.cursor, paging.limit, (_, known) => some(copy known.domain))
     Listing { items: standings.summaries(state.ledger, page.items, today), next: page.next }
   })

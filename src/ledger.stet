@@ -48,8 +48,16 @@ data MailboxRow { day: SendingDay, reactions: Reactions, heard_on: Date }
 
 pub data KnownSender { domain: Domain }
 
+pub data SenderIndexes { name: store.Index<Text> }
+
+pub SenderIndexes is store.Indexes<Text, KnownSender> {
+  fn add_keys(edit self, _id: Text, sender: KnownSender) { @name.add(sender.domain.name) }
+}
+
 pub type Ledger {
-  pub readonly senders: Table<Text, KnownSender, OnDisk> = Table(),
+  // by the name spelled backwards
+  pub readonly senders: Table<Text, KnownSender, OnDisk, SenderIndexes> = Table(),
+
   pub readonly batches: Table<Text, Batch, OnDisk> = Table(),
   pub readonly days: Table<SendingDay, Tally, OnDisk> = Table(),
   mailboxes: Table<(Text, Date, Digest), MailboxRow, OnDisk> = Table(),
@@ -64,9 +72,21 @@ pub type Ledger {
   pub readonly weeks: Table<(Text, Date), Week, OnDisk> = Table(),
 }
 
-pub Ledger is store.Tables
+pub Ledger is store.Tables { senders as store.key_version(2, by: respelled) }
+
+// A sender's key used to be its name.
+fn respelled(name: Text) -> Text? { names.backwards(name) }
 
 pub fn Ledger.new() -> Ledger { Ledger {} }
+
+// Each sender that's `domain`, or at any depth under it.
+pub fn Ledger.senders_under(self, domain: Domain) -> List<Domain> {
+  @senders.all().with_prefix(domain.backwards()).to_list().map(((_, known)) => copy known.domain)
+}
+
+pub spec fn Ledger.lists(self, name: Str) -> Bool {
+  any key: Text { @senders.row(key)?.domain.name == name }
+}
 
 pub type Refusal =
   | in_the_future
@@ -107,7 +127,7 @@ pub fn Ledger.add_batch(edit self, id: BatchId, batch: Batch, stamp: Stamp) -> B
   spec was = (old self).tally_of(batch.day())
   claim if succeeds and result {
     @batches.row(id) == batch
-      and @senders.row(batch.sender.name)?.domain == batch.sender
+      and @lists(batch.sender.name)
       and @days.differs_only_at(old @days, batch.day())
       and @tally_of(batch.day()) is Tally { delivered, bad_addresses, complaints }
       and delivered == was.delivered + batch.delivered
@@ -139,7 +159,7 @@ pub fn Ledger.add_batch(edit self, id: BatchId, batch: Batch, stamp: Stamp) -> B
   tally.delivered = Count.of(tally.delivered + batch.delivered) else fail Refusal.too_many
   @days.put(day, tally)
   @batches.insert(id, batch)
-  @senders.put(batch.sender.name, KnownSender { domain: batch.sender })
+  @senders.put(batch.sender.backwards(), KnownSender { domain: batch.sender })
   heard_on = @not_before(batch, stamp, sums => sums.corrected > 0)
   @add_event(id, batch, :deliveries, batch.delivered, heard_on, stamp)
   true

@@ -246,3 +246,16 @@ test "a report can't be filed under a day that's over" {
   expect after.keeps_the_past(before, time.date(Moment.epoch()))
   expect not after.keeps_the_past(before, time.date(Moment.epoch() + 24h))
 }
+
+test "the senders under a domain are found at any depth, and no look-alike is" {
+  var ledger = Ledger()
+  under: List<Text> = ["-.a.example", "a.example", "b.a.example", "d.c.a.example"]
+  alike: List<Text> = ["ba.example", "b-a.example", "a.example.net", "a.examples", "a.b.example"]
+  for i, name in under + alike {
+    sender = Domain.read(name) else panic("that's a domain")
+    _ = ledger.add_batch("{i}", Batch { ..sale(), sender }, stamp(i))
+  }
+
+  found = ledger.senders_under(Domain.read("a.example") else panic("that's a domain"))
+  expect found.map(it => copy it.name).sorted() == under
+}

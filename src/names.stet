@@ -52,6 +52,16 @@ pub fn Domain.lineage(self) -> List<Domain> {
   lineage
 }
 
+// A name from its last character to its first, and then a dot. In this order, a domain and all
+// that's under it come together, since they begin the same way.
+pub fn backwards(name: Str) -> Text? {
+  claim if result is some(key) { key.bytes == name.bytes.reversed() + ['.'] }
+
+  (name.bytes.reversed() + ['.']).into_text()
+}
+
+pub fn Domain.backwards(self) -> Text { backwards(@name) else panic("a domain is ASCII") }
+
 fn is_label(label: Str) -> Bool {
   1 <= label.size <= 63 and label.bytes.all(byte => label_characters.has(byte))
 }

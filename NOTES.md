@@ -74,5 +74,7 @@ None. SPEC.md is a short brief, and the owner has decided these readings of it.
   change to a mark affects the day that it was heard, and not the days before.
 - If the clock is set back over midnight, a correction is filed no earlier than the other reports of
   that day's deliveries, and a batch no earlier than their corrections.
+- A change to a mark counts from the server's date. If the clock has been set back, it replaces that
+  domain's changes that were dated later.
 - A sender's key covers one exact domain, and not its subdomains.
 - A sender's weeks run from Monday, and go by the day of sending. A late report updates its week.

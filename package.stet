@@ -6,10 +6,12 @@ limits src/main.stet
   may read $BACKUP_SENT
   // `including` lets an operator link a subfolder to another disk, which they name in MORE_DATA.
   may edit ($DATA or data) including $MORE_DATA
-  // Standings and evidence are for analysts, and only reporters change the ledger.
+  // Standings and evidence are for analysts, only reporters change the ledger, and only admins
+  // the marks.
   only src/analysis, src/fairness, src/history may use src/standings.stet
   only src/analysis may use src/history.stet
   only src/fairness, src/privacy, src/reports may use src/ledger.Ledger.add_batch, src/ledger.Ledger.add_correction, src/ledger.Ledger.add_reaction
+  only src/shared_domains may use src/marks.Marks.set
   // A mailbox's row is found through Ledger.digest_of, which knows all of its digests.
   only src/ledger may use src/names.Mailbox.digest, src/names.Mailbox.old_digests
   // These are only there to be proved.

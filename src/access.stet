@@ -29,7 +29,7 @@ fn find_key(token_hash: Str) -> auth.LookupResult<Identity> {
   :found(Identity { id, name: key.name, grant: key.grant }, 0)
 }
 
-// Issues and revokes keys.
+// Issues and revokes keys, and marks domains as shared.
 pub check Admin { pub caller: SignedIn<Identity> }
 
 pub Admin is verbs.Caller<Identity> {

@@ -4,7 +4,7 @@ import server/scenarios { Reply, TestClient, anonymous, day, move_clock }
 import server/two_worlds
 import ./scenes {
   admin, analyst, bounce, changed, complain, correct, deliver, holder_of, issue_key,
-  issue_sender_key, reporter, retract, sender, with_server,
+  issue_sender_key, reporter, retract, sender, share, unshare, with_server,
 }
 
 with scenarios
@@ -13,6 +13,9 @@ const routes: List<(Text, Text, Text)> = [
   ("admin", "GET", "/keys"),
   ("admin", "POST", "/keys"),
   ("admin", "DELETE", "/keys/1"),
+  ("admin", "GET", "/shared-domains"),
+  ("admin", "POST", "/shared-domains"),
+  ("admin", "DELETE", "/shared-domains/host.example"),
   ("reporter", "POST", "/deliveries"),
   ("reporter", "POST", "/corrections"),
   ("reporter", "POST", "/bad-addresses"),
@@ -168,6 +171,9 @@ fn set_up_sender(name: Str) -> Customer {
   _ = complain(mta, name, "{name}@mail.example")
   _ = retract(mta, name, "{name}@mail.example")
   for path in ["", "/history", "/reports/2027-03-01"] { _ = reader.get("/senders/{domain}{path}") }
+
+  for host in ["blogs.{domain}", "shops.{domain}"] { _ = share(host) }
+  _ = unshare("shops.{domain}")
 
   spare = issue_sender_key(domain)
   Customer {

@@ -14,11 +14,13 @@ import ./api_keys
 import ./fairness
 import ./privacy
 import ./reports
+import ./shared_domains
 import ./state { database }
 import ./totals
 
 fn add_routes(edit router: http.Router<Identity>) {
   api_keys.add_routes(edit router)
+  shared_domains.add_routes(edit router)
   reports.add_routes(edit router)
   analysis.add_routes(edit router)
   totals.add_routes(edit router)

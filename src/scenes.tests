@@ -44,6 +44,12 @@ pub fn issue_sender_key(domain: Str) -> Reply {
 
 pub fn sender(domain: Str) -> TestClient { holder_of(issue_sender_key(domain)) }
 
+pub fn share(domain: Str) -> Reply {
+  admin().post("/shared-domains", json.object().put("domain", domain).finish())
+}
+
+pub fn unshare(domain: Str) -> Reply { admin().delete("/shared-domains/{domain}") }
+
 // Reports a batch that was sent at 08:00 UTC on `date`.
 pub fn deliver(by: TestClient, batch: Str, sender: Str, date: Str, delivered: Int) -> Reply {
   deliver_at(by, batch, sender, "{date}T08:00:00Z", delivered)

@@ -4,6 +4,7 @@ import time
 import server/saved_state { Tx }
 import server/store
 import ./ledger { Ledger }
+import ./marks { Marks }
 import ./names { Domain }
 
 // What a key is for. A sender's key is for one domain.
@@ -20,6 +21,7 @@ ApiKeyIndexes is store.Indexes<Text, ApiKey> {
 pub type State {
   pub keys: store.Table<Text, ApiKey, store.InMemory, ApiKeyIndexes> = store.Table(),  // by id
   pub ledger: Ledger = Ledger(),
+  pub marks: Marks = Marks(),
 }
 
 pub State is store.Tables
@@ -29,7 +31,7 @@ pub const database = saved_state.Database<State>.new()
 pub State is saved_state.Stored {
   fn rules(before: State, after: State, edit tx: Tx) {
     // A new table won't compile until it's listed here. Give it a rule, or write `name: _`.
-    State { keys: _, ledger } = after
+    State { keys: _, ledger, marks: _ } = after
 
     kept_batches =
       tx.keeps_rule("a batch counts once", ledger.counts_each_batch_once(before.ledger))

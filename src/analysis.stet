@@ -24,14 +24,17 @@ fn list(_: Analyst, request: Request, paging: Paging) -> Listing<Summary> {
   database.read(request, state => {
     senders = state.ledger.senders.all_by(it => it.name)
     page = senders.page(paging.cursor, paging.limit, (_, known) => some(copy known.domain))
-    Listing { items: standings.summaries(state.ledger, page.items, today), next: page.next }
+    Listing {
+      items: standings.summaries(state.ledger, state.marks, page.items, today),
+      next: page.next,
+    }
   })
 }
 
 // Any domain has a standing, even one that has sent nothing.
 fn show(_: Analyst, request: Request, sender: Domain) -> Standing {
   today = time.date(Clock.now())
-  database.read(request, state => standings.standing(state.ledger, sender, today))
+  database.read(request, state => standings.standing(state.ledger, state.marks, sender, today))
 }
 
 type DayCount = Int where 1 <= it <= 366
@@ -42,7 +45,7 @@ fn show_history(_: Analyst, request: Request, sender: Domain, period: Period) ->
   last = period.until else today
   if last > today or last.year < 1970 { fail error.bad_request("until must be from 1970 to today") }
   first = dates.shifted(last, 1 - period.days)
-  database.read(request, state => history.history(state.ledger, sender, first, last))
+  database.read(request, state => history.history(state.ledger, state.marks, sender, first, last))
 }
 
 // The reports that were heard on that date and changed a count, oldest first.

@@ -1,6 +1,8 @@
 import tasks
 import server/scenarios { TestClient, day, move_clock }
-import ./scenes { analyst, bounce, changed, complain, deliver, reporter, retract, with_server }
+import ./scenes {
+  analyst, bounce, changed, complain, deliver, reporter, retract, share, with_server,
+}
 
 with scenarios
 
@@ -79,6 +81,19 @@ test "a subdomain starts from its parent's record, until it earns its own" {
     _ = deliver(mta, "other half", "news.shop.example", "2027-02-15", 1000)
     expect score(reader, "news.shop.example") == 100 and score(reader, "a.news.shop.example") == 100
     expect score(reader, "shop.example") == 20 and score(reader, "ads.shop.example") == 20
+  })
+}
+
+test "a shared domain is nobody's parent, and keeps its own" {
+  with_server(() => {
+    (mta, reader) = (reporter(), analyst())
+    _ = deliver(mta, "top", "host.example", "2027-02-15", 2000)
+    complain_times(mta, "top", 24)
+    _ = share("blogs.host.example")
+    expect score(reader, "blogs.host.example") == 20 and score(reader, "mail.host.example") == 20
+    expect score(reader, "x.ann.blogs.host.example") == 60
+    expect reader.get("/senders/ann.blogs.host.example").json_at("inherited")
+      == `{"risk":2000,"percent":100}`
   })
 }
 

@@ -3,15 +3,16 @@
 import time { Date }
 import ./events { Stamp }
 import ./ledger { Batch, BatchId, Delivered, Ledger }
+import ./marks { Marks }
 import ./names { Digest, Domain }
 import ./reactions { Reaction }
 import ./scoring { Score, defined_harm, defined_volume }
 import ./standings { days_under, record_of, risk_of }
 
-fn score(ledger: Ledger, domain: Domain, today: Date) -> Score {
-  claim result == 300_000 / (3000 + risk_of(ledger, domain.name, today))
+fn score(ledger: Ledger, marks: Marks, domain: Domain, today: Date) -> Score {
+  claim result == 300_000 / (3000 + risk_of(ledger, marks, domain.name, today))
 
-  standings.standing(ledger, domain, today).summary.value.score
+  standings.standing(ledger, marks, domain, today).summary.value.score
 }
 
 // Whether `sender` is `name`, or a domain above it.
@@ -24,6 +25,7 @@ spec fn is_at_or_above(sender: Str, name: Str) -> Bool {
 // it only changes those of its sender and the domains under that.
 pub fn only_settled_mail_from_above_counts(
   ledger: Ledger,
+  marks: Marks,
   id: BatchId,
   batch: Batch,
   stamp: Stamp,
@@ -36,12 +38,12 @@ pub fn only_settled_mail_from_above_counts(
 
   // allow(lost-edit): it only asks what the report would do.
   _ = after.add_batch(id, batch, stamp) catch _ { false }
-  (was, now) = (score(ledger, domain, today), score(after, domain, today))
+  (was, now) = (score(ledger, marks, domain, today), score(after, marks, domain, today))
   spec is_recent = time.days_between(time.date(batch.sent_at), today) <= 3
   spec cannot_count = is_recent or not is_at_or_above(batch.sender.name, domain.name)
   proof if cannot_count {
-    no_better_days_risk_no_less(after, ledger, domain.name, today)
-    no_better_days_risk_no_less(ledger, after, domain.name, today)
+    no_better_days_risk_no_less(after, ledger, marks, domain.name, today)
+    no_better_days_risk_no_less(ledger, after, marks, domain.name, today)
   }
 
   proof_only(not cannot_count or now == was)
@@ -51,6 +53,7 @@ pub fn only_settled_mail_from_above_counts(
 // sibling or a stranger, either of its batch's sender or of a `sender` that it names.
 pub fn a_reaction_moves_scores_one_way(
   ledger: Ledger,
+  marks: Marks,
   id: BatchId,
   sender: Domain?,
   mailbox: Digest,
@@ -67,17 +70,17 @@ pub fn a_reaction_moves_scores_one_way(
 
   // allow(lost-edit): it only asks what the report would do.
   _ = after.add_reaction(id, sender, mailbox, reaction, stamp) catch _ { false }
-  (was, now) = (score(ledger, domain, today), score(after, domain, today))
+  (was, now) = (score(ledger, marks, domain, today), score(after, marks, domain, today))
   spec is_reached = is_at_or_above(batch.sender.name, domain.name)
     and is_at_or_above((sender else batch.sender).name, domain.name)
   spec may_rise = is_reached and reaction is :retraction(_)
   spec may_fall = is_reached and reaction is not :retraction(_)
   proof if not may_rise {
-    no_better_days_risk_no_less(after, ledger, domain.name, today)
+    no_better_days_risk_no_less(after, ledger, marks, domain.name, today)
   }
 
   proof if not may_fall {
-    no_better_days_risk_no_less(ledger, after, domain.name, today)
+    no_better_days_risk_no_less(ledger, after, marks, domain.name, today)
   }
 
   proof_only((may_rise or now <= was) and (may_fall or now >= was))
@@ -87,6 +90,7 @@ pub fn a_reaction_moves_scores_one_way(
 // and the domains under that.
 pub fn a_correction_never_raises_a_score(
   ledger: Ledger,
+  marks: Marks,
   id: BatchId,
   sender: Domain,
   delivered: Delivered,
@@ -100,11 +104,11 @@ pub fn a_correction_never_raises_a_score(
 
   // allow(lost-edit): it only asks what the report would do.
   _ = after.add_correction(id, sender, delivered, stamp) catch _ { false }
-  (was, now) = (score(ledger, domain, today), score(after, domain, today))
+  (was, now) = (score(ledger, marks, domain, today), score(after, marks, domain, today))
   spec may_fall = is_at_or_above(sender.name, domain.name)
-  proof no_better_days_risk_no_less(after, ledger, domain.name, today)
+  proof no_better_days_risk_no_less(after, ledger, marks, domain.name, today)
   proof if not may_fall {
-    no_better_days_risk_no_less(ledger, after, domain.name, today)
+    no_better_days_risk_no_less(ledger, after, marks, domain.name, today)
   }
 
   proof_only(now <= was and (may_fall or now == was))
@@ -113,18 +117,19 @@ pub fn a_correction_never_raises_a_score(
 // It may have sent any amount of mail, so long as that's recent and has drawn no reactions.
 pub proof fn a_new_subdomain_has_its_parents_risk(
   ledger: Ledger,
+  marks: Marks,
   name: Text,
   parent: Text,
   today: Date,
 ) {
-  require names.parent_of(name) == parent
+  require marks.parent_of(name) == parent
   require every sent_on: Date {
     if ledger.days.row((name, sent_on)) is some(tally) {
       time.days_between(sent_on, today) <= 3 and tally.complaints == 0 and tally.bad_addresses == 0
     }
   }
 
-  claim risk_of(ledger, name, today) == risk_of(ledger, parent, today)
+  claim risk_of(ledger, marks, name, today) == risk_of(ledger, marks, parent, today)
 
   unproven_mail_weighs_nothing(ledger, name, today, 280)
 }
@@ -133,13 +138,14 @@ pub proof fn a_new_subdomain_has_its_parents_risk(
 pub proof fn an_earned_standing_rests_on_its_own_mail_alone(
   a: Ledger,
   b: Ledger,
+  marks: Marks,
   name: Text,
   today: Date,
 ) {
   require record_of(a, name, today).volume >= 1_000_000_000
   require every sent_on: Date { a.tally_of((name, sent_on)) == b.tally_of((name, sent_on)) }
 
-  claim risk_of(a, name, today) == risk_of(b, name, today)
+  claim risk_of(a, marks, name, today) == risk_of(b, marks, name, today)
 
   no_better_days_weigh_no_better(a, b, name, today, 280)
   no_better_days_weigh_no_better(b, a, name, today, 280)
@@ -174,16 +180,18 @@ proof fn no_better_days_weigh_no_better(a: Ledger, b: Ledger, name: Text, today:
   }
 }
 
-proof fn no_better_days_risk_no_less(a: Ledger, b: Ledger, name: Text, today: Date) {
+proof fn no_better_days_risk_no_less(a: Ledger, b: Ledger, marks: Marks, name: Text, today: Date) {
   require every sender: Text {
     if is_at_or_above(sender, name) { has_no_better_days(a, b, sender, today) }
   }
 
-  claim risk_of(a, name, today) >= risk_of(b, name, today)
+  claim risk_of(a, marks, name, today) >= risk_of(b, marks, name, today)
   decreases name.size
 
   no_better_days_weigh_no_better(a, b, name, today, 280)
-  if names.parent_of(name) is some(parent) { no_better_days_risk_no_less(a, b, parent, today) }
+  if marks.parent_of(name) is some(parent) {
+    no_better_days_risk_no_less(a, b, marks, parent, today)
+  }
 }
 
 proof fn unproven_mail_weighs_nothing(ledger: Ledger, name: Text, today: Date, age: Int) {

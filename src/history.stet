@@ -6,6 +6,7 @@ import time { Date }
 import ./dates { shifted }
 import ./events { Reported }
 import ./ledger { Ledger }
+import ./marks { Marks }
 import ./names { Domain }
 import ./scoring { Evidence, Grade, Record, Score, Tally }
 import ./standings
@@ -31,13 +32,19 @@ data Change {
 pub data History is Json { sender: Domain, days: List<Change> }
 
 // The days from `first` through `last`, newest first.
-pub fn history(ledger: Ledger, sender: Domain, first: Date, last: Date) -> History {
-  lineage = sender.lineage().map(domain => replay(ledger, domain, shifted(first, -1), last))
+pub fn history(ledger: Ledger, marks: Marks, sender: Domain, first: Date, last: Date) -> History {
+  eve = shifted(first, -1)
+  dates = List.filled_by(time.days_between(eve, last) + 1, back => shifted(last, -back))
+  depths = dates.map(date => marks.lineage_on(sender, date).size)
+  longest = sender.lineage()[..depths.max() else panic("a history has a day")]
+  lineage = longest.map(domain => replay(ledger, domain, eve, last))
+  parents = List.filled_by(dates.size, at => lineage[1..depths[at]].map(steps => steps[at].at_end))
+
   var days = List<Change>()
   for at in 0..=time.days_between(first, last) {
     (today, yesterday) = (lineage[0][at], lineage[0][at + 1])
-    parents_today = scoring.lineage_risk(lineage[1..].map(steps => steps[at].at_end))
-    parents_yesterday = scoring.lineage_risk(lineage[1..].map(steps => steps[at + 1].at_end))
+    parents_today = scoring.lineage_risk(parents[at])
+    parents_yesterday = scoring.lineage_risk(parents[at + 1])
 
     start = score_of(yesterday.at_end, parents_yesterday)
     faded = score_of(today.after_fading, parents_yesterday)
@@ -45,7 +52,7 @@ pub fn history(ledger: Ledger, sender: Domain, first: Date, last: Date) -> Histo
     reported = score_of(today.at_end, parents_yesterday)
     score = score_of(today.at_end, parents_today)
     days.push(Change {
-      date: shifted(last, -at),
+      date: dates[at],
       score,
       grade: scoring.grade(score),
       change: score - start,

@@ -27,6 +27,37 @@ pub fn Marks.was_shared(self, name: Str, date: Date) -> Bool {
     and mark.changes.last_where(change => change.on <= date)?.is_shared == true
 }
 
+// A shared domain is nobody's parent.
+pub spec fn Marks.parent_of(self, name: Str) -> Str? {
+  claim if result is some(parent) { parent.size < name.size }
+
+  parent = try names.parent_of(name)
+  if @is_shared(parent) { none } else { parent }
+}
+
+// Whether this is a sender, then its parent, and so on to where that line ends.
+pub spec fn Marks.is_lineage(self, lineage: [Domain]) -> Bool {
+  lineage.size > 0
+    and (every i in 1..lineage.size { @parent_of(lineage[i - 1].name) == lineage[i].name })
+    and @parent_of(lineage[lineage.size - 1].name) is none
+}
+
+pub fn Marks.lineage(self, sender: Domain) -> List<Domain> {
+  claim @is_lineage(result) and result[0] == sender
+
+  lineage_below(sender, name => @is_shared(name))
+}
+
+pub fn Marks.lineage_on(self, sender: Domain, date: Date) -> List<Domain> {
+  lineage_below(sender, name => @was_shared(name, date))
+}
+
+fn lineage_below(sender: Domain, is_shared: fn(Str) -> Bool) -> List<Domain> {
+  var lineage = sender.lineage()
+  if lineage[1..].find_where(it => is_shared(it.name)) is some(at) { lineage.truncate(at + 1) }
+  lineage
+}
+
 // Adds or removes a mark. Returns false if there was nothing to change.
 pub fn Marks.set(edit self, domain: Domain, is_shared: Bool, today: Date) -> Bool {
   claim result == ((old self).is_shared(domain.name) != is_shared)

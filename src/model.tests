@@ -5,8 +5,8 @@ import sim
 import time
 import server/scenarios { TestClient, day, move_clock }
 import ./scenes {
-  analyst, bounce, changed, complain, correct, deliver, refusal, reporter, retract, sender,
-  with_server,
+  analyst, bounce, changed, complain, correct, deliver, refusal, reporter, retract, sender, share,
+  unshare, with_server,
 }
 
 // A chain of three, a sibling, one whose parent never sends, and two whose names only begin or end
@@ -16,7 +16,7 @@ const senders: List<Text> = [
   "ba.example",
 ]
 
-table parent_of(domain: Str) -> Str? {
+table above(domain: Str) -> Str? {
   "b.a.example" or "d.a.example" or "silent.a.example" => "a.example"
   "c.b.a.example"      => "b.a.example"
   "e.silent.a.example" => "silent.a.example"
@@ -32,7 +32,24 @@ data Reaction { act: Act, mail: Mail, mailbox: Int, minute: Int }
 // A report that changed a count.
 data Trace { kind: Text, count: Int, batch: Int, mail: Mail, heard: Int }
 
-data Model { batches: List<Mail> = [], reactions: List<Reaction> = [], traces: List<Trace> = [] }
+// An admin's request to mark a domain, or to remove its mark.
+data Marking { domain: Text, is_shared: Bool, day: Int }
+
+data Model {
+  batches: List<Mail> = [],
+  reactions: List<Reaction> = [],
+  traces: List<Trace> = [],
+  markings: List<Marking> = [],
+}
+
+fn Model.is_shared(self, domain: Str, today: Int) -> Bool {
+  @markings.last_where(it => it.domain == domain and it.day <= today)?.is_shared else false
+}
+
+fn Model.parent_of(self, domain: Str, today: Int) -> Text? {
+  parent = try above(domain)
+  if @is_shared(parent, today) { none } else { parent }
+}
 
 fn has_complaint(acts: [Reaction]) -> Bool {
   acts.any(complaint => {
@@ -91,7 +108,7 @@ fn Model.blended_risk(self, domain: Str, as_of: AsOf, inherited: Int) -> Int {
 }
 
 fn Model.inherited_risk(self, domain: Str, today: Int) -> Int {
-  parent = parent_of(domain) else return 2000
+  parent = @parent_of(domain, today) else return 2000
   @blended_risk(parent, end_of(today), @inherited_risk(parent, today))
 }
 
@@ -180,10 +197,21 @@ fn mend_count(edit model: Model, mta: TestClient, reader: TestClient, batch: Int
   }
 }
 
+fn flip_mark(edit model: Model, today: Int) {
+  domain = sim.one_of(["a.example", "b.a.example", "silent.a.example", "example.net"])
+  is_shared = not model.is_shared(domain, today)
+  if is_shared { expect changed(share(domain)) } else { expect unshare(domain).status() == 204 }
+  model.markings.push(Marking { domain, is_shared, day: today })
+}
+
 fn check_standing(model: Model, reader: TestClient, domain: Str, today: Int) {
   standing = reader.get("/senders/{domain}")
   expect standing.int_at("inherited.risk") == model.inherited_risk(domain, today)
-  if parent_of(domain) is some(parent) { expect standing.text_at("inherited.parent") == parent }
+  if model.parent_of(domain, today) is some(parent) {
+    expect standing.text_at("inherited.parent") == parent
+  } else {
+    expect not standing.json_at("inherited").contains("parent")
+  }
 
   own = model.traces.filter(it => it.mail.domain == domain and today - it.mail.sent < 280)
   days = sending_days(own).reversed()
@@ -287,7 +315,7 @@ fn check_totals(model: Model, client: TestClient, domain: Str) {
 }
 
 // `outcry` is 19 to 21 complaints at once.
-type Step = send | react | react_often | outcry | mend | next_day | next_week
+type Step = send | react | react_often | outcry | mend | flip_mark | next_day | next_week
 
 test "standings, their histories and senders' totals agree with a plain model" (steps: [Step; 24])
     with scenarios {
@@ -308,6 +336,7 @@ test "standings, their histories and senders' totals agree with a plain model" (
           react(edit model, mta, batch, :complained, mailbox, today)
         }
         :mend => for _ in 0..2 { mend_count(edit model, mta, reader, batch, today) }
+        :flip_mark => flip_mark(edit model, today)
         :next_day | :next_week => {
           days = if step == :next_day { 1 } else { 7 }
           move_clock(day * days)

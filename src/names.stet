@@ -35,7 +35,7 @@ pub spec fn parent_of(name: Str) -> Str? {
   if name.bytes[dot + 1..].has('.') { name[dot + 1..] } else { none }
 }
 
-// This domain, then its parent, and so on.
+// This domain, then the one above it, and so on. Marks.lineage stops short of a shared one.
 pub fn Domain.lineage(self) -> List<Domain> {
   claim result.size > 0 and result[0] == self
   claim every i in 1..result.size { parent_of(result[i - 1].name) == result[i].name }

@@ -6,6 +6,7 @@ import json { Json }
 import time { Date }
 import ./dates { shifted }
 import ./ledger { Ledger }
+import ./marks { Marks }
 import ./names { Domain }
 import ./scoring { Evidence, Grade, Record, Risk, Score, Tally }
 
@@ -57,16 +58,16 @@ pub data Standing is Json {
   evidence: List<DayView>,
 }
 
-pub fn standing(ledger: Ledger, sender: Domain, today: Date) -> Standing {
-  claim result.summary.value.is_right(ledger, sender, today)
+pub fn standing(ledger: Ledger, marks: Marks, sender: Domain, today: Date) -> Standing {
+  claim result.summary.value.is_right(ledger, marks, sender, today)
   claim if result.inherited.parent is some(parent) {
-    names.parent_of(sender.name) == parent.name
-      and result.inherited.risk == risk_of(ledger, parent.name, today)
+    marks.parent_of(sender.name) == parent.name
+      and result.inherited.risk == risk_of(ledger, marks, parent.name, today)
   } else {
-    names.parent_of(sender.name) is none and result.inherited.risk == 2000
+    marks.parent_of(sender.name) is none and result.inherited.risk == 2000
   }
 
-  lineage = sender.lineage()
+  lineage = marks.lineage(sender)
   days = lineage.map(domain => evidence(ledger, domain, today))
   prove every i, domain in lineage { days[i] == days_under(ledger, domain.name, today, 280) }
   records = days.map(it => scoring.weigh(it))
@@ -75,9 +76,9 @@ pub fn standing(ledger: Ledger, sender: Domain, today: Date) -> Standing {
       and records[i].harm == it.sum(scoring.defined_harm)
   }
 
-  proof lineage_gives_risk(ledger, lineage, records, today)
+  proof lineage_gives_risk(ledger, marks, lineage, records, today)
   proof if lineage.size > 1 {
-    lineage_gives_risk(ledger, lineage[1..], records[1..], today)
+    lineage_gives_risk(ledger, marks, lineage[1..], records[1..], today)
   }
 
   Standing {
@@ -93,15 +94,15 @@ pub fn standing(ledger: Ledger, sender: Domain, today: Date) -> Standing {
 }
 
 // Senders often share ancestors, so each domain is weighed only once.
-pub fn summaries(ledger: Ledger, senders: [Domain], today: Date) -> List<Summary> {
+pub fn summaries(ledger: Ledger, marks: Marks, senders: [Domain], today: Date) -> List<Summary> {
   claim result.size == senders.size
-  claim every i, sender in senders { result[i].is_right(ledger, sender, today) }
+  claim every i, sender in senders { result[i].is_right(ledger, marks, sender, today) }
 
   var weighed = Map<Text, Record>()
   senders.map(sender => {
     invariant every name, record in weighed { record == record_of(ledger, name, today) }
 
-    lineage = sender.lineage()
+    lineage = marks.lineage(sender)
     records = lineage.map(domain => {
       invariant every name, record in weighed { record == record_of(ledger, name, today) }
 
@@ -111,7 +112,7 @@ pub fn summaries(ledger: Ledger, senders: [Domain], today: Date) -> List<Summary
       )
     })
 
-    proof lineage_gives_risk(ledger, lineage, records, today)
+    proof lineage_gives_risk(ledger, marks, lineage, records, today)
     summary(sender, records)
   })
 }
@@ -134,18 +135,18 @@ fn view(day: Evidence, today: Date) -> DayView {
 // What a standing is, in terms of the ledger's rows. Only claims use these, and their numbers are
 // written out.
 
-spec fn Summary.is_right(self, ledger: Ledger, sender: Domain, today: Date) -> Bool {
+spec fn Summary.is_right(self, ledger: Ledger, marks: Marks, sender: Domain, today: Date) -> Bool {
   @sender == sender
-    and @risk == risk_of(ledger, sender.name, today)
+    and @risk == risk_of(ledger, marks, sender.name, today)
     and @score == 300_000 / (3000 + @risk)
     and @grade == if @score >= 75 { Grade.good } else if @score >= 50 { :fair } else { :poor }
 }
 
-pub spec fn risk_of(ledger: Ledger, name: Str, today: Date) -> Risk {
+pub spec fn risk_of(ledger: Ledger, marks: Marks, name: Str, today: Date) -> Risk {
   decreases name.size
 
-  inherited = if names.parent_of(name) is some(parent) {
-    risk_of(ledger, parent, today)
+  inherited = if marks.parent_of(name) is some(parent) {
+    risk_of(ledger, marks, parent, today)
   } else {
     2000
   }

@@ -79,7 +79,9 @@ test "a subdomain starts from its parent's record, until it earns its own" {
     expect standing.json_at("inherited") == `{"parent":"shop.example","risk":12000,"percent":50}`
 
     _ = deliver(mta, "other half", "news.shop.example", "2027-02-15", 1000)
-    expect score(reader, "news.shop.example") == 100 and score(reader, "a.news.shop.example") == 100
+    expect score(reader, "news.shop.example") == 100
+    expect reader.get("/senders/a.news.shop.example").int_at("inherited.risk") == 0
+    expect score(reader, "a.news.shop.example") == 33  // It answers for shop.example too.
     expect score(reader, "shop.example") == 20 and score(reader, "ads.shop.example") == 20
   })
 }

@@ -84,8 +84,19 @@ pub fn Ledger.senders_under(self, domain: Domain) -> List<Domain> {
   @senders.all().with_prefix(domain.backwards()).to_list().map(((_, known)) => copy known.domain)
 }
 
+pub spec fn Ledger.sender_names(self) -> [Text] { @senders.entries().map(it => it.1.domain.name) }
+
 pub spec fn Ledger.lists(self, name: Str) -> Bool {
   any key: Text { @senders.row(key)?.domain.name == name }
+}
+
+// Each sender is under its own key, and any that has a day of mail is among them.
+pub spec fn Ledger.lists_every_sender(self) -> Bool {
+  are_in_place = every key: Text {
+    if @senders.row(key) is some(it) { key.bytes == it.domain.name.bytes.reversed() + ['.'] }
+  }
+
+  are_in_place and every day: SendingDay { @days.row(day) is none or @lists(day.0) }
 }
 
 pub type Refusal =

@@ -48,6 +48,20 @@ pub fn Marks.lineage(self, sender: Domain) -> List<Domain> {
   lineage_below(sender, name => @is_shared(name))
 }
 
+// A family is named by the domain where its lines of parents end.
+pub fn Marks.head_of(self, sender: Domain) -> Domain {
+  claim result.name == @family_of(sender.name)
+
+  lineage = @lineage(sender)
+  lineage[lineage.size - 1]
+}
+
+pub spec fn Marks.family_of(self, name: Str) -> Str {
+  decreases name.size
+
+  if @parent_of(name) is some(parent) { @family_of(parent) } else { name }
+}
+
 pub fn Marks.lineage_on(self, sender: Domain, date: Date) -> List<Domain> {
   lineage_below(sender, name => @was_shared(name, date))
 }

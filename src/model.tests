@@ -90,9 +90,10 @@ data AsOf { faded: Int, settled: Int, heard: Int }
 
 fn end_of(today: Int) -> AsOf { AsOf { faded: today, settled: today, heard: today } }
 
-fn Model.blended_risk(self, domain: Str, as_of: AsOf, inherited: Int) -> Int {
+// The weighted deliveries and bad addresses of all the senders that `is_counted`, in millionths.
+fn Model.weigh(self, as_of: AsOf, is_counted: fn(Text) -> Bool) -> (Int, Int) {
   var volume = 0, harm = 0
-  for it in @traces.filter(it => it.mail.domain == domain and it.heard <= as_of.heard) {
+  for it in @traces.filter(it => is_counted(it.mail.domain) and it.heard <= as_of.heard) {
     faded = it.count * weight(as_of.faded - it.mail.sent)
     match it.kind {
       "deliveries" => if as_of.settled - it.mail.sent > 3 { volume += faded }
@@ -103,20 +104,57 @@ fn Model.blended_risk(self, domain: Str, as_of: AsOf, inherited: Int) -> Int {
     }
   }
 
-  lacking = max(1_000_000_000 - volume, 0)
-  min((harm * 50_000 + lacking * inherited) / (volume + lacking), 1_000_000)
+  (volume, harm)
 }
 
+fn Model.blended_risk(self, domain: Str, as_of: AsOf, borrowed: Int) -> Int {
+  (volume, harm) = @weigh(as_of, it => it == domain)
+  lacking = max(1_000_000_000 - volume, 0)
+  min((harm * 50_000 + lacking * borrowed) / (volume + lacking), 1_000_000)
+}
+
+fn Model.family(self, domain: Str, today: Int) -> Text {
+  @family(@parent_of(domain, today) else return domain, today)
+}
+
+fn Model.are_relatives(self, a: Str, b: Str, today: Int) -> Bool {
+  a != b and @family(a, today) == @family(b, today)
+}
+
+fn Model.relatives_risk(self, domain: Str, today: Int) -> Int {
+  (volume, harm) = @weigh(end_of(today), it => @are_relatives(it, domain, today))
+  min(harm * 50_000 / max(volume, 1_000_000_000), 1_000_000)
+}
+
+// The parent's risk, in a world where this sender has sent nothing.
 fn Model.inherited_risk(self, domain: Str, today: Int) -> Int {
   parent = @parent_of(domain, today) else return 2000
-  @blended_risk(parent, end_of(today), @inherited_risk(parent, today))
+  Model { traces: @traces.filter(it => it.mail.domain != domain), markings: @markings }.risk(
+    parent, today,
+  )
+}
+
+fn Model.risk(self, domain: Str, today: Int) -> Int {
+  borrowed = max(@relatives_risk(domain, today), @inherited_risk(domain, today))
+  @blended_risk(domain, end_of(today), borrowed)
+}
+
+fn Model.score(self, domain: Str, today: Int) -> Int { 300_000 / (3000 + @risk(domain, today)) }
+
+// These are as if every relatives' risk were 0.
+
+fn Model.parents_risk(self, domain: Str, today: Int) -> Int {
+  parent = @parent_of(domain, today) else return 2000
+  @blended_risk(parent, end_of(today), @parents_risk(parent, today))
 }
 
 fn Model.score_with(self, domain: Str, as_of: AsOf, parents_as_of: Int) -> Int {
-  300_000 / (3000 + @blended_risk(domain, as_of, @inherited_risk(domain, parents_as_of)))
+  300_000 / (3000 + @blended_risk(domain, as_of, @parents_risk(domain, parents_as_of)))
 }
 
-fn Model.score(self, domain: Str, today: Int) -> Int { @score_with(domain, end_of(today), today) }
+fn Model.lone_score(self, domain: Str, today: Int) -> Int {
+  @score_with(domain, end_of(today), today)
+}
 
 fn date(n: Int) -> Text {
   "{time.Date.of(2027, 3, 1)?.plus_days(n) else panic("that's a date")}"
@@ -206,6 +244,9 @@ fn flip_mark(edit model: Model, today: Int) {
 
 fn check_standing(model: Model, reader: TestClient, domain: Str, today: Int) {
   standing = reader.get("/senders/{domain}")
+  expect standing.int_at("risk") == model.risk(domain, today)
+  expect standing.text_at("relatives.family") == model.family(domain, today)
+  expect standing.int_at("relatives.risk") == model.relatives_risk(domain, today)
   expect standing.int_at("inherited.risk") == model.inherited_risk(domain, today)
   if model.parent_of(domain, today) is some(parent) {
     expect standing.text_at("inherited.parent") == parent
@@ -233,10 +274,10 @@ fn Model.causes(self, domain: Str, today: Int) -> Text {
   settled = @score_with(domain, AsOf { faded: today, settled: today, heard: was }, was)
   reported = @score_with(domain, end_of(today), was)
   json.object()
-    .put("fading", faded - @score(domain, was))
+    .put("fading", faded - @lone_score(domain, was))
     .put("settling", settled - faded)
     .put("reports", reported - settled)
-    .put("parent", @score(domain, today) - reported)
+    .put("parent", @lone_score(domain, today) - reported)
     .finish()
 }
 
@@ -262,10 +303,10 @@ fn check_history(model: Model, reader: TestClient, domain: Str, until: Int) {
   expect history.int_at("days.size") == 8
   for back in 0..8 {
     today = until - back
-    score = model.score(domain, today)
+    score = model.lone_score(domain, today)
     expect history.text_at("days.{back}.date") == date(today)
     expect history.int_at("days.{back}.score") == score
-    expect history.int_at("days.{back}.change") == score - model.score(domain, today - 1)
+    expect history.int_at("days.{back}.change") == score - model.lone_score(domain, today - 1)
     expect history.json_at("days.{back}.causes") == model.causes(domain, today)
 
     settling = own.filter(it => it.mail.sent == today - 4 and it.heard < today)

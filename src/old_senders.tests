@@ -10,7 +10,7 @@ import ./events { Reported }
 import ./ledger { Batch, KnownSender, SendingDay }
 import ./names { Digest, Domain }
 import ./reactions { Reactions }
-import ./scenes { analyst, changed, deliver, reporter, with_saved_data }
+import ./scenes { analyst, changed, deliver, reporter, retract, risk_and_score, with_saved_data }
 import ./scoring { Tally }
 
 with scenarios
@@ -74,5 +74,14 @@ test "saved senders are listed once each, by name, among new ones" {
     for i, name in ["s1.spam.example", "s1a.example", "s2.spam.example"] {
       expect listed.text_at("items.{i}.sender") == name
     }
+  })
+}
+
+test "saved senders count in their families" {
+  with_saved_data(save, () => {
+    reader = analyst()
+    expect risk_and_score(reader, "s3.spam.example") == (10_000, 23)
+    expect changed(retract(reporter(), "s1.spam.example", "0@mail.example"))
+    expect reader.get("/senders/s3.spam.example").int_at("risk") == 9750
   })
 }

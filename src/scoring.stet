@@ -60,9 +60,24 @@ pub fn weight(age: Int) -> Weight {
   first_weights[age % half_life] >> (age / half_life)
 }
 
-// A sender's own evidence, faded and added up. `volume` is in millionths of a delivery, and `harm`
-// in millionths of a bad address.
-pub data Record { volume: Total, harm: Total }
+// The evidence of one sender or several, faded and added up. `volume` is in millionths of a
+// delivery, and `harm` in millionths of a bad address.
+pub data Record { volume: Total = 0, harm: Total = 0 }
+
+pub fn Record.plus(self, other: Record) -> Record {
+  Record { volume: @volume + other.volume, harm: @harm + other.harm }
+}
+
+pub fn Record.without(self, part: Record) -> Record {
+  Record { volume: @volume - part.volume, harm: @harm - part.harm }
+}
+
+// For claims that say the same of both.
+pub type Measure = volume | harm
+
+pub spec fn Record.amount(self, measure: Measure) -> Int {
+  if measure is :volume { @volume } else { @harm }
+}
 
 // This holds the sum of any list of days.
 pub type Total = i128 where 0 <= it <= 1 << 110
@@ -105,18 +120,49 @@ fn Record.borrowed(self) -> i128 { max(volume_to_earn - @volume, 0) }
 // Until a sender has earned its own record, the deliveries that it lacks are made up with ones
 // that have the `inherited` risk. A risk stops at a complaint for every message.
 pub fn risk(record: Record, inherited: Risk) -> Risk {
-  spec lacking = max(1_000_000_000 - record.volume, 0)
-  claim result
-    == min((record.harm * 50_000 + lacking * inherited) / (record.volume + lacking), 1_000_000)
+  claim result == defined_blend(record.volume, record.harm, inherited)
 
   own = record.harm * (million / bad_addresses_per_complaint)
   blended = (own + record.borrowed() * inherited) / (record.volume + record.borrowed())
   Int(min(blended, million))
 }
 
+pub spec fn defined_blend(volume: Int, harm: Int, inherited: Int) -> Int {
+  lacking = max(1_000_000_000 - volume, 0)
+  min((harm * 50_000 + lacking * inherited) / (volume + lacking), 1_000_000)
+}
+
+// Relatives borrow nothing. Their harm is just divided by at least 1,000 deliveries.
+pub fn relatives_risk(relatives: Record) -> Risk {
+  claim result == defined_pooled(relatives.volume, relatives.harm)
+
+  risk(relatives, 0)
+}
+
+pub spec fn defined_pooled(volume: Int, harm: Int) -> Int {
+  min(harm * 50_000 / max(volume, 1_000_000_000), 1_000_000)
+}
+
 pub fn Record.borrowed_percent(self) -> Int { Int(@borrowed() * 100).ceil_div(volume_to_earn) }
 
-// `lineage` is a sender's record, then its parent's, and so on up.
+// A sender's risk. `lineage` is its record, then its parent's, and so on up. `family` pools those
+// with all the rest of its family's. The parent's is worked out without the sender's own mail.
+pub fn risk_in_family(lineage: [Record], family: Record) -> Risk {
+  claim result == defined_in_family(lineage, family.volume, family.harm)
+
+  own = lineage.first() else return stranger_risk
+  relatives = family.without(own)
+  risk(own, max(relatives_risk(relatives), risk_in_family(lineage[1..], relatives)))
+}
+
+pub spec fn defined_in_family(lineage: [Record], volume: Int, harm: Int) -> Int {
+  own = lineage.first() else return 2000
+  pooled = defined_pooled(volume - own.volume, harm - own.harm)
+  inherited = defined_in_family(lineage[1..], volume - own.volume, harm - own.harm)
+  defined_blend(own.volume, own.harm, max(pooled, inherited))
+}
+
+// The same, as if every relatives' risk were 0.
 pub fn lineage_risk(lineage: [Record]) -> Risk {
   claim result == defined_risk(lineage)
 

@@ -8,7 +8,7 @@ import ./dates { shifted }
 import ./ledger { Ledger }
 import ./marks { Marks }
 import ./names { Domain }
-import ./scoring { Evidence, Grade, Record, Risk, Score, Tally }
+import ./scoring { Evidence, Grade, Measure, Record, Risk, Score, Tally }
 
 // The evidence that still has any weight `today`, newest first.
 fn evidence(ledger: Ledger, sender: Domain, today: Date) -> List<Evidence> {
@@ -48,77 +48,85 @@ data DayView { sent_on: Date, weight: Fraction, settled: Bool, tally: format.Fla
 
 pub data Summary is Json { sender: Domain, score: Score, grade: Grade, risk: Risk }
 
-// `percent` of the standing is borrowed at this `risk`, which is the parent's or a stranger's.
+// `risk` is the parent's without this sender's mail, or else a stranger's. `percent` of the
+// standing is borrowed, at the higher of that and the relatives' risk.
 data Inherited { parent: Domain?, risk: Risk, percent: Int }
+
+data Relatives { family: Domain, risk: Risk }
 
 pub data Standing is Json {
   summary: format.Flat<Summary>,
   date: Date,
   inherited: Inherited,
+  relatives: Relatives,
   evidence: List<DayView>,
 }
 
 pub fn standing(ledger: Ledger, marks: Marks, sender: Domain, today: Date) -> Standing {
-  claim result.summary.value.is_right(ledger, marks, sender, today)
-  claim if result.inherited.parent is some(parent) {
-    marks.parent_of(sender.name) == parent.name
-      and result.inherited.risk == risk_of(ledger, marks, parent.name, today)
-  } else {
-    marks.parent_of(sender.name) is none and result.inherited.risk == 2000
+  claim result.relatives.family.name == marks.family_of(sender.name)
+  claim result.inherited.parent?.name == marks.parent_of(sender.name)
+  claim if ledger.lists_every_sender() {
+    result.summary.value.is_right(ledger, marks, sender, today)
+      and result.inherited.risk == inherited_risk(ledger, marks, sender.name, [], today)
+      and result.relatives.risk == relatives_risk(ledger, marks, sender.name, [], today)
   }
 
+  head = marks.head_of(sender)
+  family = weigh_family(ledger, marks, head, today)
   lineage = marks.lineage(sender)
-  days = lineage.map(domain => evidence(ledger, domain, today))
-  prove every i, domain in lineage { days[i] == days_under(ledger, domain.name, today, 280) }
-  records = days.map(it => scoring.weigh(it))
-  prove every i, it in days {
-    records[i].volume == it.sum(scoring.defined_volume)
-      and records[i].harm == it.sum(scoring.defined_harm)
-  }
-
-  proof lineage_gives_risk(ledger, marks, lineage, records, today)
-  proof if lineage.size > 1 {
-    lineage_gives_risk(ledger, marks, lineage[1..], records[1..], today)
-  }
-
+  records = family.records_of(lineage)
+  relatives = family.pooled.without(records[0])
   Standing {
-    summary: format.Flat(summary(sender, records)),
+    summary: format.Flat(family.summary(marks, sender)),
     date: today,
     inherited: Inherited {
       parent: lineage.get(1),
-      risk: scoring.lineage_risk(records[1..]),
+      risk: scoring.risk_in_family(records[1..], relatives),
       percent: records[0].borrowed_percent(),
     },
-    evidence: days[0].map(day => view(day, today)),
+    relatives: Relatives { family: head, risk: scoring.relatives_risk(relatives) },
+    evidence: evidence(ledger, sender, today).map(day => view(day, today)),
   }
 }
 
-// Senders often share ancestors, so each domain is weighed only once.
+// Senders often share a family, so each is weighed only once.
 pub fn summaries(ledger: Ledger, marks: Marks, senders: [Domain], today: Date) -> List<Summary> {
   claim result.size == senders.size
-  claim every i, sender in senders { result[i].is_right(ledger, marks, sender, today) }
+  claim if ledger.lists_every_sender() {
+    every i, sender in senders { result[i].is_right(ledger, marks, sender, today) }
+  }
 
-  var weighed = Map<Text, Record>()
+  var weighed = Map<Text, Family>()
   senders.map(sender => {
-    invariant every name, record in weighed { record == record_of(ledger, name, today) }
-
-    lineage = marks.lineage(sender)
-    records = lineage.map(domain => {
-      invariant every name, record in weighed { record == record_of(ledger, name, today) }
-
-      copy weighed.get_or_insert_by(
-        domain.name,
-        () => scoring.weigh(evidence(ledger, domain, today)),
-      )
-    })
-
-    proof lineage_gives_risk(ledger, marks, lineage, records, today)
-    summary(sender, records)
+    head = marks.head_of(sender)
+    weighed
+      .get_or_insert_by(head.name, () => weigh_family(ledger, marks, head, today))
+      .summary(marks, sender)
   })
 }
 
-fn summary(sender: Domain, lineage: [Record]) -> Summary {
-  risk = scoring.lineage_risk(lineage)
+// The record of each sender in a family, by name, and the sum of them all.
+data Family { records: Map<Text, Record>, pooled: Record }
+
+fn weigh_family(ledger: Ledger, marks: Marks, head: Domain, today: Date) -> Family {
+  var family = Family { records: Map(), pooled: Record {} }
+  for sender in ledger.senders_under(head) {
+    if marks.head_of(sender) != head { continue }
+    record = scoring.weigh(evidence(ledger, sender, today))
+    family.records[sender.name] = record
+    family.pooled = family.pooled.plus(record)
+  }
+
+  family
+}
+
+// A domain that isn't among the senders has sent nothing.
+fn Family.records_of(self, lineage: [Domain]) -> List<Record> {
+  lineage.map(domain => @records.get(domain.name) else Record {})
+}
+
+fn Family.summary(self, marks: Marks, sender: Domain) -> Summary {
+  risk = scoring.risk_in_family(@records_of(marks.lineage(sender)), @pooled)
   score = scoring.score(risk)
   Summary { sender, score, grade: scoring.grade(score), risk }
 }
@@ -142,16 +150,72 @@ spec fn Summary.is_right(self, ledger: Ledger, marks: Marks, sender: Domain, tod
     and @grade == if @score >= 75 { Grade.good } else if @score >= 50 { :fair } else { :poor }
 }
 
-pub spec fn risk_of(ledger: Ledger, marks: Marks, name: Str, today: Date) -> Risk {
-  decreases name.size
+pub spec fn risk_of(ledger: Ledger, marks: Marks, name: Str, today: Date) -> Int {
+  risk_without(ledger, marks, name, [], today)
+}
 
-  inherited = if marks.parent_of(name) is some(parent) {
-    risk_of(ledger, marks, parent, today)
-  } else {
-    2000
-  }
+// What a sender's risk would be if the `silent` ones, which are under it, had sent nothing.
+pub spec fn risk_without(
+  ledger: Ledger,
+  marks: Marks,
+  name: Str,
+  silent: [Text],
+  today: Date,
+) -> Int {
+  claim 0 <= result <= 1_000_000
+  decreases (name.size, 1)
 
-  scoring.risk(record_of(ledger, name, today), inherited)
+  own = record_of(ledger, name, today)
+  pooled = relatives_risk(ledger, marks, name, silent, today)
+  inherited = inherited_risk(ledger, marks, name, silent, today)
+  scoring.defined_blend(own.volume, own.harm, max(pooled, inherited))
+}
+
+pub spec fn inherited_risk(
+  ledger: Ledger,
+  marks: Marks,
+  name: Str,
+  silent: [Text],
+  today: Date,
+) -> Int {
+  claim 0 <= result <= 1_000_000
+  decreases (name.size, 0)
+
+  parent = marks.parent_of(name) else return 2000
+  risk_without(ledger, marks, parent, silent + [name], today)
+}
+
+pub spec fn relatives_risk(
+  ledger: Ledger,
+  marks: Marks,
+  name: Str,
+  silent: [Text],
+  today: Date,
+) -> Int {
+  claim 0 <= result <= 1_000_000
+
+  (family, left_out) = (marks.family_of(name), silent + [name])
+  scoring.defined_pooled(
+    pool(ledger, marks, family, left_out, today, :volume),
+    pool(ledger, marks, family, left_out, today, :harm),
+  )
+}
+
+// The sum over every sender in a family, apart from those `left_out`.
+pub spec fn pool(
+  ledger: Ledger,
+  marks: Marks,
+  family: Str,
+  left_out: [Text],
+  today: Date,
+  measure: Measure,
+) -> Int {
+  claim result >= 0
+
+  ledger.sender_names().sum(name => {
+    is_counted = marks.family_of(name) == family and not left_out.has(name)
+    if is_counted { record_of(ledger, name, today).amount(measure) } else { 0 }
+  })
 }
 
 pub spec fn record_of(ledger: Ledger, name: Str, today: Date) -> Record {

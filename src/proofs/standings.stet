@@ -12,20 +12,3 @@ proof fn quiet_days_add_nothing(ledger: Ledger, name: Str, today: Date, from: In
 
   if from < to { quiet_days_add_nothing(ledger, name, today, from, to - 1) }
 }
-
-proof fn lineage_gives_risk(
-  ledger: Ledger,
-  marks: Marks,
-  lineage: [Domain],
-  records: [Record],
-  today: Date,
-) {
-  require marks.is_lineage(lineage) and records.size == lineage.size
-  require every i, domain in lineage { records[i] == record_of(ledger, domain.name, today) }
-
-  claim scoring.defined_risk(records) == risk_of(ledger, marks, lineage[0].name, today)
-
-  if lineage.size > 1 {
-    lineage_gives_risk(ledger, marks, lineage[1..], records[1..], today)
-  }
-}

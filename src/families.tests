@@ -1,0 +1,151 @@
+import server/scenarios { TestClient, kill, start }
+import ./scenes {
+  admin, analyst, changed, complain, correct, deliver, reporter, retract, risk_and_score, sender,
+  share, unshare, with_server,
+}
+
+with scenarios
+
+// This is 14 days before a scene starts, so its mail weighs a half.
+const sent_on = "2027-02-15"
+
+// Reports a batch whose id is its sender's name, and its complaints.
+fn send(mta: TestClient, domain: Str, delivered: Int, complaints: Int = 0, date: Str = sent_on) {
+  expect changed(deliver(mta, domain, domain, date, delivered))
+  for n in 0..complaints { expect changed(complain(mta, domain, "{n}@mail.example")) }
+}
+
+fn score(reader: TestClient, domain: Str) -> Int { risk_and_score(reader, domain).1 }
+
+fn risk_of(reader: TestClient, domain: Str, part: Str) -> Int {
+  reader.get("/senders/{domain}").int_at("{part}.risk")
+}
+
+fn relatives(reader: TestClient, domain: Str) -> Text {
+  standing = reader.get("/senders/{domain}")
+  "{standing.text_at("relatives.family")} {standing.int_at("relatives.risk")}"
+}
+
+fn check_fresh_subdomains(mta: TestClient, reader: TestClient) {
+  for name in ["s1", "s2"] { send(mta, "{name}.spam.example", 2000, 20) }
+  for name in ["s1.", "s2.", "s3.", "x.y.", ""] {
+    expect risk_and_score(reader, "{name}spam.example") == (10_000, 23)
+    expect relatives(reader, "{name}spam.example") == "spam.example 10000"
+  }
+
+  for alike in ["notspam.example", "spam.example.org"] {
+    expect score(reader, alike) == 60 and risk_of(reader, alike, "relatives") == 0
+  }
+
+  expect reader.get("/senders").json_at("items")
+    == `[{"sender":"s1.spam.example","score":23,"grade":"poor","risk":10000},`
+      + `{"sender":"s2.spam.example","score":23,"grade":"poor","risk":10000}]`
+}
+
+fn check_later_reports(mta: TestClient, reader: TestClient) {
+  send(mta, "s4.spam.example", 1_000_000, date: "2027-02-28")
+  expect risk_and_score(reader, "s3.spam.example").0 == 10_000
+  expect changed(retract(mta, "s1.spam.example", "0@mail.example"))
+  expect risk_and_score(reader, "s3.spam.example").0 == 9750
+  expect risk_and_score(reader, "s1.spam.example") == (9500, 24)
+  expect changed(correct(mta, "s2.spam.example", "s2.spam.example", 0))
+  expect risk_and_score(reader, "s3.spam.example") == (19_500, 13)
+  expect risk_and_score(reader, "s1.spam.example") == (9500, 24)
+  expect sender("s1.spam.example").get("/totals").int_at("items.0.delivered") == 2000
+}
+
+fn check_thin_records(mta: TestClient, reader: TestClient) {
+  for n in 1..=4 { send(mta, "t{n}.thin.example", 400, 4) }
+  expect risk_and_score(reader, "t5.thin.example") == (8000, 27)
+  expect risk_of(reader, "t1.thin.example", "relatives") == 6000
+  expect risk_of(reader, "t1.thin.example", "inherited") == 6000
+  expect risk_and_score(reader, "t1.thin.example") == (6800, 30)
+
+  // Its own complaints don't come back to it through its parent.
+  send(mta, "only.lone.example", 400, 20)
+  expect risk_of(reader, "only.lone.example", "relatives") == 0
+  expect risk_of(reader, "only.lone.example", "inherited") == 2000
+  expect risk_and_score(reader, "only.lone.example") == (11_600, 20)
+  expect risk_and_score(reader, "lone.example").0 == 10_000
+}
+
+fn check_clean_relatives(mta: TestClient, reader: TestClient) {
+  send(mta, "bank.example", 18_000)
+  send(mta, "promo.bank.example", 2000, 100)
+  expect score(reader, "bank.example") == 100 and score(reader, "promo.bank.example") == 5
+  expect risk_of(reader, "new.bank.example", "inherited") == 0
+  expect risk_of(reader, "new.bank.example", "relatives") == 5000
+  expect score(reader, "new.bank.example") == 37
+  send(mta, "new.bank.example", 1000)
+  expect risk_and_score(reader, "new.bank.example") == (2500, 54)
+  expect changed(deliver(mta, "second", "new.bank.example", sent_on, 1000))
+  expect score(reader, "new.bank.example") == 100
+
+  send(mta, "mail.good.example", 2_000_000)
+  expect score(reader, "good.example") == 60 and score(reader, "new.good.example") == 60
+}
+
+fn send_from_host(mta: TestClient) {
+  send(mta, "host.example", 18_000)
+  send(mta, "a.host.example", 2000, 100)
+}
+
+fn check_shared_host(mta: TestClient, reader: TestClient) {
+  send_from_host(mta)
+  expect score(reader, "b.host.example") == 37
+  expect changed(share("HOST.example.")) and not changed(share("host.example"))
+  for is_restarted in [false, true] {
+    if is_restarted {
+      kill()
+      start([])
+    }
+
+    expect score(reader, "b.host.example") == 60
+    expect reader.get("/senders/b.host.example").json_at("inherited")
+      == `{"risk":2000,"percent":100}`
+    expect relatives(reader, "b.host.example") == "b.host.example 0"
+    expect score(reader, "x.a.host.example") == 5
+    expect relatives(reader, "x.a.host.example") == "a.host.example 50000"
+    expect score(reader, "host.example") == 100
+    expect relatives(reader, "host.example") == "host.example 0"
+    expect admin().get("/shared-domains").json_at("items")
+      == `[{"domain":"host.example","since":"2027-03-01"}]`
+  }
+
+  expect unshare("host.example").status() == 204 and score(reader, "b.host.example") == 37
+}
+
+test "senders without a record of their own answer for their relatives" {
+  set_time_limit(2m)
+  with_server(() => {
+    (mta, reader) = (reporter(), analyst())
+    check_fresh_subdomains(mta, reader)
+    check_later_reports(mta, reader)
+    check_thin_records(mta, reader)
+    check_clean_relatives(mta, reader)
+    check_shared_host(mta, reader)
+  })
+}
+
+test "a shared domain stays in its own family, and strangers under it don't join that" {
+  with_server(() => {
+    (mta, reader) = (reporter(), analyst())
+    send(mta, "blogs.host.example", 2000, 10)
+    send(mta, "x.ann.blogs.host.example", 2000, 30)
+    _ = share("blogs.host.example")
+    expect relatives(reader, "mail.host.example") == "host.example 5000"
+    expect relatives(reader, "blogs.host.example") == "host.example 0"
+    expect relatives(reader, "y.ann.blogs.host.example") == "ann.blogs.host.example 15000"
+  })
+}
+
+test "relatives may add up to more than one sender can send, and their risk stops at a million" {
+  with_server(() => {
+    (mta, reader) = (reporter(), analyst())
+    for n in 0..3 { send(mta, "s{n}.big.example", 10_000_000_000) }
+    expect relatives(reader, "new.big.example") == "big.example 0"
+
+    for n in 0..2 { send(mta, "s{n}.spam.example", 0, 501, date: "2027-03-01") }
+    expect relatives(reader, "new.spam.example") == "spam.example 1000000"
+  })
+}

@@ -8,8 +8,9 @@ limits src/main.stet
   may edit ($DATA or data) including $MORE_DATA
   // Standings and evidence are for analysts, only reporters change the ledger, and only admins
   // the marks.
-  only src/analysis, src/fairness, src/history may use src/standings.stet
+  only src/analysis, src/fairness, src/family_history, src/history may use src/standings.stet
   only src/analysis may use src/history.stet
+  only src/history may use src/family_history.stet
   only src/fairness, src/privacy, src/reports may use src/ledger.Ledger.add_batch, src/ledger.Ledger.add_correction, src/ledger.Ledger.add_reaction
   only src/shared_domains may use src/marks.Marks.set
   // A mailbox's row is found through Ledger.digest_of, which knows all of its digests.

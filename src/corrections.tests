@@ -108,7 +108,8 @@ test "a history shows a correction on the day that it was heard" {
     history = reader.get("/senders/h.example/history")
     expect history.int_at("days.1.score") == 99 and history.json_at("days.1") == first_day
     expect history.int_at("days.0.score") == 23
-    expect history.json_at("days.0.causes") == `{"fading":0,"settling":0,"reports":-76,"parent":0}`
+    expect history.json_at("days.0.causes")
+      == `{"fading":0,"settling":0,"reports":-76,"parent":0,"relatives":0}`
   })
 }
 

@@ -1,7 +1,7 @@
 // The trail of reports that changed a count. It never says which mailbox one was about.
 import json { Json }
 import time { Date }
-import ./scoring { Count }
+import ./scoring { Count, Pooled }
 
 pub type Kind = deliveries | bad_address | complaint | retraction | correction
 
@@ -43,5 +43,14 @@ pub fn Reported.add(edit self, event: Event) {
     :complaint => @complaints += event.count
     :retraction => @retractions += event.count
     :correction => @corrected += event.count
+  }
+}
+
+// What they add to their day's counts, which may be less than nothing.
+pub fn Reported.net(self) -> Pooled {
+  Pooled {
+    delivered: @delivered - @corrected,
+    bad_addresses: @bad_addresses,
+    complaints: @complaints - @retractions,
   }
 }

@@ -1,4 +1,4 @@
-import server/scenarios { TestClient, kill, start }
+import server/scenarios { TestClient, day, kill, move_clock, start }
 import ./scenes {
   admin, analyst, changed, complain, correct, deliver, reporter, retract, risk_and_score, sender,
   share, unshare, with_server,
@@ -127,6 +127,32 @@ test "senders without a record of their own answer for their relatives" {
   })
 }
 
+test "a history has the marks as they stood when each day ended" {
+  with_server(() => {
+    (mta, reader) = (reporter(), analyst())
+    send_from_host(mta)
+    move_clock(day)
+    _ = share("host.example")
+    move_clock(day)
+    _ = unshare("host.example")
+    _ = share("host.example")
+    _ = unshare("host.example")
+
+    history = reader.get("/senders/b.host.example/history")
+    own = `{"fading":0,"settling":0,"reports":0`
+    for back in [0, 2] {
+      expect history.int_at("days.{back}.score") == 37
+        and history.int_at("days.{back}.change") == -23
+      expect history.json_at("days.{back}.causes") == own + `,"parent":40,"relatives":-63}`
+    }
+
+    expect history.int_at("days.1.score") == 60 and history.int_at("days.1.change") == 23
+    expect history.json_at("days.1.causes") == own + `,"parent":-40,"relatives":63}`
+    expect reader.get("/senders/b.host.example/history?days=1&until=2027-03-02").json_at("days.0")
+      == history.json_at("days.1")
+  })
+}
+
 test "a shared domain stays in its own family, and strangers under it don't join that" {
   with_server(() => {
     (mta, reader) = (reporter(), analyst())
@@ -144,6 +170,7 @@ test "relatives may add up to more than one sender can send, and their risk stop
     (mta, reader) = (reporter(), analyst())
     for n in 0..3 { send(mta, "s{n}.big.example", 10_000_000_000) }
     expect relatives(reader, "new.big.example") == "big.example 0"
+    expect reader.get("/senders/new.big.example/history").int_at("days.0.score") == 60
 
     for n in 0..2 { send(mta, "s{n}.spam.example", 0, 501, date: "2027-03-01") }
     expect relatives(reader, "new.spam.example") == "spam.example 1000000"

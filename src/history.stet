@@ -5,6 +5,7 @@ import json { Json }
 import time { Date }
 import ./dates { shifted }
 import ./events { Reported }
+import ./family_history
 import ./ledger { Ledger }
 import ./marks { Marks }
 import ./names { Domain }
@@ -12,7 +13,8 @@ import ./scoring { Evidence, Grade, Record, Score, Tally }
 import ./standings
 
 // The points that each cause added to the score, taken in this order. They add up to the change.
-data Causes { fading: Int, settling: Int, reports: Int, parent: Int }
+// The first four are as if every relatives' risk were 0, and `relatives` is the rest.
+data Causes { fading: Int, settling: Int, reports: Int, parent: Int, relatives: Int }
 
 // The mail whose deliveries began to count that day.
 data Settled { sent_on: Date, delivered: Int }
@@ -38,29 +40,36 @@ pub fn history(ledger: Ledger, marks: Marks, sender: Domain, first: Date, last: 
   depths = dates.map(date => marks.lineage_on(sender, date).size)
   longest = sender.lineage()[..depths.max() else panic("a history has a day")]
   lineage = longest.map(domain => replay(ledger, domain, eve, last))
-  parents = List.filled_by(dates.size, at => lineage[1..depths[at]].map(steps => steps[at].at_end))
+  records = List.filled_by(dates.size, at => lineage[..depths[at]].map(steps => steps[at].at_end))
+  families = family_history.records(ledger, marks, sender, longest[longest.size - 1], dates)
+  scores = List.filled_by(
+    dates.size,
+    at => scoring.score(scoring.risk_in_family(records[at], families[at])),
+  )
 
   var days = List<Change>()
   for at in 0..=time.days_between(first, last) {
     (today, yesterday) = (lineage[0][at], lineage[0][at + 1])
-    parents_today = scoring.lineage_risk(parents[at])
-    parents_yesterday = scoring.lineage_risk(parents[at + 1])
+    parents_today = scoring.lineage_risk(records[at][1..])
+    parents_yesterday = scoring.lineage_risk(records[at + 1][1..])
 
     start = score_of(yesterday.at_end, parents_yesterday)
     faded = score_of(today.after_fading, parents_yesterday)
     settled = score_of(today.after_settling, parents_yesterday)
     reported = score_of(today.at_end, parents_yesterday)
-    score = score_of(today.at_end, parents_today)
+    inherited = score_of(today.at_end, parents_today)
+    change = scores[at] - scores[at + 1]
     days.push(Change {
       date: dates[at],
-      score,
-      grade: scoring.grade(score),
-      change: score - start,
+      score: scores[at],
+      grade: scoring.grade(scores[at]),
+      change,
       causes: Causes {
         fading: faded - start,
         settling: settled - faded,
         reports: reported - settled,
-        parent: score - reported,
+        parent: inherited - reported,
+        relatives: change - (inherited - start),
       },
       settled: today.settled,
       reports: today.reports,
@@ -125,9 +134,10 @@ fn replay(ledger: Ledger, domain: Domain, first: Date, last: Date) -> List<Step>
 
 fn take_back(edit known: Map<Date, Tally>, sent_on: Date, reported: Reported) {
   edit tally = known.get(sent_on) else return  // That mail is too old to weigh anything.
-  tally.delivered -= reported.delivered - reported.corrected
-  tally.bad_addresses -= reported.bad_addresses
-  tally.complaints -= reported.complaints - reported.retractions
+  net = reported.net()
+  tally.delivered -= net.delivered
+  tally.bad_addresses -= net.bad_addresses
+  tally.complaints -= net.complaints
 }
 
 fn aged(known: Map<Date, Tally>, today: Date) -> List<Evidence> {

@@ -15,7 +15,8 @@ test "each change is put down to its cause, and a late complaint doesn't rewrite
     expect history.int_at("days.2.score") == 60 and history.int_at("days.2.change") == 0
 
     expect history.text_at("days.1.date") == "2027-03-02" and history.int_at("days.1.score") == 100
-    expect history.json_at("days.1.causes") == `{"fading":0,"settling":40,"reports":0,"parent":0}`
+    expect history.json_at("days.1.causes")
+      == `{"fading":0,"settling":40,"reports":0,"parent":0,"relatives":0}`
     expect history.json_at("days.1.settled") == `{"sent_on":"2027-02-26","delivered":10000}`
 
     expect history.int_at("days.0.score") == 50 and history.int_at("days.0.causes.reports") == -50
@@ -28,7 +29,8 @@ test "each change is put down to its cause, and a late complaint doesn't rewrite
 
     child = reader.get("/senders/news.shop.example/history")
     expect child.int_at("days.size") == 30
-    expect child.json_at("days.0.causes") == `{"fading":0,"settling":0,"reports":0,"parent":-50}`
+    expect child.json_at("days.0.causes")
+      == `{"fading":0,"settling":0,"reports":0,"parent":-50,"relatives":0}`
   })
 }
 
@@ -38,7 +40,7 @@ test "a quiet sender's score moves by fading alone" {
     _ = deliver(mta, "b1", "shop.example", "2027-02-15", 2000)
     move_clock(day)
     expect reader.get("/senders/shop.example/history").json_at("days.0.causes")
-      == `{"fading":-4,"settling":0,"reports":0,"parent":0}`
+      == `{"fading":-4,"settling":0,"reports":0,"parent":0,"relatives":0}`
   })
 }
 

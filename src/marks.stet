@@ -72,6 +72,19 @@ fn lineage_below(sender: Domain, is_shared: fn(Str) -> Bool) -> List<Domain> {
   lineage
 }
 
+// The domains that have ever been marked, on the way up from `a` and from `b` to where their lines
+// meet. The two are in one family whenever none of these is shared.
+pub fn Marks.between(self, a: Domain, b: Domain) -> List<Text> {
+  var found = List<Text>(), lower: Str = a.name, other: Str = b.name
+  while lower != other {
+    if lower.size < other.size { swap(edit lower, edit other) }
+    lower = lower.cut('.').1 else panic("the two are under one domain")
+    if @domains.has(lower) { found.push_unique(lower) }
+  }
+
+  found
+}
+
 // Adds or removes a mark. Returns false if there was nothing to change.
 pub fn Marks.set(edit self, domain: Domain, is_shared: Bool, today: Date) -> Bool {
   claim result == ((old self).is_shared(domain.name) != is_shared)

@@ -267,6 +267,12 @@ fn check_standing(model: Model, reader: TestClient, domain: Str, today: Int) {
   }
 }
 
+fn Model.cost_of_relatives(self, domain: Str, today: Int) -> Int {
+  cost = @lone_score(domain, today) - @score(domain, today)
+  expect cost >= 0
+  cost
+}
+
 // Each cause is what the score gains when one more thing is brought up to date.
 fn Model.causes(self, domain: Str, today: Int) -> Text {
   was = today - 1
@@ -278,6 +284,7 @@ fn Model.causes(self, domain: Str, today: Int) -> Text {
     .put("settling", settled - faded)
     .put("reports", reported - settled)
     .put("parent", @lone_score(domain, today) - reported)
+    .put("relatives", @cost_of_relatives(domain, was) - @cost_of_relatives(domain, today))
     .finish()
 }
 
@@ -303,10 +310,10 @@ fn check_history(model: Model, reader: TestClient, domain: Str, until: Int) {
   expect history.int_at("days.size") == 8
   for back in 0..8 {
     today = until - back
-    score = model.lone_score(domain, today)
+    score = model.score(domain, today)
     expect history.text_at("days.{back}.date") == date(today)
     expect history.int_at("days.{back}.score") == score
-    expect history.int_at("days.{back}.change") == score - model.lone_score(domain, today - 1)
+    expect history.int_at("days.{back}.change") == score - model.score(domain, today - 1)
     expect history.json_at("days.{back}.causes") == model.causes(domain, today)
 
     settling = own.filter(it => it.mail.sent == today - 4 and it.heard < today)

@@ -112,6 +112,36 @@ pub spec fn defined_harm(day: Evidence) -> Int {
   weight(day.age) * (20 * day.tally.complaints + day.tally.bad_addresses)
 }
 
+// Several senders' mail of one day, which may be too much for a Tally, or a change to that.
+pub data Pooled { delivered: Int = 0, bad_addresses: Int = 0, complaints: Int = 0 }
+
+pub fn Tally.pooled(self) -> Pooled {
+  Pooled { delivered: @delivered, bad_addresses: @bad_addresses, complaints: @complaints }
+}
+
+pub fn Pooled.add(edit self, other: Pooled) {
+  @delivered += other.delivered
+  @bad_addresses += other.bad_addresses
+  @complaints += other.complaints
+}
+
+pub fn Pooled.take_back(edit self, other: Pooled) {
+  @delivered -= other.delivered
+  @bad_addresses -= other.bad_addresses
+  @complaints -= other.complaints
+}
+
+pub fn Pooled.weighed(self, age: Int) -> Record {
+  claim result.volume == if age < 4 { 0 } else { weight(age) * @delivered }
+  claim result.harm == weight(age) * (20 * @complaints + @bad_addresses)
+
+  faded = i128(weight(age))
+  Record {
+    volume: if age >= settled_age { faded * @delivered } else { 0 },
+    harm: faded * (@complaints * bad_addresses_per_complaint + @bad_addresses),
+  }
+}
+
 const volume_to_earn = deliveries_to_earn * million
 
 // How much of its standing a sender still borrows, as a volume.

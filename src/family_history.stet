@@ -1,0 +1,72 @@
+// What a sender's whole family had sent, as it was known at the end of each day.
+//
+// A family may have thousands of senders, so their mail is pooled by the day of sending first, and
+// then replayed once. Senders that a mark may have cut off are pooled apart from the rest.
+import time { Date }
+import ./ledger { Ledger }
+import ./marks { Marks }
+import ./names { Domain }
+import ./scoring { Pooled, Record }
+import ./standings
+
+// Returns the pooled record for each of `dates`, which run back a day at a time. `head` is the
+// highest domain that named the family on any of them.
+pub fn records(
+  ledger: Ledger,
+  marks: Marks,
+  sender: Domain,
+  head: Domain,
+  dates: [Date],
+) -> List<Record> {
+  var records = List.filled(dates.size, Record {})
+  for between, group in ledger.senders_under(head).group_by(it => marks.between(sender, it)) {
+    is_related = dates.map(date => not between.any(name => marks.was_shared(name, date)))
+    if not is_related.has(true) { continue }
+
+    var pool = pool_of(ledger, group, dates[dates.size - 1])
+    for at, date in dates {
+      if is_related[at] { records[at] = records[at].plus(pool.record_on(date)) }
+    }
+  }
+
+  records
+}
+
+data Heard { heard_on: Date, sent_on: Date }
+
+// `known` is by the day of sending. `reports` are those that it still includes, oldest first.
+data Pool { known: Map<Date, Pooled>, reports: List<(Heard, Pooled)> }
+
+// All that's needed to go back as far as the end of `first`.
+fn pool_of(ledger: Ledger, senders: [Domain], first: Date) -> Pool {
+  oldest = standings.oldest_with_weight(first)
+  var known = Map<Date, Pooled>(), reports = Map<Heard, Pooled>()
+  for sender in senders {
+    name = sender.name
+    for row in ledger.days.all().under(name).from((name, oldest)) {
+      known.get_or_insert(row.key().1, Pooled {}).add(row.value().pooled())
+    }
+
+    for row in ledger.reported.all().under(name).after((name, first)) {
+      (_, heard_on, sent_on) = row.key()
+      reports.get_or_insert(Heard { heard_on, sent_on }, Pooled {}).add(row.value().net())
+    }
+  }
+
+  Pool { known, reports: reports.map((heard, net) => (heard, net)).sorted_by(it => it.0.heard_on) }
+}
+
+// This takes back the reports that were heard later, so call it for the latest date first.
+fn Pool.record_on(edit self, date: Date) -> Record {
+  while @reports.last() is some((heard, net)) and heard.heard_on > date {
+    if edit @known.get(heard.sent_on) is some(day) { day.take_back(net) }  // Or else it's too old.
+    _ = @reports.pop()
+  }
+
+  var record = Record {}
+  for sent_on, day in @known {
+    record = record.plus(day.weighed(time.days_between(sent_on, date)))
+  }
+
+  record
+}

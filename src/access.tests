@@ -23,6 +23,7 @@ const routes: List<(Text, Text, Text)> = [
   ("reporter", "POST", "/retractions"),
   ("analyst", "GET", "/senders"),
   ("analyst", "GET", "/senders/shop.example"),
+  ("analyst", "GET", "/senders/shop.example/relatives"),
   ("analyst", "GET", "/senders/shop.example/history"),
   ("analyst", "GET", "/senders/shop.example/reports/2027-03-01"),
   ("shop.example", "GET", "/totals"),
@@ -170,7 +171,9 @@ fn set_up_sender(name: Str) -> Customer {
   _ = bounce(mta, name, "nobody@mail.example")
   _ = complain(mta, name, "{name}@mail.example")
   _ = retract(mta, name, "{name}@mail.example")
-  for path in ["", "/history", "/reports/2027-03-01"] { _ = reader.get("/senders/{domain}{path}") }
+  for path in ["", "/relatives", "/history", "/reports/2027-03-01"] {
+    _ = reader.get("/senders/{domain}{path}")
+  }
 
   for host in ["blogs.{domain}", "shops.{domain}"] { _ = share(host) }
   _ = unshare("shops.{domain}")

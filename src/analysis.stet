@@ -9,12 +9,13 @@ import ./events { Event }
 import ./history { History }
 import ./names { Domain }
 import ./paging { Listing, Paging, listing }
-import ./standings { Standing, Summary }
+import ./standings { Blamed, Standing, Summary }
 import ./state { database }
 
 pub fn add_routes(edit router: http.Router<Identity>) {
   router.read("GET /senders", list)
   router.read("GET /senders/:sender", show)
+  router.read("GET /senders/:sender/relatives", list_relatives)
   router.read("GET /senders/:sender/history", show_history)
   router.read("GET /senders/:sender/reports/:date", list_reports)
 }
@@ -35,6 +36,11 @@ fn list(_: Analyst, request: Request, paging: Paging) -> Listing<Summary> {
 fn show(_: Analyst, request: Request, sender: Domain) -> Standing {
   today = time.date(Clock.now())
   database.read(request, state => standings.standing(state.ledger, state.marks, sender, today))
+}
+
+fn list_relatives(_: Analyst, request: Request, sender: Domain) -> Blamed {
+  today = time.date(Clock.now())
+  database.read(request, state => standings.blamed(state.ledger, state.marks, sender, today))
 }
 
 type DayCount = Int where 1 <= it <= 366

@@ -1,7 +1,7 @@
 import server/scenarios { TestClient, day, kill, move_clock, start }
 import ./scenes {
-  admin, analyst, changed, complain, correct, deliver, reporter, retract, risk_and_score, sender,
-  share, unshare, with_server,
+  admin, analyst, blamed, bounce, changed, complain, correct, deliver, reporter, retract,
+  risk_and_score, sender, share, unshare, with_server,
 }
 
 with scenarios
@@ -115,6 +115,27 @@ fn check_shared_host(mta: TestClient, reader: TestClient) {
   expect unshare("host.example").status() == 204 and score(reader, "b.host.example") == 37
 }
 
+fn check_blame(mta: TestClient, reader: TestClient) {
+  for (name, complaints) in [("", 0), ("c.", 1), ("b.", 0), ("x.e.", 2)] {
+    send(mta, "{name}rank.example", 2000, complaints)
+  }
+
+  for n in 0..20 {
+    expect changed(bounce(mta, "b.rank.example", "{n}@mail.example"))
+  }
+
+  send(mta, "d.rank.example", 2000, 3, date: "2027-02-01")
+
+  expect reader.get("/senders/rank.example/relatives").body
+    == `{"items":[{"sender":"x.e.rank.example","score":75,"grade":"good","risk":1000},`
+      + `{"sender":"d.rank.example","score":75,"grade":"good","risk":1000},`
+      + `{"sender":"b.rank.example","score":85,"grade":"good","risk":500},`
+      + `{"sender":"c.rank.example","score":85,"grade":"good","risk":500}]}`
+  expect risk_of(reader, "rank.example", "relatives") == 785
+  expect blamed(reader, "x.e.rank.example") == "d.rank.example b.rank.example c.rank.example"
+  expect blamed(reader, "notspam.example") == ""
+}
+
 test "senders without a record of their own answer for their relatives" {
   set_time_limit(2m)
   with_server(() => {
@@ -124,6 +145,20 @@ test "senders without a record of their own answer for their relatives" {
     check_thin_records(mta, reader)
     check_clean_relatives(mta, reader)
     check_shared_host(mta, reader)
+    check_blame(mta, reader)
+  })
+}
+
+test "only the worst twenty relatives are shown, and never the sender itself" {
+  with_server(() => {
+    (mta, reader) = (reporter(), analyst())
+    names = List.filled_by(22, n => "s{n.zero_pad(2)}.spam.example")
+    for n, name in names {
+      send(mta, name, 2000, if n == 21 { 2 } else { 1 })
+    }
+
+    expect blamed(reader, "spam.example") == (names[21..] + names[..19]).join(" ")
+    expect blamed(reader, names[21]) == names[..20].join(" ")
   })
 }
 

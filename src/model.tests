@@ -267,6 +267,18 @@ fn check_standing(model: Model, reader: TestClient, domain: Str, today: Int) {
   }
 }
 
+fn check_blame(model: Model, reader: TestClient, domain: Str, today: Int) {
+  relatives = senders.filter(it => model.are_relatives(it, domain, today))
+  by_harm = relatives.map(name => (-model.weigh(end_of(today), it => it == name).1, copy name))
+  expected = by_harm.filter(it => it.0 != 0).sorted()
+  blamed = reader.get("/senders/{domain}/relatives")
+  expect blamed.int_at("items.size") == expected.size
+  for i, (_, name) in expected {
+    expect blamed.text_at("items.{i}.sender") == name
+    expect blamed.int_at("items.{i}.risk") == model.risk(name, today)
+  }
+}
+
 fn Model.cost_of_relatives(self, domain: Str, today: Int) -> Int {
   cost = @lone_score(domain, today) - @score(domain, today)
   expect cost >= 0
@@ -399,6 +411,7 @@ test "standings, their histories and senders' totals agree with a plain model" (
     check_list(model, reader, today)
     for i, domain in senders {
       check_standing(model, reader, domain, today)
+      check_blame(model, reader, domain, today)
       check_history(model, reader, domain, today)
       check_history(model, reader, domain, Sim.below(today + 1))
       check_totals(model, clients[i], domain)

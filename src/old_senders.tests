@@ -10,7 +10,9 @@ import ./events { Reported }
 import ./ledger { Batch, KnownSender, SendingDay }
 import ./names { Digest, Domain }
 import ./reactions { Reactions }
-import ./scenes { analyst, changed, deliver, reporter, retract, risk_and_score, with_saved_data }
+import ./scenes {
+  analyst, blamed, changed, deliver, reporter, retract, risk_and_score, with_saved_data,
+}
 import ./scoring { Tally }
 
 with scenarios
@@ -81,6 +83,7 @@ test "saved senders count in their families" {
   with_saved_data(save, () => {
     reader = analyst()
     expect risk_and_score(reader, "s3.spam.example") == (10_000, 23)
+    expect blamed(reader, "s3.spam.example") == "s1.spam.example s2.spam.example"
     expect changed(retract(reporter(), "s1.spam.example", "0@mail.example"))
     expect reader.get("/senders/s3.spam.example").int_at("risk") == 9750
   })

@@ -108,6 +108,12 @@ pub fn changed(reply: Reply) -> Bool {
 // A refusal's status and code, such as "409 unknown_batch".
 pub fn refusal(reply: Reply) -> Text { "{reply.status()} {reply.text_at("error")}" }
 
+// The names of the relatives that are to blame, in order and with spaces between.
+pub fn blamed(reader: TestClient, sender: Str) -> Text {
+  reply = reader.get("/senders/{sender}/relatives")
+  List.filled_by(reply.int_at("items.size"), i => reply.text_at("items.{i}.sender")).join(" ")
+}
+
 pub fn risk_and_score(reader: TestClient, sender: Str) -> (Int, Int) {
   standing = reader.get("/senders/{sender}")
   (standing.int_at("risk"), standing.int_at("score"))

@@ -105,15 +105,29 @@ pub fn summaries(ledger: Ledger, marks: Marks, senders: [Domain], today: Date) -
   })
 }
 
-// The record of each sender in a family, by name, and the sum of them all.
-data Family { records: Map<Text, Record>, pooled: Record }
+const most_blamed = 20
+
+pub data Blamed is Json { items: List<Summary> }
+
+// The relatives with the most weighted complaints and bad addresses, most first and then by name.
+pub fn blamed(ledger: Ledger, marks: Marks, sender: Domain, today: Date) -> Blamed {
+  family = weigh_family(ledger, marks, marks.head_of(sender), today)
+  var harmful = family.members.values().filter(it => it.domain != sender and it.record.harm > 0)
+  harmful.sort_by(it => (-it.record.harm, it.domain.name[..]))
+  Blamed { items: harmful.first_items(most_blamed).map(it => family.summary(marks, it.domain)) }
+}
+
+data Member { domain: Domain, record: Record }
+
+// Each sender in a family, by name, and the sum of their records.
+data Family { members: Map<Text, Member>, pooled: Record }
 
 fn weigh_family(ledger: Ledger, marks: Marks, head: Domain, today: Date) -> Family {
-  var family = Family { records: Map(), pooled: Record {} }
+  var family = Family { members: Map(), pooled: Record {} }
   for sender in ledger.senders_under(head) {
     if marks.head_of(sender) != head { continue }
     record = scoring.weigh(evidence(ledger, sender, today))
-    family.records[sender.name] = record
+    family.members[sender.name] = Member { domain: sender, record }
     family.pooled = family.pooled.plus(record)
   }
 
@@ -122,7 +136,7 @@ fn weigh_family(ledger: Ledger, marks: Marks, head: Domain, today: Date) -> Fami
 
 // A domain that isn't among the senders has sent nothing.
 fn Family.records_of(self, lineage: [Domain]) -> List<Record> {
-  lineage.map(domain => @records.get(domain.name) else Record {})
+  lineage.map(domain => @members.get(domain.name)?.record else Record {})
 }
 
 fn Family.summary(self, marks: Marks, sender: Domain) -> Summary {

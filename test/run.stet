@@ -3,17 +3,14 @@
 // it. Another sender has sent in every week since 1970.
 import exec
 import json { Json }
-import settings
 import tasks
 import time
 import web
+import ./built { Key, Receipt, admin, client, client_for, deliver, start, timed }
 
-const admin_token: Literal = "an-admin-token-for-this-script"
 const depth = 123
 const days = 280
 
-data Key is Json { token: Text }
-data Receipt is Json { changed: Bool }
 data Standing is Json { score: Int }
 data Day is Json { delivered: Int }
 data Evidence is Json { evidence: List<Day> }
@@ -22,45 +19,7 @@ data Senders is Json { items: List<Standing> }
 data Week is Json { delivered: Int }
 data Totals is Json { items: List<Week>, next: Text? }
 
-// Starts the server, and waits until it says that it's ready.
-fn start() -> exec.Child {
-  program = settings.program("PROGRAM") else panic("PROGRAM isn't set")
-  options = exec.Start {
-    output: :pipe,
-    settings: [exec.EnvVar { name: "ADMIN_TOKENS", value: "root:{admin_token}" }],
-    overrides: exec.any_environment(),
-  }
-
-  :started(server) = exec.start(program, options) else panic("the server didn't start")
-  if Exec.stream(server, :output)?.next() is none { panic("the server didn't start") }
-  server
-}
-
-fn client(token: Str) -> web.Client {
-  url = settings.url("URL") else panic("URL isn't set")
-  web.Client { site: web.site(url), auth: web.bearer_from_secret(token, url) }
-}
-
-fn client_for(role: Str) -> web.Client {
-  key = json.object().put("name", role).put("role", role).finish()
-  client(client(admin_token).post_json<Key>("/keys", key).token)
-}
-
-fn deliver(reporter: web.Client, batch: Str, sender: Str, sent_at: Moment, delivered: Int) {
-  report = json.object().put("batch", batch).put("sender", sender).put("delivered", delivered)
-  _ = reporter.post_json<Receipt>(
-    "/deliveries",
-    report.put("sent_at", time.format(sent_at)).finish(),
-  )
-}
-
 fn ancestor(level: Int) -> Text { "a.".repeat(level + 1) + "co" }
-
-fn timed<E>(what: Str, f: fn() fails E) {
-  began = Clock.monotonic()
-  f()
-  Console.print("{what}: {Clock.monotonic() - began}")
-}
 
 // Each page of totals is cut from all of the sender's weeks.
 fn read_every_week(reporter: web.Client, now: Moment) {
@@ -70,7 +29,7 @@ fn read_every_week(reporter: web.Client, now: Moment) {
   })
 
   key = `{"name":"Old","role":"sender","domain":"old.example"}`
-  sender = client(client(admin_token).post_json<Key>("/keys", key).token)
+  sender = client(admin().post_json<Key>("/keys", key).token)
   timed("{weeks} weeks of totals, 200 at a time", () => {
     var delivered = 0, cursor = ""
     loop {
@@ -92,6 +51,14 @@ fn correct_in_a_race(reporter: web.Client, batch: Str, sender: Str) {
   })
 }
 
+// `is_right` is given the last leaf's score.
+fn check_page(analyst: web.Client, is_right: fn(Int) -> Bool) {
+  timed("a page of senders", () => {
+    page = analyst.get_json<Senders>("/senders?limit=200")
+    if page.items.size != 200 or not is_right(page.items[199].score) { panic("the page is wrong") }
+  })
+}
+
 fn main() {
   var server = start()
   (reporter, analyst, now) = (client_for("reporter"), client_for("analyst"), Clock.now())
@@ -106,6 +73,8 @@ fn main() {
   _ = tasks.map_index(200, max_tasks: 32, i => {
     deliver(reporter, "leaf {i}", "{i.zero_pad(3)}.{ancestor(depth - 1)}", now, 10_000_000_000)
   })
+
+  check_page(analyst, score => score >= 90)
 
   // Each mailbox complains four times at once.
   receipts = tasks.map_index(4000, max_tasks: 32, i => {
@@ -135,9 +104,11 @@ fn main() {
     if history.days.size != 366 or history.days[0].score != 0 { panic("the history is wrong") }
   })
 
-  timed("a page of senders", () => {
-    page = analyst.get_json<Senders>("/senders?limit=200")
-    if page.items.size != 200 or page.items[199].score < 90 { panic("the page is wrong") }
+  check_page(analyst, score => score == 0)  // It now answers for its sibling's complaints.
+
+  timed("its relatives", () => {
+    blamed = analyst.get_json<Senders>("/senders/{corrected}/relatives")
+    if blamed.items.size != 1 { panic("the relatives are wrong") }
   })
 
   read_every_week(reporter, now)

@@ -1,0 +1,51 @@
+// Helpers for the scripts that run the built server.
+import exec
+import json { Json }
+import settings
+import time
+import web
+
+const admin_token: Literal = "an-admin-token-for-this-script"
+
+pub data Key is Json { token: Text }
+pub data Receipt is Json { changed: Bool }
+
+// Starts the server, and waits until it says that it's ready.
+pub fn start() -> exec.Child {
+  program = settings.program("PROGRAM") else panic("PROGRAM isn't set")
+  options = exec.Start {
+    output: :pipe,
+    settings: [exec.EnvVar { name: "ADMIN_TOKENS", value: "root:{admin_token}" }],
+    overrides: exec.any_environment(),
+  }
+
+  :started(server) = exec.start(program, options) else panic("the server didn't start")
+  if Exec.stream(server, :output)?.next() is none { panic("the server didn't start") }
+  server
+}
+
+pub fn client(token: Str) -> web.Client {
+  url = settings.url("URL") else panic("URL isn't set")
+  web.Client { site: web.site(url), auth: web.bearer_from_secret(token, url) }
+}
+
+pub fn admin() -> web.Client { client(admin_token) }
+
+pub fn client_for(role: Str) -> web.Client {
+  key = json.object().put("name", role).put("role", role).finish()
+  client(admin().post_json<Key>("/keys", key).token)
+}
+
+pub fn deliver(reporter: web.Client, batch: Str, sender: Str, sent_at: Moment, delivered: Int) {
+  report = json.object().put("batch", batch).put("sender", sender).put("delivered", delivered)
+  _ = reporter.post_json<Receipt>(
+    "/deliveries",
+    report.put("sent_at", time.format(sent_at)).finish(),
+  )
+}
+
+pub fn timed<E>(what: Str, f: fn() fails E) {
+  began = Clock.monotonic()
+  f()
+  Console.print("{what}: {Clock.monotonic() - began}")
+}

@@ -2,28 +2,30 @@
 // answers an analyst. Nothing calls this module.
 import time { Date }
 import ./events { Stamp }
-import ./ledger { Batch, BatchId, Delivered, Ledger }
+import ./ledger { Batch, BatchId, Delivered, Ledger, SendingDay }
 import ./marks { Marks }
 import ./names { Digest, Domain }
 import ./reactions { Reaction }
-import ./scoring { Score, defined_harm, defined_volume }
-import ./standings { days_under, record_of, risk_of }
+import ./scoring { Measure, Score, defined_harm, defined_volume }
+import ./standings {
+  days_under, inherited_risk, pool, record_of, relatives_risk, risk_of, risk_without, share,
+}
 
 fn score(ledger: Ledger, marks: Marks, domain: Domain, today: Date) -> Score {
-  claim result == 300_000 / (3000 + risk_of(ledger, marks, domain.name, today))
+  claim if ledger.lists_every_sender() {
+    result == 300_000 / (3000 + risk_of(ledger, marks, domain.name, today))
+  }
 
   standings.standing(ledger, marks, domain, today).summary.value.score
 }
 
-// Whether `sender` is `name`, or a domain above it.
-spec fn is_at_or_above(sender: Str, name: Str) -> Bool {
-  spec dot = name.size - sender.size - 1
-  name == sender or dot >= 0 and name.bytes[dot] == '.' and name.bytes[dot + 1..] == sender.bytes
+spec fn are_one_family(marks: Marks, a: Str, b: Str) -> Bool {
+  marks.family_of(a) == marks.family_of(b)
 }
 
 // A batch changes nobody's score until three whole days have passed since it was sent. Even then,
-// it only changes those of its sender and the domains under that.
-pub fn only_settled_mail_from_above_counts(
+// it only changes those in its sender's family.
+pub fn only_settled_mail_of_the_family_counts(
   ledger: Ledger,
   marks: Marks,
   id: BatchId,
@@ -32,6 +34,8 @@ pub fn only_settled_mail_from_above_counts(
   domain: Domain,
   today: Date,
 ) -> ProofOnly<Bool> fails nothing {
+  proved require ledger.lists_every_sender()
+
   claim result
 
   var after = copy ledger
@@ -40,7 +44,7 @@ pub fn only_settled_mail_from_above_counts(
   _ = after.add_batch(id, batch, stamp) catch _ { false }
   (was, now) = (score(ledger, marks, domain, today), score(after, marks, domain, today))
   spec is_recent = time.days_between(time.date(batch.sent_at), today) <= 3
-  spec cannot_count = is_recent or not is_at_or_above(batch.sender.name, domain.name)
+  spec cannot_count = is_recent or not are_one_family(marks, batch.sender.name, domain.name)
   proof if cannot_count {
     no_better_days_risk_no_less(after, ledger, marks, domain.name, today)
     no_better_days_risk_no_less(ledger, after, marks, domain.name, today)
@@ -49,8 +53,8 @@ pub fn only_settled_mail_from_above_counts(
   proof_only(not cannot_count or now == was)
 }
 
-// Only a retraction can raise a score, and it never lowers one. No reaction reaches a parent, a
-// sibling or a stranger, either of its batch's sender or of a `sender` that it names.
+// Only a retraction can raise a score, and it never lowers one. No reaction reaches outside the
+// family of its batch's sender, or of a `sender` that it names.
 pub fn a_reaction_moves_scores_one_way(
   ledger: Ledger,
   marks: Marks,
@@ -62,6 +66,8 @@ pub fn a_reaction_moves_scores_one_way(
   domain: Domain,
   today: Date,
 ) -> ProofOnly<Bool> fails nothing {
+  proved require ledger.lists_every_sender()
+
   claim result
 
   batch = ledger.batches.get(id) else return proof_only(true)
@@ -71,8 +77,8 @@ pub fn a_reaction_moves_scores_one_way(
   // allow(lost-edit): it only asks what the report would do.
   _ = after.add_reaction(id, sender, mailbox, reaction, stamp) catch _ { false }
   (was, now) = (score(ledger, marks, domain, today), score(after, marks, domain, today))
-  spec is_reached = is_at_or_above(batch.sender.name, domain.name)
-    and is_at_or_above((sender else batch.sender).name, domain.name)
+  spec is_reached = are_one_family(marks, batch.sender.name, domain.name)
+    and are_one_family(marks, (sender else batch.sender).name, domain.name)
   spec may_rise = is_reached and reaction is :retraction(_)
   spec may_fall = is_reached and reaction is not :retraction(_)
   proof if not may_rise {
@@ -86,8 +92,8 @@ pub fn a_reaction_moves_scores_one_way(
   proof_only((may_rise or now <= was) and (may_fall or now >= was))
 }
 
-// A correction never raises anyone's score. It can only lower those of the sender that it names,
-// and the domains under that.
+// A correction never raises anyone's score. It can only lower those in the family of the sender
+// that it names.
 pub fn a_correction_never_raises_a_score(
   ledger: Ledger,
   marks: Marks,
@@ -98,6 +104,8 @@ pub fn a_correction_never_raises_a_score(
   domain: Domain,
   today: Date,
 ) -> ProofOnly<Bool> fails nothing {
+  proved require ledger.lists_every_sender()
+
   claim result
 
   var after = copy ledger
@@ -105,7 +113,7 @@ pub fn a_correction_never_raises_a_score(
   // allow(lost-edit): it only asks what the report would do.
   _ = after.add_correction(id, sender, delivered, stamp) catch _ { false }
   (was, now) = (score(ledger, marks, domain, today), score(after, marks, domain, today))
-  spec may_fall = is_at_or_above(sender.name, domain.name)
+  spec may_fall = are_one_family(marks, sender.name, domain.name)
   proof no_better_days_risk_no_less(after, ledger, marks, domain.name, today)
   proof if not may_fall {
     no_better_days_risk_no_less(ledger, after, marks, domain.name, today)
@@ -115,23 +123,88 @@ pub fn a_correction_never_raises_a_score(
 }
 
 // It may have sent any amount of mail, so long as that's recent and has drawn no reactions.
-pub proof fn a_new_subdomain_has_its_parents_risk(
+pub proof fn a_new_subdomain_never_scores_above_its_parent(
   ledger: Ledger,
   marks: Marks,
   name: Text,
   parent: Text,
   today: Date,
 ) {
-  require marks.parent_of(name) == parent
+  require ledger.lists_every_sender() and marks.parent_of(name) == parent
   require every sent_on: Date {
     if ledger.days.row((name, sent_on)) is some(tally) {
       time.days_between(sent_on, today) <= 3 and tally.complaints == 0 and tally.bad_addresses == 0
     }
   }
 
-  claim risk_of(ledger, marks, name, today) == risk_of(ledger, marks, parent, today)
+  claim risk_of(ledger, marks, name, today)
+    == max(risk_of(ledger, marks, parent, today), relatives_risk(ledger, marks, name, [], today))
 
   unproven_mail_weighs_nothing(ledger, name, today, 280)
+  no_better_shares_risk_no_less(ledger, ledger, marks, parent, [name], [], today)
+  no_better_shares_risk_no_less(ledger, ledger, marks, parent, [], [name], today)
+}
+
+pub proof fn relatives_never_raise_a_score(
+  ledger: Ledger,
+  marks: Marks,
+  name: Text,
+  silent: [Text],
+  today: Date,
+) {
+  claim risk_without(ledger, marks, name, silent, today)
+    >= risk_by_parents_alone(ledger, marks, name, today)
+  decreases name.size
+
+  if marks.parent_of(name) is some(parent) {
+    relatives_never_raise_a_score(ledger, marks, parent, silent + [name], today)
+  }
+}
+
+spec fn risk_by_parents_alone(ledger: Ledger, marks: Marks, name: Str, today: Date) -> Int {
+  decreases name.size
+
+  own = record_of(ledger, name, today)
+  inherited = if marks.parent_of(name) is some(parent) {
+    risk_by_parents_alone(ledger, marks, parent, today)
+  } else {
+    2000
+  }
+
+  scoring.defined_blend(own.volume, own.harm, inherited)
+}
+
+// `without` is the same ledger, but this sender has sent nothing. So none of its own complaints
+// come back to it.
+pub proof fn a_sender_inherits_as_if_it_had_sent_nothing(
+  ledger: Ledger,
+  without: Ledger,
+  marks: Marks,
+  name: Text,
+  parent: Text,
+  today: Date,
+) {
+  require ledger.lists_every_sender()
+    and without.lists_every_sender()
+    and marks.parent_of(name) == parent
+  require every day: SendingDay {
+    without.days.row(day) == if day.0 == name { none } else { ledger.days.row(day) }
+  }
+
+  claim inherited_risk(ledger, marks, name, [], today) == risk_of(without, marks, parent, today)
+
+  unproven_mail_weighs_nothing(without, name, today, 280)
+  prove every other: Text {
+    other == name or record_of(ledger, other, today) == record_of(without, other, today)
+  } by {
+    if other != name {
+      no_better_days_weigh_no_better(ledger, without, other, today, 280)
+      no_better_days_weigh_no_better(without, ledger, other, today, 280)
+    }
+  }
+
+  no_better_shares_risk_no_less(ledger, without, marks, parent, [name], [], today)
+  no_better_shares_risk_no_less(without, ledger, marks, parent, [], [name], today)
 }
 
 // 1,000 weighted deliveries, in millionths.
@@ -181,17 +254,109 @@ proof fn no_better_days_weigh_no_better(a: Ledger, b: Ledger, name: Text, today:
 }
 
 proof fn no_better_days_risk_no_less(a: Ledger, b: Ledger, marks: Marks, name: Text, today: Date) {
+  require a.lists_every_sender() and b.lists_every_sender()
   require every sender: Text {
-    if is_at_or_above(sender, name) { has_no_better_days(a, b, sender, today) }
+    if are_one_family(marks, sender, name) { has_no_better_days(a, b, sender, today) }
   }
 
   claim risk_of(a, marks, name, today) >= risk_of(b, marks, name, today)
+
+  prove every sender: Text {
+    has_no_better_share(a, b, marks, marks.family_of(name), [], [], today, sender)
+  } by {
+    if are_one_family(marks, sender, name) {
+      no_better_days_weigh_no_better(a, b, sender, today, 280)
+    }
+  }
+
+  no_better_shares_risk_no_less(a, b, marks, name, [], [], today)
+}
+
+// `ours` and `theirs` are the senders that are left out of `a`'s pool and of `b`'s.
+spec fn has_no_better_share(
+  a: Ledger,
+  b: Ledger,
+  marks: Marks,
+  family: Str,
+  ours: [Text],
+  theirs: [Text],
+  today: Date,
+  name: Text,
+) -> Bool {
+  share(a, marks, family, ours, today, :volume, name)
+      <= share(b, marks, family, theirs, today, :volume, name)
+    and share(a, marks, family, ours, today, :harm, name)
+      >= share(b, marks, family, theirs, today, :harm, name)
+}
+
+proof fn no_better_shares_risk_no_less(
+  a: Ledger,
+  b: Ledger,
+  marks: Marks,
+  name: Text,
+  ours: [Text],
+  theirs: [Text],
+  today: Date,
+) {
+  require a.lists_every_sender() and b.lists_every_sender()
+  require name.size <= Size.max_items()
+  require every it in ours { it.size > name.size }, every it in theirs { it.size > name.size }
+  require every sender: Text {
+    has_no_better_share(a, b, marks, marks.family_of(name), ours, theirs, today, sender)
+  }
+
+  claim risk_without(a, marks, name, ours, today) >= risk_without(b, marks, name, theirs, today)
   decreases name.size
 
-  no_better_days_weigh_no_better(a, b, name, today, 280)
-  if marks.parent_of(name) is some(parent) {
-    no_better_days_risk_no_less(a, b, marks, parent, today)
+  spec family = marks.family_of(name)
+  prove has_no_better_share(a, b, marks, family, ours, theirs, today, name)
+  prove every sender: Text {
+    has_no_better_share(a, b, marks, family, ours + [name], theirs + [name], today, sender)
+  } by {
+    prove has_no_better_share(a, b, marks, family, ours, theirs, today, sender)
   }
+
+  smaller_shares_pool_no_more(a, b, marks, family, ours + [name], theirs + [name], today, :volume)
+  smaller_shares_pool_no_more(b, a, marks, family, theirs + [name], ours + [name], today, :harm)
+  if marks.parent_of(name) is some(parent) {
+    no_better_shares_risk_no_less(a, b, marks, parent, ours + [name], theirs + [name], today)
+  }
+
+  prove relatives_risk(a, marks, name, ours, today) >= relatives_risk(b, marks, name, theirs, today)
+  prove inherited_risk(a, marks, name, ours, today) >= inherited_risk(b, marks, name, theirs, today)
+}
+
+proof fn smaller_shares_pool_no_more(
+  a: Ledger,
+  b: Ledger,
+  marks: Marks,
+  family: Str,
+  ours: [Text],
+  theirs: [Text],
+  today: Date,
+  measure: Measure,
+) {
+  require a.lists_every_sender() and b.lists_every_sender()
+  require every name: Text {
+    share(a, marks, family, ours, today, measure, name)
+      <= share(b, marks, family, theirs, today, measure, name)
+  }
+
+  claim pool(a, marks, family, ours, today, measure)
+    <= pool(b, marks, family, theirs, today, measure)
+
+  prove every name: Text {
+    b.lists(name) or share(b, marks, family, theirs, today, measure, name) == 0
+  } by {
+    standings.only_senders_have_records(b, name, today)
+  }
+
+  standings.covered_sum_is_no_more(
+    a.sender_names(),
+    b.sender_names(),
+    name => share(a, marks, family, ours, today, measure, name),
+    name => share(b, marks, family, theirs, today, measure, name),
+  )
 }
 
 proof fn unproven_mail_weighs_nothing(ledger: Ledger, name: Text, today: Date, age: Int) {

@@ -81,16 +81,69 @@ pub fn Ledger.new() -> Ledger { Ledger {} }
 
 // Each sender that's `domain`, or at any depth under it.
 pub fn Ledger.senders_under(self, domain: Domain) -> List<Domain> {
-  @senders.all().with_prefix(domain.backwards()).to_list().map(((_, known)) => copy known.domain)
+  claim every it in result { @lists(it.name) }
+  claim if @lists_every_sender() { result.all_distinct(it => it.name) }
+  claim every name: Text {
+    if @lists_every_sender() and @lists(name) and names.is_at_or_above(domain.name, name) {
+      any it in result { it.name == name }
+    }
+  }
+
+  prefix = domain.backwards()
+  rows = @senders.all().with_prefix(prefix).to_list()
+  prove every key: Text {
+    if @lists_every_sender()
+        and @senders.row(key) is some(it)
+        and names.is_at_or_above(domain.name, it.domain.name) {
+      key.starts_with(prefix)
+    }
+  } by {
+    if @senders.row(key) is some(it) and names.is_at_or_above(domain.name, it.domain.name) {
+      names.backwards_keeps_subdomains_together(domain.name, it.domain.name)
+    }
+  }
+
+  found = rows.map(((_, known)) => copy known.domain)
+  prove every i, it in found {
+    @senders.row(rows[i].0) is some(known) and known.domain == it
+  }
+
+  prove every i in 0..rows.size {
+    every j in 0..i { rows[j].0 < rows[i].0 }
+  }
+
+  prove if @lists_every_sender() {
+    every i, it in found { rows[i].0.bytes == it.name.bytes.reversed() + ['.'] }
+  }
+
+  prove if @lists_every_sender() {
+    every i in 0..found.size {
+      every j in 0..i { found[j].name != found[i].name }
+    }
+  }
+
+  prove every key: Text {
+    if key.starts_with(prefix) and @senders.row(key) is some(known) { found.has(known.domain) }
+  }
+
+  found
 }
 
-pub spec fn Ledger.sender_names(self) -> [Text] { @senders.entries().map(it => it.1.domain.name) }
+pub spec fn Ledger.sender_names(self) -> [Text] {
+  opaque
+
+  claim every name: Text { result.has(name) == @lists(name) }
+  claim if @lists_every_sender() { result.all_distinct(name => name) }
+
+  @senders.entries().map(it => it.1.domain.name)
+}
 
 pub spec fn Ledger.lists(self, name: Str) -> Bool {
   any key: Text { @senders.row(key)?.domain.name == name }
 }
 
-// Each sender is under its own key, and any that has a day of mail is among them.
+// Each sender is under its own key, and any that has a day of mail is among them. State.rules
+// proves that this stays true.
 pub spec fn Ledger.lists_every_sender(self) -> Bool {
   are_in_place = every key: Text {
     if @senders.row(key) is some(it) { key.bytes == it.domain.name.bytes.reversed() + ['.'] }
@@ -146,6 +199,13 @@ pub fn Ledger.add_batch(edit self, id: BatchId, batch: Batch, stamp: Stamp) -> B
       and complaints == was.complaints
       and identical(@mailboxes, old @mailboxes)
       and @batches.differs_only_at(old @batches, id)
+  }
+
+  claim if (old self).lists_every_sender() { @lists_every_sender() }
+  claim if (old self).lists_every_sender() and succeeds and result {
+    every name: Text {
+      @lists(name) == ((old self).lists(name) or name == batch.sender.name)
+    }
   }
 
   // It does the same to its week.
@@ -210,6 +270,8 @@ pub fn Ledger.add_correction(
       and now.delivered - now.corrected == min(was.delivered - was.corrected, delivered)
       and result == (now != was)
   }
+
+  claim if (old self).lists_every_sender() { @lists_every_sender() }
 
   // Its own day and week fall by the difference, and no complaint or bad address moves.
   claim identical(@mailboxes, old @mailboxes)
@@ -363,6 +425,8 @@ pub fn Ledger.add_reaction(
       and now.bad_addresses - was.bad_addresses == has.bad_addresses() - had.bad_addresses()
       and result == (now != was)
   }
+
+  claim if (old self).lists_every_sender() { @lists_every_sender() }
 
   // Its sender's week takes a new bad address, and nothing of a complaint or a retraction.
   claim if reaction is not :bad_address or fails or not result { identical(@weeks, old @weeks) }

@@ -29,9 +29,10 @@ pub fn Marks.was_shared(self, name: Str, date: Date) -> Bool {
 
 // A shared domain is nobody's parent.
 pub spec fn Marks.parent_of(self, name: Str) -> Str? {
-  claim if result is some(parent) { parent.size < name.size }
+  claim if result is some(parent) { parent.size < name.size and parent.size <= Size.max_items() }
 
   parent = try names.parent_of(name)
+  if parent.size > Size.max_items() { return none }  // Only a proof's texts can be that long.
   if @is_shared(parent) { none } else { parent }
 }
 
@@ -53,13 +54,23 @@ pub fn Marks.head_of(self, sender: Domain) -> Domain {
   claim result.name == @family_of(sender.name)
 
   lineage = @lineage(sender)
+  proof @lineage_is_in_one_family(lineage)
   lineage[lineage.size - 1]
 }
 
 pub spec fn Marks.family_of(self, name: Str) -> Str {
+  claim names.is_at_or_above(result, name)
   decreases name.size
 
   if @parent_of(name) is some(parent) { @family_of(parent) } else { name }
+}
+
+pub proof fn Marks.lineage_is_in_one_family(self, lineage: [Domain]) {
+  require @is_lineage(lineage)
+
+  claim every it in lineage { @family_of(it.name) == lineage[lineage.size - 1].name }
+
+  if lineage.size > 1 { @lineage_is_in_one_family(lineage[1..]) }
 }
 
 pub fn Marks.lineage_on(self, sender: Domain, date: Date) -> List<Domain> {
@@ -91,6 +102,12 @@ pub fn Marks.set(edit self, domain: Domain, is_shared: Bool, today: Date) -> Boo
   claim @is_shared(domain.name) == is_shared
   claim @domains.differs_only_at(old @domains, domain.name)
   claim if not result { identical(self, old self) }
+
+  // The change counts from today, and leaves the days before as they were.
+  claim every date: Date {
+    was = (old self).was_shared(domain.name, date)
+    @was_shared(domain.name, date) == if result and date >= today { is_shared } else { was }
+  }
 
   if @is_shared(domain.name) == is_shared { return false }
 

@@ -35,6 +35,12 @@ pub spec fn parent_of(name: Str) -> Str? {
   if name.bytes[dot + 1..].has('.') { name[dot + 1..] } else { none }
 }
 
+// Whether `upper` is `name`, or a domain above it.
+pub spec fn is_at_or_above(upper: Str, name: Str) -> Bool {
+  spec dot = name.size - upper.size - 1
+  name == upper or dot >= 0 and name.bytes[dot] == '.' and name.bytes[dot + 1..] == upper.bytes
+}
+
 // This domain, then the one above it, and so on. Marks.lineage stops short of a shared one.
 pub fn Domain.lineage(self) -> List<Domain> {
   claim result.size > 0 and result[0] == self
@@ -61,6 +67,21 @@ pub fn backwards(name: Str) -> Text? {
 }
 
 pub fn Domain.backwards(self) -> Text { backwards(@name) else panic("a domain is ASCII") }
+
+pub proof fn backwards_keeps_subdomains_together(upper: Str, name: Str) {
+  require is_at_or_above(upper, name)
+
+  claim (upper.bytes.reversed() + ['.']).is_prefix_of(name.bytes.reversed() + ['.'])
+}
+
+pub proof fn backwards_keeps_names_apart(a: Str, b: Str) {
+  require a.bytes.reversed() + ['.'] == b.bytes.reversed() + ['.']
+
+  claim a == b
+
+  reversed_twice(a.bytes)
+  reversed_twice(b.bytes)
+}
 
 fn is_label(label: Str) -> Bool {
   1 <= label.size <= 63 and label.bytes.all(byte => label_characters.has(byte))

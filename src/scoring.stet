@@ -179,9 +179,12 @@ pub fn Record.borrowed_percent(self) -> Int { Int(@borrowed() * 100).ceil_div(vo
 // with all the rest of its family's. The parent's is worked out without the sender's own mail.
 pub fn risk_in_family(lineage: [Record], family: Record) -> Risk {
   claim result == defined_in_family(lineage, family.volume, family.harm)
+  claim terminates
 
   own = lineage.first() else return stranger_risk
   relatives = family.without(own)
+
+  // allow(deep-input): a domain has at most 127 labels.
   risk(own, max(relatives_risk(relatives), risk_in_family(lineage[1..], relatives)))
 }
 

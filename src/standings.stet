@@ -76,8 +76,12 @@ pub fn standing(ledger: Ledger, marks: Marks, sender: Domain, today: Date) -> St
   lineage = marks.lineage(sender)
   records = family.records_of(lineage)
   relatives = family.pooled.without(records[0])
+  proof if ledger.lists_every_sender() {
+    family_gives_risks(ledger, marks, family, lineage, records, today)
+  }
+
   Standing {
-    summary: format.Flat(family.summary(marks, sender)),
+    summary: format.Flat(family.summary(lineage)),
     date: today,
     inherited: Inherited {
       parent: lineage.get(1),
@@ -98,10 +102,18 @@ pub fn summaries(ledger: Ledger, marks: Marks, senders: [Domain], today: Date) -
 
   var weighed = Map<Text, Family>()
   senders.map(sender => {
-    head = marks.head_of(sender)
-    weighed
-      .get_or_insert_by(head.name, () => weigh_family(ledger, marks, head, today))
-      .summary(marks, sender)
+    invariant every name, family in weighed {
+      if ledger.lists_every_sender() { family.is_right(ledger, marks, name, today) }
+    }
+
+    (head, lineage) = (marks.head_of(sender), marks.lineage(sender))
+    edit family =
+      weighed.get_or_insert_by(head.name, () => weigh_family(ledger, marks, head, today))
+    proof if ledger.lists_every_sender() {
+      family_gives_risks(ledger, marks, family, lineage, family.records_of(lineage), today)
+    }
+
+    family.summary(lineage)
   })
 }
 
@@ -114,7 +126,9 @@ pub fn blamed(ledger: Ledger, marks: Marks, sender: Domain, today: Date) -> Blam
   family = weigh_family(ledger, marks, marks.head_of(sender), today)
   var harmful = family.members.values().filter(it => it.domain != sender and it.record.harm > 0)
   harmful.sort_by(it => (-it.record.harm, it.domain.name[..]))
-  Blamed { items: harmful.first_items(most_blamed).map(it => family.summary(marks, it.domain)) }
+  Blamed {
+    items: harmful.first_items(most_blamed).map(it => family.summary(marks.lineage(it.domain))),
+  }
 }
 
 data Member { domain: Domain, record: Record }
@@ -123,26 +137,52 @@ data Member { domain: Domain, record: Record }
 data Family { members: Map<Text, Member>, pooled: Record }
 
 fn weigh_family(ledger: Ledger, marks: Marks, head: Domain, today: Date) -> Family {
+  claim if ledger.lists_every_sender() { result.is_right(ledger, marks, head.name, today) }
+
   var family = Family { members: Map(), pooled: Record {} }
-  for sender in ledger.senders_under(head) {
+  senders = ledger.senders_under(head)
+  spec found = senders.map(it => it.name)
+  for done, sender in senders {
+    invariant every name, member in family.members {
+      member.is_right(ledger, marks, head.name, name, today)
+    }
+
+    invariant every i in 0..done {
+      marks.family_of(found[i]) != head.name or family.members.has(found[i])
+    }
+
+    invariant family.pooled.volume
+      == found[..done].sum(name => share(ledger, marks, head.name, [], today, :volume, name))
+    invariant family.pooled.harm
+      == found[..done].sum(name => share(ledger, marks, head.name, [], today, :harm, name))
+
     if marks.head_of(sender) != head { continue }
     record = scoring.weigh(evidence(ledger, sender, today))
     family.members[sender.name] = Member { domain: sender, record }
     family.pooled = family.pooled.plus(record)
   }
 
+  proof if ledger.lists_every_sender() {
+    found_senders_make_the_pool(ledger, marks, head.name, found, today, :volume)
+    found_senders_make_the_pool(ledger, marks, head.name, found, today, :harm)
+  }
+
   family
 }
 
 // A domain that isn't among the senders has sent nothing.
+fn Family.record(self, name: Str) -> Record { @members.get(name)?.record else Record {} }
+
 fn Family.records_of(self, lineage: [Domain]) -> List<Record> {
-  lineage.map(domain => @members.get(domain.name)?.record else Record {})
+  claim result.size == lineage.size and every i, it in lineage { result[i] == @record(it.name) }
+
+  lineage.map(domain => @record(domain.name))
 }
 
-fn Family.summary(self, marks: Marks, sender: Domain) -> Summary {
-  risk = scoring.risk_in_family(@records_of(marks.lineage(sender)), @pooled)
+fn Family.summary(self, lineage: [Domain]) -> Summary {
+  risk = scoring.risk_in_family(@records_of(lineage), @pooled)
   score = scoring.score(risk)
-  Summary { sender, score, grade: scoring.grade(score), risk }
+  Summary { sender: lineage[0], score, grade: scoring.grade(score), risk }
 }
 
 fn view(day: Evidence, today: Date) -> DayView {
@@ -162,6 +202,31 @@ spec fn Summary.is_right(self, ledger: Ledger, marks: Marks, sender: Domain, tod
     and @risk == risk_of(ledger, marks, sender.name, today)
     and @score == 300_000 / (3000 + @risk)
     and @grade == if @score >= 75 { Grade.good } else if @score >= 50 { :fair } else { :poor }
+}
+
+spec fn Member.is_right(
+  self,
+  ledger: Ledger,
+  marks: Marks,
+  family: Str,
+  name: Str,
+  today: Date,
+) -> Bool {
+  @domain.name == name
+    and marks.family_of(name) == family
+    and @record == record_of(ledger, name, today)
+}
+
+spec fn Family.is_right(self, ledger: Ledger, marks: Marks, family: Str, today: Date) -> Bool {
+  are_right = every name, member in @members { member.is_right(ledger, marks, family, name, today) }
+  are_all = every name: Text {
+    if ledger.lists(name) and marks.family_of(name) == family { @members.has(name) }
+  }
+
+  are_right
+    and are_all
+    and @pooled.volume == pool(ledger, marks, family, [], today, :volume)
+    and @pooled.harm == pool(ledger, marks, family, [], today, :harm)
 }
 
 pub spec fn risk_of(ledger: Ledger, marks: Marks, name: Str, today: Date) -> Int {
@@ -226,10 +291,20 @@ pub spec fn pool(
 ) -> Int {
   claim result >= 0
 
-  ledger.sender_names().sum(name => {
-    is_counted = marks.family_of(name) == family and not left_out.has(name)
-    if is_counted { record_of(ledger, name, today).amount(measure) } else { 0 }
-  })
+  ledger.sender_names().sum(name => share(ledger, marks, family, left_out, today, measure, name))
+}
+
+pub spec fn share(
+  ledger: Ledger,
+  marks: Marks,
+  family: Str,
+  left_out: [Text],
+  today: Date,
+  measure: Measure,
+  name: Text,
+) -> Int {
+  is_counted = marks.family_of(name) == family and not left_out.has(name)
+  if is_counted { record_of(ledger, name, today).amount(measure) } else { 0 }
 }
 
 pub spec fn record_of(ledger: Ledger, name: Str, today: Date) -> Record {

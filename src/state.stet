@@ -48,6 +48,9 @@ pub State is saved_state.Stored {
     today = time.date(tx.now)
     kept_past = tx.keeps_rule("no report is backdated", ledger.keeps_the_past(before.ledger, today))
     proved require kept_past
+
+    // A standing finds its family's mail through the senders.
+    proved require if before.ledger.lists_every_sender() { ledger.lists_every_sender() }
   }
 
   // A key that's revoked while its request is under way saves nothing.
@@ -56,3 +59,5 @@ pub State is saved_state.Stored {
     if @keys.find(it => it.token_hash, hash) is none { fail error.new(401, code: "key_revoked") }
   }
 }
+
+pub proof fn a_new_ledger_lists_every_sender() { claim State {}.ledger.lists_every_sender() }

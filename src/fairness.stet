@@ -312,8 +312,6 @@ proof fn no_better_shares_risk_no_less(
   prove has_no_better_share(a, b, marks, family, ours, theirs, today, name)
   prove every sender: Text {
     has_no_better_share(a, b, marks, family, ours + [name], theirs + [name], today, sender)
-  } by {
-    prove has_no_better_share(a, b, marks, family, ours, theirs, today, sender)
   }
 
   smaller_shares_pool_no_more(a, b, marks, family, ours + [name], theirs + [name], today, :volume)

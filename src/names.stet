@@ -74,15 +74,6 @@ pub proof fn backwards_keeps_subdomains_together(upper: Str, name: Str) {
   claim (upper.bytes.reversed() + ['.']).is_prefix_of(name.bytes.reversed() + ['.'])
 }
 
-pub proof fn backwards_keeps_names_apart(a: Str, b: Str) {
-  require a.bytes.reversed() + ['.'] == b.bytes.reversed() + ['.']
-
-  claim a == b
-
-  reversed_twice(a.bytes)
-  reversed_twice(b.bytes)
-}
-
 fn is_label(label: Str) -> Bool {
   1 <= label.size <= 63 and label.bytes.all(byte => label_characters.has(byte))
 }

@@ -24,11 +24,6 @@ pub proof fn covered_sum_is_no_more(a: [Text], b: [Text], f: fn(Text) -> Int, g:
 
   if a.size > 0 {
     if b.find(a[0]) is some(at) {
-      sum_without(b, at, g)
-      prove every name in a[1..] {
-        if b.has(name) { b.without(at).has(name) }
-      }
-
       covered_sum_is_no_more(a[1..], b.without(at), f, g)
     } else {
       covered_sum_is_no_more(a[1..], b, f, g)
@@ -71,8 +66,6 @@ pub proof fn only_senders_have_records(ledger: Ledger, name: Text, today: Date) 
   require ledger.lists_every_sender()
 
   claim ledger.lists(name) or record_of(ledger, name, today) == Record {}
-
-  if not ledger.lists(name) { quiet_days_add_nothing(ledger, name, today, least_age, 280) }
 }
 
 proof fn leaving_out_takes_its_record(

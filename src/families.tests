@@ -188,6 +188,30 @@ test "a history has the marks as they stood when each day ended" {
   })
 }
 
+test "a relative counts in a history from the day it was heard, and while no mark cuts it off" {
+  with_server(() => {
+    (mta, reader) = (reporter(), analyst())
+    send(mta, "ann.blogs.host.example", 4000, 20)
+    move_clock(day)
+    _ = share("blogs.host.example")
+    move_clock(day)
+    for n in 20..40 {
+      _ = complain(mta, "ann.blogs.host.example", "{n}@mail.example")
+    }
+
+    move_clock(day)
+    _ = unshare("blogs.host.example")
+    move_clock(day)
+    _ = correct(mta, "ann.blogs.host.example", "ann.blogs.host.example", 0)
+    _ = retract(mta, "ann.blogs.host.example", "0@mail.example")
+
+    history = reader.get("/senders/mail.host.example/history")
+    expect List.filled_by(6, back => history.int_at("days.{back}.score"))
+      == [15, 23, 60, 60, 37, 60]
+    expect history.int_at("days.0.causes.relatives") == -8
+  })
+}
+
 test "a shared domain stays in its own family, and strangers under it don't join that" {
   with_server(() => {
     (mta, reader) = (reporter(), analyst())

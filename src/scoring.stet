@@ -256,7 +256,8 @@ pub proof fn a_complaint_never_helps(was: [Evidence], now: [Evidence], at: Int, 
   claim is_no_better(weigh(now), weigh(was))
 }
 
-// So neither recent mail nor a complaint raises the score of its sender, or of any subdomain.
+// So neither recent mail nor a complaint raises what a sender's own and its parents' mail give.
+// fairness.stet proves the same of a whole family.
 pub proof fn no_better_records_score_no_higher(now: [Record], was: [Record]) {
   require now.size == was.size, every i in 0..now.size { is_no_better(now[i], was[i]) }
 

@@ -1,6 +1,6 @@
 import tasks
 import server/scenarios { day, kill, move_clock, start }
-import ./scenes { admin, changed, share, unshare, with_server }
+import ./scenes { admin, analyst, changed, deliver, reporter, share, unshare, with_server }
 
 with scenarios
 
@@ -46,6 +46,9 @@ test "the latest change to a mark wins, even if the clock was set back" {
     expect unshare("host.example").status() == 204
     move_clock(day)
     expect listed() == "[]"
+
+    _ = deliver(reporter(), "b1", "host.example", "2027-02-15", 9000)
+    expect analyst().get("/senders/a.host.example/history").int_at("days.0.score") == 100
   })
 }
 

@@ -10,8 +10,12 @@ reputations for mail senders. SPEC.md is the brief. NOTES.md has the decisions a
 It listens on `HOST`:`PORT` (127.0.0.1:8080), and keeps its data in the folder `DATA` (data).
 `ADMIN_TOKENS` is a list of `name:token` pairs, with commas between. Put TLS in front of it.
 
+**Mark shared domains first.** Strangers live under `co.uk`, or under a blog host, and until an
+admin marks that domain they're one family, and answer for each other. None is marked at first.
+
     call() { curl -s "127.0.0.1:8080$2" -H "authorization: Bearer $1" ${3:+--json "$3"}; echo; }
     key() { call $ADMIN /keys "$1" | sed 's/.*"token":"\([^"]*\)".*/\1/'; }
+    call $ADMIN /shared-domains '{"domain":"co.uk"}'
     MTA=$(key '{"name":"mx1","role":"reporter"}')
     ANALYST=$(key '{"name":"Ada","role":"analyst"}')
     SHOP=$(key '{"name":"Shop","role":"sender","domain":"shop.example"}')
@@ -24,6 +28,9 @@ It listens on `HOST`:`PORT` (127.0.0.1:8080), and keeps its data in the folder `
     call $ANALYST '/senders/shop.example/history?days=1'
     call $SHOP /totals
 
+Take a backup before upgrading from a release without families. The first start rewrites the
+senders' keys, and the older release then refuses the data.
+
 ## Routes
 Each is for one role. Times are RFC 3339, and dates are in UTC.
 
@@ -31,13 +38,16 @@ Each is for one role. Times are RFC 3339, and dates are in UTC.
 |-|-|-|
 | admin | `POST /keys` | `name`, `role`, and for a sender its `domain`. The `token` is shown once |
 | admin | `GET /keys`, `DELETE /keys/:id` | Lists keys, and revokes one |
+| admin | `POST /shared-domains` | Marks a `domain` as shared, at once and for mail already reported. `changed` is false for a repeat |
+| admin | `GET /shared-domains`, `DELETE /shared-domains/:domain` | Lists each marked `domain` and the date `since` which it has been, and removes a mark |
 | reporter | `POST /deliveries` | `batch` (an id that no other batch has, from any reporter), `sender`, `sent_at`, `delivered` |
 | reporter | `POST /corrections` | `batch`, `sender`, and the lower count that was really `delivered` |
 | reporter | `POST /bad-addresses` | `batch`, `mailbox`, and optionally `sender` |
 | reporter | `POST /complaints`, `POST /retractions` | The same, and `at`, when the recipient acted |
 | analyst | `GET /senders` | Each sender's score, by name |
-| analyst | `GET /senders/:sender` | Its score, what it inherits, and each day's counts and weight |
-| analyst | `GET /senders/:sender/history?days=&until=` | Each day's score, and the points due to `fading`, mail `settling`, new `reports` and the `parent`. Up to 366 days, or 30 by default |
+| analyst | `GET /senders/:sender` | Its score, the risk that it `inherited`, its `relatives`' `family` and `risk`, and each day's counts and weight |
+| analyst | `GET /senders/:sender/relatives` | The 20 relatives with the most weighted complaints and bad addresses, most first and then by name. Any with none is left out |
+| analyst | `GET /senders/:sender/history?days=&until=` | Each day's score, and the points due to `fading`, mail `settling`, new `reports` and the `parent`, all as if every relatives' risk were 0. The rest is due to `relatives`. Up to 366 days, or 30 by default |
 | analyst | `GET /senders/:sender/reports/:date` | Each report that changed a count that day, and who sent it |
 | sender | `GET /totals` | Its own deliveries and bad addresses, by week. Nothing about complaints |
 | anyone | `GET /healthz` | Whether the server is up |
@@ -69,23 +79,29 @@ strip. Otherwise it gets 400, or counts as another mailbox.
   as one complaint.
 - Deliveries count only after three whole days, so Monday's count from Friday. Complaints and bad
   addresses count at once.
-- A sender with under 1,000 weighted deliveries makes up the rest at its parent's risk. Above the
-  last parent, that's a stranger's risk of 2,000.
+- A sender's **parent** is its name without the first label, unless that's a top-level domain or a
+  shared one. A shared domain keeps its own mail, parent and standing.
+- Its **family** is named by the domain where its line of parents ends, and its **relatives** are
+  all the other senders in it. Their risk is that of all their mail, pooled, and divided by at least
+  1,000 deliveries.
+- Its **inherited risk** is what its parent's would be if it had sent nothing itself. With no
+  parent, that's a stranger's risk of 2,000.
+- With under 1,000 weighted deliveries, it makes up the rest at the higher of those two risks.
 - **Score** is 300,000 / (3,000 + risk), rounded down. From 75 it's `good`, from 50 `fair`, and
   below that `poor`. A stranger scores 60.
 
-That has three limits.
+That has four limits.
 - A sender whose volume jumps looks worse than it is until its deliveries count. A new one with 100
   complaints in a million messages scores 2, and then 96.
-- A subdomain's mail never touches its parent or its siblings. So when a.spam.example scores 2, a
-  fresh b.spam.example still scores 60, if spam.example itself never sends.
+- A large clean relative waters down a bad one, since their mail is pooled.
+- Separately registered domains are never related, so a spammer who buys a new one starts at 60.
 - A batch that's reported over three days late counts at once, while the reactions that were refused
   for want of it are still missing. Its sender looks better than it is until they're sent again.
 
 ## What's proved
 The proofs take the store's word for how its tables behave, and say nothing of a call that panics.
 
-**Of every route** (src/state.stet). These are also checked at every write.
+**Of every route** (src/state.stet). All but the last are also checked at every write.
 - A day's complaints and bad addresses never differ from what its mailboxes add up to, at one each
   at most, or its deliveries from what its batches add up to.
 - A batch keeps the details that were first reported, and its count can only fall.
@@ -93,6 +109,8 @@ The proofs take the store's word for how its tables behave, and say nothing of a
   that it names. That entry moves its own day, its own sums in the history and its own week by just
   what it says, except that a complaint or a retraction moves no week.
 - Nothing in the trail is altered, lost, or filed under a day that's over.
+- Every domain that has sent mail stays among the senders. The proofs of a standing rest on that,
+  and suppose it of data that an earlier release saved.
 
 **Of taking a report** (src/ledger.stet, src/reactions.stet)
 - A report is refused only for the reasons in NOTES.md, for an unknown batch, for naming a sender
@@ -103,15 +121,24 @@ The proofs take the store's word for how its tables behave, and say nothing of a
 - An accepted reaction changes only its mailbox's record for its batch's sender and day. There, a
   retraction cancels all but a later complaint, and order and repeats make no difference.
 
+**Of a mark** (src/marks.stet)
+- Adding or removing one takes effect at once, and changes no other domain's mark and no earlier
+  day's. A repeat changes nothing.
+
 **Of a standing** (src/standings.stet, src/fairness.stet, src/scoring.stet)
 - The risk, score and grade of a sender, alone or in the list, are the formula above, applied to
-  just its own saved days and its parents', at their true ages.
+  the saved days of every sender in its family and no others, at their true ages. So are the parent,
+  family, inherited risk and relatives' risk that a standing shows.
 - A batch that's too recent changes nobody's score. Only a retraction, of all reactions, can raise a
-  score, and it never lowers one. No report changes the score of a parent, a sibling or a stranger.
+  score, and it never lowers one. No report changes a score outside its sender's family.
 - A correction never raises anyone's score.
-- A report that names a sender changes no score but that sender's and its subdomains'.
+- A report that names a sender changes no score outside that sender's family.
+- Relatives never raise a score above what its own and its parents' mail give. A sender with 1,000
+  weighted deliveries owes nothing to its parents or its relatives.
+- A sender inherits the risk that its parent would have if it had sent nothing, so its own
+  complaints never come back to it.
 - A subdomain that has sent nothing, or only recent mail with no complaints or bad addresses, has
-  its parent's risk. One with 1,000 weighted deliveries owes nothing to its parents.
+  the higher of its parent's risk and its relatives'. So it never scores above its parent.
 - A day's weight never grows with age, and halves every 14 days. In the formula, more clean mail
   never lowers the sender's own score.
 
@@ -127,16 +154,21 @@ These stop at the functions that the handlers call. They don't cover how long a 
   valid report never meets a panic.
 - A history and each of its causes, the evidence that a standing lists, the trail as it's served,
   and which weeks are on a page of totals.
+- Which relatives are shown as to blame, in what order and with what scores. Which senders and which
+  shared domains are on a page of their lists.
 - That rows which earlier releases saved are found by their old spellings, and that their batches
-  can be corrected.
+  can be corrected. That their senders count in their families.
 - The first 14 days' weights, and that the spellings of a mailbox or a domain that NOTES.md lists
   are one. To the proofs, any other spelling is another mailbox or sender.
 - That each role keeps to its routes, and that a sender's replies through the whole server are the
   same whoever complained and whatever other senders did.
 - That a revoked key of each role stops working.
 - That accepted reports survive crashes and bad disks, and count once when they race or are retried.
-  That the lowest of racing corrections wins.
+  That the lowest of racing corrections wins. That changes to marks survive the same, and race
+  safely.
 
 src/model.tests compares the whole server with a plain model, on seven related and look-alike
 senders. test/run.stet loads the built server with a domain 123 levels deep, with 280 days of mail
 at each level, a sender with every week since 1970, and 1,000 racing corrections.
+slow/large_family.stet checks that an analyst's requests take under two seconds among 50,000
+senders, with a family of 5,000. Each request reads its whole family, and there took 0.1 s.

@@ -184,6 +184,7 @@ pub proof fn a_sender_inherits_as_if_it_had_sent_nothing(
   parent: Text,
   today: Date,
 ) {
+  require name.size <= Size.max_items()  // as every text in a program is
   require ledger.lists_every_sender()
     and without.lists_every_sender()
     and marks.parent_of(name) == parent

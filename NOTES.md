@@ -1,7 +1,13 @@
 # Notes
 
 ## Open questions
-None. SPEC.md is a short brief, and the owner has decided these readings of it.
+**Should a later batch's allowance cover complaints and bad addresses that already count?** The
+allowance goes by all of a day's deliveries. But then a sender at 25, with 7 complaints about today's
+100 messages, could get back to 60 by sending 7,000 more, which breaks rule 3 and SPEC.md. So for now
+it doesn't: **what already counts when a batch is reported goes on counting,** and the larger
+allowance is only for what's heard afterward. So the order of reports matters until the day settles.
+
+SPEC.md is a short brief, and the owner has decided these readings of it.
 
 1. **"Per day" is the UTC day on which the mail was sent,** and not the day of the complaint. A
    mailbox that complains about three of Monday's mailings counts once, and one retraction cancels
@@ -10,15 +16,17 @@ None. SPEC.md is a short brief, and the owner has decided these readings of it.
 2. **A sender's "own totals" have nothing about complaints.** A sender can mail one person and its
    own accounts, so any count names a recipient, and a blurred one does after a few tries. For the
    same reason it never sees its score.
-3. **Recent mail may worsen a standing.** Its complaints and bad addresses count at once, while its
-   deliveries wait.
+3. **Recent mail may worsen a standing,** but only by the complaints and bad addresses beyond its
+   day's allowance, which count at once. The rest wait with its deliveries. The allowance is one
+   complaint for each whole 1,000 that the sender delivered that day, and one bad address for each
+   whole 50. What's unused isn't lent to the other kind, to another day or to a relative.
 4. **A sender's relatives are all the others in its family:** above, below and beside it. A family
    is named by the domain where its line of parents ends. An admin marks a domain such as `co.uk` as
    shared, and it's then nobody's parent.
 5. **The mailbox team verifies a sender,** outside this service. An admin then issues a key for that
    one domain.
-6. **The half-life, the wait, the weights and the grades** are the constants at the top of
-   src/scoring.stet.
+6. **The half-life, the wait, the allowance, the weights and the grades** are the constants at the
+   top of src/scoring.stet.
 7. **Evidence is kept for good.**
 8. **A batch that's reported late doesn't wait,** since its age goes by when it was sent.
 9. **A correction can lower a batch's count,** and nothing else about it.
@@ -44,6 +52,9 @@ None. SPEC.md is a short brief, and the owner has decided these readings of it.
     one that's been earned.
 13. No report changes a score outside its sender's family.
 14. A sender's own complaints never come back to it through its parent.
+15. Once a day's mail has settled, all of its complaints and bad addresses count.
+16. The allowance never lowers anyone's score.
+17. A complaint or a bad address never raises a score.
 
 ## Other rules
 - A batch's id is unique across all reporters and senders. Its details are those first reported,
@@ -65,6 +76,10 @@ None. SPEC.md is a short brief, and the owner has decided these readings of it.
 - Of a mailbox's latest complaint and latest retraction, the later `at` wins, and a retraction wins
   a tie. So a recipient can complain again after retracting.
 - A complaint is never too late. It gets the weight of its day of sending.
+- A retraction leaves as many complaints waiting as if its own had never been made. One that's made
+  again is heard anew, and may use the allowance of the batches since.
+- Reports that were saved before there was an allowance get all of their day's, whatever order they
+  came in. That goes for a history too.
 - These get 422: a time over five minutes ahead of the server's clock, a reaction over five minutes
   before its batch was sent, mail from before 1970, and over ten billion deliveries from one sender
   in a day, after corrections.

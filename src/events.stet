@@ -1,7 +1,7 @@
 // The trail of reports that changed a count. It never says which mailbox one was about.
 import json { Json }
 import time { Date }
-import ./scoring { Count, Pooled }
+import ./scoring { Count, Tally }
 
 pub type Kind = deliveries | bad_address | complaint | retraction | correction
 
@@ -46,11 +46,9 @@ pub fn Reported.add(edit self, event: Event) {
   }
 }
 
-// What they add to their day's counts, which may be less than nothing.
-pub fn Reported.net(self) -> Pooled {
-  Pooled {
-    delivered: @delivered - @corrected,
-    bad_addresses: @bad_addresses,
-    complaints: @complaints - @retractions,
-  }
+// Makes their day's tally what it was before they were heard.
+pub fn Reported.undo(self, edit tally: Tally) {
+  tally.delivered -= @delivered - @corrected
+  tally.bad_addresses -= @bad_addresses
+  tally.complaints -= @complaints - @retractions
 }

@@ -43,13 +43,17 @@ fn pool_of(ledger: Ledger, senders: [Domain], first: Date) -> Pool {
   var known = Map<Date, Pooled>(), reports = Map<Heard, Pooled>()
   for sender in senders {
     name = sender.name
-    for row in ledger.days.all().under(name).from((name, oldest)) {
-      known.get_or_insert(row.key().1, Pooled {}).add(row.value().pooled())
-    }
+    days = ledger.days.all().under(name).from((name, oldest))
+    var own = Map.of_pairs(days.map(row => (row.key().1, row.value())))
+    for sent_on, tally in own { known.get_or_insert(sent_on, Pooled {}).add(tally.pooled()) }
 
-    for row in ledger.reported.all().under(name).after((name, first)) {
+    for row in ledger.reported.all().under(name).after((name, first)).reversed() {
       (_, heard_on, sent_on) = row.key()
-      reports.get_or_insert(Heard { heard_on, sent_on }, Pooled {}).add(row.value().net())
+      edit tally = own.get(sent_on) else continue  // That mail is too old to weigh anything.
+      edit net = reports.get_or_insert(Heard { heard_on, sent_on }, Pooled {})
+      net.add(tally.pooled())
+      row.value().undo(edit tally)
+      net.take_back(tally.pooled())
     }
   }
 
@@ -59,7 +63,8 @@ fn pool_of(ledger: Ledger, senders: [Domain], first: Date) -> Pool {
 // This takes back the reports that were heard later, so call it for the latest date first.
 fn Pool.record_on(edit self, date: Date) -> Record {
   while @reports.last() is some((heard, net)) and heard.heard_on > date {
-    if edit @known.get(heard.sent_on) is some(day) { day.take_back(net) }  // Or else it's too old.
+    edit day = @known.get(heard.sent_on) else panic("a pool has the day of each of its reports")
+    day.take_back(net)
     _ = @reports.pop()
   }
 

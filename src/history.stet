@@ -134,10 +134,7 @@ fn replay(ledger: Ledger, domain: Domain, first: Date, last: Date) -> List<Step>
 
 fn take_back(edit known: Map<Date, Tally>, sent_on: Date, reported: Reported) {
   edit tally = known.get(sent_on) else return  // That mail is too old to weigh anything.
-  net = reported.net()
-  tally.delivered -= net.delivered
-  tally.bad_addresses -= net.bad_addresses
-  tally.complaints -= net.complaints
+  reported.undo(edit tally)
 }
 
 fn aged(known: Map<Date, Tally>, today: Date) -> List<Evidence> {

@@ -1,7 +1,8 @@
 // The trail of reports that changed a count. It never says which mailbox one was about.
+import bytes { Bytes }
 import json { Json }
 import time { Date }
-import ./scoring { Count, Tally }
+import ./scoring { Count, Harms, Tally }
 
 pub type Kind = deliveries | bad_address | complaint | retraction | correction
 
@@ -25,16 +26,18 @@ pub fn Event.count_of(self, kind: Kind) -> Count {
 // When a report came, and who from. `id` is unique, and later reports have greater ones.
 pub data Stamp { id: Text, now: Moment, by: Text }
 
-// Events, added up by kind.
+// Events, added up by kind. `held` is what they added to their day's, and isn't shown.
 pub data Reported {
   delivered: Size = 0,
   bad_addresses: Size = 0,
   complaints: Size = 0,
   retractions: Size = 0,
   corrected: Size = 0,
+  held: Harms = Harms {},
 }
 
-pub Reported is Json
+pub Reported is Bytes
+pub Reported is Json { skip held }
 
 pub fn Reported.add(edit self, event: Event) {
   match event.kind {
@@ -51,4 +54,5 @@ pub fn Reported.undo(self, edit tally: Tally) {
   tally.delivered -= @delivered - @corrected
   tally.bad_addresses -= @bad_addresses
   tally.complaints -= @complaints - @retractions
+  tally.held = tally.held.without(@held)
 }

@@ -4,7 +4,7 @@ import server/store { OnDisk, Table }
 import ./events { Event, Kind, Reported, Stamp }
 import ./names { Digest, Domain, Mailbox }
 import ./reactions { Reaction, Reactions }
-import ./scoring { Count, Tally }
+import ./scoring { Count, Harms, Tally }
 import ./weeks { Week }
 
 pub type BatchId = Text where 1 <= it.size <= 200
@@ -43,8 +43,12 @@ fn Batch.key_of(self, mailbox: Digest) -> (Text, Date, Digest) {
 }
 
 // `day` repeats the start of the row's key, since `totals_match` sees only the row. `heard_on` is
-// the day of its latest report.
-data MailboxRow { day: SendingDay, reactions: Reactions, heard_on: Date }
+// the day of its latest report. `complaint_id` is the id of the event that counted its complaint,
+// or "" if an earlier release did.
+data MailboxRow { day: SendingDay, reactions: Reactions, heard_on: Date, complaint_id: Text = "" }
+
+// The complaints that one batch added to those that its day holds, less any since retracted.
+data Hold { complaints: Count }
 
 pub data KnownSender { domain: Domain }
 
@@ -61,6 +65,9 @@ pub type Ledger {
   pub readonly batches: Table<Text, Batch, OnDisk> = Table(),
   pub readonly days: Table<SendingDay, Tally, OnDisk> = Table(),
   mailboxes: Table<(Text, Date, Digest), MailboxRow, OnDisk> = Table(),
+
+  // by sender, the day of sending, and the id of the batch's event
+  holds: Table<(Text, Date, Text), Hold, OnDisk> = Table(),
 
   // by sender, the day that the report was heard, and id
   pub readonly events: Table<(Text, Date, Text), Event, OnDisk> = Table(),
@@ -187,16 +194,18 @@ pub fn Ledger.add_batch(edit self, id: BatchId, batch: Batch, stamp: Stamp) -> B
 
   claim if fails or not result { identical(self, old self) }
 
-  // A new one lists its sender, and adds to the deliveries of its own sender and day alone.
+  // A new one lists its sender, and adds to the deliveries of its own sender and day alone. That
+  // day holds what already counted.
   spec was = (old self).tally_of(batch.day())
   claim if succeeds and result {
     @batches.row(id) == batch
       and @lists(batch.sender.name)
       and @days.differs_only_at(old @days, batch.day())
-      and @tally_of(batch.day()) is Tally { delivered, bad_addresses, complaints }
+      and @tally_of(batch.day()) is Tally { delivered, bad_addresses, complaints, held }
       and delivered == was.delivered + batch.delivered
       and bad_addresses == was.bad_addresses
       and complaints == was.complaints
+      and held == was.beyond_allowance()
       and identical(@mailboxes, old @mailboxes)
       and @batches.differs_only_at(old @batches, id)
   }
@@ -227,12 +236,18 @@ pub fn Ledger.add_batch(edit self, id: BatchId, batch: Batch, stamp: Stamp) -> B
 
   day = batch.day()
   var tally = @days.get(day) else Tally {}
+  held = tally.beyond_allowance().without(tally.held)
+  tally.held = tally.beyond_allowance()
   tally.delivered = Count.of(tally.delivered + batch.delivered) else fail Refusal.too_many
   @days.put(day, tally)
+  if held.complaints > 0 {
+    @holds.insert((day.0, day.1, stamp.id), Hold { complaints: held.complaints })
+  }
+
   @batches.insert(id, batch)
   @senders.put(batch.sender.backwards(), KnownSender { domain: batch.sender })
   heard_on = @not_before(batch, stamp, sums => sums.corrected > 0)
-  @add_event(id, batch, :deliveries, batch.delivered, heard_on, stamp)
+  @add_event(id, batch, :deliveries, batch.delivered, heard_on, stamp, held)
   true
 }
 
@@ -454,15 +469,17 @@ pub fn Ledger.add_reaction(
 
   // Even if the clock is set back, a retraction is never dated before the complaint it cancels.
   heard_on = max(today, row.heard_on)
-  @mailboxes.put(key, MailboxRow { day, reactions, heard_on })
-
   complaints = reactions.complaints() - was.complaints()
   bad_addresses = reactions.bad_addresses() - was.bad_addresses()
+  complaint_id = if complaints > 0 { stamp.id } else { row.complaint_id }
+  @mailboxes.put(key, MailboxRow { day, reactions, heard_on, complaint_id })
   if complaints == 0 and bad_addresses == 0 { return false }
 
+  held = Harms { complaints: if complaints < 0 and @release(day, complaint_id) { -1 } else { 0 } }
   var tally = @days.get(day) else panic("a batch's day has a tally")
   tally.complaints += complaints
   tally.bad_addresses += bad_addresses
+  tally.held = tally.held.plus(held)
   @days.put(day, tally)
 
   kind: Kind = match reaction {
@@ -471,10 +488,22 @@ pub fn Ledger.add_reaction(
     :retraction(_) => :retraction
   }
 
-  @add_event(id, batch, kind, 1, heard_on, stamp)
+  @add_event(id, batch, kind, 1, heard_on, stamp, held)
   true
 }
 
+// Without a retracted complaint, the first hold that came after it would have had one fewer, and
+// the rest as many. Returns false if there's no such hold.
+fn Ledger.release(edit self, day: SendingDay, complaint_id: Str) -> Bool {
+  [(key, hold)] =
+    @holds.all().under(day).after((day.0, day.1, complaint_id)).limit(1).to_list() else return false
+
+  left = hold.complaints - 1
+  if left == 0 { @holds.remove(key) } else { @holds.put(key, Hold { complaints: left }) }
+  true
+}
+
+// `held` is what the report added to those that its day holds.
 fn Ledger.add_event(
   edit self,
   id: Str,
@@ -483,6 +512,7 @@ fn Ledger.add_event(
   count: Count,
   heard_on: Date,
   stamp: Stamp,
+  held: Harms = Harms {},
 ) {
   event = Event {
     kind,
@@ -496,6 +526,7 @@ fn Ledger.add_event(
   key = (batch.sender.name, heard_on, event.sent_on)
   var sums = @reported.get(key) else Reported {}
   sums.add(event)
+  sums.held = sums.held.plus(held)
   @reported.put(key, sums)
 
   if kind is :deliveries | :correction | :bad_address {

@@ -259,3 +259,47 @@ test "the senders under a domain are found at any depth, and no look-alike is" {
   found = ledger.senders_under(Domain.read("a.example") else panic("that's a domain"))
   expect found.map(it => copy it.name).sorted() == under
 }
+
+type Mailboxes = Int where 0 <= it < 6
+type Thousands = Int where 0 <= it < 3
+
+// `halve` corrects the first batch.
+type Report = send(Thousands) | halve | complain(Mailboxes) | retract(Mailboxes)
+
+// Each report is a second later than the one before, so a mailbox may complain again.
+fn tally_after(reports: [Report]) -> Tally {
+  var ledger = Ledger()
+  _ = ledger.add_batch("sale", Batch { ..sale(), delivered: 2000 }, stamp(1000))
+  for i, report in reports {
+    at = Moment.epoch() + 1s * i
+    heard = Stamp { ..stamp(1001 + i), now: at }
+    _ = match report {
+      :send(n) => ledger.add_batch("{i}", Batch { ..sale(), delivered: n * 1000 }, heard)
+      :halve => {
+        ledger.add_correction("sale", sale().sender, ledger.batch("sale", none).count() / 2, heard)
+      }
+      :complain(n) => ledger.add_reaction("sale", none, digest("{n}"), :complaint(at), heard)
+      :retract(n) => ledger.add_reaction("sale", none, digest("{n}"), :retraction(at), heard)
+    }
+  }
+
+  ledger.days.get(sale().day()) else panic("a batch's day has a tally")
+}
+
+test "a further batch's allowance is only for later complaints" {
+  first: List<Report> = [:complain(0), :complain(1), :complain(2), :send(2)]
+  expect tally_after(first).waiting() == Harms { complaints: 2 }
+  expect tally_after(first + [:complain(3), :complain(4)]).waiting() == Harms { complaints: 4 }
+}
+
+test "a retraction leaves its day as if that complaint had never been made" (
+  reports: [Report; 30],
+) {
+  var standing = List<Report>()
+  for i, report in reports {
+    is_retracted = report is :complain(n) and reports[i..].has(:retract(n))
+    if report is not :retract(_) and not is_retracted { standing.push(report) }
+  }
+
+  expect tally_after(reports) == tally_after(standing)
+}

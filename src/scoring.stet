@@ -2,6 +2,7 @@
 //
 // A sender's risk is its complaints for each million messages delivered, with each day's mail
 // weighted by its age.
+import bytes { Bytes }
 import json { Json }
 
 // Evidence loses half of its weight in this many days.
@@ -10,6 +11,11 @@ const half_life = 14
 // Mail has had time to draw complaints at this age, which is three whole days after the day that it
 // was sent. Its deliveries count only from then on.
 pub const settled_age = 4
+
+// A day's allowance is one complaint, and one bad address, for each of these that it delivered.
+// That many wait with the deliveries.
+const deliveries_to_allow_a_complaint = 1_000
+const deliveries_to_allow_a_bad_address = 50
 
 const bad_addresses_per_complaint = 20
 
@@ -38,9 +44,61 @@ pub type Weight = Int where 0 <= it <= million  // in millionths
 // Ten billion a day from one sender is more than any provider receives.
 pub type Count = Int where 0 <= it <= 10_000_000_000
 
-// What's known of the mail that one sender sent on one day.
-pub data Tally { delivered: Count = 0, bad_addresses: Count = 0, complaints: Count = 0 }
-pub Tally is Json
+// Some of a day's complaints and bad addresses, or a change in how many those are.
+pub data Harms { complaints: Int = 0, bad_addresses: Int = 0 }
+
+pub fn Harms.plus(self, other: Harms) -> Harms {
+  Harms {
+    complaints: @complaints + other.complaints,
+    bad_addresses: @bad_addresses + other.bad_addresses,
+  }
+}
+
+pub fn Harms.without(self, part: Harms) -> Harms {
+  Harms {
+    complaints: @complaints - part.complaints,
+    bad_addresses: @bad_addresses - part.bad_addresses,
+  }
+}
+
+// What's known of the mail that one sender sent on one day. `held` are those that already counted
+// when its latest batch was reported. They can't wait, or recent mail would improve a standing.
+pub data Tally {
+  delivered: Count = 0,
+  bad_addresses: Count = 0,
+  complaints: Count = 0,
+  held: Harms = Harms {},
+}
+
+pub Tally is Bytes
+pub Tally is Json { skip held }
+
+// Those that don't count until the day settles.
+pub fn Tally.waiting(self) -> Harms {
+  Harms {
+    complaints: allowed(
+      @complaints,
+      @held.complaints,
+      @delivered / deliveries_to_allow_a_complaint,
+    ),
+    bad_addresses: allowed(
+      @bad_addresses,
+      @held.bad_addresses,
+      @delivered / deliveries_to_allow_a_bad_address,
+    ),
+  }
+}
+
+// If the clock was set back, a history can meet a hold before its complaints, or a retraction
+// before the hold that it lowers. So `held` may be over `count`, or under 0.
+fn allowed(count: Count, held: Int, allowance: Count) -> Count {
+  min(count - held.clamp(0, count), allowance)
+}
+
+// Those that count at once.
+pub fn Tally.beyond_allowance(self) -> Harms {
+  Harms { complaints: @complaints, bad_addresses: @bad_addresses }.without(@waiting())
+}
 
 // `age` is in days. It's negative for mail from a clock that's ahead of ours.
 pub data Evidence { age: Int, tally: Tally }

@@ -26,7 +26,8 @@ test "a standing shows late reactions under the day of sending" {
     expect standing.text_at("grade") == "good" and standing.int_at("evidence.size") == 1
     expect standing.json_at("evidence.0")
       == `{"sent_on":"2027-02-15","weight":0.500000,`
-        + `"settled":true,"delivered":4000,"bad_addresses":1,"complaints":2}`
+        + `"settled":true,"delivered":4000,"bad_addresses":1,"complaints":2,`
+        + `"waiting":{"complaints":0,"bad_addresses":0}}`
   })
 }
 

@@ -114,7 +114,7 @@ fn replay(ledger: Ledger, domain: Domain, first: Date, last: Date) -> List<Step>
     var evidence = aged(known, date)
     after_settling = scoring.weigh(evidence)
     for edit day in evidence {
-      if day.age == scoring.settled_age { day.tally.delivered = 0 }
+      if day.age == scoring.settled_age { day.tally = day.tally.unsettled() }
     }
 
     steps.push(Step {

@@ -29,8 +29,8 @@ data Mail { domain: Text, sent: Int }
 type Act = bounced | complained | retracted
 data Reaction { act: Act, mail: Mail, mailbox: Int, minute: Int }
 
-// A report that changed a count.
-data Trace { kind: Text, count: Int, batch: Int, mail: Mail, heard: Int }
+// A report that changed a count. Only a reaction has a `mailbox`.
+data Trace { kind: Text, count: Int, batch: Int, mail: Mail, heard: Int, mailbox: Int? = none }
 
 // An admin's request to mark a domain, or to remove its mark.
 data Marking { domain: Text, is_shared: Bool, day: Int }
@@ -80,6 +80,22 @@ fn sending_days(traces: [Trace]) -> List<Int> {
   Set.of(traces.map(it => it.mail.sent)).keys().sorted()
 }
 
+// How many of one sender's complaints or bad addresses about one day's mail wait with it. Leaving
+// out those that were retracted, each takes a free place in the allowance as it was when it was
+// heard. A correction may take places away.
+fn waiting(traces: [Trace], kind: Str) -> Int {
+  per = if kind == "complaint" { 1000 } else { 50 }
+  var taken = 0
+  for i, it in traces {
+    is_retracted = it.kind == "complaint"
+      and traces[i..].any(later => later.kind == "retraction" and later.mailbox == it.mailbox)
+    if it.kind == kind and not is_retracted { taken += 1 }
+    taken = min(taken, delivered(traces[..i + 1]) / per)
+  }
+
+  taken
+}
+
 fn weight(age: Int) -> Int {
   first = (1e6 * F64(0.5).pow(F64(age % 14) / 14.0)).round().to_int() else panic("it's small")
   if age >= 280 { 0 } else { first / 2.pow(age / 14) }
@@ -93,7 +109,8 @@ fn end_of(today: Int) -> AsOf { AsOf { faded: today, settled: today, heard: toda
 // The weighted deliveries and bad addresses of all the senders that `is_counted`, in millionths.
 fn Model.weigh(self, as_of: AsOf, is_counted: fn(Text) -> Bool) -> (Int, Int) {
   var volume = 0, harm = 0
-  for it in @traces.filter(it => is_counted(it.mail.domain) and it.heard <= as_of.heard) {
+  known = @traces.filter(it => is_counted(it.mail.domain) and it.heard <= as_of.heard)
+  for it in known {
     faded = it.count * weight(as_of.faded - it.mail.sent)
     match it.kind {
       "deliveries" => if as_of.settled - it.mail.sent > 3 { volume += faded }
@@ -102,6 +119,13 @@ fn Model.weigh(self, as_of: AsOf, is_counted: fn(Text) -> Bool) -> (Int, Int) {
       "retraction" => harm -= 20 * faded
       else => harm += faded
     }
+  }
+
+  for mail, traces in known
+      .filter(it => as_of.settled - it.mail.sent <= 3)
+      .group_by(it => copy it.mail) {
+    left_out = 20 * waiting(traces, "complaint") + waiting(traces, "bad_address")
+    harm -= left_out * weight(as_of.faded - mail.sent)
   }
 
   (volume, harm)
@@ -164,13 +188,15 @@ fn scores(reader: TestClient) -> List<Int> {
   senders.map(domain => reader.get("/senders/{domain}").int_at("score"))
 }
 
-fn send_mail(edit model: Model, mta: TestClient, reader: TestClient, domain: Str, today: Int) {
-  age = sim.one_of([0, 1, 3, 4, 5, 20, 278])
+fn some_mail(domain: Str, today: Int) -> Mail {
+  Mail { domain, sent: today - sim.one_of([0, 1, 3, 4, 5, 20, 278]) }
+}
+
+fn send_mail(edit model: Model, mta: TestClient, reader: TestClient, mail: Mail, today: Int) {
   count = sim.one_of([0, 40, 700, 3000, 900_000])
-  (mail, batch) = (Mail { domain, sent: today - age }, model.batches.size)
-  before = scores(reader)
-  expect changed(deliver(mta, "{batch}", domain, date(mail.sent), count))
-  if age <= 3 { expect scores(reader) == before }
+  (batch, before) = (model.batches.size, scores(reader))
+  expect changed(deliver(mta, "{batch}", mail.domain, date(mail.sent), count))
+  if today - mail.sent <= 3 { expect scores(reader) == before }
   model.batches.push(mail)
   model.traces.push(Trace { kind: "deliveries", count, batch, mail, heard: today })
 }
@@ -202,7 +228,7 @@ fn react(edit model: Model, mta: TestClient, batch: Int, act: Act, mailbox: Int,
   expect reply.text_at("sender") == mail.domain and reply.text_at("sent_on") == date(mail.sent)
   model.reactions.push(reaction)
   if effect is some(kind) {
-    model.traces.push(Trace { kind, count: 1, batch, mail, heard: today })
+    model.traces.push(Trace { kind, count: 1, batch, mail, heard: today, mailbox })
   }
 }
 
@@ -264,6 +290,11 @@ fn check_standing(model: Model, reader: TestClient, domain: Str, today: Int) {
     expect standing.int_at("evidence.{i}.delivered") == delivered(traces)
     expect standing.int_at("evidence.{i}.bad_addresses") == total(traces, "bad_address")
     expect standing.int_at("evidence.{i}.complaints") == complaints(traces)
+
+    unsettled = traces.filter(_ => today - sent <= 3)
+    expect standing.int_at("evidence.{i}.waiting.complaints") == waiting(unsettled, "complaint")
+    expect standing.int_at("evidence.{i}.waiting.bad_addresses")
+      == waiting(unsettled, "bad_address")
   }
 }
 
@@ -374,8 +405,18 @@ fn check_totals(model: Model, client: TestClient, domain: Str) {
   }
 }
 
-// `outcry` is 19 to 21 complaints at once.
-type Step = send | react | react_often | outcry | mend | flip_mark | next_day | next_week
+// `send_more` is a further batch of the same sender and day. `outcry` is 19 to 21 complaints at
+// once.
+type Step =
+  | send
+  | send_more
+  | react
+  | react_often
+  | outcry
+  | mend
+  | flip_mark
+  | next_day
+  | next_week
 
 test "standings, their histories and senders' totals agree with a plain model" (steps: [Step; 24])
     with scenarios {
@@ -383,11 +424,18 @@ test "standings, their histories and senders' totals agree with a plain model" (
   with_server(() => {
     (mta, reader, clients) = (reporter(), analyst(), senders.map(domain => sender(domain)))
     var model = Model {}, today = 0
-    for domain in senders[..4] { send_mail(edit model, mta, reader, domain, today) }
+    for domain in senders[..4] {
+      send_mail(edit model, mta, reader, some_mail(domain, today), today)
+    }
+
     for step in steps {
       batch = Sim.below(model.batches.size)
       match step {
-        :send => send_mail(edit model, mta, reader, senders[Sim.below(senders.size)], today)
+        :send => {
+          mail = some_mail(senders[Sim.below(senders.size)], today)
+          send_mail(edit model, mta, reader, mail, today)
+        }
+        :send_more => send_mail(edit model, mta, reader, model.batches[batch], today)
         :react => react(edit model, mta, batch, sim.one_of(Act.all), Sim.below(3), today)
         :react_often => for _ in 0..5 {
           react(edit model, mta, batch, sim.one_of(Act.all), Sim.below(3), today)

@@ -47,6 +47,10 @@ pub type Count = Int where 0 <= it <= 10_000_000_000
 // Some of a day's complaints and bad addresses, or a change in how many those are.
 pub data Harms { complaints: Int = 0, bad_addresses: Int = 0 }
 
+fn Harms.as_bad_addresses(self) -> Int {
+  @complaints * bad_addresses_per_complaint + @bad_addresses
+}
+
 pub fn Harms.plus(self, other: Harms) -> Harms {
   Harms {
     complaints: @complaints + other.complaints,
@@ -95,9 +99,17 @@ fn allowed(count: Count, held: Int, allowance: Count) -> Count {
   min(count - held.clamp(0, count), allowance)
 }
 
+fn Tally.harms(self) -> Harms {
+  Harms { complaints: @complaints, bad_addresses: @bad_addresses }
+}
+
 // Those that count at once.
-pub fn Tally.beyond_allowance(self) -> Harms {
-  Harms { complaints: @complaints, bad_addresses: @bad_addresses }.without(@waiting())
+pub fn Tally.beyond_allowance(self) -> Harms { @harms().without(@waiting()) }
+
+// The part of a day that counts before it settles.
+pub fn Tally.unsettled(self) -> Tally {
+  Harms { complaints, bad_addresses } = @beyond_allowance()
+  Tally { complaints, bad_addresses }
 }
 
 // `age` is in days. It's negative for mail from a clock that's ahead of ours.
@@ -142,12 +154,16 @@ pub type Total = i128 where 0 <= it <= 1 << 110
 
 pub fn Evidence.is_settled(self) -> Bool { @age >= settled_age }
 
+pub fn Evidence.waiting(self) -> Harms {
+  if @is_settled() { Harms {} } else { @tally.waiting() }
+}
+
 fn Evidence.volume(self) -> Size {
   if @is_settled() { weight(@age) * @tally.delivered } else { 0 }
 }
 
 fn Evidence.harm(self) -> Int {
-  weight(@age) * (@tally.complaints * bad_addresses_per_complaint + @tally.bad_addresses)
+  weight(@age) * @tally.harms().without(@waiting()).as_bad_addresses()
 }
 
 pub fn weigh(days: [Evidence]) -> Record {
@@ -167,37 +183,54 @@ pub spec fn defined_volume(day: Evidence) -> Int {
 }
 
 pub spec fn defined_harm(day: Evidence) -> Int {
-  weight(day.age) * (20 * day.tally.complaints + day.tally.bad_addresses)
+  weight(day.age) * (20 * counted_complaints(day) + counted_bad_addresses(day))
+}
+
+pub spec fn counted_complaints(day: Evidence) -> Int {
+  counted(day.age, day.tally.complaints, day.tally.delivered / 1000, day.tally.held.complaints)
+}
+
+pub spec fn counted_bad_addresses(day: Evidence) -> Int {
+  counted(day.age, day.tally.bad_addresses, day.tally.delivered / 50, day.tally.held.bad_addresses)
+}
+
+// Until a day settles, only those beyond its allowance count, or those that it holds if that's
+// more.
+spec fn counted(age: Int, all: Int, allowance: Int, held: Int) -> Int {
+  if age < 4 { max(max(all - allowance, 0), min(held, all)) } else { all }
 }
 
 // Several senders' mail of one day, which may be too much for a Tally, or a change to that.
-pub data Pooled { delivered: Int = 0, bad_addresses: Int = 0, complaints: Int = 0 }
+// `waiting` adds up what each one's own allowance covers.
+pub data Pooled { delivered: Int = 0, harms: Harms = Harms {}, waiting: Harms = Harms {} }
 
 pub fn Tally.pooled(self) -> Pooled {
-  Pooled { delivered: @delivered, bad_addresses: @bad_addresses, complaints: @complaints }
+  Pooled { delivered: @delivered, harms: @harms(), waiting: @waiting() }
 }
 
 pub fn Pooled.add(edit self, other: Pooled) {
   @delivered += other.delivered
-  @bad_addresses += other.bad_addresses
-  @complaints += other.complaints
+  @harms = @harms.plus(other.harms)
+  @waiting = @waiting.plus(other.waiting)
 }
 
 pub fn Pooled.take_back(edit self, other: Pooled) {
   @delivered -= other.delivered
-  @bad_addresses -= other.bad_addresses
-  @complaints -= other.complaints
+  @harms = @harms.without(other.harms)
+  @waiting = @waiting.without(other.waiting)
 }
 
 pub fn Pooled.weighed(self, age: Int) -> Record {
   claim result.volume == if age < 4 { 0 } else { weight(age) * @delivered }
-  claim result.harm == weight(age) * (20 * @complaints + @bad_addresses)
+  spec waiting = if age < 4 { 20 * @waiting.complaints + @waiting.bad_addresses } else { 0 }
+  claim result.harm == weight(age) * (20 * @harms.complaints + @harms.bad_addresses - waiting)
 
   faded = i128(weight(age))
-  Record {
-    volume: if age >= settled_age { faded * @delivered } else { 0 },
-    harm: faded * (@complaints * bad_addresses_per_complaint + @bad_addresses),
+  if age < settled_age {
+    return Record { harm: faded * @harms.without(@waiting).as_bad_addresses() }
   }
+
+  Record { volume: faded * @delivered, harm: faded * @harms.as_bad_addresses() }
 }
 
 const volume_to_earn = deliveries_to_earn * million

@@ -25,10 +25,17 @@ test "twenty bad addresses weigh as much as a complaint" {
   expect weigh([day(5, 9, bad_addresses: 20)]) == weigh([day(5, 9, complaints: 1)])
 }
 
-test "recent deliveries wait, and their complaints don't" {
+test "recent deliveries wait, and so do complaints and bad addresses up to their allowance" {
   age = each(-1, 0, 3)
   expect score_of([day(age, 1_000_000)]) == 60
-  expect score_of([day(age, 1_000_000, 3)]) < 60
+  expect score_of([day(age, 1_000_000, 1000, 20_000)]) == 60
+  expect score_of([day(age, 1_000_000, 1001)]) < 60
+  expect score_of([day(age, 1_000_000, bad_addresses: 20_001)]) < 60
+  expect score_of([day(age, 999, 1)]) < 60 and score_of([day(age, 49, bad_addresses: 1)]) < 60
+}
+
+test "an allowance isn't lent to another day" {
+  expect weigh([day(0, 1_000_000), day(1, 0, 1)]) == weigh([day(1, 0, 1)])
 }
 
 test "a bad day counts for less than a good one that's newer, and is forgotten in the end" {

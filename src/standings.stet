@@ -8,7 +8,7 @@ import ./dates { shifted }
 import ./ledger { Ledger }
 import ./marks { Marks }
 import ./names { Domain }
-import ./scoring { Evidence, Grade, Measure, Record, Risk, Score, Tally }
+import ./scoring { Evidence, Grade, Harms, Measure, Record, Risk, Score, Tally }
 
 // The evidence that still has any weight `today`, newest first.
 fn evidence(ledger: Ledger, sender: Domain, today: Date) -> List<Evidence> {
@@ -43,8 +43,14 @@ pub fn oldest_with_weight(today: Date) -> Date { shifted(today, 1 - scoring.forg
 
 type Fraction = Decimal(6)
 
-// `settled` says whether the day's deliveries count yet.
-data DayView { sent_on: Date, weight: Fraction, settled: Bool, tally: format.Flat<Tally> }
+// `settled` says whether the day's deliveries count yet, and those that are `waiting` with them.
+data DayView {
+  sent_on: Date,
+  weight: Fraction,
+  settled: Bool,
+  tally: format.Flat<Tally>,
+  waiting: Harms,
+}
 
 pub data Summary is Json { sender: Domain, score: Score, grade: Grade, risk: Risk }
 
@@ -191,6 +197,7 @@ fn view(day: Evidence, today: Date) -> DayView {
     weight: Fraction.units(scoring.weight(day.age)),
     settled: day.is_settled(),
     tally: format.Flat(day.tally),
+    waiting: day.waiting(),
   }
 }
 

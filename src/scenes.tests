@@ -118,3 +118,12 @@ pub fn risk_and_score(reader: TestClient, sender: Str) -> (Int, Int) {
   standing = reader.get("/senders/{sender}")
   (standing.int_at("risk"), standing.int_at("score"))
 }
+
+// The complaints and bad addresses that are waiting, of the sender's latest day.
+pub fn waiting(reader: TestClient, sender: Str) -> (Int, Int) {
+  standing = reader.get("/senders/{sender}")
+  (
+    standing.int_at("evidence.0.waiting.complaints"),
+    standing.int_at("evidence.0.waiting.bad_addresses"),
+  )
+}

@@ -1,4 +1,5 @@
-// Runs the server on data from before there were families, when a sender's key was its name.
+// Runs the server on data from before there were families or allowances. A sender's key was then
+// its name, and a day held nothing.
 import sha256
 import time { Date }
 import server/rules
@@ -6,16 +7,25 @@ import server/saved_state { Tx }
 import server/saved_state_disk
 import server/scenarios
 import server/store { OnDisk, Table }
-import ./events { Reported }
 import ./ledger { Batch, KnownSender, SendingDay }
 import ./names { Digest, Domain }
 import ./reactions { Reactions }
 import ./scenes {
-  analyst, blamed, changed, deliver, reporter, retract, risk_and_score, with_saved_data,
+  analyst, blamed, changed, deliver, reporter, retract, risk_and_score, waiting, with_saved_data,
 }
-import ./scoring { Tally }
+import ./scoring { Count }
 
 with scenarios
+
+data OldTally { delivered: Count = 0, bad_addresses: Count = 0, complaints: Count = 0 }
+
+data OldReported {
+  delivered: Size = 0,
+  bad_addresses: Size = 0,
+  complaints: Size = 0,
+  retractions: Size = 0,
+  corrected: Size = 0,
+}
 
 data OldMailboxRow { day: SendingDay, reactions: Reactions, heard_on: Date }
 
@@ -23,9 +33,9 @@ data OldMailboxRow { day: SendingDay, reactions: Reactions, heard_on: Date }
 data OldLedger {
   senders: Table<Text, KnownSender, OnDisk> = Table(),
   batches: Table<Text, Batch, OnDisk> = Table(),
-  days: Table<SendingDay, Tally, OnDisk> = Table(),
+  days: Table<SendingDay, OldTally, OnDisk> = Table(),
   mailboxes: Table<(Text, Date, Digest), OldMailboxRow, OnDisk> = Table(),
-  reported: Table<(Text, Date, Date), Reported, OnDisk> = Table(),
+  reported: Table<(Text, Date, Date), OldReported, OnDisk> = Table(),
 }
 
 OldLedger is store.Tables
@@ -39,30 +49,47 @@ OldState is saved_state.Stored {
 
 const old_database = saved_state.Database<OldState>.new()
 
-// Adds a batch of 2,000 that was sent 14 days ago, and its 20 complaints. Its id is `name`.
-fn OldLedger.add_spam(edit self, name: Text, now: Moment) {
+// Adds a batch that was sent `age` days ago, and its reactions. Its id is `name`.
+fn OldLedger.add_mail(edit self, name: Text, age: Int, tally: OldTally, now: Moment) {
+  OldTally { delivered, bad_addresses, complaints } = tally
   sender = Domain.read(name) else panic("that's a domain")
-  batch = Batch { sender, sent_at: now - 24h * 14, delivered: 2000 }
+  batch = Batch { sender, sent_at: now - 24h * age, delivered }
   day = (name, batch.sent_on())
   today = time.date(now)
   @senders.put(name, KnownSender { domain: sender })
   @batches.put(name, batch)
-  @days.put(day, Tally { delivered: 2000, complaints: 20 })
-  @reported.put((name, today, batch.sent_on()), Reported { delivered: 2000, complaints: 20 })
+  @days.put(day, tally)
+  @reported.put((name, today, batch.sent_on()), OldReported {
+    delivered,
+    bad_addresses,
+    complaints,
+  })
 
-  reactions = Reactions { complained_at: batch.sent_at }
-  for n in 0..20 {
+  for n in 0..complaints + bad_addresses {
+    reactions = if n < complaints {
+      Reactions { complained_at: batch.sent_at }
+    } else {
+      Reactions { is_bad_address: true }
+    }
+
     key = (name, batch.sent_on(), sha256.sha256("{n}@mail.example"))
     @mailboxes.put(key, OldMailboxRow { day, reactions, heard_on: today })
   }
 }
 
-fn save() {
+fn save_mail(senders: [Str], age: Int, tally: OldTally) {
   with saved_state.Store = saved_state_disk.open(old_database) {
     old_database.change(rules.no_caller(), (state, tx) => {
-      for name in ["s1.spam.example", "s2.spam.example"] { state.ledger.add_spam(name, tx.now) }
+      for name in senders { state.ledger.add_mail(name, age, tally, tx.now) }
     })
   }
+}
+
+fn save() {
+  save_mail(["s1.spam.example", "s2.spam.example"], 14, OldTally {
+    delivered: 2000,
+    complaints: 20,
+  })
 }
 
 test "saved senders are listed once each, by name, among new ones" {
@@ -87,4 +114,30 @@ test "saved senders count in their families" {
     expect changed(retract(reporter(), "s1.spam.example", "0@mail.example"))
     expect reader.get("/senders/s3.spam.example").int_at("risk") == 9750
   })
+}
+
+test "saved recent mail gets its allowance" {
+  mailing = OldTally { delivered: 100_000, bad_addresses: 1000, complaints: 50 }
+  with_saved_data(
+    () => save_mail(["new.example"], 1, mailing),
+    () => {
+      reader = analyst()
+      expect risk_and_score(reader, "new.example") == (2000, 60)
+      expect waiting(reader, "new.example") == (50, 1000)
+      expect reader.get("/senders/new.example/history").int_at("days.0.score") == 60
+    },
+  )
+}
+
+test "a saved complaint that counts is held by a flood, until it's retracted" {
+  with_saved_data(
+    () => save_mail(["new.example"], 0, OldTally { delivered: 1000, complaints: 3 }),
+    () => {
+      (mta, reader) = (reporter(), analyst())
+      expect changed(deliver(mta, "flood", "new.example", "2027-03-01", 1_000_000))
+      expect risk_and_score(reader, "new.example").0 == 4000
+      expect changed(retract(mta, "new.example", "0@mail.example", "2027-03-01T09:01:00Z"))
+      expect risk_and_score(reader, "new.example").0 == 3000
+    },
+  )
 }

@@ -6,7 +6,7 @@ import time { Date }
 import ./ledger { Ledger }
 import ./marks { Marks }
 import ./names { Domain }
-import ./scoring { Pooled, Record }
+import ./scoring { Pooled, Record, Tally }
 import ./standings
 
 // Returns the pooled record for each of `dates`, which run back a day at a time. `head` is the
@@ -41,18 +41,25 @@ data Pool { known: Map<Date, Pooled>, reports: List<(Heard, Pooled)> }
 fn pool_of(ledger: Ledger, senders: [Domain], first: Date) -> Pool {
   oldest = standings.oldest_with_weight(first)
   var known = Map<Date, Pooled>(), reports = Map<Heard, Pooled>()
+
+  // An allowance goes by one sender's mail, so its days are undone apart.
+  var own = Map<Date, Tally>()
   for sender in senders {
     name = sender.name
-    days = ledger.days.all().under(name).from((name, oldest))
-    var own = Map.of_pairs(days.map(row => (row.key().1, row.value())))
-    for sent_on, tally in own { known.get_or_insert(sent_on, Pooled {}).add(tally.pooled()) }
+    own.clear()
+    for row in ledger.days.all().under(name).from((name, oldest)) {
+      (sent_on, tally) = (row.key().1, row.value())
+      own[sent_on] = tally
+      known.get_or_insert(sent_on, Pooled {}).add(tally.pooled())
+    }
 
-    for row in ledger.reported.all().under(name).after((name, first)).reversed() {
-      (_, heard_on, sent_on) = row.key()
+    // The store is slower to walk backwards.
+    rows = ledger.reported.all().under(name).after((name, first)).to_list()
+    for ((_, heard_on, sent_on), reported) in reverse rows {
       edit tally = own.get(sent_on) else continue  // That mail is too old to weigh anything.
       edit net = reports.get_or_insert(Heard { heard_on, sent_on }, Pooled {})
       net.add(tally.pooled())
-      row.value().undo(edit tally)
+      reported.undo(edit tally)
       net.take_back(tally.pooled())
     }
   }

@@ -12,7 +12,8 @@ const depth = 123
 const days = 280
 
 data Standing is Json { score: Int }
-data Day is Json { delivered: Int }
+data Waiting { complaints: Int }
+data Day is Json { delivered: Int, complaints: Int, waiting: Waiting }
 data Evidence is Json { evidence: List<Day> }
 data History is Json { days: List<Standing> }
 data Senders is Json { items: List<Standing> }
@@ -51,6 +52,30 @@ fn correct_in_a_race(reporter: web.Client, batch: Str, sender: Str) {
   })
 }
 
+fn react(reporter: web.Client, route: Str, batch: Str, mailbox: Int, at: Moment) -> Receipt {
+  report = json.object().put("batch", batch).put("mailbox", "{mailbox}@mail.example")
+  reporter.post_json<Receipt>("/{route}", report.put("at", time.format(at)).finish())
+}
+
+// Each of 1,000 batches allows one complaint and draws two, so each holds one. Then the allowance
+// grows to its largest, and the complaints are retracted, half at a time.
+fn hold_and_retract(reporter: web.Client, analyst: web.Client, now: Moment) {
+  for i in 0..1000 {
+    deliver(reporter, "drip {i}", "drip.example", now, 1000)
+    _ = tasks.map_index(2, n => react(reporter, "complaints", "drip {i}", 2 * i + n, now))
+  }
+
+  deliver(reporter, "flood", "drip.example", now, 9_999_000_000)
+  for (left, waiting) in [(2000, 1000), (1000, 1000), (0, 0)] {
+    _ = tasks.map_index(2000 - left, max_tasks: 32, i => {
+      react(reporter, "retractions", "flood", i % 1000 * 2 + i / 1000, now)
+    })
+
+    day = analyst.get_json<Evidence>("/senders/drip.example").evidence[0]
+    if day.complaints != left or day.waiting.complaints != waiting { panic("the holds are wrong") }
+  }
+}
+
 // `is_right` is given the last leaf's score.
 fn check_page(analyst: web.Client, is_right: fn(Int) -> Bool) {
   timed("a page of senders", () => {
@@ -77,12 +102,16 @@ fn main() {
   check_page(analyst, score => score >= 90)
 
   // Each mailbox complains four times at once.
-  receipts = tasks.map_index(4000, max_tasks: 32, i => {
-    report = json.object().put("batch", "leaf 0").put("mailbox", "{i / 4}@mail.example")
-    reporter.post_json<Receipt>("/complaints", report.put("at", time.format(now)).finish())
-  })
+  receipts =
+    tasks.map_index(4000, max_tasks: 32, i => react(reporter, "complaints", "leaf 0", i / 4, now))
 
   if receipts.count(it => it.changed) != 1000 { panic("a mailbox didn't count exactly once") }
+
+  // They're within the allowance, until that's corrected away.
+  check_page(analyst, score => score >= 90)
+  leaf = "000.{ancestor(depth - 1)}"
+  correction = json.object().put("batch", "leaf 0").put("sender", leaf).put("delivered", 0)
+  _ = reporter.post_json<Receipt>("/corrections", correction.finish())
 
   corrected = "001.{ancestor(depth - 1)}"
   timed("1000 corrections", () => correct_in_a_race(reporter, "leaf 1", corrected))
@@ -90,7 +119,6 @@ fn main() {
   // All of that is really on the disk.
   _ = exec.stop(server, :kill, 0s)
   server = start()
-  leaf = "000.{ancestor(depth - 1)}"
   timed("a standing", () => {
     if analyst.get_json<Standing>("/senders/{leaf}").score != 0 { panic("the complaints are lost") }
   })
@@ -112,5 +140,6 @@ fn main() {
   })
 
   read_every_week(reporter, now)
+  timed("1000 holds", () => hold_and_retract(reporter, analyst, now))
   if exec.stop(server, :term, 10s) is not :exited(0) { panic("the server didn't stop cleanly") }
 }

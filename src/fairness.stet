@@ -6,7 +6,10 @@ import ./ledger { Batch, BatchId, Delivered, Ledger, SendingDay }
 import ./marks { Marks }
 import ./names { Digest, Domain }
 import ./reactions { Reaction }
-import ./scoring { Measure, Score, defined_harm, defined_volume }
+import ./scoring {
+  Evidence, Harms, Measure, Score, Tally, counted_bad_addresses, counted_complaints, defined_harm,
+  defined_volume,
+}
 import ./standings {
   days_under, inherited_risk, pool, record_of, relatives_risk, risk_of, risk_without, share,
 }
@@ -122,6 +125,27 @@ pub fn a_correction_never_raises_a_score(
   proof_only(now <= was and (may_fall or now == was))
 }
 
+// `strict` has the same mail, but no allowance: all of its complaints and bad addresses count.
+pub proof fn the_allowance_never_lowers_a_score(
+  ledger: Ledger,
+  strict: Ledger,
+  marks: Marks,
+  name: Text,
+  today: Date,
+) {
+  require ledger.lists_every_sender() and strict.lists_every_sender()
+  require every day: SendingDay {
+    tally = ledger.tally_of(day)
+    all = Harms { complaints: tally.complaints, bad_addresses: tally.bad_addresses }
+    strict.tally_of(day) == Tally { ..tally, held: all }
+  }
+
+  claim risk_of(ledger, marks, name, today) <= risk_of(strict, marks, name, today)
+  claim every day: SendingDay { strict.tally_of(day).waiting() == Harms {} }
+
+  no_better_days_risk_no_less(strict, ledger, marks, name, today)
+}
+
 // It may have sent any amount of mail, so long as that's recent and has drawn no reactions.
 pub proof fn a_new_subdomain_never_scores_above_its_parent(
   ledger: Ledger,
@@ -227,14 +251,15 @@ pub proof fn an_earned_standing_rests_on_its_own_mail_alone(
 
 // The rest is the lemmas behind those claims.
 
-// On each of this sender's days, `a` has all the reactions that `b` has, and no more deliveries if
-// they've settled.
+// On each of this sender's days, as many reactions count in `a` as in `b`, and no more deliveries.
 spec fn has_no_better_days(a: Ledger, b: Ledger, name: Text, today: Date) -> Bool {
   every sent_on: Date {
-    (ours, theirs) = (a.tally_of((name, sent_on)), b.tally_of((name, sent_on)))
-    ours.complaints >= theirs.complaints
-      and ours.bad_addresses >= theirs.bad_addresses
-      and (ours.delivered <= theirs.delivered or time.days_between(sent_on, today) <= 3)
+    age = time.days_between(sent_on, today)
+    ours = Evidence { age, tally: a.tally_of((name, sent_on)) }
+    theirs = Evidence { age, tally: b.tally_of((name, sent_on)) }
+    counted_complaints(ours) >= counted_complaints(theirs)
+      and counted_bad_addresses(ours) >= counted_bad_addresses(theirs)
+      and (ours.tally.delivered <= theirs.tally.delivered or age <= 3)
   }
 }
 

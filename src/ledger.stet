@@ -298,6 +298,7 @@ pub fn Ledger.add_correction(
       and now.delivered == was.delivered - difference
       and now.complaints == was.complaints
       and now.bad_addresses == was.bad_addresses
+      and now.held == was.held
       and @weeks.differs_only_at(old @weeks, named.week())
       and @weeks.row(named.week()) is some(has)
       and has.delivered == had.delivered - difference
@@ -439,6 +440,13 @@ pub fn Ledger.add_reaction(
       and now.complaints - was.complaints == has.complaints() - had.complaints()
       and now.bad_addresses - was.bad_addresses == has.bad_addresses() - had.bad_addresses()
       and result == (now != was)
+  }
+
+  // Only a retraction changes what the day holds, by at most the complaint that it cancels.
+  claim if succeeds and @batches.row(id) is some(named) {
+    (was, now) = ((old self).tally_of(named.day()), @tally_of(named.day()))
+    now.held.bad_addresses == was.held.bad_addresses
+      and min(now.complaints - was.complaints, 0) <= now.held.complaints - was.held.complaints <= 0
   }
 
   claim if (old self).lists_every_sender() { @lists_every_sender() }

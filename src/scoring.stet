@@ -103,8 +103,14 @@ fn Tally.harms(self) -> Harms {
   Harms { complaints: @complaints, bad_addresses: @bad_addresses }
 }
 
-// Those that count at once.
-pub fn Tally.beyond_allowance(self) -> Harms { @harms().without(@waiting()) }
+// Those that count at once, which include the `held`.
+pub fn Tally.beyond_allowance(self) -> Harms {
+  spec recent = Evidence { age: 0, tally: self }
+  claim result.complaints == counted_complaints(recent)
+  claim result.bad_addresses == counted_bad_addresses(recent)
+
+  @harms().without(@waiting())
+}
 
 // The part of a day that counts before it settles.
 pub fn Tally.unsettled(self) -> Tally {
@@ -155,6 +161,9 @@ pub type Total = i128 where 0 <= it <= 1 << 110
 pub fn Evidence.is_settled(self) -> Bool { @age >= settled_age }
 
 pub fn Evidence.waiting(self) -> Harms {
+  claim result.complaints == @tally.complaints - counted_complaints(self)
+  claim result.bad_addresses == @tally.bad_addresses - counted_bad_addresses(self)
+
   if @is_settled() { Harms {} } else { @tally.waiting() }
 }
 
@@ -312,6 +321,21 @@ pub proof fn older_never_weighs_more(age: Int, older: Int) {
   claim if 0 <= age and older == age + 14 { weight(older) == weight(age) / 2 }
 }
 
+pub proof fn all_of_a_settled_day_counts(day: Evidence) {
+  require day.age >= 4
+
+  claim weigh([day]).harm == weight(day.age) * (20 * day.tally.complaints + day.tally.bad_addresses)
+  claim day.waiting() == Harms {}
+}
+
+// A day holds nothing unless a batch was reported after something counted.
+pub proof fn a_recent_day_gets_just_its_allowance(day: Evidence) {
+  require day.age < 4 and day.tally.held == Harms {}
+
+  claim day.waiting().complaints == min(day.tally.complaints, day.tally.delivered / 1000)
+  claim day.waiting().bad_addresses == min(day.tally.bad_addresses, day.tally.delivered / 50)
+}
+
 // `now` is no better a record than `was`, for the same settled deliveries.
 pub spec fn is_no_better(now: Record, was: Record) -> Bool {
   now.volume == was.volume and now.harm >= was.harm
@@ -323,7 +347,8 @@ pub proof fn a_recent_day_never_helps(days: [Evidence], recent: Evidence, with_i
   claim is_no_better(weigh(with_it), weigh(days))
 }
 
-// Nor can a flood of recent deliveries water down the complaints that a recent day already has.
+// Nor can a flood of recent deliveries water down the complaints that a recent day already has, or
+// make them wait. `day` is as a further batch leaves it.
 pub proof fn recent_deliveries_change_nothing(
   was: [Evidence],
   now: [Evidence],
@@ -334,6 +359,8 @@ pub proof fn recent_deliveries_change_nothing(
   require day.age == was[at].age
   require day.tally.complaints == was[at].tally.complaints
   require day.tally.bad_addresses == was[at].tally.bad_addresses
+  require day.tally.delivered >= was[at].tally.delivered
+  require day.tally.held == was[at].tally.beyond_allowance()
 
   claim weigh(now) == weigh(was)
 }
@@ -341,6 +368,7 @@ pub proof fn recent_deliveries_change_nothing(
 pub proof fn a_complaint_never_helps(was: [Evidence], now: [Evidence], at: Int, day: Evidence) {
   require 0 <= at < was.size and now == was.with_item_at(at, day)
   require day.age == was[at].age and day.tally.delivered == was[at].tally.delivered
+  require day.tally.held == was[at].tally.held
   require day.tally.complaints >= was[at].tally.complaints
   require day.tally.bad_addresses >= was[at].tally.bad_addresses
 

@@ -2,10 +2,11 @@
 
 ## Open questions
 **Should a later batch's allowance cover complaints and bad addresses that already count?** The
-allowance goes by all of a day's deliveries. But then a sender at 25, with 7 complaints about today's
-100 messages, could get back to 60 by sending 7,000 more, which breaks rule 3 and SPEC.md. So for now
-it doesn't: **what already counts when a batch is reported goes on counting,** and the larger
-allowance is only for what's heard afterward. So the order of reports matters until the day settles.
+allowance goes by all of a day's deliveries. But then a sender at 25, with 7 complaints about
+today's 100 messages, could get back to 60 by sending 7,000 more, which breaks rule 3 and SPEC.md.
+For now it doesn't: **what already counts when a batch is reported goes on counting,** and the
+larger allowance is only for what's heard afterward. So the order of reports matters until the day
+settles.
 
 SPEC.md is a short brief, and the owner has decided these readings of it.
 

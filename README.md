@@ -28,8 +28,8 @@ admin marks that domain they're one family, and answer for each other. None is m
     call $ANALYST '/senders/shop.example/history?days=1'
     call $SHOP /totals
 
-Take a backup before upgrading from a release without families. The first start rewrites the
-senders' keys, and the older release then refuses the data.
+Take a backup before upgrading from a release without allowances, since that release then refuses
+the data.
 
 ## Routes
 Each is for one role. Times are RFC 3339, and dates are in UTC.
@@ -45,7 +45,7 @@ Each is for one role. Times are RFC 3339, and dates are in UTC.
 | reporter | `POST /bad-addresses` | `batch`, `mailbox`, and optionally `sender` |
 | reporter | `POST /complaints`, `POST /retractions` | The same, and `at`, when the recipient acted |
 | analyst | `GET /senders` | Each sender's score, by name |
-| analyst | `GET /senders/:sender` | Its score, the risk that it `inherited`, its `relatives`' `family` and `risk`, and each day's counts and weight |
+| analyst | `GET /senders/:sender` | Its score, the risk that it `inherited`, its `relatives`' `family` and `risk`, and each day's counts, its weight and how many `complaints` and `bad_addresses` are `waiting` |
 | analyst | `GET /senders/:sender/relatives` | The 20 relatives with the most weighted complaints and bad addresses, most first and then by name. Any with none is left out |
 | analyst | `GET /senders/:sender/history?days=&until=` | Each day's score, and the points due to `fading`, mail `settling`, new `reports` and the `parent`, all as if every relatives' risk were 0. The rest is due to `relatives`. Up to 366 days, or 30 by default |
 | analyst | `GET /senders/:sender/reports/:date` | Each report that changed a count that day, and who sent it |
@@ -77,8 +77,14 @@ strip. Otherwise it gets 400, or counts as another mailbox.
 - Each day's mail has a weight that halves every 14 days from the day of sending, and is 0 at 280.
 - **Risk** is weighted complaints for each million weighted deliveries. Twenty bad addresses count
   as one complaint.
-- Deliveries count only after three whole days, so Monday's count from Friday. Complaints and bad
-  addresses count at once.
+- Deliveries count only after three whole days, so Monday's count from Friday.
+- Until then, a day has an **allowance** of one complaint for each whole 1,000 that its sender
+  delivered that day, and one bad address for each whole 50, after corrections and retractions. That
+  many wait with the deliveries, and are left out of every risk and of who's to blame. In a history
+  they arrive as `settling`. Those beyond the allowance count at once. None of it is lent to the
+  other kind, to another day or to a relative.
+- What already counts when a further batch is reported is **held**: it goes on counting, and the
+  larger allowance is only for later reactions. Otherwise recent mail could improve a standing.
 - A sender's **parent** is its name without the first label, unless that's a top-level domain or a
   shared one. A shared domain keeps its own mail, parent and standing.
 - Its **family** is named by the domain where its line of parents ends, and its **relatives** are
@@ -90,9 +96,12 @@ strip. Otherwise it gets 400, or counts as another mailbox.
 - **Score** is 300,000 / (3,000 + risk), rounded down. From 75 it's `good`, from 50 `fair`, and
   below that `poor`. A stranger scores 60.
 
-That has four limits.
-- A sender whose volume jumps looks worse than it is until its deliveries count. A new one with 100
-  complaints in a million messages scores 2, and then 96.
+That has five limits.
+- A sender whose volume jumps still looks worse than it is if it goes beyond its allowance, since
+  the excess is weighed without the new deliveries. A new one with 100 complaints in a million
+  messages scores 60, and then 96. With 1,100 it scores 2, and then 73.
+- Until a day settles, the order of its reports matters. So report a day's batches promptly, before
+  the reactions to its other batches.
 - A large clean relative waters down a bad one, since their mail is pooled.
 - Separately registered domains are never related, so a spammer who buys a new one starts at 60.
 - A batch that's reported over three days late counts at once, while the reactions that were refused
@@ -118,8 +127,11 @@ The proofs take the store's word for how its tables behave, and say nothing of a
   accepted. One that's refused changes nothing, and nor does a repeated batch.
 - An accepted correction leaves its batch at the lower of its count and the batch's. That batch's
   day and week fall by the difference, and no count of complaints or bad addresses moves.
-- An accepted reaction changes only its mailbox's record for its batch's sender and day. There, a
-  retraction cancels all but a later complaint, and order and repeats make no difference.
+- Of the mailboxes' records, an accepted reaction changes only its own, for its batch's sender and
+  day. There, a retraction cancels all but a later complaint, and order and repeats make no
+  difference.
+- A new batch leaves its day holding just what already counted. A retraction lowers that by one
+  complaint at most, and no other report changes it.
 
 **Of a mark** (src/marks.stet)
 - Adding or removing one takes effect at once, and changes no other domain's mark and no earlier
@@ -132,6 +144,8 @@ The proofs take the store's word for how its tables behave, and say nothing of a
 - A batch that's too recent changes nobody's score. Only a retraction, of all reactions, can raise a
   score, and it never lowers one. No report changes a score outside its sender's family.
 - A correction never raises anyone's score.
+- Once a day has settled, all of its complaints and bad addresses count. Before that, a day that
+  holds nothing gets just its allowance. The allowance never lowers anyone's score.
 - A report that names a sender changes no score outside that sender's family.
 - Relatives never raise a score above what its own and its parents' mail give. A sender with 1,000
   weighted deliveries owes nothing to its parents or its relatives.
@@ -154,10 +168,12 @@ These stop at the functions that the handlers call. They don't cover how long a 
   valid report never meets a panic.
 - A history and each of its causes, the evidence that a standing lists, the trail as it's served,
   and which weeks are on a page of totals.
+- Which retractions lower what a day holds, so that it's as if their complaints had never been made.
 - Which relatives are shown as to blame, in what order and with what scores. Which senders and which
   shared domains are on a page of their lists.
 - That rows which earlier releases saved are found by their old spellings, and that their batches
-  can be corrected. That their senders count in their families.
+  can be corrected. That their senders count in their families, and their recent mail gets its
+  allowance.
 - The first 14 days' weights, and that the spellings of a mailbox or a domain that NOTES.md lists
   are one. To the proofs, any other spelling is another mailbox or sender.
 - That each role keeps to its routes, and that a sender's replies through the whole server are the
@@ -169,6 +185,6 @@ These stop at the functions that the handlers call. They don't cover how long a 
 
 src/model.tests compares the whole server with a plain model, on seven related and look-alike
 senders. test/run.stet loads the built server with a domain 123 levels deep, with 280 days of mail
-at each level, a sender with every week since 1970, and 1,000 racing corrections.
+at each level, a sender with every week since 1970, 1,000 racing corrections and 1,000 holds.
 slow/large_family.stet checks that an analyst's requests take under two seconds among 50,000
 senders, with a family of 5,000. Each request reads its whole family, and there took 0.1 s.

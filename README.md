@@ -108,30 +108,37 @@ That has five limits.
   for want of it are still missing. Its sender looks better than it is until they're sent again.
 
 ## What's proved
-The proofs take the store's word for how its tables behave, and say nothing of a call that panics.
+Four limits apply to all of it.
+- The proofs begin once a request has been read, and end before its reply is sent. They trust the
+  store, and say nothing of a call that panics or of how long a reply takes.
+- Which spellings are one mailbox or one sender is only tested. REVIEWS.md has a case where one
+  mailbox counts twice.
+- A reaction belongs to the sender of the batch that it names. If two reporters use one batch id,
+  that may not be the sender that was meant.
+- What's proved of a score is about a standing and the list of senders. Histories are only tested.
 
 **Of every route** (src/state.stet). All but the last are also checked at every write.
 - A day's complaints and bad addresses never differ from what its mailboxes add up to, at one each
   at most, or its deliveries from what its batches add up to.
 - A batch keeps the details that were first reported, and its count can only fall.
-- No count moves without a new entry in the trail, under the sender and day of sending of the batch
-  that it names. That entry moves its own day, its own sums in the history and its own week by just
-  what it says, except that a complaint or a retraction moves no week.
+- No count moves without a new entry in the trail, under its batch's sender and day of sending. The
+  saved counts move by just what that entry says. A complaint or a retraction never moves a sender's
+  weekly totals.
 - Nothing in the trail is altered, lost, or filed under a day that's over.
-- Every domain that has sent mail stays among the senders. The proofs of a standing rest on that,
-  and suppose it of data that an earlier release saved.
+- Every domain that has sent mail stays among the senders. The proofs of a standing need that, and
+  assume it for data that an earlier release saved.
 
 **Of taking a report** (src/ledger.stet, src/reactions.stet)
 - A report is refused only for the reasons in NOTES.md, for an unknown batch, for naming a sender
   that isn't its batch's, or for correcting a count to more than was first reported. Any other is
   accepted. One that's refused changes nothing, and nor does a repeated batch.
-- An accepted correction leaves its batch at the lower of its count and the batch's. That batch's
-  day and week fall by the difference, and no count of complaints or bad addresses moves.
-- Of the mailboxes' records, an accepted reaction changes only its own, for its batch's sender and
-  day. There, a retraction cancels all but a later complaint, and order and repeats make no
-  difference.
-- A new batch leaves its day holding just what already counted. A retraction lowers that by one
-  complaint at most, and no other report changes it.
+- After a correction is accepted, its batch has the lower of the two counts. That batch's day and
+  week fall by the difference, and no count of complaints or bad addresses moves.
+- An accepted reaction affects only its own mailbox, for its batch's sender and day. A retraction
+  cancels that mailbox's complaint, unless the complaint was made later. Order and repeats don't
+  change whether a mailbox has a complaint, though order can change whether that complaint waits.
+- When a new batch is reported, just the complaints and bad addresses that already counted that day
+  are held. A retraction frees at most one held complaint, and no other report changes what's held.
 
 **Of a mark** (src/marks.stet)
 - Adding or removing one takes effect at once, and changes no other domain's mark and no earlier
@@ -141,16 +148,20 @@ The proofs take the store's word for how its tables behave, and say nothing of a
 - The risk, score and grade of a sender, alone or in the list, are the formula above, applied to
   the saved days of every sender in its family and no others, at their true ages. So are the parent,
   family, inherited risk and relatives' risk that a standing shows.
-- A batch that's too recent changes nobody's score. Only a retraction, of all reactions, can raise a
-  score, and it never lowers one. No report changes a score outside its sender's family.
-- A correction never raises anyone's score.
-- Once a day has settled, all of its complaints and bad addresses count. Before that, a day that
-  holds nothing gets just its allowance. The allowance never lowers anyone's score.
-- A report that names a sender changes no score outside that sender's family.
-- Relatives never raise a score above what its own and its parents' mail give. A sender with 1,000
-  weighted deliveries owes nothing to its parents or its relatives.
-- A sender inherits the risk that its parent would have if it had sent nothing, so its own
-  complaints never come back to it.
+- Recent mail never improves a standing when it's reported: no score moves at all. But its allowance
+  covers later reactions to any of its sender's batches that day, so a score may then fall less than
+  it would have without that mail.
+- A complaint, a bad address or a correction never raises anyone's score, and a retraction never
+  lowers one.
+- No report changes a score outside the family of its batch's sender. One that names a `sender`
+  changes none outside that sender's family.
+- Once a day has settled, all of its complaints and bad addresses count. Before that, as many wait
+  as the allowance covers, apart from those that are held.
+- The allowance never lowers anyone's score.
+- Relatives never raise a sender's score above what its own and its parents' mail give. Once it has
+  1,000 weighted deliveries that have settled, neither its parents nor its relatives matter.
+- A sender inherits its parent's risk with its own mail left out, so its own complaints never come
+  back to it.
 - A subdomain that has sent nothing, or only recent mail with no complaints or bad addresses, has
   the higher of its parent's risk and its relatives'. So it never scores above its parent.
 - A day's weight never grows with age, and halves every 14 days. In the formula, more clean mail
@@ -159,15 +170,13 @@ The proofs take the store's word for how its tables behave, and say nothing of a
 **Of a sender's totals** (src/privacy.stet)
 - The reply is the same whoever complained or retracted, and whether anyone did. That holds whatever
   is reported before or after. A bad address is no secret, and shows at once.
-- No report about another sender changes the reply.
-
-These stop at the functions that the handlers call. They don't cover how long a reply takes.
+- No report about another sender's batch changes the reply.
 
 ## What's only tested
 - That the handlers pass on the right report, caller and date, and send what they're given. That a
   valid report never meets a panic.
-- A history and each of its causes, the evidence that a standing lists, the trail as it's served,
-  and which weeks are on a page of totals.
+- A history and each of its causes, the evidence and the borrowed `percent` that a standing shows,
+  the trail as it's served, and which weeks are on a page of totals.
 - Which retractions lower what a day holds, so that it's as if their complaints had never been made.
 - Which relatives are shown as to blame, in what order and with what scores. Which senders and which
   shared domains are on a page of their lists.

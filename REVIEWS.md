@@ -52,3 +52,59 @@ Each was tried, and could hurt someone. README.md or NOTES.md names all but the 
   for a recipient's address.
 - Odd names, ids, numbers, times and cursors, mail dated just past midnight, and a clock set back.
 - A family of 5,000 with 280 days of mail each. A standing took 0.3 s, and a year's history 0.6 s.
+
+## 2027-01-09, a second look, of 2763635
+One bug, of speed. No wrong count, lost data or panic. The `+tag` bug above is still there.
+
+### Bug: listing the senders takes minutes once one family is large
+A spammer can bring that about by using a fresh subdomain for each mailing. Marking its domain as
+shared is no remedy, since its fresh subdomains would then shed its record.
+
+- **Input.** Report a batch of 10, sent today, from each of s0.spam.example to s49999.spam.example.
+  Then read `GET /senders` to its end, following `next`.
+- **Right answer.** The list, in seconds. One standing in that family takes 0.2 s, and the same
+  50,000 senders are listed in 0.5 s once spam.example is marked.
+- **What it did.** It listed each sender once, but took 164 s, or 35 s with `limit=200`. A page
+  averaged under 0.2 s, so the owner's two seconds for a request don't catch this.
+- **At other sizes.** A family of 5,000 with 280 days of mail each took 39 s to list. With a million
+  subdomains, a single page or standing took over 8 s. It doesn't wear off: with 50,000 whose only
+  mail was 400 days old, a page still took 0.2 s.
+
+### For the owner to decide
+Each was tried, and could hurt someone. README.md or NOTES.md names all but the third.
+
+1. **Mistaken bad addresses can't be taken back.** If a fault makes a reporter bounce 5,000 of a
+   clean 10,000, sent five days ago, the sender goes from 100 to 10. A retraction gets 200 and
+   changes nothing, and correcting the batch to 0 makes the score 1.
+2. **A sender's reused batch id hides its complaints, even with `sender`.** `news` named a batch of
+   1,000 from 120 days ago, so its reuse for 1,000 from five days ago got 409. That mail's 100
+   complaints all got 200, and went to the old day. With the batch then reported under a new id,
+   the sender scored 81, where it should have 3.
+3. **An IP address is taken for a domain, and gets the wrong relatives.** With 100 complaints in
+   1,000 from 198.51.100.7, the unrelated 203.0.100.7 scores 3, in the family `100.7`, while
+   198.51.100.8 scores 60. Nothing tells the reporter that it sent the wrong kind of name.
+4. **Other standard ways to write an address make another mailbox.** A complaint from
+   `ann@mail.example` outlives a retraction from `utf-8;ann@mail.example` (RFC 6533),
+   `SMTP:ann@mail.example` or `mailto:ann%2Bshop@mail.example`, though each gets 200. One from
+   `ann@bücher.example` gets 400, so it's lost unless the reporter converts the domain.
+5. **The data folder, or a backup of it, confirms a guess at who complained.** After a complaint from
+   `ann@mail.example`, a plain search found pieces of that address's SHA-256 in the journal, and
+   none of another address's. It takes no key.
+
+### What else was tried, on the built server
+- 1,500 random recent days of batches, corrections and reactions, each beside a twin in which the
+  retracted complaints were never made. Risks and what waits agreed, for a relative too. No batch
+  moved a risk, and each history ended at its standing's score.
+- Up to 16 analysts reading a family of 5,000 while 64 callers posted 680,000 complaints. Nothing
+  was refused. The slowest read took 9 s, and the slowest report 0.04 s. The same data was served
+  within a memory limit of 256 MB.
+- Writes that fail as on a full disk. Reports got 507, reads and revoking a key still worked, and
+  the count was exact after room came back and after a kill.
+- A copy of a stopped server's folder, which gave the same answers. With a table's file altered, cut
+  short or missing, or with no journal, the server refused to start.
+- `idempotency-key`. A token isn't shown twice, a refused complaint can be sent again, and another
+  caller doesn't get the reply. The library allows a reporter 100,000 such keys a day, and then
+  gives 429.
+- Time zones, leap seconds and the calendar's ends, repeated JSON fields, a NUL in a batch's id,
+  pages of 252-character names, and paging through a trail while it grows. Malformed reports put no
+  address in the log.

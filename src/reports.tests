@@ -92,6 +92,33 @@ test "a mailbox is the same after mailto: or rfc822;" {
   })
 }
 
+test "a phone number complains once, whatever its tag" {
+  with_server(() => {
+    (mta, reader) = (reporter(), analyst())
+    _ = deliver(mta, "k", "k.example", "2027-02-24", 1000)
+    for tag in ["", "+shop", "+news"] {
+      expect changed(complain(mta, "k", "+15551234567{tag}@mail.example")) == tag.is_empty()
+      expect risk_and_score(reader, "k.example").1 == 71
+    }
+
+    expect changed(complain(mta, "k", "+15557654321@mail.example"))
+    expect risk_and_score(reader, "k.example").1 == 60
+  })
+}
+
+test "a phone number's tag is ignored in a retraction and in a bad address" {
+  with_server(() => {
+    mta = reporter()
+    _ = deliver(mta, "r", "r.example", "2027-02-24", 1000)
+    expect changed(complain(mta, "r", "+15551234567+shop@mail.example"))
+    expect changed(retract(mta, "r", "+15551234567@mail.example"))
+    expect risk_and_score(analyst(), "r.example").1 == 87
+
+    expect changed(bounce(mta, "r", "+15551234567+shop@mail.example"))
+    expect not changed(bounce(mta, "r", "+15551234567@mail.example"))
+  })
+}
+
 test "a retraction that overtakes its complaint still cancels it" {
   with_server(() => {
     mta = reporter()

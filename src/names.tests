@@ -21,7 +21,13 @@ table Letter | text: Str | needs_quotes: Bool {
 
 data Written { letter: Letter, is_upper: Bool, is_decomposed: Bool, is_escaped: Bool }
 
-type Tag = no_tag | empty_tag | word
+table Tag   | text: Str {
+  no_tag    | ""
+  empty_tag | "+"
+  word      | "+shop"
+  two_words | "+shop+1"
+}
+
 type Padding = no_padding | ascii | no_break
 
 table Prefix   | text: Str {
@@ -34,6 +40,7 @@ table Prefix   | text: Str {
 
 data Spelling {
   prefix: Prefix,
+  begins_with_plus: Bool,
   name: [Written; 3],
   is_quoted: Bool,
   tag: Tag,
@@ -43,18 +50,14 @@ data Spelling {
 
 fn Spelling.text(self) -> Text {
   is_quoted = @is_quoted or @name.any(it => it.letter.needs_quotes)
-  var local = ""
+  var local = if @begins_with_plus { "+" } else { "" }
   for it in @name {
     cased = if it.is_upper { unicode.upper(it.letter.text) } else { copy it.letter.text }
     if is_quoted and it.is_escaped { local.add(`\`) }
     local.add(if it.is_decomposed { unicode.nfd(cased) } else { cased })
   }
 
-  local.add(match @tag {
-    :no_tag => ""
-    :empty_tag => "+"
-    :word => "+shop"
-  })
+  local.add(@tag.text)
 
   pad = match @padding {
     :no_padding => ""
@@ -75,15 +78,24 @@ test "two spellings are one mailbox just when they have the same letters" (
   a: Spelling,
   b: Spelling,
 ) {
-  // `other` is b's way of writing a's name, with at most one of b's letters.
-  differs_at = each(-1, 0, 1, 2)
+  // `other` is b's way of writing a's name, with at most one of b's letters, or else b's first +.
+  differs_at = each(-1, 0, 1, 2, 3)
   var other = b
+  if differs_at != 3 { other.begins_with_plus = a.begins_with_plus }
   for i in 0..3 {
     if i != differs_at { other.name[i].letter = a.name[i].letter }
   }
 
   is_same = a.name.map(it => it.letter) == other.name.map(it => it.letter)
+    and a.begins_with_plus == other.begins_with_plus
   expect (a.digest() == other.digest()) == is_same
+}
+
+test "a tag never makes another mailbox, wherever the name and the tag have a +" {
+  name = each("+", "1") + each("", "+", "1") + each("", "+", "1")
+  tag = each("", "+", "1") + each("", "+", "1")
+  plain = Mailbox.read("{name}@mail.example")?.digest()
+  expect plain is not none and Mailbox.read("{name}+{tag}@mail.example")?.digest() == plain
 }
 
 test "only one prefix is ignored, and only at the start" {

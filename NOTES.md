@@ -35,7 +35,8 @@ SPEC.md is a short brief, and the owner has decided these readings of it.
     A reaction may name its sender too, so that a mismatch is refused.
 
 ## Rules that must always hold
-1. One mailbox counts as at most one complaint against a sender for each day of sending.
+1. One mailbox counts as at most one complaint against a sender for each day of sending, whatever
+   its tag.
 2. A retraction cancels exactly that complaint, however late, early or often either is reported.
 3. Mail that's too recent to have drawn complaints never improves a standing.
 4. A sender never learns which recipient complained, so nothing that it sees depends on complaints
@@ -68,9 +69,10 @@ SPEC.md is a short brief, and the owner has decided these readings of it.
 - Case, a `+tag`, quotes, backslashes, spaces around the name and the encoding of an accent don't
   make a different mailbox. Nor does one leading `mailto:` or `rfc822;`. Other aliases are the
   reporter's to resolve. An address with only that prefix before its @ gets 400.
-- A reaction that an earlier release saved under a prefix, quotes or the like is found only by that
-  spelling, since just its hash was kept. To any other spelling it's another mailbox's, so a
-  mailbox that was counted twice stays so until each spelling retracts.
+- A `+` that begins a name is part of it, as in a phone number, and the tag starts at the next `+`.
+- A reaction that an earlier release saved under a prefix, quotes, a phone number's tag or the like
+  is found only by that spelling, since just its hash was kept. To any other spelling it's another
+  mailbox's, so a mailbox that was counted twice stays so until each spelling retracts.
 - No recipient's address is saved, logged or shown to anyone. The store keeps its SHA-256, which
   someone who has the data folder could check a guess against.
 - A bad address counts once for each sender and day of sending, and can't be retracted.

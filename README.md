@@ -111,8 +111,7 @@ That has five limits.
 Four limits apply to all of it.
 - The proofs begin once a request has been read, and end before its reply is sent. They trust the
   store, and say nothing of a call that panics or of how long a reply takes.
-- Which spellings are one mailbox or one sender is only tested. REVIEWS.md has a case where one
-  mailbox counts twice.
+- Which spellings are one mailbox or one sender is only tested.
 - A reaction belongs to the sender of the batch that it names. If two reporters use one batch id,
   that may not be the sender that was meant.
 - What's proved of a score is about a standing and the list of senders. Histories are only tested.

@@ -1,4 +1,5 @@
 // All that has been reported about senders. Only this module changes it.
+import arrays
 import time { Date }
 import server/store { OnDisk, Table }
 import ./events { Event, Kind, Reported, Stamp }
@@ -341,36 +342,33 @@ fn Ledger.not_before(self, batch: Batch, stamp: Stamp, is_such: fn(Reported) -> 
 pub fn Ledger.digest_of(self, mailbox: Mailbox, batch: Batch, reaction: Reaction) -> Digest? {
   // Senders see bad addresses, so where one goes doesn't depend on who has complained.
   claim if reaction is :bad_address {
-    [a, b] = mailbox.old_digests()
+    [a, b, c] = mailbox.old_digests()
     if @reactions_of(batch, a).is_bad_address {
       result == a
     } else if @reactions_of(batch, b).is_bad_address {
       result == b
+    } else if @reactions_of(batch, c).is_bad_address {
+      result == c
     } else {
       result == mailbox.digest()
     }
   }
 
-  ([first, second], current) = (mailbox.old_digests(), mailbox.digest())
-  if first == current and second == current { return current }
+  (earlier, current) = (mailbox.old_digests(), mailbox.digest())
+  if earlier.all(it => it == current) { return current }
 
-  (at_first, at_second) = (@reactions_at(batch, first), @reactions_at(batch, second))
+  rows = arrays.map(earlier, it => @reactions_at(batch, it))
   if reaction is :bad_address {
-    if at_first.is_bad_address { return first }
-    if at_second.is_bad_address { return second }
-    return current
+    return earlier[rows.find_where(it => it.is_bad_address) else return current]
   }
 
   // A complaint's row comes first, since an old one may only have a retraction that missed it.
-  if at_first.complained_at is not none { return first }
-  if at_second.complained_at is not none { return second }
+  if rows.find_where(it => it.complained_at is not none) is some(at) { return earlier[at] }
   if current is some(digest) and @reactions_at(batch, digest).complained_at is not none {
     return digest
   }
 
-  if at_first.retracted_at is not none { return first }
-  if at_second.retracted_at is not none { return second }
-  current
+  earlier[rows.find_where(it => it.retracted_at is not none) else return current]
 }
 
 fn Ledger.reactions_at(self, batch: Batch, mailbox: Digest) -> Reactions {

@@ -93,26 +93,28 @@ pub type Digest = [u8; 32]
 
 // A prefix, case, a +tag, quotes and the way that an accent is encoded don't make a different
 // mailbox. Returns none if there's only a prefix before the @.
-pub fn Mailbox.digest(self) -> Digest? {
-  var name = unicode.trim(@local)
-  if after_prefix(name) is some(rest) {
-    if rest.is_empty() { return none }
-    name = rest
-  }
+pub fn Mailbox.digest(self) -> Digest? { @hash(untagged(plain_name(try @name()))) }
 
-  // A name that still has a prefix is marked, or this would be an old digest of the name after it.
-  plain = plain_name(name)
-  mark = if after_prefix(plain) is none { "" } else { `\` }
-  sha256.sha256("{mark}{plain}@{@domain}")
+// The digests that earlier releases gave this spelling, oldest first. The first two kept a prefix,
+// and the first only ignored case and a +tag. The third refused a name that's only a prefix.
+pub fn Mailbox.old_digests(self) -> [Digest; 3] {
+  first = sha256.sha256("{unicode.fold_simple(old_untagged(@local))}@{@domain}")
+  second = sha256.sha256("{old_untagged(plain_name(@local))}@{@domain}")
+  third = @name().map(name => @hash(old_untagged(plain_name(name))))
+  [first, second, third else second]
 }
 
-// The digests that earlier releases gave this spelling, oldest first. Both kept a prefix, and the
-// first only ignored case and a +tag.
-pub fn Mailbox.old_digests(self) -> [Digest; 2] {
-  [
-    sha256.sha256("{unicode.fold_simple(untagged(@local))}@{@domain}"),
-    sha256.sha256("{plain_name(@local)}@{@domain}"),
-  ]
+// What's left before the @, without one prefix.
+fn Mailbox.name(self) -> Str? {
+  name = unicode.trim(@local)
+  rest = after_prefix(name) else return name
+  if rest.is_empty() { none } else { rest }
+}
+
+// A name that still has a prefix is marked, or this would be an old digest of the name after it.
+fn Mailbox.hash(self, name: Str) -> Digest {
+  mark = if after_prefix(name) is none { "" } else { `\` }
+  sha256.sha256("{mark}{name}@{@domain}")
 }
 
 fn after_prefix(name: Str) -> Str? {
@@ -122,10 +124,17 @@ fn after_prefix(name: Str) -> Str? {
 
 fn plain_name(local: Str) -> Text {
   unquoted = unicode.trim(local).replace(`"`, "").replace(`\`, "")
-  untagged(unicode.nfc(unicode.fold_simple(unicode.nfd(unquoted))))
+  unicode.nfc(unicode.fold_simple(unicode.nfd(unquoted)))
 }
 
+// A + that begins a name is part of it, as in a phone number, so the tag starts at the next one.
 fn untagged(local: Str) -> Str {
+  start = if local.starts_with("+") { 1 } else { 0 }
+  local[..start + local[start..].cut('+').0.size]
+}
+
+// Earlier releases found no tag in a name that begins with a +.
+fn old_untagged(local: Str) -> Str {
   if local.starts_with("+") { local } else { local.cut('+').0 }
 }
 

@@ -49,6 +49,9 @@ test "a saved complaint still counts once, and is retracted, in the spelling tha
     (`mailto:"Bo"@mail.example`, `mailto:"bo"@mail.example`),
     (`"mailto:bo"@mail.example`, "mailto:bo@mail.example"),
     ("mailto:@mail.example", "mailto:@mail.example"),
+    ("+15551234567+shop@mail.example", "+15551234567+shop@mail.example"),
+    (`"+15551234567+Shop"@mail.example`, "+15551234567+shop@mail.example"),
+    ("mailto:+15551234567+shop@mail.example", "+15551234567+shop@mail.example"),
   )
 
   with_saved_data(
@@ -74,9 +77,14 @@ test "a saved batch can be corrected" {
 }
 
 test "a saved bad address or an early retraction holds for the spelling that it came in" {
-  bo = "mailto:bo@mail.example"
+  (bo, hashed) = each(
+    ("mailto:bo@mail.example", "mailto:bo@mail.example"),
+    ("+1+bo@mail.example", "+1+bo@mail.example"),
+    ("mailto:+1+bo@mail.example", "+1+bo@mail.example"),
+  )
+
   with_saved_data(
-    () => save([(bo, :bad_address), (bo, :retraction(on("2027-02-17")))]),
+    () => save([(hashed, :bad_address), (hashed, :retraction(on("2027-02-17")))]),
     () => {
       mta = reporter()
       expect not changed(bounce(mta, "old", bo))
@@ -86,12 +94,14 @@ test "a saved bad address or an early retraction holds for the spelling that it 
 }
 
 test "a saved retraction that missed its complaint cancels it when it's sent again" {
-  (bare, prefixed) = ("bo@mail.example", "mailto:bo@mail.example")
+  (bare, other) =
+    each(("bo@mail.example", "mailto:bo@mail.example"), ("+1@mail.example", "+1+bo@mail.example"))
+
   with_saved_data(
-    () => save([(bare, :complaint(on("2027-02-16"))), (prefixed, :retraction(on("2027-02-17")))]),
+    () => save([(bare, :complaint(on("2027-02-16"))), (other, :retraction(on("2027-02-17")))]),
     () => {
       expect complaints() == 1
-      expect changed(retract(reporter(), "old", prefixed, "2027-02-17T08:00:00Z"))
+      expect changed(retract(reporter(), "old", other, "2027-02-17T08:00:00Z"))
       expect complaints() == 0
     },
   )

@@ -1,7 +1,7 @@
 import server/scenarios { checkpoint, count_writes_containing, kill, start }
 import ./scenes {
   analyst, bounce, changed, complain, deliver, deliver_at, refusal, reporter, retract,
-  risk_and_score, with_server,
+  risk_and_score, sender, with_server,
 }
 
 with scenarios
@@ -139,6 +139,45 @@ test "reactions that can't be tied to mail are refused" {
     expect complain(mta, "b1", "mailto: @mail.example").text_at("field") == "mailbox"
     expect complain(mta, "b1", ann, "2027-02-20T07:54:00Z").text_at("error") == "before_sending"
     expect retract(mta, "b1", ann, "2027-03-02T00:00:00Z").text_at("error") == "in_the_future"
+  })
+}
+
+test "a bad address counts once, even if its domain is mistyped" {
+  with_server(() => {
+    (mta, reader) = (reporter(), analyst())
+    _ = deliver(mta, "t", "typo.example", "2027-02-24", 1000)
+    for (typo, score) in [("gmail,com", 86), ("gmail..com", 85), ("gmail", 84)] {
+      expect changed(bounce(mta, "t", "ann@{typo}"))
+      expect risk_and_score(reader, "typo.example").1 == score
+    }
+
+    for again in ["ANN@Gmail,com", "ann+shop@gmail."] {
+      expect not changed(bounce(mta, "t", again))
+    }
+
+    expect sender("typo.example").get("/totals").int_at("items.0.bad_addresses") == 3
+  })
+}
+
+test "a bad address needs something on each side of its @, and a complaint needs a domain" {
+  with_server(() => {
+    mta = reporter()
+    _ = deliver(mta, "t", "typo.example", "2027-02-24", 1000)
+    for address in [
+      "ann",
+      "ann@",
+      "ann@.",
+      "ann@\u{a0}. ",
+      "@gmail,com",
+      "mailto:@gmail,com",
+      "Ann <ann@mail.example>",
+    ] {
+      reply = bounce(mta, "t", address)
+      expect reply.status() == 400 and reply.text_at("field") == "mailbox"
+    }
+
+    expect complain(mta, "t", "ann@gmail,com").status() == 400
+    expect retract(mta, "t", "ann@gmail,com").status() == 400
   })
 }
 

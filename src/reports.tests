@@ -181,6 +181,51 @@ test "a bad address needs something on each side of its @, and a complaint needs
   })
 }
 
+// What may follow a bad address's @. `shouted` is the same, but for the case of ASCII letters.
+table Piece | text: Str  | shouted: Str {
+  letter    | "g"        | "G"
+  domain    | "g.com"    | "G.Com"
+  dot       | "."        | "."
+  comma     | ","        | ","
+  space     | " "        | " "
+  plus      | "+"        | "+"
+  quote     | `"`        | `"`
+  literal   | "[::1]"    | "[::1]"
+  small_u   | "ü"        | "ü"
+  capital_u | "Ü"        | "Ü"
+  split_u   | "u\u{308}" | "U\u{308}"
+  opening   | "<"        | "<"
+  closing   | ">"        | ">"
+}
+
+test "a bad address counts once for each thing that can follow its @" (
+  endings: [([Piece; 2], Bool); 30],
+) {
+  with_server(() => {
+    mta = reporter()
+    _ = deliver(mta, "t", "typo.example", "2027-02-24", 1000)
+    var seen = Set<Text>()
+    for (pieces, is_short) in endings {
+      own = pieces.first_items(if is_short { 1 } else { 2 })
+      if own[0] is :space { continue }  // That would be one of the spaces around it.
+
+      // If it ends in a dot or a space, it takes the final dot to show that.
+      plain = own.map(it => it.text).join("")
+      dot = if own[own.size - 1] is :dot | :space { "." } else { "" }
+      first = bounce(mta, "t", "ann@{plain}{dot}")
+      again = bounce(mta, "t", "mailto:Ann+x@ {own.map(it => it.shouted).join("")}.\u{a0}")
+      if own.any(it => it is :opening | :closing) {
+        expect first.status() == 400 and again.status() == 400
+      } else {
+        expect changed(first) == not seen.has(plain) and not changed(again)
+        seen.add(plain)
+      }
+    }
+
+    expect sender("typo.example").get("/totals").int_at("items.0.bad_addresses") == seen.size
+  })
+}
+
 test "a report that names a sender is refused if the batch is another's" {
   other = each("spam.example", "news.bank.example")
   with_server(() => {

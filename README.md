@@ -73,6 +73,11 @@ A `mailbox` may begin with one `mailto:` or `rfc822;`, in any case and with spac
 other wrapping, such as a display name, angle brackets or a second prefix, is the reporter's to
 strip. Otherwise it gets 400, or counts as another mailbox.
 
+A complaint or a retraction needs a well-formed domain. A bad address doesn't, so `ann@gmail,com`
+counts. After its last `@`, the case of ASCII letters, the spaces around it and one final dot are
+ignored, and any other difference makes another address. It gets 400 if nothing is then left there,
+or if that part has `<` or `>`.
+
 ## How a standing is worked out
 - Each day's mail has a weight that halves every 14 days from the day of sending, and is 0 at 280.
 - **Risk** is weighted complaints for each million weighted deliveries. Twenty bad addresses count

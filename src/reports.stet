@@ -86,7 +86,12 @@ fn react(
   address: Str,
   reaction: Reaction,
 ) -> Response {
-  mailbox = error.check_field("mailbox", Mailbox.read(address), not_an_address)
+  given = match reaction {
+    :bad_address => Mailbox.read_bad_address(address)
+    :complaint(_) | :retraction(_) => Mailbox.read(address)
+  }
+
+  mailbox = error.check_field("mailbox", given, not_an_address)
   database.write(request, reporter.caller, (state, tx) => {
     {
       batch = state.ledger.batch(id, sender)

@@ -235,3 +235,40 @@ test "relatives may add up to more than one sender can send, and their risk stop
     expect relatives(reader, "new.spam.example") == "spam.example 1000000"
   })
 }
+
+const five_days_ago = "2027-02-24"
+
+fn expect_to_stand_alone(reader: TestClient, name: Str, expected: Int) {
+  expect score(reader, name) == expected and relatives(reader, name) == "{name} 0"
+  expect not reader.get("/senders/{name}").json_at("inherited").contains("parent")
+  expect blamed(reader, name) == ""
+  expect reader.get("/senders/{name}/history").int_at("days.0.score") == expected
+}
+
+test "an IP address has no parent and no relatives" {
+  with_server(() => {
+    (mta, reader) = (reporter(), analyst())
+    send(mta, "198.51.100.7", 1000, 100, five_days_ago)
+    for stranger in ["203.0.100.7", "198.51.100.8", "100.7"] {
+      expect_to_stand_alone(reader, stranger, 60)
+    }
+
+    expect_to_stand_alone(reader, "198.51.100.7", 3)
+    expect deliver(mta, "v6", "2001:db8::7", five_days_ago, 1000).status() == 400
+  })
+}
+
+test "a number elsewhere in a name, or in a mailbox's domain, is nothing special" {
+  with_server(() => {
+    (mta, reader) = (reporter(), analyst())
+    for domain in ["shop.example", "shop.x7"] {
+      send(mta, "7.{domain}", 1000, 100, five_days_ago)
+      expect reader.get("/senders/8.{domain}").text_at("inherited.parent") == domain
+      expect score(reader, "8.{domain}") == 3
+    }
+
+    send(mta, "ip.example", 1000, 0, five_days_ago)
+    expect changed(complain(mta, "ip.example", "ann@192.0.2.1"))
+    expect score(reader, "ip.example") == 71
+  })
+}

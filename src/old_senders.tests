@@ -116,6 +116,17 @@ test "saved senders count in their families" {
   })
 }
 
+test "a saved IP address keeps its standing, and has no relatives" {
+  with_saved_data(
+    () => save_mail(["198.51.100.7"], 5, OldTally { delivered: 1000, complaints: 100 }),
+    () => {
+      reader = analyst()
+      expect risk_and_score(reader, "198.51.100.7").1 == 3
+      expect risk_and_score(reader, "203.0.100.7").1 == 60
+    },
+  )
+}
+
 test "saved recent mail gets its allowance" {
   mailing = OldTally { delivered: 100_000, bad_addresses: 1000, complaints: 50 }
   with_saved_data(

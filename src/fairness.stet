@@ -125,6 +125,21 @@ pub fn a_correction_never_raises_a_score(
   proof_only(now <= was and (may_fall or now == was))
 }
 
+// So by the three claims above, no report about an IP address changes another sender's score, and
+// no other's changes its own. Its last label is what follows `dot`.
+pub proof fn an_ip_address_is_alone_in_its_family(
+  marks: Marks,
+  address: Text,
+  dot: Int,
+  other: Text,
+) {
+  require 0 <= dot < address.size and address.bytes[dot] == '.'
+  require every i in dot + 1..address.size { '0' <= address.bytes[i] <= '9' }
+
+  claim marks.parent_of(address) is none and marks.family_of(address) == address
+  claim are_one_family(marks, address, other) == (other == address)
+}
+
 // `strict` has the same mail, but no allowance: all of its complaints and bad addresses count.
 pub proof fn the_allowance_never_lowers_a_score(
   ledger: Ledger,

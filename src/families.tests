@@ -258,6 +258,42 @@ test "an IP address has no parent and no relatives" {
   })
 }
 
+// Each ends in a number, and most are above or beside another if they're read as domains.
+const numbered: List<Text> = [
+  "100.7", "51.100.7", "198.51.100.7", "203.0.100.7", "a.100.7", "100.8",
+]
+
+type Numbered = Int where 0 <= it < 6
+type Happening = mail(Numbered) | mark(Numbered) | next_day
+
+// All that an analyst can read about how these stand, on every day so far.
+fn readings(reader: TestClient, names: [Text]) -> List<Text> {
+  names.flat_map(name => {
+    ["", "/relatives", "/history?days=9"].map(path => reader.get("/senders/{name}{path}").body)
+  })
+}
+
+test "nothing about an IP address changes what's shown of another sender" (
+  happenings: [Happening; 8],
+) {
+  with_server(() => {
+    (mta, reader) = (reporter(), analyst())
+    for batch, happening in happenings {
+      match happening {
+        :mail(at) => {
+          others = numbered.filter(it => it != numbered[at])
+          before = readings(reader, others)
+          expect changed(deliver(mta, "{batch}", numbered[at], five_days_ago, 100))
+          expect changed(complain(mta, "{batch}", "{batch}@mail.example"))
+          expect readings(reader, others) == before
+        }
+        :mark(at) => expect share(numbered[at]).status() == 200
+        :next_day => move_clock(day)
+      }
+    }
+  })
+}
+
 test "a number elsewhere in a name, or in a mailbox's domain, is nothing special" {
   with_server(() => {
     (mta, reader) = (reporter(), analyst())

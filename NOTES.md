@@ -57,6 +57,7 @@ SPEC.md is a short brief, and the owner has decided these readings of it.
 15. Once a day's mail has settled, all of its complaints and bad addresses count.
 16. The allowance never lowers anyone's score.
 17. A complaint or a bad address never raises a score.
+18. No report about an IP address changes another sender's score.
 
 ## Other rules
 - A batch's id is unique across all reporters and senders. Its details are those first reported,

@@ -92,6 +92,8 @@ or if that part has `<` or `>`.
   larger allowance is only for later reactions. Otherwise recent mail could improve a standing.
 - A sender's **parent** is its name without the first label, unless that's a top-level domain or a
   shared one. A shared domain keeps its own mail, parent and standing.
+- A name whose last label is all digits is an **IP address**. It has its own mail and standing, but
+  no parent and no relatives, in saved data and on every day of a history too.
 - Its **family** is named by the domain where its line of parents ends, and its **relatives** are
   all the other senders in it. Their risk is that of all their mail, pooled, and divided by at least
   1,000 deliveries.
@@ -101,7 +103,7 @@ or if that part has `<` or `>`.
 - **Score** is 300,000 / (3,000 + risk), rounded down. From 75 it's `good`, from 50 `fair`, and
   below that `poor`. A stranger scores 60.
 
-That has five limits.
+That has six limits.
 - A sender whose volume jumps still looks worse than it is if it goes beyond its allowance, since
   the excess is weighed without the new deliveries. A new one with 100 complaints in a million
   messages scores 60, and then 96. With 1,100 it scores 2, and then 73.
@@ -109,6 +111,7 @@ That has five limits.
   the reactions to its other batches.
 - A large clean relative waters down a bad one, since their mail is pooled.
 - Separately registered domains are never related, so a spammer who buys a new one starts at 60.
+- Neighboring IP addresses aren't related either, and an IPv6 address gets 400.
 - A batch that's reported over three days late counts at once, while the reactions that were refused
   for want of it are still missing. Its sender looks better than it is until they're sent again.
 
@@ -159,6 +162,7 @@ Four limits apply to all of it.
   lowers one.
 - No report changes a score outside the family of its batch's sender. One that names a `sender`
   changes none outside that sender's family.
+- An IP address is alone in its family, so no report about one changes another sender's score.
 - Once a day has settled, all of its complaints and bad addresses count. Before that, as many wait
   as the allowance covers, apart from those that are held.
 - The allowance never lowers anyone's score.

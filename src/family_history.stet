@@ -19,7 +19,8 @@ pub fn records(
   dates: [Date],
 ) -> List<Record> {
   var records = List.filled(dates.size, Record {})
-  for between, group in ledger.senders_under(head).group_by(it => marks.between(sender, it)) {
+  senders = ledger.senders_under(head).filter(it => it == head or not it.is_ip_address())
+  for between, group in senders.group_by(it => marks.between(sender, it)) {
     is_related = dates.map(date => not between.any(name => marks.was_shared(name, date)))
     if not is_related.has(true) { continue }
 

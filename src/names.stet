@@ -5,7 +5,8 @@ import unicode
 
 const label_characters = ascii_set("abcdefghijklmnopqrstuvwxyz0123456789-_")
 
-// A sender: a domain name of two labels or more, in lower-case ASCII and with no final dot.
+// A sender: a domain name of two labels or more, in lower-case ASCII and with no final dot. An IPv4
+// address passes for one.
 pub type Domain { pub readonly name: Text }
 
 pub Domain is Shown {
@@ -23,10 +24,24 @@ pub Domain is FromText {
 
 pub Domain is Equal
 
-// The name without its first label. A top-level domain is nobody's parent.
+// Whether the last label is all digits, which no top-level domain is.
+spec fn ends_in_a_number(name: Str) -> Bool {
+  dot = name.bytes.find_last('.') else return false
+  every i in dot + 1..name.size { '0' <= name.bytes[i] <= '9' }
+}
+
+pub fn Domain.is_ip_address(self) -> Bool {
+  claim result == ends_in_a_number(@name)
+
+  @name.cut_last('.').1 is some(label) and label.bytes.all(byte => byte.is_digit())
+}
+
+// The name without its first label. A top-level domain is nobody's parent, and an IP address has
+// none.
 pub spec fn parent_of(name: Str) -> Str? {
   claim if result is some(parent) { parent.size < name.size }
 
+  if ends_in_a_number(name) { return none }
   dot = try name.bytes.find('.')
   if name.bytes[dot + 1..].has('.') { name[dot + 1..] } else { none }
 }
@@ -42,6 +57,8 @@ pub fn Domain.lineage(self) -> List<Domain> {
   claim result.size > 0 and result[0] == self
   claim every i in 1..result.size { parent_of(result[i - 1].name) == result[i].name }
   claim parent_of(result[result.size - 1].name) is none
+
+  if @is_ip_address() { return [self] }
 
   var lineage: List<Domain> = [self], rest: Str = @name
   while rest.cut('.').1 is some(parent) and parent.contains(".") {

@@ -1,5 +1,4 @@
 // All that has been reported about senders. Only this module changes it.
-import arrays
 import time { Date }
 import server/store { OnDisk, Table }
 import ./events { Event, Kind, Reported, Stamp }
@@ -357,7 +356,7 @@ pub fn Ledger.digest_of(self, mailbox: Mailbox, batch: Batch, reaction: Reaction
   (earlier, current) = (mailbox.old_digests(), mailbox.digest())
   if earlier.all(it => it == current) { return current }
 
-  rows = arrays.map(earlier, it => @reactions_at(batch, it))
+  rows = earlier.map(it => @reactions_at(batch, it))
   if reaction is :bad_address {
     return earlier[rows.find_where(it => it.is_bad_address) else return current]
   }

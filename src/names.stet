@@ -17,8 +17,12 @@ pub Domain is FromText {
   misfit = "must be a domain name, such as news.example.com"
 
   fn read(text: Str) -> Domain? {
-    name = plain_domain(text)
-    if is_domain(name) { Domain { name } } else { none }
+    name = text.trim_suffix(".").lower_ascii()
+    if name.size > 253 or not name.contains(".") or not name.split('.').all(is_label) {
+      return none
+    }
+
+    Domain { name }
   }
 }
 
@@ -87,12 +91,6 @@ pub proof fn backwards_keeps_subdomains_together(upper: Str, name: Str) {
   claim (upper.bytes.reversed() + ['.']).is_prefix_of(name.bytes.reversed() + ['.'])
 }
 
-fn plain_domain(text: Str) -> Text { text.trim_suffix(".").lower_ascii() }
-
-fn is_domain(name: Str) -> Bool {
-  name.size <= 253 and name.contains(".") and name.split('.').all(is_label)
-}
-
 fn is_label(label: Str) -> Bool {
   1 <= label.size <= 63 and label.bytes.all(byte => label_characters.has(byte))
 }
@@ -103,14 +101,16 @@ pub type Mailbox { local: Text, domain: Text }
 // The address of someone who received mail, so it has a well-formed domain.
 pub fn Mailbox.read(text: Str) -> Mailbox? {
   mailbox = try Mailbox.read_bad_address(text)
-  if is_domain(mailbox.domain) { mailbox } else { none }
+
+  // Its final dot has gone already, and a second one mustn't be ignored too.
+  if Domain.read(mailbox.domain)?.name == mailbox.domain { mailbox } else { none }
 }
 
 // A bad address can be mistyped on either side of its @. A < or a > after it is refused all the
 // same, since that's a wrapping which the reporter has to strip.
 pub fn Mailbox.read_bad_address(text: Str) -> Mailbox? {
   (local, rest) = text.trim().cut_last('@')
-  domain = plain_domain(unicode.trim(try rest))
+  domain = unicode.trim(try rest).trim_suffix(".").lower_ascii()
   if local.is_empty() or domain.is_empty() or domain.has('<') or domain.has('>') { return none }
   Mailbox { local, domain }
 }
@@ -186,3 +186,4 @@ test "a mailbox is the same however it's spelled" {
 
 expect Mailbox.read("+1@mail.example")?.digest() != Mailbox.read("+2@mail.example")?.digest()
 expect Mailbox.read(each("ann", "@mail.example", "ann@", "Ann <ann@mail.example>")) is none
+expect Mailbox.read(each("ann@mail.example..", "ann@mail.example .", "ann@mail")) is none

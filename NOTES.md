@@ -1,12 +1,7 @@
 # Notes
 
 ## Open questions
-**Should a later batch's allowance cover complaints and bad addresses that already count?** The
-allowance goes by all of a day's deliveries. But then a sender at 25, with 7 complaints about
-today's 100 messages, could get back to 60 by sending 7,000 more, which breaks rule 3 and SPEC.md.
-For now it doesn't: **what already counts when a batch is reported goes on counting,** and the
-larger allowance is only for what's heard afterward. So the order of reports matters until the day
-settles.
+None.
 
 SPEC.md is a short brief, and the owner has decided these readings of it.
 
@@ -33,6 +28,9 @@ SPEC.md is a short brief, and the owner has decided these readings of it.
 9. **A correction can lower a batch's count,** and nothing else about it.
 10. **Reporters share batch ids,** since one system may report a batch and another its complaints.
     A reaction may name its sender too, so that a mismatch is refused.
+11. **What already counts when a further batch is reported goes on counting.** The larger allowance
+    covers what's heard afterward about any of that sender's batches that day. So the order of
+    reports matters until the day settles.
 
 ## Rules that must always hold
 1. One mailbox counts as at most one complaint against a sender for each day of sending, whatever

@@ -58,9 +58,10 @@ gets 409 `unknown_batch`, so **send those again straight after reporting a late 
 Lists take `limit` (up to 200) and `cursor`, which is the last page's `next`.
 
 A correction takes back deliveries, down to 0. The lowest count wins, so it can't be undone, and a
-count that's too low is made up by a further batch. One above the count first reported gets 422
-`above_reported`. The difference shows in the trail as a `correction`, and in a history's `reports`
-as `corrected`.
+count that's too low is made up by a further batch. That may not restore the score until the day
+settles, since what already counts goes on counting. A correction above the count first reported
+gets 422 `above_reported`. The difference shows in the trail as a `correction`, and in a history's
+`reports` as `corrected`.
 
 **Send `sender` with every reaction.** If another reporter has used the same batch id for another
 sender, the reaction then gets 409 `wrong_sender` and changes nothing. A shared id still goes

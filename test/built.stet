@@ -44,6 +44,11 @@ pub fn deliver(reporter: web.Client, batch: Str, sender: Str, sent_at: Moment, d
   )
 }
 
+pub fn react(reporter: web.Client, route: Str, batch: Str, mailbox: Int, at: Moment) -> Receipt {
+  report = json.object().put("batch", batch).put("mailbox", "{mailbox}@mail.example")
+  reporter.post_json<Receipt>("/{route}", report.put("at", time.format(at)).finish())
+}
+
 pub fn timed<E>(what: Str, f: fn() fails E) {
   began = Clock.monotonic()
   f()

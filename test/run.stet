@@ -4,9 +4,8 @@
 import exec
 import json { Json }
 import tasks
-import time
 import web
-import ./built { Key, Receipt, admin, client, client_for, deliver, start, timed }
+import ./built { Key, Receipt, admin, client, client_for, deliver, react, start, timed }
 
 const depth = 123
 const days = 280
@@ -50,11 +49,6 @@ fn correct_in_a_race(reporter: web.Client, batch: Str, sender: Str) {
     delivered = (i * 387 + 500) % 1000 * 10_000_000 + 1
     reporter.post_json<Receipt>("/corrections", report.put("delivered", delivered).finish())
   })
-}
-
-fn react(reporter: web.Client, route: Str, batch: Str, mailbox: Int, at: Moment) -> Receipt {
-  report = json.object().put("batch", batch).put("mailbox", "{mailbox}@mail.example")
-  reporter.post_json<Receipt>("/{route}", report.put("at", time.format(at)).finish())
 }
 
 // Each of 1,000 batches allows one complaint and draws two, so each holds one. Then the allowance

@@ -1,0 +1,111 @@
+// The list has to give each sender the same score as its standing, whatever came before.
+import sim
+import tasks
+import server/scenarios { TestClient, day, kill, move_clock, start }
+import ./scenes {
+  analyst, bounce, changed, complain, correct, deliver, reporter, retract, share, unshare,
+  with_server,
+}
+
+with scenarios
+
+// Marks can split the first five into several families. The last two are IP addresses.
+const senders: List<Text> = [
+  "a.example", "b.a.example", "c.b.a.example", "d.c.b.a.example", "e.a.example", "f.g.example",
+  "h.g.example", "1.2.3.4", "2.2.3.4",
+]
+
+// A scene starts on 2027-03-01, so the first is about to be forgotten and the last two are recent.
+const dates: List<Text> = ["2026-05-26", "2027-02-15", "2027-02-26", "2027-03-01"]
+
+// Each sender has a batch from each date. Returns the id, sender and date of one.
+fn some_batch() -> (Text, Text, Text) {
+  (sender, date) = (sim.one_of(senders), sim.one_of(dates))
+  ("{sender} {date}", sender, date)
+}
+
+fn send_first_batches(mta: TestClient) {
+  for sender in senders {
+    for date in dates {
+      expect changed(deliver(mta, "{sender} {date}", sender, date, 60))
+    }
+  }
+}
+
+fn expect_list_to_match_standings(reader: TestClient, limit: Int) {
+  var cursor = ""
+  for names in senders.sorted().chunks(limit) {
+    page = reader.get("/senders?limit={limit}&cursor={cursor}")
+    for i, name in names {
+      standing = reader.get("/senders/{name}")
+      for field in ["sender", "score", "grade", "risk"] {
+        expect page.json_at("items.{i}.{field}") == standing.json_at(field)
+      }
+    }
+
+    if page.json_at("next") != "null" { cursor = page.text_at("next") }
+  }
+}
+
+// `outcry` is several complaints about one batch, and `relent` their retractions.
+type Step = send | bounce | outcry | relent | mend | flip_mark | next_day | clock_back | restart
+
+test "the list matches the standings after any report or mark, on any day and after a restart" (
+  steps: [Step; 16],
+) {
+  set_time_limit(5m)
+  with_server(() => {
+    (mta, reader) = (reporter(), analyst())
+    send_first_batches(mta)
+    expect_list_to_match_standings(reader, 50)
+    var today = 0, complained_about = some_batch().0
+    for i, step in steps {
+      (batch, sender, date) = some_batch()
+      match step {
+        :send => expect changed(deliver(mta, "{i}", sender, date, sim.one_of([40, 2000])))
+        :bounce => for n in 0..2 { expect changed(bounce(mta, batch, "{i}.{n}@mail.example")) }
+        :outcry => {
+          for n in 0..3 {
+            expect complain(mta, batch, "{n}@mail.example").status() == 200
+          }
+
+          complained_about = batch
+        }
+        :relent => expect retract(mta, complained_about, "0@mail.example").status() == 200
+        :mend => expect correct(mta, batch, sender, Sim.below(60)).status() == 200
+        :flip_mark => {
+          domain = sim.one_of(senders[..3])
+          if not changed(share(domain)) { expect unshare(domain).status() == 204 }
+        }
+        :next_day | :clock_back => {
+          days = if step is :clock_back and today > 0 { -1 } else { 1 }
+          move_clock(day * days)
+          today += days
+        }
+        :restart => {
+          kill()
+          start([])
+        }
+      }
+
+      expect_list_to_match_standings(reader, sim.one_of([2, 50]))
+    }
+  })
+}
+
+test "whatever fails or races with a page, the list matches the standings afterward" {
+  set_time_limit(5m)
+  with_server(() => {
+    (mta, reader) = (reporter(), analyst())
+    send_first_batches(mta)
+    _ = simulate(() => {
+      tasks.map_index(6, i => match i {
+        0 | 3 => complain(mta, "b.a.example 2027-02-15", "{i}@mail.example")
+        2 => share("b.a.example")
+        else => reader.get("/senders")
+      })
+    })
+
+    expect_list_to_match_standings(reader, 50)
+  })
+}

@@ -6,7 +6,7 @@ import time { Date }
 import ./ledger { Ledger }
 import ./marks { Marks }
 import ./names { Domain }
-import ./scoring { Pooled, Record, Tally }
+import ./scoring { Amounts, Pooled, Record, Tally }
 import ./standings
 
 // Returns the pooled record for each of `dates`, which run back a day at a time. `head` is the
@@ -76,10 +76,10 @@ fn Pool.record_on(edit self, date: Date) -> Record {
     _ = @reports.pop()
   }
 
-  var record = Record {}
+  var sum = Amounts {}
   for sent_on, day in @known {
-    record = record.plus(day.weighed(time.days_between(sent_on, date)))
+    sum = sum.plus(day.weighed(time.days_between(sent_on, date)))
   }
 
-  record
+  Record { volume: sum.volume, harm: sum.harm }
 }

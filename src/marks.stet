@@ -21,6 +21,11 @@ pub fn Marks.is_shared(self, name: Str) -> Bool {
   @domains.get(name) is some(mark) and mark.changes.last()?.is_shared == true
 }
 
+// Whether the change that's being made has added or removed a mark.
+pub fn Marks.have_changed(self, before: Marks) -> Bool {
+  not @domains.all_changes(before.domains, (_, _, _) => false)
+}
+
 // Whether it was shared when that day ended.
 pub fn Marks.was_shared(self, name: Str, date: Date) -> Bool {
   @domains.get(name) is some(mark)

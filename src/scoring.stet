@@ -148,6 +148,13 @@ pub fn Record.without(self, part: Record) -> Record {
   Record { volume: @volume - part.volume, harm: @harm - part.harm }
 }
 
+// The difference between two records, so either part may be negative.
+pub data Amounts { volume: i128 = 0, harm: i128 = 0 }
+
+pub fn Amounts.plus(self, other: Amounts) -> Amounts {
+  Amounts { volume: @volume + other.volume, harm: @harm + other.harm }
+}
+
 // For claims that say the same of both.
 pub type Measure = volume | harm
 
@@ -229,17 +236,17 @@ pub fn Pooled.take_back(edit self, other: Pooled) {
   @waiting = @waiting.without(other.waiting)
 }
 
-pub fn Pooled.weighed(self, age: Int) -> Record {
+pub fn Pooled.weighed(self, age: Int) -> Amounts {
   claim result.volume == if age < 4 { 0 } else { weight(age) * @delivered }
   spec waiting = if age < 4 { 20 * @waiting.complaints + @waiting.bad_addresses } else { 0 }
   claim result.harm == weight(age) * (20 * @harms.complaints + @harms.bad_addresses - waiting)
 
   faded = i128(weight(age))
   if age < settled_age {
-    return Record { harm: faded * @harms.without(@waiting).as_bad_addresses() }
+    return Amounts { harm: faded * @harms.without(@waiting).as_bad_addresses() }
   }
 
-  Record { volume: faded * @delivered, harm: faded * @harms.as_bad_addresses() }
+  Amounts { volume: faded * @delivered, harm: faded * @harms.as_bad_addresses() }
 }
 
 const volume_to_earn = deliveries_to_earn * million

@@ -3,6 +3,7 @@ import error
 import time
 import server/saved_state { Tx }
 import server/store
+import ./drift { Drift }
 import ./ledger { Ledger }
 import ./marks { Marks }
 import ./names { Domain }
@@ -22,6 +23,7 @@ pub type State {
   pub keys: store.Table<Text, ApiKey, store.InMemory, ApiKeyIndexes> = store.Table(),  // by id
   pub ledger: Ledger = Ledger(),
   pub marks: Marks = Marks(),
+  pub readonly drift: Drift = Drift(),
 }
 
 pub State is store.Tables
@@ -29,9 +31,13 @@ pub State is store.Tables
 pub const database = saved_state.Database<State>.new()
 
 pub State is saved_state.Stored {
+  fn add_to_change(before: State, edit after: State, edit _tx: Tx) {
+    after.drift.follow(before.ledger, after.ledger, before.marks, after.marks)
+  }
+
   fn rules(before: State, after: State, edit tx: Tx) {
     // A new table won't compile until it's listed here. Give it a rule, or write `name: _`.
-    State { keys: _, ledger, marks: _ } = after
+    State { keys: _, ledger, marks: _, drift: _ } = after
 
     kept_batches =
       tx.keeps_rule("a batch counts once", ledger.counts_each_batch_once(before.ledger))

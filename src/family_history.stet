@@ -81,5 +81,5 @@ fn Pool.record_on(edit self, date: Date) -> Record {
     sum = sum.plus(day.weighed(time.days_between(sent_on, date)))
   }
 
-  Record { volume: sum.volume, harm: sum.harm }
+  sum.as_record()
 }

@@ -1,7 +1,7 @@
 // The list has to give each sender the same score as its standing, whatever came before.
 import sim
 import tasks
-import server/scenarios { TestClient, day, kill, move_clock, start }
+import server/scenarios { TestClient, becomes_true, day, kill, move_clock, set_disk_fault, start }
 import ./scenes {
   analyst, bounce, changed, complain, correct, deliver, reporter, retract, share, unshare,
   with_server,
@@ -98,6 +98,7 @@ test "whatever fails or races with a page, the list matches the standings afterw
   with_server(() => {
     (mta, reader) = (reporter(), analyst())
     send_first_batches(mta)
+    expect_list_to_match_standings(reader, 50)
     _ = simulate(() => {
       tasks.map_index(6, i => match i {
         0 | 3 => complain(mta, "b.a.example 2027-02-15", "{i}@mail.example")
@@ -106,6 +107,25 @@ test "whatever fails or races with a page, the list matches the standings afterw
       })
     })
 
+    expect_list_to_match_standings(reader, 50)
+  })
+}
+
+test "a report or a mark that the disk had no room for never shows in the list" {
+  with_server(() => {
+    (mta, reader, batch) = (reporter(), analyst(), "b.a.example 2027-02-15")
+    send_first_batches(mta)
+    before = reader.get("/senders").body
+
+    set_disk_fault(:full)
+    expect complain(mta, batch, "ann@mail.example").status() == 507
+    expect share("a.example").status() == 507
+    expect reader.get("/senders").body == before
+
+    set_disk_fault(:ok)
+    expect becomes_true(1m, () => complain(mta, batch, "bo@mail.example").status() == 200)
+    expect_list_to_match_standings(reader, 50)
+    expect changed(share("b.a.example"))
     expect_list_to_match_standings(reader, 50)
   })
 }

@@ -11,6 +11,7 @@ import server/saved_state_disk
 import ./access { Identity }
 import ./analysis
 import ./api_keys
+import ./baselines { Baselines }
 import ./fairness
 import ./privacy
 import ./reports
@@ -36,7 +37,7 @@ pub fn main() {
 
   // Check the settings first, since opening the data may upgrade it, and that can't be undone.
   http_config.validate(host)
-  with saved_state.Store = saved_state_disk.open(database) {
+  with saved_state.Store = saved_state_disk.open(database), Baselines = baselines.Recent() {
     cores.each(config.core_count(port), _ => {
       http.serve(
         host,

@@ -155,6 +155,12 @@ pub fn Amounts.plus(self, other: Amounts) -> Amounts {
   Amounts { volume: @volume + other.volume, harm: @harm + other.harm }
 }
 
+pub fn Amounts.as_record(self) -> Record { Record { volume: @volume, harm: @harm } }
+
+pub fn Record.less(self, other: Amounts) -> Amounts {
+  Amounts { volume: @volume - other.volume, harm: @harm - other.harm }
+}
+
 // For claims that say the same of both.
 pub type Measure = volume | harm
 

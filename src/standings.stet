@@ -5,10 +5,11 @@ import format
 import json { Json }
 import time { Date }
 import ./dates { shifted }
+import ./drift { Drift }
 import ./ledger { Ledger }
 import ./marks { Marks }
 import ./names { Domain }
-import ./scoring { Evidence, Grade, Harms, Measure, Record, Risk, Score, Tally }
+import ./scoring { Amounts, Evidence, Grade, Harms, Measure, Record, Risk, Score, Tally }
 
 // The evidence that still has any weight `today`, newest first.
 fn evidence(ledger: Ledger, sender: Domain, today: Date) -> List<Evidence> {
@@ -99,28 +100,40 @@ pub fn standing(ledger: Ledger, marks: Marks, sender: Domain, today: Date) -> St
   }
 }
 
-// Senders often share a family, so each is weighed only once.
-pub fn summaries(ledger: Ledger, marks: Marks, senders: [Domain], today: Date) -> List<Summary> {
-  claim result.size == senders.size
-  claim if ledger.lists_every_sender() {
-    every i, sender in senders { result[i].is_right(ledger, marks, sender, today) }
-  }
+// A page of the list, and the baselines of the families that had to be weighed for it.
+pub data Listed { items: List<Summary>, baselines: Map<Text, Amounts> }
 
-  var weighed = Map<Text, Family>()
-  senders.map(sender => {
-    invariant every name, family in weighed {
-      if ledger.lists_every_sender() { family.is_right(ledger, marks, name, today) }
-    }
-
+// `known` has baselines from earlier pages, for this era and day. Of those families, only the
+// senders on this page and their parents are read. Any other is weighed, once.
+pub fn summaries(
+  ledger: Ledger,
+  marks: Marks,
+  drift: Drift,
+  known: Map<Text, Amounts>,
+  senders: [Domain],
+  today: Date,
+) -> Listed {
+  var families = Map<Text, Family>(), baselines = Map<Text, Amounts>()
+  items = senders.map(sender => {
     (head, lineage) = (marks.head_of(sender), marks.lineage(sender))
-    edit family =
-      weighed.get_or_insert_by(head.name, () => weigh_family(ledger, marks, head, today))
-    proof if ledger.lists_every_sender() {
-      family_gives_risks(ledger, marks, family, lineage, family.records_of(lineage), today)
-    }
+    edit family = families.get_or_insert_by(head.name, () => {
+      moved = drift.of(head.name, today)
+      if known.get(head.name) is some(baseline) {
+        return Family { members: Map(), pooled: baseline.plus(moved).as_record() }
+      }
 
+      weighed = weigh_family(ledger, marks, head, today)
+
+      // A lone sender is on no other page.
+      if weighed.members.size > 1 { baselines[head.name] = weighed.pooled.less(moved) }
+      weighed
+    })
+
+    family.read_members(ledger, lineage, today)
     family.summary(lineage)
   })
+
+  Listed { items, baselines }
 }
 
 const most_blamed = 20
@@ -139,7 +152,7 @@ pub fn blamed(ledger: Ledger, marks: Marks, sender: Domain, today: Date) -> Blam
 
 data Member { domain: Domain, record: Record }
 
-// Each sender in a family, by name, and the sum of their records.
+// The sum of a family's records, and the members that have been read, by name.
 data Family { members: Map<Text, Member>, pooled: Record }
 
 fn weigh_family(ledger: Ledger, marks: Marks, head: Domain, today: Date) -> Family {
@@ -174,6 +187,16 @@ fn weigh_family(ledger: Ledger, marks: Marks, head: Domain, today: Date) -> Fami
   }
 
   family
+}
+
+fn Family.read_members(edit self, ledger: Ledger, domains: [Domain], today: Date) {
+  for domain in domains {
+    if @members.has(domain.name) { continue }
+    @members[domain.name] = Member {
+      domain,
+      record: scoring.weigh(evidence(ledger, domain, today)),
+    }
+  }
 }
 
 // A domain that isn't among the senders has sent nothing.

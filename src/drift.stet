@@ -5,10 +5,11 @@
 // begins a new era, since it moves senders between families. None of this is saved.
 import time { Date }
 import server/store { Table, Unsaved }
+import ./dates { least_age }
 import ./ledger { Ledger, SendingDay }
 import ./marks { Marks }
 import ./names { Domain }
-import ./scoring { Amounts, Pooled, Tally }
+import ./scoring { Amounts, Measure, Pooled, Tally }
 
 // To bound its memory, an era also ends when it has this many rows.
 const most_rows = 50_000
@@ -29,31 +30,148 @@ pub fn Drift.current_era(self) -> Int { @era.get(0) else 0 }
 
 // What a family's pooled record for `today` has gained in this era, which may be less than nothing.
 pub fn Drift.of(self, family: Str, today: Date) -> Amounts {
+  claim result.volume == @gained_under(family, today, :volume, 280)
+  claim result.harm == @gained_under(family, today, :harm, 280)
+
   var sum = Amounts {}
+  spec var next_age: Int = least_age
   for row in @days.all().under(family).reversed() {
-    age = time.days_between(row.key().1, today)
+    invariant least_age <= next_age <= 280
+    invariant sum.volume == @gained_under(family, today, :volume, next_age)
+    invariant sum.harm == @gained_under(family, today, :harm, next_age)
+    invariant every sent_on: Date {
+      _rest.rows_left().has((family, sent_on))
+        == (@days.row((family, sent_on)) is not none
+          and time.days_between(sent_on, today) >= next_age)
+    }
+
+    sent_on = row.key().1
+    age = time.days_between(sent_on, today)
     if age >= scoring.forgotten_age { break }
+    proof @quiet_days_gain_nothing(family, today, next_age, age)
+    proof time.epoch_day_round_trip(sent_on)
+    prove row.key().0 == family
+    prove @days.row((family, sent_on)) == row.value()
+    prove today.plus_days(-age) == sent_on
+    prove @moved_at_age(family, today, age) == row.value()
     sum = sum.plus(row.value().weighed(age))
+    spec next_age = age + 1
   }
 
+  proof @quiet_days_gain_nothing(family, today, next_age, 280)
   sum
 }
 
 // Takes in one change to the store, from `before` and `old_marks` to `after` and `marks`.
 pub fn Drift.follow(edit self, before: Ledger, after: Ledger, old_marks: Marks, marks: Marks) {
-  if marks.have_changed(old_marks) or @days.size() >= most_rows { return @begin_era() }
+  claim if after.days.has_same_origin(before.days) and marks.is_draft_of(old_marks) {
+    @follows(old self, before, after, old_marks, marks)
+  }
 
-  _ = after.days.all_changes(before.days, ((sender, sent_on), was, now) => {
-    key = (marks.head_of(Domain.read(sender) else panic("a sender is a domain")).name, sent_on)
-    var moved = @days.get(key) else Pooled {}
-    moved.add((now else Tally {}).pooled())
-    moved.take_back((was else Tally {}).pooled())
-    @days.put(key, moved)
+  if marks.have_changed(old_marks) or @days.size() >= most_rows { return @begin_era() }
+  if after.days.all_changes(before.days, (_, _, _) => false) {
+    prove if after.days.has_same_origin(before.days) {
+      @follows_sender(old self, before, after, marks, "")
+    }
+
+    return
+  }
+
+  // A report changes one day. Anything that changed more would have to begin an era.
+  var changed: (SendingDay, Tally?, Tally?)? = none
+  _ = after.days.all_changes(before.days, (day, was, now) => {
+    changed = (day, was, now)
     true
   })
+
+  is_alone = after.days.all_changes(before.days, (day, was, now) => changed == (day, was, now))
+  if not is_alone { return @begin_era() }
+
+  ((name, sent_on), was, now) = changed else panic("a day has changed")
+  sender = Domain.read(name) else panic("a sender is a domain")
+  if sender.name != name { panic("a sender's name has one spelling") }
+  key = (marks.head_of(sender).name, sent_on)
+  var moved = @days.get(key) else Pooled {}
+  moved.add((now else Tally {}).pooled())
+  moved.take_back((was else Tally {}).pooled())
+  @days.put(key, moved)
+  prove if after.days.has_same_origin(before.days) {
+    @follows_sender(old self, before, after, marks, name)
+  }
 }
 
 fn Drift.begin_era(edit self) {
   @era.put(0, @current_era() + 1)
   @days.clear()
+}
+
+// The rest is for claims.
+
+pub spec fn Drift.moved(self, family: Str, sent_on: Date) -> Pooled {
+  @days.row((family, sent_on)) else Pooled {}
+}
+
+pub spec fn Drift.moved_at_age(self, family: Str, today: Date, age: Int) -> Pooled {
+  if age.abs() > -least_age { return Pooled {} }
+  sent_on = today.plus_days(-age) else return Pooled {}
+  @moved(family, sent_on)
+}
+
+// The drift of a family's days of sending whose age is under `age`.
+pub spec fn Drift.gained_under(self, family: Str, today: Date, measure: Measure, age: Int) -> Int {
+  decreases age - least_age
+
+  if age <= least_age { return 0 }
+  @gained_under(family, today, measure, age - 1)
+    + @moved_at_age(family, today, age - 1).amount(age - 1, measure)
+}
+
+// Either the next era has begun, or the marks are as they were and one sender's mail at most has
+// changed, by as much as its family has drifted.
+pub spec fn Drift.follows(
+  self,
+  was: Drift,
+  before: Ledger,
+  after: Ledger,
+  old_marks: Marks,
+  marks: Marks,
+) -> Bool {
+  if @current_era() != was.current_era() { return @current_era() > was.current_era() }
+  marks.shares_the_same(old_marks)
+    and any sender: Text { @follows_sender(was, before, after, marks, sender) }
+}
+
+pub spec fn Drift.follows_sender(
+  self,
+  was: Drift,
+  before: Ledger,
+  after: Ledger,
+  marks: Marks,
+  sender: Text,
+) -> Bool {
+  is_alone = every day: SendingDay {
+    day.0 == sender or after.days.row(day) == before.days.row(day)
+  }
+
+  is_alone and every key: (Text, Date) {
+    (had, has) = (was.moved(key.0, key.1), @moved(key.0, key.1))
+    if key.0 == marks.family_of(sender) {
+      has.has_moved(had, before.tally_of((sender, key.1)), after.tally_of((sender, key.1)))
+    } else {
+      has == had
+    }
+  }
+}
+
+proof fn Drift.quiet_days_gain_nothing(self, family: Str, today: Date, from: Int, to: Int) {
+  require least_age <= from <= to
+  require every sent_on: Date {
+    if from <= time.days_between(sent_on, today) < to { @days.row((family, sent_on)) is none }
+  }
+
+  claim @gained_under(family, today, :volume, to) == @gained_under(family, today, :volume, from)
+  claim @gained_under(family, today, :harm, to) == @gained_under(family, today, :harm, from)
+  decreases to - from
+
+  if from < to { @quiet_days_gain_nothing(family, today, from, to - 1) }
 }

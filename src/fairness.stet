@@ -355,47 +355,34 @@ proof fn no_better_shares_risk_no_less(
     has_no_better_share(a, b, marks, family, ours + [name], theirs + [name], today, sender)
   }
 
-  smaller_shares_pool_no_more(a, b, marks, family, ours + [name], theirs + [name], today, :volume)
-  smaller_shares_pool_no_more(b, a, marks, family, theirs + [name], ours + [name], today, :harm)
+  standings.smaller_shares_pool_no_more(
+    a,
+    b,
+    marks,
+    marks,
+    family,
+    ours + [name],
+    theirs + [name],
+    today,
+    :volume,
+  )
+  standings.smaller_shares_pool_no_more(
+    b,
+    a,
+    marks,
+    marks,
+    family,
+    theirs + [name],
+    ours + [name],
+    today,
+    :harm,
+  )
   if marks.parent_of(name) is some(parent) {
     no_better_shares_risk_no_less(a, b, marks, parent, ours + [name], theirs + [name], today)
   }
 
   prove relatives_risk(a, marks, name, ours, today) >= relatives_risk(b, marks, name, theirs, today)
   prove inherited_risk(a, marks, name, ours, today) >= inherited_risk(b, marks, name, theirs, today)
-}
-
-proof fn smaller_shares_pool_no_more(
-  a: Ledger,
-  b: Ledger,
-  marks: Marks,
-  family: Str,
-  ours: [Text],
-  theirs: [Text],
-  today: Date,
-  measure: Measure,
-) {
-  require a.lists_every_sender() and b.lists_every_sender()
-  require every name: Text {
-    share(a, marks, family, ours, today, measure, name)
-      <= share(b, marks, family, theirs, today, measure, name)
-  }
-
-  claim pool(a, marks, family, ours, today, measure)
-    <= pool(b, marks, family, theirs, today, measure)
-
-  prove every name: Text {
-    b.lists(name) or share(b, marks, family, theirs, today, measure, name) == 0
-  } by {
-    standings.only_senders_have_records(b, name, today)
-  }
-
-  standings.covered_sum_is_no_more(
-    a.sender_names(),
-    b.sender_names(),
-    name => share(a, marks, family, ours, today, measure, name),
-    name => share(b, marks, family, theirs, today, measure, name),
-  )
 }
 
 proof fn unproven_mail_weighs_nothing(ledger: Ledger, name: Text, today: Date, age: Int) {

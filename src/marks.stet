@@ -23,7 +23,18 @@ pub fn Marks.is_shared(self, name: Str) -> Bool {
 
 // Whether the change that's being made has added or removed a mark.
 pub fn Marks.have_changed(self, before: Marks) -> Bool {
+  claim if @is_draft_of(before) and not result { @shares_the_same(before) }
+
   not @domains.all_changes(before.domains, (_, _, _) => false)
+}
+
+// Whether both are from one change to the store, which is all that `all_changes` can compare.
+pub spec fn Marks.is_draft_of(self, before: Marks) -> Bool {
+  @domains.has_same_origin(before.domains)
+}
+
+pub spec fn Marks.shares_the_same(self, other: Marks) -> Bool {
+  every name: Text { @is_shared(name) == other.is_shared(name) }
 }
 
 // Whether it was shared when that day ended.
@@ -76,6 +87,15 @@ pub proof fn Marks.lineage_is_in_one_family(self, lineage: [Domain]) {
   claim every it in lineage { @family_of(it.name) == lineage[lineage.size - 1].name }
 
   if lineage.size > 1 { @lineage_is_in_one_family(lineage[1..]) }
+}
+
+pub proof fn Marks.same_marks_make_same_family(self, other: Marks, name: Str) {
+  require @shares_the_same(other)
+
+  claim @family_of(name) == other.family_of(name)
+  decreases name.size
+
+  if @parent_of(name) is some(parent) { @same_marks_make_same_family(other, parent) }
 }
 
 pub fn Marks.lineage_on(self, sender: Domain, date: Date) -> List<Domain> {

@@ -243,9 +243,7 @@ pub fn Pooled.take_back(edit self, other: Pooled) {
 }
 
 pub fn Pooled.weighed(self, age: Int) -> Amounts {
-  claim result.volume == if age < 4 { 0 } else { weight(age) * @delivered }
-  spec waiting = if age < 4 { 20 * @waiting.complaints + @waiting.bad_addresses } else { 0 }
-  claim result.harm == weight(age) * (20 * @harms.complaints + @harms.bad_addresses - waiting)
+  claim result.volume == @amount(age, :volume) and result.harm == @amount(age, :harm)
 
   faded = i128(weight(age))
   if age < settled_age {
@@ -253,6 +251,37 @@ pub fn Pooled.weighed(self, age: Int) -> Amounts {
   }
 
   Amounts { volume: faded * @delivered, harm: faded * @harms.as_bad_addresses() }
+}
+
+pub spec fn Pooled.amount(self, age: Int, measure: Measure) -> Int {
+  if measure is :volume {
+    return if age < 4 { 0 } else { weight(age) * @delivered }
+  }
+
+  waiting = if age < 4 { 20 * @waiting.complaints + @waiting.bad_addresses } else { 0 }
+  weight(age) * (20 * @harms.complaints + @harms.bad_addresses - waiting)
+}
+
+// Whether this is `had`, after one of its days has gone from `was` to `now`.
+pub spec fn Pooled.has_moved(self, had: Pooled, was: Tally, now: Tally) -> Bool {
+  @delivered - had.delivered == now.delivered - was.delivered
+    and @harms.complaints - had.harms.complaints == now.complaints - was.complaints
+    and @harms.bad_addresses - had.harms.bad_addresses == now.bad_addresses - was.bad_addresses
+    and @waiting.complaints - had.waiting.complaints
+      == now.waiting().complaints - was.waiting().complaints
+    and @waiting.bad_addresses - had.waiting.bad_addresses
+      == now.waiting().bad_addresses - was.waiting().bad_addresses
+}
+
+pub proof fn a_pool_moves_with_its_day(had: Pooled, has: Pooled, was: Tally, now: Tally, age: Int) {
+  require has.has_moved(had, was, now)
+
+  spec before = Evidence { age, tally: was }
+  spec after = Evidence { age, tally: now }
+  claim has.amount(age, :volume) - had.amount(age, :volume)
+    == defined_volume(after) - defined_volume(before)
+  claim has.amount(age, :harm) - had.amount(age, :harm)
+    == defined_harm(after) - defined_harm(before)
 }
 
 const volume_to_earn = deliveries_to_earn * million

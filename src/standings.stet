@@ -1,12 +1,12 @@
 // A sender's standing today, with the evidence that it rests on.
-part proofs/standings
+part proofs/baselines, proofs/standings
 
 import format
 import json { Json }
 import time { Date }
-import ./dates { shifted }
+import ./dates { least_age, shifted }
 import ./drift { Drift }
-import ./ledger { Ledger }
+import ./ledger { Ledger, SendingDay }
 import ./marks { Marks }
 import ./names { Domain }
 import ./scoring { Amounts, Evidence, Grade, Harms, Measure, Record, Risk, Score, Tally }
@@ -113,8 +113,22 @@ pub fn summaries(
   senders: [Domain],
   today: Date,
 ) -> Listed {
+  spec can_trust = ledger.lists_every_sender() and are_baselines(known, ledger, marks, drift, today)
+  claim result.items.size == senders.size
+  claim if can_trust {
+    every i, sender in senders { result.items[i].is_right(ledger, marks, sender, today) }
+  }
+
+  claim if can_trust { are_baselines(result.baselines, ledger, marks, drift, today) }
+
   var families = Map<Text, Family>(), baselines = Map<Text, Amounts>()
   items = senders.map(sender => {
+    invariant every name, family in families {
+      if can_trust { family.is_right_so_far(ledger, marks, name, today) }
+    }
+
+    invariant if can_trust { are_baselines(baselines, ledger, marks, drift, today) }
+
     (head, lineage) = (marks.head_of(sender), marks.lineage(sender))
     edit family = families.get_or_insert_by(head.name, () => {
       moved = drift.of(head.name, today)
@@ -130,6 +144,11 @@ pub fn summaries(
     })
 
     family.read_members(ledger, lineage, today)
+    proof marks.lineage_is_in_one_family(lineage)
+    proof if can_trust {
+      lineage_gives_risks(ledger, marks, lineage, family.records_of(lineage), [], today)
+    }
+
     family.summary(lineage)
   })
 
@@ -190,6 +209,9 @@ fn weigh_family(ledger: Ledger, marks: Marks, head: Domain, today: Date) -> Fami
 }
 
 fn Family.read_members(edit self, ledger: Ledger, domains: [Domain], today: Date) {
+  claim @pooled == old @pooled and every it in domains { @members.has(it.name) }
+  claim if (old self).has_true_records(ledger, today) { @has_true_records(ledger, today) }
+
   for domain in domains {
     if @members.has(domain.name) { continue }
     @members[domain.name] = Member {
@@ -245,6 +267,47 @@ spec fn Member.is_right(
   @domain.name == name
     and marks.family_of(name) == family
     and @record == record_of(ledger, name, today)
+}
+
+spec fn Family.has_true_records(self, ledger: Ledger, today: Date) -> Bool {
+  every name, member in @members { member.record == record_of(ledger, name, today) }
+}
+
+// Some of its members may not have been read.
+spec fn Family.is_right_so_far(
+  self,
+  ledger: Ledger,
+  marks: Marks,
+  family: Str,
+  today: Date,
+) -> Bool {
+  @has_true_records(ledger, today)
+    and @pooled.volume == pool(ledger, marks, family, [], today, :volume)
+    and @pooled.harm == pool(ledger, marks, family, [], today, :harm)
+}
+
+spec fn are_baselines(
+  baselines: Map<Text, Amounts>,
+  ledger: Ledger,
+  marks: Marks,
+  drift: Drift,
+  today: Date,
+) -> Bool {
+  every family, it in baselines {
+    it.volume == baseline(ledger, marks, drift, family, today, :volume)
+      and it.harm == baseline(ledger, marks, drift, family, today, :harm)
+  }
+}
+
+spec fn baseline(
+  ledger: Ledger,
+  marks: Marks,
+  drift: Drift,
+  family: Str,
+  today: Date,
+  measure: Measure,
+) -> Int {
+  pool(ledger, marks, family, [], today, measure) - drift.gained_under(family, today, measure, 280)
 }
 
 spec fn Family.is_right(self, ledger: Ledger, marks: Marks, family: Str, today: Date) -> Bool {
@@ -348,9 +411,6 @@ pub spec fn record_of(ledger: Ledger, name: Str, today: Date) -> Record {
   proof sum_bounds(days, scoring.defined_harm, 0, 1 << 60)
   Record { volume: days.sum(scoring.defined_volume), harm: days.sum(scoring.defined_harm) }
 }
-
-// No two dates are this many days apart, so no mail is younger.
-const least_age = -7_000_000
 
 // Each of a sender's days of sending whose age is under `age`, newest first.
 pub spec fn days_under(ledger: Ledger, name: Str, today: Date, age: Int) -> [Evidence] {

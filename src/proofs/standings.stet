@@ -14,7 +14,7 @@ proof fn quiet_days_add_nothing(ledger: Ledger, name: Str, today: Date, from: In
 }
 
 // Each name that adds to the first sum adds at least as much to the second.
-pub proof fn covered_sum_is_no_more(a: [Text], b: [Text], f: fn(Text) -> Int, g: fn(Text) -> Int) {
+proof fn covered_sum_is_no_more(a: [Text], b: [Text], f: fn(Text) -> Int, g: fn(Text) -> Int) {
   require a.all_distinct(name => name)
   require every name in a { f(name) <= 0 or b.has(name) and f(name) <= g(name) }
   require every name in b { g(name) >= 0 }
@@ -62,10 +62,44 @@ proof fn found_senders_make_the_pool(
   )
 }
 
-pub proof fn only_senders_have_records(ledger: Ledger, name: Text, today: Date) {
+proof fn only_senders_have_records(ledger: Ledger, name: Text, today: Date) {
   require ledger.lists_every_sender()
 
   claim ledger.lists(name) or record_of(ledger, name, today) == Record {}
+}
+
+pub proof fn smaller_shares_pool_no_more(
+  a: Ledger,
+  b: Ledger,
+  our_marks: Marks,
+  their_marks: Marks,
+  family: Str,
+  ours: [Text],
+  theirs: [Text],
+  today: Date,
+  measure: Measure,
+) {
+  require a.lists_every_sender() and b.lists_every_sender()
+  require every name: Text {
+    share(a, our_marks, family, ours, today, measure, name)
+      <= share(b, their_marks, family, theirs, today, measure, name)
+  }
+
+  claim pool(a, our_marks, family, ours, today, measure)
+    <= pool(b, their_marks, family, theirs, today, measure)
+
+  prove every name: Text {
+    b.lists(name) or share(b, their_marks, family, theirs, today, measure, name) == 0
+  } by {
+    only_senders_have_records(b, name, today)
+  }
+
+  covered_sum_is_no_more(
+    a.sender_names(),
+    b.sender_names(),
+    name => share(a, our_marks, family, ours, today, measure, name),
+    name => share(b, their_marks, family, theirs, today, measure, name),
+  )
 }
 
 proof fn leaving_out_takes_its_record(

@@ -52,7 +52,6 @@ pub fn Drift.of(self, family: Str, today: Date) -> Amounts {
     proof time.epoch_day_round_trip(sent_on)
     prove row.key().0 == family
     prove @days.row((family, sent_on)) == row.value()
-    prove today.plus_days(-age) == sent_on
     prove @moved_at_age(family, today, age) == row.value()
     sum = sum.plus(row.value().weighed(age))
     spec next_age = age + 1

@@ -127,8 +127,6 @@ pub fn summaries(
       if can_trust { family.is_right_so_far(ledger, marks, name, today) }
     }
 
-    invariant if can_trust { are_baselines(baselines, ledger, marks, drift, today) }
-
     (head, lineage) = (marks.head_of(sender), marks.lineage(sender))
     edit family = families.get_or_insert_by(head.name, () => {
       moved = drift.of(head.name, today)
@@ -144,7 +142,6 @@ pub fn summaries(
     })
 
     family.read_members(ledger, lineage, today)
-    proof marks.lineage_is_in_one_family(lineage)
     proof if can_trust {
       lineage_gives_risks(ledger, marks, lineage, family.records_of(lineage), [], today)
     }

@@ -111,6 +111,8 @@ proof fn pool_matches_the_sender(
       == share(before, old_marks, family, left_out, today, measure, name)
   } by {
     marks.same_marks_make_same_family(old_marks, name)
+
+    // Every other sender has the same mail, and so the same record.
     if name != sender { same_rows_make_same_days(before, after, name, today, 280) }
   }
 
@@ -120,7 +122,6 @@ proof fn pool_matches_the_sender(
   smaller_shares_pool_no_more(
     before, after, old_marks, marks, family, left_out, left_out, today, measure,
   )
-  marks.same_marks_make_same_family(old_marks, sender)
   leaving_out_takes_its_record(after, marks, [], sender, today, measure)
   leaving_out_takes_its_record(before, old_marks, [], sender, today, measure)
 }

@@ -11,7 +11,8 @@ import ./ledger { Batch }
 import ./names { Domain }
 import ./reactions { Reaction }
 import ./scenes {
-  analyst, bounce, changed, complain, correct, reporter, retract, sender, with_saved_data,
+  analyst, bounce, changed, complain, correct, reporter, retract, risk_and_score, sender,
+  with_saved_data,
 }
 import ./state { database }
 
@@ -20,9 +21,9 @@ with scenarios
 fn on(date: Str) -> Moment { time.parse("{date}T08:00:00Z") else panic("that's a time") }
 
 // Saves the batch "old" of old.example, and each reaction under the hash of its text.
-fn save(reactions: [(Str, Reaction)]) {
+fn save(reactions: [(Str, Reaction)], date: Str = "2027-02-15", delivered: Int = 2_000_000) {
   sender = Domain.read("old.example") else panic("that's a domain")
-  batch = Batch { sender, sent_at: on("2027-02-15"), delivered: 2_000_000 }
+  batch = Batch { sender, sent_at: on(date), delivered }
   with saved_state.Store = saved_state_disk.open(database) {
     database.change(rules.no_caller(), (state, tx) => {
       _ = state.ledger.add_batch("old", batch, Stamp { id: tx.new_id(), now: tx.now, by: "mta" })
@@ -62,6 +63,20 @@ test "a saved complaint still counts once, and is retracted, in the spelling tha
         and complaints() == 1
       expect changed(retract(mta, "old", written)) and complaints() == 0
       expect not changed(complain(mta, "old", written, "2027-02-16T08:00:00Z"))
+    },
+  )
+}
+
+test "a saved complaint from a tagged phone number keeps its score until it's retracted" {
+  tagged = "+15551234567+shop@mail.example"
+  with_saved_data(
+    () => save([(tagged, :complaint(on("2027-02-25")))], "2027-02-24", 1000),
+    () => {
+      (mta, reader) = (reporter(), analyst())
+      expect risk_and_score(reader, "old.example").1 == 71
+      expect not changed(complain(mta, "old", tagged, "2027-02-25T08:00:00Z"))
+      expect changed(retract(mta, "old", tagged))
+      expect risk_and_score(reader, "old.example").1 == 87
     },
   )
 }

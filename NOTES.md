@@ -56,6 +56,8 @@ SPEC.md is a short brief, and the owner has decided these readings of it.
 16. The allowance never lowers anyone's score.
 17. A complaint or a bad address never raises a score.
 18. No report about an IP address changes another sender's score.
+19. The list gives each sender the same score as its standing, after every report and mark that has
+    been accepted, on any day and after a restart.
 
 ## Other rules
 - A batch's id is unique across all reporters and senders. Its details are those first reported,
@@ -86,6 +88,8 @@ SPEC.md is a short brief, and the owner has decided these readings of it.
   before its batch was sent, mail from before 1970, and over ten billion deliveries from one sender
   in a day, after corrections.
 - Any domain has a standing, even one that has sent nothing. Only those that have sent are listed.
+- A family of 50,000 is listed in under ten seconds at the default page size, even while reports
+  about it keep arriving.
 - A risk stops at a million. A sender whose evidence fades goes back to borrowing.
 - A history shows each day as it was known when that day ended. A late report, a correction or a
   change to a mark affects the day that it was heard, and not the days before.

@@ -57,6 +57,10 @@ a count. Any report is safe to send again. A reaction or a correction that comes
 gets 409 `unknown_batch`, so **send those again straight after reporting a late batch.**
 Lists take `limit` (up to 200) and `cursor`, which is the last page's `next`.
 
+Each page of `GET /senders` has the scores of that moment. The first page that meets a family reads
+all of it, and later ones read only their own senders and those senders' parents. A family is read
+again each day, after a restart or a change to any mark, and at most once for every 50,000 reports.
+
 A correction takes back deliveries, down to 0. The lowest count wins, so it can't be undone, and a
 count that's too low is made up by a further batch. That may not restore the score until the day
 settles, since what already counts goes on counting. A correction above the count first reported
@@ -156,6 +160,9 @@ Four limits apply to all of it.
 - The risk, score and grade of a sender, alone or in the list, are the formula above, applied to
   the saved days of every sender in its family and no others, at their true ages. So are the parent,
   family, inherited risk and relatives' risk that a standing shows.
+- The list also relies on sums that earlier pages worked out (src/drift.stet). Each is right when
+  it's made, and any report or mark either keeps it right or retires it. That every change is passed
+  on, and that a page is given only sums of its own day that haven't been retired, is only tested.
 - Recent mail never improves a standing when it's reported: no score moves at all. But its allowance
   covers later reactions to any of its sender's batches that day, so a score may then fall less than
   it would have without that mail.
@@ -193,7 +200,8 @@ Four limits apply to all of it.
   can be corrected. That their senders count in their families, and their recent mail gets its
   allowance.
 - The first 14 days' weights, and that the spellings of a mailbox or a domain that NOTES.md lists
-  are one. To the proofs, any other spelling is another mailbox or sender.
+  are one. To the proofs, any other spelling is another mailbox or sender. Which bad addresses are
+  accepted, and which of them are one.
 - That each role keeps to its routes, and that a sender's replies through the whole server are the
   same whoever complained and whatever other senders did.
 - That a revoked key of each role stops working.
@@ -204,5 +212,8 @@ Four limits apply to all of it.
 src/model.tests compares the whole server with a plain model, on seven related and look-alike
 senders. test/run.stet loads the built server with a domain 123 levels deep, with 280 days of mail
 at each level, a sender with every week since 1970, 1,000 racing corrections and 1,000 holds.
+src/listing.tests compares the list with the standings, through reports, marks, restarts, bad disks
+and a moving clock. test/long_list.stet lists a family of 50,000 while its reports arrive, which
+took 0.7 s, and test/list_shapes.stet times other shapes of family against strangers.
 slow/large_family.stet checks that an analyst's requests take under two seconds among 50,000
-senders, with a family of 5,000. Each request reads its whole family, and there took 0.1 s.
+senders, with a family of 5,000. A standing reads its whole family, and there took 0.1 s.

@@ -42,6 +42,10 @@ test "each route is for one role" {
   })
 }
 
+test "anyone may ask whether the server is up" {
+  with_server(() => { expect anonymous().get("/healthz").status() == 200 })
+}
+
 test "a sender can't tell which recipient complained" {
   two_worlds.run(with_server, worlds => {
     (mta, shop) = (reporter(), sender("shop.example"))

@@ -1,7 +1,7 @@
 import tasks
 import server/scenarios { TestClient, day, move_clock }
 import ./scenes {
-  analyst, bounce, changed, complain, deliver, reporter, retract, share, with_server,
+  analyst, bounce, changed, complain, correct, deliver, reporter, retract, share, with_server,
 }
 
 with scenarios
@@ -87,6 +87,22 @@ test "a subdomain starts from its parent's record, until it earns its own" {
   })
 }
 
+test "a sender borrows until the very delivery that earns its record" {
+  with_server(() => {
+    (mta, reader) = (reporter(), analyst())
+    for batch, (delivered, expected) in [(1998, (1, 2, 99)), (1, (1, 1, 99)), (1, (0, 0, 100))] {
+      expect changed(deliver(mta, "{batch}", "near.example", "2027-02-15", delivered))
+      standing = reader.get("/senders/near.example")
+      borrowed = standing.int_at("inherited.percent")
+      expect (borrowed, standing.int_at("risk"), standing.int_at("score")) == expected
+    }
+  })
+}
+
+test "what isn't a domain has no standing" {
+  with_server(() => { expect analyst().get("/senders/com").status() == 404 })
+}
+
 test "a shared domain is nobody's parent, and keeps its own" {
   with_server(() => {
     (mta, reader) = (reporter(), analyst())
@@ -130,6 +146,32 @@ test "each report that changed a count is listed under the day that it was heard
     second = reader.get("/senders/shop.example/reports/2027-03-02")
     expect second.text_at("items.0.kind") == "retraction"
     expect second.text_at("items.0.sent_on") == "2027-02-15"
+  })
+}
+
+test "a day's reports come in pages, oldest first" {
+  with_server(() => {
+    (mta, reader, ann) = (reporter(), analyst(), "ann@mail.example")
+    _ = deliver(mta, "b1", "trail.example", "2027-02-24", 1000)
+    for _ in 0..2 { _ = complain(mta, "b1", ann) }
+    _ = bounce(mta, "b1", ann)
+    _ = retract(mta, "b1", ann)
+    _ = correct(mta, "b1", "trail.example", 400)
+
+    var pages = List<Text>(), cursor = ""
+    loop {
+      page = reader.get("/senders/trail.example/reports/2027-03-01?limit=2&cursor={cursor}")
+      reports = List.filled_by(page.int_at("items.size"), i => {
+        "{page.text_at("items.{i}.kind")} {page.int_at("items.{i}.count")}"
+      })
+
+      pages.push(reports.join(", "))
+      if page.json_at("next") == "null" { break }
+      cursor = page.text_at("next")
+    }
+
+    expect pages
+      == ["deliveries 1000, complaint 1", "bad_address 1, retraction 1", "correction 600"]
   })
 }
 

@@ -88,3 +88,11 @@ test "a history can't reach into the future, or before 1970" {
     expect analyst().get("/senders/shop.example/history?{query}").status() == 400
   })
 }
+
+test "the longest history may end on the first day of 1970" {
+  with_server(() => {
+    history = analyst().get("/senders/shop.example/history?days=366&until=1970-01-01")
+    expect history.int_at("days.size") == 366 and history.text_at("days.365.date") == "1969-01-01"
+    for back in 0..366 { expect history.int_at("days.{back}.score") == 60 }
+  })
+}

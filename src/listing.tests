@@ -1,13 +1,76 @@
 // The list has to give each sender the same score as its standing, whatever came before.
 import sim
 import tasks
-import server/scenarios { TestClient, becomes_true, day, kill, move_clock, set_disk_fault, start }
+import server/scenarios {
+  Reply, TestClient, becomes_true, day, kill, move_clock, set_disk_fault, start,
+}
 import ./scenes {
-  analyst, bounce, changed, complain, correct, deliver, reporter, retract, share, unshare,
-  with_server,
+  analyst, bounce, changed, complain, correct, deliver, deliver_at, reporter, retract,
+  risk_and_score, share, unshare, with_server,
 }
 
 with scenarios
+
+// Each sender on a page with its score, such as "a.example 60, b.example 62".
+fn scores_on(page: Reply) -> Text {
+  items = List.filled_by(page.int_at("items.size"), i => {
+    "{page.text_at("items.{i}.sender")} {page.int_at("items.{i}.score")}"
+  })
+
+  items.join(", ")
+}
+
+test "a page has from 1 to 200 senders" {
+  (limit, status) = each((0, 400), (200, 200), (201, 400))
+  with_server(() => {
+    expect analyst().get("/senders?limit={limit}").status() == status
+  })
+}
+
+test "a later page has the senders and the scores of its own moment" {
+  with_server(() => {
+    (mta, reader) = (reporter(), analyst())
+    for name in ["b", "d", "f"] {
+      _ = deliver(mta, name, "{name}.page.example", "2027-02-15", 200)
+    }
+
+    first = reader.get("/senders?limit=2")
+    expect scores_on(first) == "b.page.example 62, d.page.example 62"
+
+    for name in ["a", "e"] {
+      _ = deliver(mta, name, "{name}.page.example", "2027-02-15", 200)
+    }
+
+    for n in 0..10 { expect changed(complain(mta, "a", "{n}@mail.example")) }
+    rest = reader.get("/senders?cursor={first.text_at("next")}")
+    expect scores_on(rest) == "e.page.example 40, f.page.example 40"
+    expect rest.int_at("items.0.risk") == 4500 and rest.int_at("items.1.risk") == 4500
+    expect rest.json_at("next") == "null"
+  })
+}
+
+test "mail that's dated tomorrow counts alike in the list, a standing and a history" {
+  with_server(() => {
+    (mta, reader) = (reporter(), analyst())
+    move_clock(14h + 58m)
+    _ = deliver(mta, "b", "b.late.example", "2027-03-01", 100)
+    early = deliver_at(mta, "a", "a.late.example", "2027-03-02T00:02:00Z", 100)
+    expect early.text_at("sent_on") == "2027-03-02"
+    expect scores_on(reader.get("/senders")) == "a.late.example 60, b.late.example 60"
+
+    for n in 0..3 {
+      expect changed(complain(mta, "a", "{n}@mail.example", "2027-03-01T23:58:00Z"))
+    }
+
+    expect scores_on(reader.get("/senders")) == "a.late.example 37, b.late.example 50"
+    for (name, risk, points) in [("a.late.example", 5000, 37), ("b.late.example", 3000, 50)] {
+      expect risk_and_score(reader, name) == (risk, points)
+      history = reader.get("/senders/{name}/history")
+      expect history.text_at("days.0.date") == "2027-03-01"
+      expect history.int_at("days.0.score") == points
+    }
+  })
+}
 
 // Marks can split the first five into several families. The last two are IP addresses.
 const senders: List<Text> = [

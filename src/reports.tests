@@ -26,6 +26,17 @@ test "the day of sending is in UTC" {
   })
 }
 
+test "a batch is the same in any time zone, and differs by a second" {
+  with_server(() => {
+    mta = reporter()
+    first = deliver_at(mta, "b1", "shop.example", "2026-12-20T23:30:00-05:00", 1)
+    expect changed(first) and first.text_at("sent_on") == "2026-12-21"
+    expect not changed(deliver_at(mta, "b1", "shop.example", "2026-12-21T04:30:00Z", 1))
+    expect refusal(deliver_at(mta, "b1", "shop.example", "2026-12-21T04:30:01Z", 1))
+      == "409 batch_differs"
+  })
+}
+
 test "deliveries that can't be true are refused" {
   with_server(() => {
     mta = reporter()
@@ -178,6 +189,16 @@ test "a bad address needs something on each side of its @, and a complaint needs
 
     expect complain(mta, "t", "ann@gmail,com").status() == 400
     expect retract(mta, "t", "ann@gmail,com").status() == 400
+  })
+}
+
+test "an angle bracket is refused only after a bad address's last @" {
+  with_server(() => {
+    mta = reporter()
+    _ = deliver(mta, "t", "typo.example", "2027-02-24", 1000)
+    expect changed(bounce(mta, "t", "ann@mail.example"))
+    expect changed(bounce(mta, "t", "<ann@mail.example"))
+    expect bounce(mta, "t", "ann@mail.example>").status() == 400
   })
 }
 

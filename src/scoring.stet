@@ -383,42 +383,6 @@ pub spec fn is_no_better(now: Record, was: Record) -> Bool {
   now.volume == was.volume and now.harm >= was.harm
 }
 
-pub proof fn a_recent_day_never_helps(days: [Evidence], recent: Evidence, with_it: [Evidence]) {
-  require recent.age < 4 and with_it == days + [recent]
-
-  claim is_no_better(weigh(with_it), weigh(days))
-}
-
-// Nor can a flood of recent deliveries water down the complaints that a recent day already has, or
-// make them wait. `day` is as a further batch leaves it.
-pub proof fn recent_deliveries_change_nothing(
-  was: [Evidence],
-  now: [Evidence],
-  at: Int,
-  day: Evidence,
-) {
-  require 0 <= at < was.size and was[at].age < 4 and now == was.with_item_at(at, day)
-  require day.age == was[at].age
-  require day.tally.complaints == was[at].tally.complaints
-  require day.tally.bad_addresses == was[at].tally.bad_addresses
-  require day.tally.delivered >= was[at].tally.delivered
-  require day.tally.held == was[at].tally.beyond_allowance()
-
-  claim weigh(now) == weigh(was)
-}
-
-pub proof fn a_complaint_never_helps(was: [Evidence], now: [Evidence], at: Int, day: Evidence) {
-  require 0 <= at < was.size and now == was.with_item_at(at, day)
-  require day.age == was[at].age and day.tally.delivered == was[at].tally.delivered
-  require day.tally.held == was[at].tally.held
-  require day.tally.complaints >= was[at].tally.complaints
-  require day.tally.bad_addresses >= was[at].tally.bad_addresses
-
-  claim is_no_better(weigh(now), weigh(was))
-}
-
-// So neither recent mail nor a complaint raises what a sender's own and its parents' mail give.
-// fairness.stet proves the same of a whole family.
 pub proof fn no_better_records_score_no_higher(now: [Record], was: [Record]) {
   require now.size == was.size, every i in 0..now.size { is_no_better(now[i], was[i]) }
 

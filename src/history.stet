@@ -3,6 +3,7 @@
 import format
 import json { Json }
 import time { Date }
+import ./causes { Causes, Stages }
 import ./dates { shifted }
 import ./events { Reported }
 import ./family_history
@@ -11,10 +12,6 @@ import ./marks { Marks }
 import ./names { Domain }
 import ./scoring { Evidence, Grade, Record, Score, Tally }
 import ./standings
-
-// The points that each cause added to the score, taken in this order. They add up to the change.
-// The first four are as if every relatives' risk were 0, and `relatives` is the rest.
-data Causes { fading: Int, settling: Int, reports: Int, parent: Int, relatives: Int }
 
 // The mail whose deliveries began to count that day.
 data Settled { sent_on: Date, delivered: Int }
@@ -40,7 +37,8 @@ pub fn history(ledger: Ledger, marks: Marks, sender: Domain, first: Date, last: 
   depths = dates.map(date => marks.lineage_on(sender, date).size)
   longest = sender.lineage()[..depths.max() else panic("a history has a day")]
   lineage = longest.map(domain => replay(ledger, domain, eve, last))
-  records = List.filled_by(dates.size, at => lineage[..depths[at]].map(steps => steps[at].at_end))
+  records =
+    List.filled_by(dates.size, at => lineage[..depths[at]].map(steps => steps[at].own.at_end))
   families = family_history.records(ledger, marks, sender, longest[longest.size - 1], dates)
   scores = List.filled_by(
     dates.size,
@@ -49,49 +47,24 @@ pub fn history(ledger: Ledger, marks: Marks, sender: Domain, first: Date, last: 
 
   var days = List<Change>()
   for at in 0..=time.days_between(first, last) {
-    (today, yesterday) = (lineage[0][at], lineage[0][at + 1])
-    parents_today = scoring.lineage_risk(records[at][1..])
-    parents_yesterday = scoring.lineage_risk(records[at + 1][1..])
-
-    start = score_of(yesterday.at_end, parents_yesterday)
-    faded = score_of(today.after_fading, parents_yesterday)
-    settled = score_of(today.after_settling, parents_yesterday)
-    reported = score_of(today.at_end, parents_yesterday)
-    inherited = score_of(today.at_end, parents_today)
+    step = lineage[0][at]
     change = scores[at] - scores[at + 1]
     days.push(Change {
       date: dates[at],
       score: scores[at],
       grade: scoring.grade(scores[at]),
       change,
-      causes: Causes {
-        fading: faded - start,
-        settling: settled - faded,
-        reports: reported - settled,
-        parent: inherited - reported,
-        relatives: change - (inherited - start),
-      },
-      settled: today.settled,
-      reports: today.reports,
+      causes: causes.of_change(change, records[at + 1], step.own, records[at]),
+      settled: step.settled,
+      reports: step.reports,
     })
   }
 
   History { sender, days }
 }
 
-fn score_of(own: Record, inherited: scoring.Risk) -> Score {
-  scoring.score(scoring.risk(own, inherited))
-}
-
-// One domain's own record as one day goes by: its evidence gets a day older, a day's mail settles,
-// and reports come in.
-data Step {
-  after_fading: Record,
-  after_settling: Record,
-  at_end: Record,
-  settled: Settled,
-  reports: List<Heard>,
-}
+// What one day did to one domain's own record.
+data Step { own: Stages, settled: Settled, reports: List<Heard> }
 
 // Returns a step for each day, from `last` back to `first`. It starts from what's known now, and
 // takes back each day's reports in turn.
@@ -118,9 +91,7 @@ fn replay(ledger: Ledger, domain: Domain, first: Date, last: Date) -> List<Step>
     }
 
     steps.push(Step {
-      after_fading: scoring.weigh(evidence),
-      after_settling,
-      at_end,
+      own: Stages { after_fading: scoring.weigh(evidence), after_settling, at_end },
       settled: Settled {
         sent_on: settled_from,
         delivered: known.get(settled_from)?.delivered else 0,

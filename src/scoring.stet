@@ -23,7 +23,7 @@ const bad_addresses_per_complaint = 20
 const deliveries_to_earn = 1_000
 
 // The risk of a sender that nothing is known about, and the risk that scores 50.
-const stranger_risk = 2_000
+pub const stranger_risk = 2_000
 const middle_risk = 3_000
 
 pub type Grade = good | fair | poor
@@ -337,20 +337,6 @@ pub spec fn defined_in_family(lineage: [Record], volume: Int, harm: Int) -> Int 
   defined_blend(own.volume, own.harm, max(pooled, inherited))
 }
 
-// The same, as if every relatives' risk were 0.
-pub fn lineage_risk(lineage: [Record]) -> Risk {
-  claim result == defined_risk(lineage)
-
-  var so_far: Risk = stranger_risk
-  for record in reverse lineage { so_far = risk(record, so_far) }
-
-  so_far
-}
-
-pub spec fn defined_risk(lineage: [Record]) -> Risk {
-  if lineage.size == 0 { stranger_risk } else { risk(lineage[0], defined_risk(lineage[1..])) }
-}
-
 pub fn score(of_risk: Risk) -> Score { 100 * middle_risk / (middle_risk + of_risk) }
 
 // What's proved of all this. The numbers are written out, so that a slip in a constant above
@@ -376,40 +362,6 @@ pub proof fn a_recent_day_gets_just_its_allowance(day: Evidence) {
 
   claim day.waiting().complaints == min(day.tally.complaints, day.tally.delivered / 1000)
   claim day.waiting().bad_addresses == min(day.tally.bad_addresses, day.tally.delivered / 50)
-}
-
-// `now` is no better a record than `was`, for the same settled deliveries.
-pub spec fn is_no_better(now: Record, was: Record) -> Bool {
-  now.volume == was.volume and now.harm >= was.harm
-}
-
-pub proof fn no_better_records_score_no_higher(now: [Record], was: [Record]) {
-  require now.size == was.size, every i in 0..now.size { is_no_better(now[i], was[i]) }
-
-  claim score(lineage_risk(now)) <= score(lineage_risk(was))
-
-  no_better_records_risk_no_less(now, was)
-}
-
-proof fn no_better_records_risk_no_less(now: [Record], was: [Record]) {
-  require now.size == was.size, every i in 0..now.size { is_no_better(now[i], was[i]) }
-
-  claim defined_risk(now) >= defined_risk(was)
-
-  if now.size > 0 { no_better_records_risk_no_less(now[1..], was[1..]) }
-}
-
-pub proof fn a_new_subdomain_starts_from_its_parent(lineage: [Record]) {
-  require lineage.size > 0 and lineage[0] == weigh([])
-
-  claim lineage_risk(lineage) == lineage_risk(lineage[1..])
-}
-
-// 1,000 deliveries, in millionths.
-pub proof fn an_earned_record_owes_nothing_to_its_parents(a: [Record], b: [Record]) {
-  require a.size > 0 and b.size > 0 and a[0] == b[0] and a[0].volume >= 1_000_000_000
-
-  claim lineage_risk(a) == lineage_risk(b)
 }
 
 // Nobody is punished for mail that people wanted.

@@ -156,7 +156,7 @@ Four limits apply to all of it.
 - Adding or removing one takes effect at once, and changes no other domain's mark and no earlier
   day's. A repeat changes nothing.
 
-**Of a standing** (src/standings.stet, src/fairness.stet, src/scoring.stet)
+**Of a standing** (src/standings.stet, src/fairness.stet, src/scoring.stet, src/weighing.stet)
 - The risk, score and grade of a sender, alone or in the list, are the formula above, applied to
   the saved days of every sender in its family and no others, at their true ages. So are the parent,
   family, inherited risk and relatives' risk that a standing shows.

@@ -2,7 +2,7 @@
 // drift.stet says why one stays right for the whole of its era.
 import lru { Lru }
 import time { Date }
-import ./scoring { Amounts }
+import ./pools { Amounts }
 
 // One that's dropped to stay within these is just worked out again.
 const most_baselines = 100_000

@@ -1,5 +1,6 @@
 // Shares out one day's change in a score among its causes, for a history.
-import ./scoring { Record, Risk, Score, stranger_risk }
+import ./scoring { Risk, Score, stranger_risk }
+import ./weighing { Record }
 
 // The points that each cause added to the score, taken in this order. They add up to the change.
 // The first four are as if every relatives' risk were 0, and `relatives` is the rest.
@@ -48,7 +49,7 @@ spec fn defined_risk(lineage: [Record]) -> Risk {
 // These are about the causes' risk alone. What's proved of a standing is in fairness.stet.
 
 pub proof fn without_relatives_no_mail_means_the_parents_risk(lineage: [Record]) {
-  require lineage.size > 0 and lineage[0] == scoring.weigh([])
+  require lineage.size > 0 and lineage[0] == weighing.weigh([])
 
   claim risk_without_relatives(lineage) == risk_without_relatives(lineage[1..])
 }

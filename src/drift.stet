@@ -9,7 +9,9 @@ import ./dates { least_age }
 import ./ledger { Ledger, SendingDay }
 import ./marks { Marks }
 import ./names { Domain }
-import ./scoring { Amounts, Measure, Pooled, Tally }
+import ./pools { Amounts, Pooled }
+import ./tallies { Tally }
+import ./weighing { Measure }
 
 // To bound its memory, an era also ends when it has this many rows.
 const most_rows = 50_000
@@ -47,7 +49,7 @@ pub fn Drift.of(self, family: Str, today: Date) -> Amounts {
 
     sent_on = row.key().1
     age = time.days_between(sent_on, today)
-    if age >= scoring.forgotten_age { break }
+    if age >= weighing.forgotten_age { break }
     proof @quiet_days_gain_nothing(family, today, next_age, age)
     proof time.epoch_day_round_trip(sent_on)
     prove row.key().0 == family
@@ -91,8 +93,8 @@ pub fn Drift.follow(edit self, before: Ledger, after: Ledger, old_marks: Marks, 
   if sender.name != name { panic("a sender's name has one spelling") }
   key = (marks.head_of(sender).name, sent_on)
   var moved = @days.get(key) else Pooled {}
-  moved.add((now else Tally {}).pooled())
-  moved.take_back((was else Tally {}).pooled())
+  moved.add(Pooled.of(now else Tally {}))
+  moved.take_back(Pooled.of(was else Tally {}))
   @days.put(key, moved)
   prove if after.days.has_same_origin(before.days) {
     @follows_sender(old self, before, after, marks, name)

@@ -1,5 +1,6 @@
 import ./events { Stamp }
 import ./ledger { Batch }
+import ./pools { Amounts, Pooled }
 
 fn domain(name: Str) -> Domain { Domain.read(name) else panic("that's a domain") }
 

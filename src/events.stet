@@ -2,7 +2,7 @@
 import bytes { Bytes }
 import json { Json }
 import time { Date }
-import ./scoring { Count, Harms, Tally }
+import ./tallies { Count, Harms, Tally }
 
 pub type Kind = deliveries | bad_address | complaint | retraction | correction
 

@@ -6,12 +6,13 @@ import ./ledger { Batch, BatchId, Delivered, Ledger, SendingDay }
 import ./marks { Marks }
 import ./names { Digest, Domain }
 import ./reactions { Reaction }
-import ./scoring {
-  Evidence, Harms, Measure, Score, Tally, counted_bad_addresses, counted_complaints, defined_harm,
-  defined_volume,
-}
+import ./scoring { Score }
 import ./standings {
-  days_under, inherited_risk, pool, record_of, relatives_risk, risk_of, risk_without, share,
+  days_under, inherited_risk, record_of, relatives_risk, risk_of, risk_without, share,
+}
+import ./tallies { Harms, Tally }
+import ./weighing {
+  Evidence, counted_bad_addresses, counted_complaints, defined_harm, defined_volume,
 }
 
 fn score(ledger: Ledger, marks: Marks, domain: Domain, today: Date) -> Score {

@@ -6,8 +6,10 @@ import time { Date }
 import ./ledger { Ledger }
 import ./marks { Marks }
 import ./names { Domain }
-import ./scoring { Amounts, Pooled, Record, Tally }
+import ./pools { Amounts, Pooled }
 import ./standings
+import ./tallies { Tally }
+import ./weighing { Record }
 
 // Returns the pooled record for each of `dates`, which run back a day at a time. `head` is the
 // highest domain that named the family on any of them.
@@ -51,7 +53,7 @@ fn pool_of(ledger: Ledger, senders: [Domain], first: Date) -> Pool {
     for row in ledger.days.all().under(name).from((name, oldest)) {
       (sent_on, tally) = (row.key().1, row.value())
       own[sent_on] = tally
-      known.get_or_insert(sent_on, Pooled {}).add(tally.pooled())
+      known.get_or_insert(sent_on, Pooled {}).add(Pooled.of(tally))
     }
 
     // The store is slower to walk backwards.
@@ -59,9 +61,9 @@ fn pool_of(ledger: Ledger, senders: [Domain], first: Date) -> Pool {
     for ((_, heard_on, sent_on), reported) in reverse rows {
       edit tally = own.get(sent_on) else continue  // That mail is too old to weigh anything.
       edit net = reports.get_or_insert(Heard { heard_on, sent_on }, Pooled {})
-      net.add(tally.pooled())
+      net.add(Pooled.of(tally))
       reported.undo(edit tally)
-      net.take_back(tally.pooled())
+      net.take_back(Pooled.of(tally))
     }
   }
 

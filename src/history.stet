@@ -10,8 +10,10 @@ import ./family_history
 import ./ledger { Ledger }
 import ./marks { Marks }
 import ./names { Domain }
-import ./scoring { Evidence, Grade, Record, Score, Tally }
+import ./scoring { Grade, Score }
 import ./standings
+import ./tallies { Tally }
+import ./weighing { Evidence }
 
 // The mail whose deliveries began to count that day.
 data Settled { sent_on: Date, delivered: Int }
@@ -78,20 +80,20 @@ fn replay(ledger: Ledger, domain: Domain, first: Date, last: Date) -> List<Step>
 
   var steps = List<Step>()
   for date in reverse first.through(last) {
-    at_end = scoring.weigh(aged(known, date))
+    at_end = weighing.weigh(aged(known, date))
     heard = ledger.reported.all().under((name, date))
     reports = heard.map(row => Heard { sent_on: row.key().2, reported: format.Flat(row.value()) })
     for report in reports { take_back(edit known, report.sent_on, report.reported.value) }
 
-    settled_from = shifted(date, -scoring.settled_age)
+    settled_from = shifted(date, -weighing.settled_age)
     var evidence = aged(known, date)
-    after_settling = scoring.weigh(evidence)
+    after_settling = weighing.weigh(evidence)
     for edit day in evidence {
-      if day.age == scoring.settled_age { day.tally = day.tally.unsettled() }
+      if day.age == weighing.settled_age { day.tally = day.tally.unsettled() }
     }
 
     steps.push(Step {
-      own: Stages { after_fading: scoring.weigh(evidence), after_settling, at_end },
+      own: Stages { after_fading: weighing.weigh(evidence), after_settling, at_end },
       settled: Settled {
         sent_on: settled_from,
         delivered: known.get(settled_from)?.delivered else 0,

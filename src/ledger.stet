@@ -4,7 +4,7 @@ import server/store { OnDisk, Table }
 import ./events { Event, Kind, Reported, Stamp }
 import ./names { Digest, Domain, Mailbox }
 import ./reactions { Reaction, Reactions }
-import ./scoring { Count, Harms, Tally }
+import ./tallies { Count, Harms, Tally }
 import ./weeks { Week }
 
 pub type BatchId = Text where 1 <= it.size <= 200
@@ -481,6 +481,7 @@ pub fn Ledger.add_reaction(
   if complaints == 0 and bad_addresses == 0 { return false }
 
   held = Harms { complaints: if complaints < 0 and @release(day, complaint_id) { -1 } else { 0 } }
+
   var tally = @days.get(day) else panic("a batch's day has a tally")
   tally.complaints += complaints
   tally.bad_addresses += bad_addresses

@@ -1,6 +1,7 @@
 // These break each rule on purpose. The routes never do, so nothing else would notice if one were
 // weakened.
 import sha256
+import ./tallies { Harms, Tally }
 
 fn sale() -> Batch {
   sender = Domain.read("shop.example") else panic("that's a domain")

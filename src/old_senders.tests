@@ -13,7 +13,7 @@ import ./reactions { Reactions }
 import ./scenes {
   analyst, blamed, changed, deliver, reporter, retract, risk_and_score, waiting, with_saved_data,
 }
-import ./scoring { Count }
+import ./tallies { Count }
 
 with scenarios
 

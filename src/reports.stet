@@ -10,8 +10,8 @@ import ./events { Stamp }
 import ./ledger { Batch, BatchId, Delivered, Refusal }
 import ./names { Domain, Mailbox }
 import ./reactions { Reaction }
-import ./scoring { Count }
 import ./state { database }
+import ./tallies { Count }
 
 pub fn add_routes(edit router: http.Router<Identity>) {
   router.write("POST /deliveries", add_deliveries)

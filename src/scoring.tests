@@ -1,16 +1,10 @@
+import ./tallies { Count, Tally }
+import ./weighing { Evidence, forgotten_age, weigh }
+
 fn score_of(days: [Evidence]) -> Score { score(risk(weigh(days), stranger_risk)) }
 
 fn day(age: Int, delivered: Count, complaints: Count = 0, bad_addresses: Count = 0) -> Evidence {
   Evidence { age, tally: Tally { delivered, bad_addresses, complaints } }
-}
-
-test "weights halve every 14 days, until they're less than a millionth" {
-  for age in 0..400 {
-    exact = 1e6 * F64(0.5).pow(F64(age) / 14.0)
-    expect (F64(weight(age)) - exact).abs() < 1.1
-  }
-
-  expect weight(forgotten_age - 1) == 1 and weight(forgotten_age) == 0
 }
 
 test "a stranger is fair, one complaint in 1,000 is just good, and three are just fair" {

@@ -9,7 +9,10 @@ import ./drift { Drift }
 import ./ledger { Ledger, SendingDay }
 import ./marks { Marks }
 import ./names { Domain }
-import ./scoring { Amounts, Evidence, Grade, Harms, Measure, Record, Risk, Score, Tally }
+import ./pools { Amounts }
+import ./scoring { Grade, Risk, Score }
+import ./tallies { Harms, Tally }
+import ./weighing { Evidence, Measure, Record }
 
 // The evidence that still has any weight `today`, newest first.
 fn evidence(ledger: Ledger, sender: Domain, today: Date) -> List<Evidence> {
@@ -28,7 +31,7 @@ fn evidence(ledger: Ledger, sender: Domain, today: Date) -> List<Evidence> {
 
     sent_on = row.key().1
     age = time.days_between(sent_on, today)
-    if age >= scoring.forgotten_age { break }
+    if age >= weighing.forgotten_age { break }
     proof quiet_days_add_nothing(ledger, sender.name, today, next_age, age)
     proof time.epoch_day_round_trip(sent_on)
     prove sent_at_age(ledger, sender.name, today, age) is not none
@@ -40,7 +43,7 @@ fn evidence(ledger: Ledger, sender: Domain, today: Date) -> List<Evidence> {
   days
 }
 
-pub fn oldest_with_weight(today: Date) -> Date { shifted(today, 1 - scoring.forgotten_age) }
+pub fn oldest_with_weight(today: Date) -> Date { shifted(today, 1 - weighing.forgotten_age) }
 
 type Fraction = Decimal(6)
 
@@ -93,7 +96,7 @@ pub fn standing(ledger: Ledger, marks: Marks, sender: Domain, today: Date) -> St
     inherited: Inherited {
       parent: lineage.get(1),
       risk: scoring.risk_in_family(records[1..], relatives),
-      percent: records[0].borrowed_percent(),
+      percent: scoring.borrowed_percent(records[0]),
     },
     relatives: Relatives { family: head, risk: scoring.relatives_risk(relatives) },
     evidence: evidence(ledger, sender, today).map(day => view(day, today)),
@@ -137,7 +140,10 @@ pub fn summaries(
       weighed = weigh_family(ledger, marks, head, today)
 
       // A lone sender is on no other page.
-      if weighed.members.size > 1 { baselines[head.name] = weighed.pooled.less(moved) }
+      if weighed.members.size > 1 {
+        baselines[head.name] = Amounts.of(weighed.pooled).without(moved)
+      }
+
       weighed
     })
 
@@ -192,7 +198,7 @@ fn weigh_family(ledger: Ledger, marks: Marks, head: Domain, today: Date) -> Fami
       == found[..done].sum(name => share(ledger, marks, head.name, [], today, :harm, name))
 
     if marks.head_of(sender) != head { continue }
-    record = scoring.weigh(evidence(ledger, sender, today))
+    record = weighing.weigh(evidence(ledger, sender, today))
     family.members[sender.name] = Member { domain: sender, record }
     family.pooled = family.pooled.plus(record)
   }
@@ -213,7 +219,7 @@ fn Family.read_members(edit self, ledger: Ledger, domains: [Domain], today: Date
     if @members.has(domain.name) { continue }
     @members[domain.name] = Member {
       domain,
-      record: scoring.weigh(evidence(ledger, domain, today)),
+      record: weighing.weigh(evidence(ledger, domain, today)),
     }
   }
 }
@@ -236,7 +242,7 @@ fn Family.summary(self, lineage: [Domain]) -> Summary {
 fn view(day: Evidence, today: Date) -> DayView {
   DayView {
     sent_on: shifted(today, -day.age),
-    weight: Fraction.units(scoring.weight(day.age)),
+    weight: Fraction.units(weighing.weight(day.age)),
     settled: day.is_settled(),
     tally: format.Flat(day.tally),
     waiting: day.waiting(),
@@ -400,13 +406,13 @@ pub spec fn share(
 pub spec fn record_of(ledger: Ledger, name: Str, today: Date) -> Record {
   opaque
 
-  claim result.volume == days_under(ledger, name, today, 280).sum(scoring.defined_volume)
-  claim result.harm == days_under(ledger, name, today, 280).sum(scoring.defined_harm)
+  claim result.volume == days_under(ledger, name, today, 280).sum(weighing.defined_volume)
+  claim result.harm == days_under(ledger, name, today, 280).sum(weighing.defined_harm)
 
   days = days_under(ledger, name, today, 280)
-  proof sum_bounds(days, scoring.defined_volume, 0, 1 << 60)
-  proof sum_bounds(days, scoring.defined_harm, 0, 1 << 60)
-  Record { volume: days.sum(scoring.defined_volume), harm: days.sum(scoring.defined_harm) }
+  proof sum_bounds(days, weighing.defined_volume, 0, 1 << 60)
+  proof sum_bounds(days, weighing.defined_harm, 0, 1 << 60)
+  Record { volume: days.sum(weighing.defined_volume), harm: days.sum(weighing.defined_harm) }
 }
 
 // Each of a sender's days of sending whose age is under `age`, newest first.

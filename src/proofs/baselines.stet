@@ -55,14 +55,14 @@ proof fn drift_matches_the_sender(
   claim drift.gained_under(family, today, :volume, age)
       - was.gained_under(family, today, :volume, age)
     == if is_member {
-      has.sum(scoring.defined_volume) - had.sum(scoring.defined_volume)
+      has.sum(weighing.defined_volume) - had.sum(weighing.defined_volume)
     } else {
       0
     }
 
   claim drift.gained_under(family, today, :harm, age) - was.gained_under(family, today, :harm, age)
     == if is_member {
-      has.sum(scoring.defined_harm) - had.sum(scoring.defined_harm)
+      has.sum(weighing.defined_harm) - had.sum(weighing.defined_harm)
     } else {
       0
     }
@@ -72,7 +72,7 @@ proof fn drift_matches_the_sender(
   if age > least_age {
     drift_matches_the_sender(before, after, marks, was, drift, sender, family, today, age - 1)
     if is_member {
-      scoring.a_pool_moves_with_its_day(
+      pools.a_pool_moves_with_its_day(
         was.moved_at_age(family, today, age - 1),
         drift.moved_at_age(family, today, age - 1),
         sent_at_age(before, sender, today, age - 1) else Tally {},

@@ -140,7 +140,7 @@ Four limits apply to all of it.
 - Every domain that has sent mail stays among the senders. The proofs of a standing need that, and
   assume it for data that an earlier release saved.
 
-**Of taking a report** (src/ledger.stet, src/reactions.stet)
+**Of taking a report** (src/ledger/, src/reactions.stet)
 - A report is refused only for the reasons in NOTES.md, for an unknown batch, for naming a sender
   that isn't its batch's, or for correcting a count to more than was first reported. Any other is
   accepted. One that's refused changes nothing, and nor does a repeated batch.

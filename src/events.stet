@@ -26,20 +26,22 @@ pub fn Event.count_of(self, kind: Kind) -> Count {
 // When a report came, and who from. `id` is unique, and later reports have greater ones.
 pub data Stamp { id: Text, now: Moment, by: Text }
 
-// Events, added up by kind. `held` is what they added to their day's, and isn't shown.
+// Events, added up by kind. `held_change` is what they added to what their day holds, and isn't
+// shown.
 pub data Reported {
   delivered: Size = 0,
   bad_addresses: Size = 0,
   complaints: Size = 0,
   retractions: Size = 0,
   corrected: Size = 0,
-  held: Harms = Harms {},
+  held_change: Harms = Harms {},
 }
 
-pub Reported is Bytes
-pub Reported is Json { skip held }
+pub Reported is Bytes { held_change as "held" }
+pub Reported is Json { skip held_change }
 
-pub fn Reported.add(edit self, event: Event) {
+pub fn Reported.add(edit self, event: Event, held_change: Harms) {
+  @held_change = @held_change.plus(held_change)
   match event.kind {
     :deliveries => @delivered += event.count
     :bad_address => @bad_addresses += event.count
@@ -54,5 +56,5 @@ pub fn Reported.undo(self, edit tally: Tally) {
   tally.delivered -= @delivered - @corrected
   tally.bad_addresses -= @bad_addresses
   tally.complaints -= @complaints - @retractions
-  tally.held = tally.held.without(@held)
+  tally.held = tally.held.without(@held_change)
 }

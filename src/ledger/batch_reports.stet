@@ -62,18 +62,14 @@ pub fn Ledger.add_batch(edit self, id: BatchId, batch: Batch, stamp: Stamp) -> B
 
   day = batch.day()
   var tally = @days.get(day) else Tally {}
-  held = tally.beyond_allowance().without(tally.held)
-  tally.held = tally.beyond_allowance()
-  tally.delivered = Count.of(tally.delivered + batch.delivered) else fail Refusal.too_many
+  delivered = Count.of(tally.delivered + batch.delivered) else fail Refusal.too_many
+  held_change = @hold_what_counts(day, edit tally, stamp.id)
+  tally.delivered = delivered
   @days.put(day, tally)
-  if held.complaints > 0 {
-    @holds.insert((day.0, day.1, stamp.id), Hold { complaints: held.complaints })
-  }
-
   @batches.insert(id, batch)
   @senders.put(batch.sender.backwards(), KnownSender { domain: batch.sender })
   heard_on = @not_before(batch, stamp, sums => sums.corrected > 0)
-  @add_event(id, batch, :deliveries, batch.delivered, heard_on, stamp, held)
+  @add_event(id, batch, :deliveries, batch.delivered, heard_on, stamp, held_change)
   true
 }
 
@@ -133,6 +129,6 @@ pub fn Ledger.add_correction(
   @days.put(batch.day(), tally)
   @batches.put(id, Batch { ..batch, corrected: batch.corrected + taken_back })
   heard_on = @not_before(batch, stamp, sums => sums.delivered > 0 or sums.corrected > 0)
-  @add_event(id, batch, :correction, taken_back, heard_on, stamp)
+  @add_event(id, batch, :correction, taken_back, heard_on, stamp, held_change: Harms {})
   true
 }

@@ -102,12 +102,15 @@ pub fn Ledger.add_reaction(
   @mailboxes.put(key, MailboxRow { day, reactions, heard_on, complaint_id })
   if complaints == 0 and bad_addresses == 0 { return false }
 
-  held = Harms { complaints: if complaints < 0 and @release(day, complaint_id) { -1 } else { 0 } }
-
   var tally = @days.get(day) else panic("a batch's day has a tally")
   tally.complaints += complaints
   tally.bad_addresses += bad_addresses
-  tally.held = tally.held.plus(held)
+  held_change = if complaints < 0 {
+    @free_complaint(day, edit tally, complaint_id)
+  } else {
+    Harms {}
+  }
+
   @days.put(day, tally)
 
   kind: Kind = match reaction {
@@ -116,7 +119,7 @@ pub fn Ledger.add_reaction(
     :retraction(_) => :retraction
   }
 
-  @add_event(id, batch, kind, 1, heard_on, stamp, held)
+  @add_event(id, batch, kind, 1, heard_on, stamp, held_change)
   true
 }
 

@@ -2,7 +2,7 @@
 // histories and senders' totals read.
 part of ledger
 
-// `held` is what the report added to those that its day holds.
+// `held_change` is kept with the sums, so that a history can take that back too.
 fn Ledger.add_event(
   edit self,
   id: Str,
@@ -11,7 +11,7 @@ fn Ledger.add_event(
   count: Count,
   heard_on: Date,
   stamp: Stamp,
-  held: Harms = Harms {},
+  held_change: Harms,
 ) {
   event = Event {
     kind,
@@ -24,8 +24,7 @@ fn Ledger.add_event(
 
   key = (batch.sender.name, heard_on, event.sent_on)
   var sums = @reported.get(key) else Reported {}
-  sums.add(event)
-  sums.held = sums.held.plus(held)
+  sums.add(event, held_change)
   @reported.put(key, sums)
 
   if kind is :deliveries | :correction | :bad_address {

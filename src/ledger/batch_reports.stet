@@ -68,7 +68,7 @@ pub fn Ledger.add_batch(edit self, id: BatchId, batch: Batch, stamp: Stamp) -> B
   @days.put(day, tally)
   @batches.insert(id, batch)
   @senders.put(batch.sender.backwards(), KnownSender { domain: batch.sender })
-  heard_on = @not_before(batch, stamp, sums => sums.corrected > 0)
+  heard_on = @filing_date(batch, :deliveries, stamp.now)
   @add_event(id, batch, :deliveries, batch.delivered, heard_on, stamp, held_change)
   true
 }
@@ -128,7 +128,7 @@ pub fn Ledger.add_correction(
   tally.delivered -= taken_back
   @days.put(batch.day(), tally)
   @batches.put(id, Batch { ..batch, corrected: batch.corrected + taken_back })
-  heard_on = @not_before(batch, stamp, sums => sums.delivered > 0 or sums.corrected > 0)
+  heard_on = @filing_date(batch, :correction, stamp.now)
   @add_event(id, batch, :correction, taken_back, heard_on, stamp, held_change: Harms {})
   true
 }

@@ -38,18 +38,24 @@ fn Ledger.add_event(
   @events.insert((batch.sender.name, heard_on, stamp.id), event)
 }
 
-// Today, unless the clock has been set back past a day that heard such reports about this batch's
-// day of sending. Filed before those, a report could leave a history with deliveries below 0 or
-// over the limit.
-fn Ledger.not_before(self, batch: Batch, stamp: Stamp, is_such: fn(Reported) -> Bool) -> Date {
-  claim result >= time.date(stamp.now)
+// The day to file a batch or its correction under. That's today, unless the clock has been set back
+// past a day that heard reports which this one has to follow.
+fn Ledger.filing_date(self, batch: Batch, kind: Kind, now: Moment) -> Date {
+  claim result >= time.date(now)
 
-  today = time.date(stamp.now)
+  today = time.date(now)
   for row in @reported.all().under(batch.sender.name).reversed() {
     (_, heard_on, sent_on) = row.key()
     if heard_on <= today { break }
-    if sent_on == batch.sent_on() and is_such(row.value()) { return heard_on }
+    if sent_on == batch.sent_on() and has_to_follow(kind, row.value()) { return heard_on }
   }
 
   today
+}
+
+// A history takes back one day's reports at a time, and deliveries have to stay in range as it
+// does. So a correction follows the deliveries that it takes back, and both kinds follow any
+// correction, since that may have made room under the day's limit.
+fn has_to_follow(kind: Kind, others: Reported) -> Bool {
+  others.corrected > 0 or kind is :correction and others.delivered > 0
 }

@@ -212,7 +212,7 @@ Four limits apply to all of it.
 src/model.tests compares the whole server with a plain model, on seven related and look-alike
 senders. test/run.stet loads the built server with a domain 123 levels deep, with 280 days of mail
 at each level, a sender with every week since 1970, 1,000 racing corrections and 1,000 holds.
-src/listing.tests compares the list with the standings, through reports, marks, restarts, bad disks
+src/sender_list.tests compares the list with the standings, through reports, marks, restarts, bad disks
 and a moving clock. test/long_list.stet lists a family of 50,000 while its reports arrive, which
 took 0.7 s, and test/list_shapes.stet times other shapes of family against strangers.
 slow/large_family.stet checks that an analyst's requests take under two seconds among 50,000

@@ -8,9 +8,10 @@ limits src/main.stet
   may edit ($DATA or data) including $MORE_DATA
   // Standings and evidence are for analysts, only reporters change the ledger, and only admins
   // the marks.
-  only src/analysis, src/fairness, src/family_history, src/history may use src/standings.stet
-  only src/analysis may use src/history.stet
-  only src/history may use src/family_history.stet
+  only src/analysis, src/fairness, src/family_history, src/history, src/sender_list may use src/standings.stet
+  only src/analysis may use src/history.stet, src/sender_list.page
+  only src/history may use src/causes.stet, src/family_history.stet
+  only src/sender_list may use src/sender_list.Baselines.find, src/sender_list.Baselines.keep
   only src/fairness, src/privacy, src/reports may use src/ledger.Ledger.add_batch, src/ledger.Ledger.add_correction, src/ledger.Ledger.add_reaction
   only src/shared_domains may use src/marks.Marks.set
   // A mailbox's row is found through Ledger.digest_of, which knows all of its digests.

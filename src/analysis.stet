@@ -2,15 +2,14 @@
 import error
 import time { Date }
 import server/http { Request }
-import server/saved_state
 import server/verbs { Verbs }
 import ./access { Analyst, Identity }
-import ./baselines { Baselines }
 import ./dates
 import ./events { Event }
 import ./history { History }
 import ./names { Domain }
 import ./paging { Listing, Paging, listing }
+import ./sender_list
 import ./standings { Blamed, Standing, Summary }
 import ./state { database }
 
@@ -22,23 +21,8 @@ pub fn add_routes(edit router: http.Router<Identity>) {
   router.read("GET /senders/:sender/reports/:date", list_reports)
 }
 
-// Both reads are of one state, so that the baselines are those of its era.
 fn list(_: Analyst, request: Request, paging: Paging) -> Listing<Summary> {
-  (today, now) = (time.date(Clock.now()), database.state())
-  (page, families) = saved_state.read(request, now, state => {
-    senders = state.ledger.senders.all_by(it => it.name)
-    page = senders.page(paging.cursor, paging.limit, (_, known) => some(copy known.domain))
-    (page, page.items.map(sender => state.marks.head_of(sender).name))
-  })
-
-  era = now.drift.current_era()
-  known = Baselines.find(era, today, families)
-  listed = saved_state.read(request, now, state => {
-    standings.summaries(state.ledger, state.marks, state.drift, known, page.items, today)
-  })
-
-  Baselines.keep(era, today, listed.baselines)
-  Listing { items: listed.items, next: page.next }
+  sender_list.page(request, paging)
 }
 
 // Any domain has a standing, even one that has sent nothing.

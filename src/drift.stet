@@ -1,8 +1,6 @@
-// How far each family's mail has moved since the current era began.
-//
-// A family's *baseline* is its pooled record less that drift. No report changes it, so the list of
-// senders weighs a family once in an era, and after that only adds the drift. A change to a mark
-// begins a new era, since it moves senders between families. None of this is saved.
+// A family's *drift* is how far its mail has moved since the current *era* began. sender_list.stet
+// uses it to bring a sum that it kept up to date. A change to a mark begins a new era, since it
+// moves senders between families. None of this is saved.
 import time { Date }
 import server/store { Table, Unsaved }
 import ./dates { least_age }

@@ -11,10 +11,10 @@ import server/saved_state_disk
 import ./access { Identity }
 import ./analysis
 import ./api_keys
-import ./baselines { Baselines }
 import ./fairness
 import ./privacy
 import ./reports
+import ./sender_list { Baselines }
 import ./shared_domains
 import ./state { database }
 import ./totals
@@ -37,7 +37,7 @@ pub fn main() {
 
   // Check the settings first, since opening the data may upgrade it, and that can't be undone.
   http_config.validate(host)
-  with saved_state.Store = saved_state_disk.open(database), Baselines = baselines.Recent() {
+  with saved_state.Store = saved_state_disk.open(database), Baselines = sender_list.Recent() {
     cores.each(config.core_count(port), _ => {
       http.serve(
         host,

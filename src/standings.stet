@@ -1,15 +1,13 @@
 // A sender's standing today, with the evidence that it rests on.
-part proofs/baselines, proofs/standings
+part proofs/standings
 
 import format
 import json { Json }
 import time { Date }
 import ./dates { least_age, shifted }
-import ./drift { Drift }
-import ./ledger { Ledger, SendingDay }
+import ./ledger { Ledger }
 import ./marks { Marks }
 import ./names { Domain }
-import ./pools { Amounts }
 import ./scoring { Grade, Risk, Score }
 import ./tallies { Harms, Tally }
 import ./weighing { Evidence, Measure, Record }
@@ -43,6 +41,13 @@ fn evidence(ledger: Ledger, sender: Domain, today: Date) -> List<Evidence> {
   days
 }
 
+// What a domain's own mail weighs `today`.
+pub fn own_record(ledger: Ledger, sender: Domain, today: Date) -> Record {
+  claim result == record_of(ledger, sender.name, today)
+
+  weighing.weigh(evidence(ledger, sender, today))
+}
+
 pub fn oldest_with_weight(today: Date) -> Date { shifted(today, 1 - weighing.forgotten_age) }
 
 type Fraction = Decimal(6)
@@ -57,6 +62,13 @@ data DayView {
 }
 
 pub data Summary is Json { sender: Domain, score: Score, grade: Grade, risk: Risk }
+
+// `lineage` is the sender's record, then its parent's and so on up. `pooled` is its whole family's.
+pub fn Summary.of(sender: Domain, lineage: [Record], pooled: Record) -> Summary {
+  risk = scoring.risk_in_family(lineage, pooled)
+  score = scoring.score(risk)
+  Summary { sender, score, grade: scoring.grade(score), risk }
+}
 
 // `risk` is the parent's without this sender's mail, or else a stranger's. `percent` of the
 // standing is borrowed, at the higher of that and the relatives' risk.
@@ -103,61 +115,6 @@ pub fn standing(ledger: Ledger, marks: Marks, sender: Domain, today: Date) -> St
   }
 }
 
-// A page of the list, and the baselines of the families that had to be weighed for it.
-pub data Listed { items: List<Summary>, baselines: Map<Text, Amounts> }
-
-// `known` has baselines from earlier pages, for this era and day. Of those families, only the
-// senders on this page and their parents are read. Any other is weighed, once.
-pub fn summaries(
-  ledger: Ledger,
-  marks: Marks,
-  drift: Drift,
-  known: Map<Text, Amounts>,
-  senders: [Domain],
-  today: Date,
-) -> Listed {
-  spec can_trust = ledger.lists_every_sender() and are_baselines(known, ledger, marks, drift, today)
-  claim result.items.size == senders.size
-  claim if can_trust {
-    every i, sender in senders { result.items[i].is_right(ledger, marks, sender, today) }
-  }
-
-  claim if can_trust { are_baselines(result.baselines, ledger, marks, drift, today) }
-
-  var families = Map<Text, Family>(), baselines = Map<Text, Amounts>()
-  items = senders.map(sender => {
-    invariant every name, family in families {
-      if can_trust { family.is_right_so_far(ledger, marks, name, today) }
-    }
-
-    (head, lineage) = (marks.head_of(sender), marks.lineage(sender))
-    edit family = families.get_or_insert_by(head.name, () => {
-      moved = drift.of(head.name, today)
-      if known.get(head.name) is some(baseline) {
-        return Family { members: Map(), pooled: baseline.plus(moved).as_record() }
-      }
-
-      weighed = weigh_family(ledger, marks, head, today)
-
-      // A lone sender is on no other page.
-      if weighed.members.size > 1 {
-        baselines[head.name] = Amounts.of(weighed.pooled).without(moved)
-      }
-
-      weighed
-    })
-
-    family.read_members(ledger, lineage, today)
-    proof if can_trust {
-      lineage_gives_risks(ledger, marks, lineage, family.records_of(lineage), [], today)
-    }
-
-    family.summary(lineage)
-  })
-
-  Listed { items, baselines }
-}
-
 const most_blamed = 20
 
 pub data Blamed is Json { items: List<Summary> }
@@ -174,10 +131,12 @@ pub fn blamed(ledger: Ledger, marks: Marks, sender: Domain, today: Date) -> Blam
 
 data Member { domain: Domain, record: Record }
 
-// The sum of a family's records, and the members that have been read, by name.
-data Family { members: Map<Text, Member>, pooled: Record }
+// Every sender in a family, by name, and the sum of their records.
+pub type Family { members: Map<Text, Member>, pub readonly pooled: Record }
 
-fn weigh_family(ledger: Ledger, marks: Marks, head: Domain, today: Date) -> Family {
+pub fn Family.size(self) -> Size { @members.size }
+
+pub fn weigh_family(ledger: Ledger, marks: Marks, head: Domain, today: Date) -> Family {
   claim if ledger.lists_every_sender() { result.is_right(ledger, marks, head.name, today) }
 
   var family = Family { members: Map(), pooled: Record {} }
@@ -198,7 +157,7 @@ fn weigh_family(ledger: Ledger, marks: Marks, head: Domain, today: Date) -> Fami
       == found[..done].sum(name => share(ledger, marks, head.name, [], today, :harm, name))
 
     if marks.head_of(sender) != head { continue }
-    record = weighing.weigh(evidence(ledger, sender, today))
+    record = own_record(ledger, sender, today)
     family.members[sender.name] = Member { domain: sender, record }
     family.pooled = family.pooled.plus(record)
   }
@@ -211,32 +170,17 @@ fn weigh_family(ledger: Ledger, marks: Marks, head: Domain, today: Date) -> Fami
   family
 }
 
-fn Family.read_members(edit self, ledger: Ledger, domains: [Domain], today: Date) {
-  claim @pooled == old @pooled and every it in domains { @members.has(it.name) }
-  claim if (old self).has_true_records(ledger, today) { @has_true_records(ledger, today) }
-
-  for domain in domains {
-    if @members.has(domain.name) { continue }
-    @members[domain.name] = Member {
-      domain,
-      record: weighing.weigh(evidence(ledger, domain, today)),
-    }
-  }
-}
-
 // A domain that isn't among the senders has sent nothing.
 fn Family.record(self, name: Str) -> Record { @members.get(name)?.record else Record {} }
 
-fn Family.records_of(self, lineage: [Domain]) -> List<Record> {
+pub fn Family.records_of(self, lineage: [Domain]) -> List<Record> {
   claim result.size == lineage.size and every i, it in lineage { result[i] == @record(it.name) }
 
   lineage.map(domain => @record(domain.name))
 }
 
-fn Family.summary(self, lineage: [Domain]) -> Summary {
-  risk = scoring.risk_in_family(@records_of(lineage), @pooled)
-  score = scoring.score(risk)
-  Summary { sender: lineage[0], score, grade: scoring.grade(score), risk }
+pub fn Family.summary(self, lineage: [Domain]) -> Summary {
+  Summary.of(lineage[0], @records_of(lineage), @pooled)
 }
 
 fn view(day: Evidence, today: Date) -> DayView {
@@ -252,7 +196,13 @@ fn view(day: Evidence, today: Date) -> DayView {
 // What a standing is, in terms of the ledger's rows. Only claims use these, and their numbers are
 // written out.
 
-spec fn Summary.is_right(self, ledger: Ledger, marks: Marks, sender: Domain, today: Date) -> Bool {
+pub spec fn Summary.is_right(
+  self,
+  ledger: Ledger,
+  marks: Marks,
+  sender: Domain,
+  today: Date,
+) -> Bool {
   @sender == sender
     and @risk == risk_of(ledger, marks, sender.name, today)
     and @score == 300_000 / (3000 + @risk)
@@ -272,48 +222,7 @@ spec fn Member.is_right(
     and @record == record_of(ledger, name, today)
 }
 
-spec fn Family.has_true_records(self, ledger: Ledger, today: Date) -> Bool {
-  every name, member in @members { member.record == record_of(ledger, name, today) }
-}
-
-// Some of its members may not have been read.
-spec fn Family.is_right_so_far(
-  self,
-  ledger: Ledger,
-  marks: Marks,
-  family: Str,
-  today: Date,
-) -> Bool {
-  @has_true_records(ledger, today)
-    and @pooled.volume == pool(ledger, marks, family, [], today, :volume)
-    and @pooled.harm == pool(ledger, marks, family, [], today, :harm)
-}
-
-spec fn are_baselines(
-  baselines: Map<Text, Amounts>,
-  ledger: Ledger,
-  marks: Marks,
-  drift: Drift,
-  today: Date,
-) -> Bool {
-  every family, it in baselines {
-    it.volume == baseline(ledger, marks, drift, family, today, :volume)
-      and it.harm == baseline(ledger, marks, drift, family, today, :harm)
-  }
-}
-
-spec fn baseline(
-  ledger: Ledger,
-  marks: Marks,
-  drift: Drift,
-  family: Str,
-  today: Date,
-  measure: Measure,
-) -> Int {
-  pool(ledger, marks, family, [], today, measure) - drift.gained_under(family, today, measure, 280)
-}
-
-spec fn Family.is_right(self, ledger: Ledger, marks: Marks, family: Str, today: Date) -> Bool {
+pub spec fn Family.is_right(self, ledger: Ledger, marks: Marks, family: Str, today: Date) -> Bool {
   are_right = every name, member in @members { member.is_right(ledger, marks, family, name, today) }
   are_all = every name: Text {
     if ledger.lists(name) and marks.family_of(name) == family { @members.has(name) }

@@ -102,7 +102,7 @@ pub proof fn smaller_shares_pool_no_more(
   )
 }
 
-proof fn leaving_out_takes_its_record(
+pub proof fn leaving_out_takes_its_record(
   ledger: Ledger,
   marks: Marks,
   left_out: [Text],
@@ -135,7 +135,7 @@ proof fn leaving_out_takes_its_record(
   }
 }
 
-proof fn lineage_gives_risks(
+pub proof fn lineage_gives_risks(
   ledger: Ledger,
   marks: Marks,
   lineage: [Domain],
@@ -166,7 +166,7 @@ proof fn lineage_gives_risks(
   }
 }
 
-proof fn family_gives_risks(
+pub proof fn family_gives_risks(
   ledger: Ledger,
   marks: Marks,
   family: Family,

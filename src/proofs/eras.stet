@@ -1,5 +1,5 @@
 // Why a baseline that one page of the list worked out is still right for a later one.
-part of standings
+part of sender_list
 
 // Drift.follow claims the second `require` of every change to the store.
 pub proof fn a_baseline_lasts_for_its_era(
@@ -107,8 +107,8 @@ proof fn pool_matches_the_sender(
 
   spec left_out: [Text] = if is_member { [sender] } else { [] }
   prove every name: Text {
-    share(after, marks, family, left_out, today, measure, name)
-      == share(before, old_marks, family, left_out, today, measure, name)
+    standings.share(after, marks, family, left_out, today, measure, name)
+      == standings.share(before, old_marks, family, left_out, today, measure, name)
   } by {
     marks.same_marks_make_same_family(old_marks, name)
 
@@ -116,14 +116,14 @@ proof fn pool_matches_the_sender(
     if name != sender { same_rows_make_same_days(before, after, name, today, 280) }
   }
 
-  smaller_shares_pool_no_more(
+  standings.smaller_shares_pool_no_more(
     after, before, marks, old_marks, family, left_out, left_out, today, measure,
   )
-  smaller_shares_pool_no_more(
+  standings.smaller_shares_pool_no_more(
     before, after, old_marks, marks, family, left_out, left_out, today, measure,
   )
-  leaving_out_takes_its_record(after, marks, [], sender, today, measure)
-  leaving_out_takes_its_record(before, old_marks, [], sender, today, measure)
+  standings.leaving_out_takes_its_record(after, marks, [], sender, today, measure)
+  standings.leaving_out_takes_its_record(before, old_marks, [], sender, today, measure)
 }
 
 proof fn same_rows_make_same_days(a: Ledger, b: Ledger, name: Text, today: Date, age: Int) {

@@ -79,17 +79,17 @@ const senders: List<Text> = [
 ]
 
 // A scene starts on 2027-03-01, so the first is about to be forgotten and the last two are recent.
-const dates: List<Text> = ["2026-05-26", "2027-02-15", "2027-02-26", "2027-03-01"]
+const sending_dates: List<Text> = ["2026-05-26", "2027-02-15", "2027-02-26", "2027-03-01"]
 
 // Each sender has a batch from each date. Returns the id, sender and date of one.
 fn some_batch() -> (Text, Text, Text) {
-  (sender, date) = (sim.one_of(senders), sim.one_of(dates))
+  (sender, date) = (sim.one_of(senders), sim.one_of(sending_dates))
   ("{sender} {date}", sender, date)
 }
 
 fn send_first_batches(mta: TestClient) {
   for sender in senders {
-    for date in dates {
+    for date in sending_dates {
       expect changed(deliver(mta, "{sender} {date}", sender, date, 60))
     }
   }

@@ -68,35 +68,56 @@ pub fn Drift.follow(edit self, before: Ledger, after: Ledger, old_marks: Marks, 
   }
 
   if marks.have_changed(old_marks) or @days.size() >= most_rows { return @begin_era() }
-  if after.days.all_changes(before.days, (_, _, _) => false) {
-    prove if after.days.has_same_origin(before.days) {
-      @follows_sender(old self, before, after, marks, "")
+  match changed_days(before, after) {
+    :no_day => {
+      prove if after.days.has_same_origin(before.days) {
+        @follows_sender(old self, before, after, marks, "")
+      }
+    }
+    :one_day(change) => {
+      @add(change, marks)
+      prove if after.days.has_same_origin(before.days) {
+        @follows_sender(old self, before, after, marks, change.day.0)
+      }
     }
 
-    return
+    // No report changes more than one. If something else ever does, every family is weighed anew.
+    :several_days => @begin_era()
   }
+}
 
-  // A report changes one day. Anything that changed more would have to begin an era.
-  var changed: (SendingDay, Tally?, Tally?)? = none
+data DayChange { day: SendingDay, was: Tally?, now: Tally? }
+
+type ChangedDays = no_day | one_day(DayChange) | several_days
+
+// The store doesn't list a change's rows. It only says whether all of them pass a test, and that
+// answer is all that a proof can rely on. So this picks a row first, and then checks that it's the
+// only one.
+fn changed_days(before: Ledger, after: Ledger) -> ChangedDays {
+  // A test that nothing passes is true of all the changed rows only if there are none.
+  if after.days.all_changes(before.days, (_, _, _) => false) { return :no_day }
+
+  var last: DayChange? = none
   _ = after.days.all_changes(before.days, (day, was, now) => {
-    changed = (day, was, now)
+    last = DayChange { day, was, now }
     true
   })
 
-  is_alone = after.days.all_changes(before.days, (day, was, now) => changed == (day, was, now))
-  if not is_alone { return @begin_era() }
+  picked = last else panic("a day has changed")
+  is_alone =
+    after.days.all_changes(before.days, (day, was, now) => DayChange { day, was, now } == picked)
+  if is_alone { :one_day(picked) } else { :several_days }
+}
 
-  ((name, sent_on), was, now) = changed else panic("a day has changed")
+fn Drift.add(edit self, change: DayChange, marks: Marks) {
+  (name, sent_on) = change.day
   sender = Domain.read(name) else panic("a sender is a domain")
   if sender.name != name { panic("a sender's name has one spelling") }
   key = (marks.head_of(sender).name, sent_on)
   var moved = @days.get(key) else Pooled {}
-  moved.add(Pooled.of(now else Tally {}))
-  moved.take_back(Pooled.of(was else Tally {}))
+  moved.add(Pooled.of(change.now else Tally {}))
+  moved.take_back(Pooled.of(change.was else Tally {}))
   @days.put(key, moved)
-  prove if after.days.has_same_origin(before.days) {
-    @follows_sender(old self, before, after, marks, name)
-  }
 }
 
 fn Drift.begin_era(edit self) {

@@ -44,3 +44,15 @@ test "an era ends once it's full" {
   drift.hear_from(edit ledger, Marks(), "b.example")
   expect drift.current_era() == 1 and drift.days.size() == 0
 }
+
+test "a change to several days at once begins an era" {
+  var drift = Drift(), ledger = Ledger()
+  before = copy ledger
+  for sender in ["a.example", "b.a.example"] {
+    batch = Batch { sender: domain(sender), sent_at: Moment.epoch(), delivered: 10 }
+    _ = ledger.add_batch(sender, batch, stamp(sender))
+  }
+
+  drift.follow(before, ledger, Marks(), Marks())
+  expect drift.current_era() == 1 and drift.of("a.example", today()) == Amounts {}
+}

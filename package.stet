@@ -15,7 +15,7 @@ limits src/main.stet
   only src/fairness, src/privacy, src/reports may use src/ledger.Ledger.add_batch, src/ledger.Ledger.add_correction, src/ledger.Ledger.add_reaction
   only src/shared_domains may use src/marks.Marks.set
   // A mailbox's row is found through Ledger.digest_of, which knows all of its digests.
-  only src/ledger may use src/names.Mailbox.digest, src/names.Mailbox.old_digests
+  only src/ledger may use src/mailboxes.Mailbox.digest, src/mailboxes.Mailbox.old_digests
   // These are only there to be proved.
   nobody may use src/fairness.stet, src/privacy.stet
   only src/access may use http.SignedIn.admit, http.Anyone.admit

@@ -6,7 +6,7 @@ import server/auth
 import server/config
 import server/http { SignedIn }
 import server/verbs { NoDatabase }
-import ./names { Domain }
+import ./domains { Domain }
 import ./state { database, Grant }
 
 // An admin's token comes from the settings, and has no grant.

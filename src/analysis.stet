@@ -5,9 +5,9 @@ import server/http { Request }
 import server/verbs { Verbs }
 import ./access { Analyst, Identity }
 import ./dates
+import ./domains { Domain }
 import ./events { Event }
 import ./history { History }
-import ./names { Domain }
 import ./paging { Listing, Paging, listing }
 import ./sender_list
 import ./standings { Blamed, Standing, Summary }

@@ -6,7 +6,7 @@ import server/auth
 import server/http { Request, Response }
 import server/verbs { Verbs }
 import ./access { Admin, Identity }
-import ./names { Domain }
+import ./domains { Domain }
 import ./paging { Listing, Paging, listing }
 import ./state { database, ApiKey, Grant }
 

@@ -4,9 +4,9 @@
 import time { Date }
 import server/store { Table, Unsaved }
 import ./dates { least_age }
+import ./domains { Domain }
 import ./ledger { Ledger, SendingDay }
 import ./marks { Marks }
-import ./names { Domain }
 import ./pools { Amounts, Pooled }
 import ./tallies { Tally }
 import ./weighing { Measure }

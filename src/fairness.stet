@@ -1,10 +1,11 @@
 // Proves what a report can and can't do to a standing, from the code that takes it to the code that
 // answers an analyst. Nothing calls this module.
 import time { Date }
+import ./domains { Domain }
 import ./events { Stamp }
 import ./ledger { Batch, BatchId, Delivered, Ledger, SendingDay }
+import ./mailboxes { Digest }
 import ./marks { Marks }
-import ./names { Digest, Domain }
 import ./reactions { Reaction }
 import ./scoring { Score }
 import ./standings {

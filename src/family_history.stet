@@ -3,9 +3,9 @@
 // A family may have thousands of senders, so their mail is pooled by the day of sending first, and
 // then replayed once. Senders that a mark may have cut off are pooled apart from the rest.
 import time { Date }
+import ./domains { Domain }
 import ./ledger { Ledger }
 import ./marks { Marks }
-import ./names { Domain }
 import ./pools { Amounts, Pooled }
 import ./standings
 import ./tallies { Tally }

@@ -5,11 +5,11 @@ import json { Json }
 import time { Date }
 import ./causes { Causes, Stages }
 import ./dates { shifted }
+import ./domains { Domain }
 import ./events { Reported }
 import ./family_history
 import ./ledger { Ledger }
 import ./marks { Marks }
-import ./names { Domain }
 import ./scoring { Grade, Score }
 import ./standings
 import ./tallies { Tally }

@@ -9,8 +9,9 @@ part ledger/trail
 
 import time { Date }
 import server/store { OnDisk, Table }
+import ./domains { Domain }
 import ./events { Event, Kind, Reported, Stamp }
-import ./names { Digest, Domain, Mailbox }
+import ./mailboxes { Digest, Mailbox }
 import ./reactions { Reaction, Reactions }
 import ./tallies { Count, Harms, Tally }
 import ./weeks { Week }

@@ -2,7 +2,7 @@
 import json { Json }
 import time { Date }
 import server/store { Table }
-import ./names { Domain }
+import ./domains { Domain }
 import ./paging { Listing, Paging, listing }
 
 data Change { on: Date, is_shared: Bool }
@@ -47,7 +47,7 @@ pub fn Marks.was_shared(self, name: Str, date: Date) -> Bool {
 pub spec fn Marks.parent_of(self, name: Str) -> Str? {
   claim if result is some(parent) { parent.size < name.size and parent.size <= Size.max_items() }
 
-  parent = try names.parent_of(name)
+  parent = try domains.parent_of(name)
   if parent.size > Size.max_items() { return none }  // Only a proof's texts can be that long.
   if @is_shared(parent) { none } else { parent }
 }
@@ -75,7 +75,7 @@ pub fn Marks.head_of(self, sender: Domain) -> Domain {
 }
 
 pub spec fn Marks.family_of(self, name: Str) -> Str {
-  claim names.is_at_or_above(result, name)
+  claim domains.is_at_or_above(result, name)
   decreases name.size
 
   if @parent_of(name) is some(parent) { @family_of(parent) } else { name }

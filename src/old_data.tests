@@ -1,14 +1,14 @@
 // Runs the server on rows that earlier releases saved under digests of their own. The texts that
-// they hashed are written out, so that a change to names.stet can't change them too.
+// they hashed are written out, so that a change to mailboxes.stet can't change them too.
 import sha256
 import time
 import server/rules
 import server/saved_state
 import server/saved_state_disk
 import server/scenarios
+import ./domains { Domain }
 import ./events { Stamp }
 import ./ledger { Batch }
-import ./names { Domain }
 import ./reactions { Reaction }
 import ./scenes {
   analyst, bounce, changed, complain, correct, reporter, retract, risk_and_score, sender,

@@ -7,8 +7,9 @@ import server/saved_state { Tx }
 import server/saved_state_disk
 import server/scenarios
 import server/store { OnDisk, Table }
+import ./domains { Domain }
 import ./ledger { Batch, KnownSender, SendingDay }
-import ./names { Digest, Domain }
+import ./mailboxes { Digest }
 import ./reactions { Reactions }
 import ./scenes {
   analyst, blamed, changed, deliver, reporter, retract, risk_and_score, waiting, with_saved_data,

@@ -1,9 +1,10 @@
 // Proves what a sender's reply doesn't depend on, from the code that takes a report to the code
 // that answers the sender. Nothing calls this module.
 import time { Date }
+import ./domains { Domain }
 import ./events { Stamp }
 import ./ledger { Batch, BatchId, Delivered, Ledger }
-import ./names { Domain, Mailbox }
+import ./mailboxes { Mailbox }
 import ./paging { Paging }
 import ./reactions { Reaction }
 import ./totals { WeekView, are_own_weeks, is_newest_first }

@@ -6,9 +6,10 @@ import server/http { Request, Response }
 import server/saved_state { Tx }
 import server/verbs { Verbs }
 import ./access { Identity, Reporter }
+import ./domains { Domain }
 import ./events { Stamp }
 import ./ledger { Batch, BatchId, Delivered, Refusal }
-import ./names { Domain, Mailbox }
+import ./mailboxes { Mailbox }
 import ./reactions { Reaction }
 import ./state { database }
 import ./tallies { Count }

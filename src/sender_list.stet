@@ -10,11 +10,11 @@ import lru { Lru }
 import time { Date }
 import server/http { Request }
 import server/saved_state
+import ./domains as names { Domain }
 import ./dates { least_age }
 import ./drift { Drift }
 import ./ledger { Ledger, SendingDay }
 import ./marks { Marks }
-import ./names { Domain }
 import ./paging { Listing, Paging }
 import ./pools { Amounts }
 import ./standings { Family, Summary, days_under, pool, record_of, sent_at_age }

@@ -5,8 +5,8 @@ import time
 import server/http { Request, Response }
 import server/verbs { Verbs }
 import ./access { Admin, Identity }
+import ./domains { Domain }
 import ./marks { SharedDomain }
-import ./names { Domain }
 import ./paging { Listing, Paging }
 import ./state { database }
 

@@ -5,9 +5,9 @@ import format
 import json { Json }
 import time { Date }
 import ./dates { least_age, shifted }
+import ./domains { Domain }
 import ./ledger { Ledger }
 import ./marks { Marks }
-import ./names { Domain }
 import ./scoring { Grade, Risk, Score }
 import ./tallies { Harms, Tally }
 import ./weighing { Evidence, Measure, Record }

@@ -3,10 +3,10 @@ import error
 import time
 import server/saved_state { Tx }
 import server/store
+import ./domains { Domain }
 import ./drift { Drift }
 import ./ledger { Ledger }
 import ./marks { Marks }
-import ./names { Domain }
 
 // What a key is for. A sender's key is for one domain.
 pub type Grant = reporter | analyst | sender(Domain)

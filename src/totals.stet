@@ -4,8 +4,8 @@ import time { Date }
 import server/http { Request }
 import server/verbs { Verbs }
 import ./access { Identity, Sender }
+import ./domains { Domain }
 import ./ledger { Ledger }
-import ./names { Domain }
 import ./paging { Listing, Paging }
 import ./state { database }
 import ./weeks { Week }

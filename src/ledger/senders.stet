@@ -10,14 +10,14 @@ pub SenderIndexes is store.Indexes<Text, KnownSender> {
 }
 
 // A sender's key used to be its name.
-fn respelled(name: Text) -> Text? { names.backwards(name) }
+fn respelled(name: Text) -> Text? { domains.backwards(name) }
 
 // Each sender that's `domain`, or at any depth under it.
 pub fn Ledger.senders_under(self, domain: Domain) -> List<Domain> {
   claim every it in result { @lists(it.name) }
   claim if @lists_every_sender() { result.all_distinct(it => it.name) }
   claim every name: Text {
-    if @lists_every_sender() and @lists(name) and names.is_at_or_above(domain.name, name) {
+    if @lists_every_sender() and @lists(name) and domains.is_at_or_above(domain.name, name) {
       any it in result { it.name == name }
     }
   }
@@ -27,12 +27,12 @@ pub fn Ledger.senders_under(self, domain: Domain) -> List<Domain> {
   prove every key: Text {
     if @lists_every_sender()
         and @senders.row(key) is some(it)
-        and names.is_at_or_above(domain.name, it.domain.name) {
+        and domains.is_at_or_above(domain.name, it.domain.name) {
       key.starts_with(prefix)
     }
   } by {
-    if @senders.row(key) is some(it) and names.is_at_or_above(domain.name, it.domain.name) {
-      names.backwards_keeps_subdomains_together(domain.name, it.domain.name)
+    if @senders.row(key) is some(it) and domains.is_at_or_above(domain.name, it.domain.name) {
+      domains.backwards_keeps_subdomains_together(domain.name, it.domain.name)
     }
   }
 

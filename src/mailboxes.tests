@@ -1,5 +1,16 @@
-// Writes mailboxes in the ways that mail's standards allow (RFC 3464, 5321, 5322, 6068 and 6532).
-import unicode
+test "a mailbox is the same however it's spelled" {
+  ann = Mailbox.read("ann@mail.example")?.digest()
+  spelling = each("ANN@Mail.Example.", "ann+shop@mail.example", " ann@mail.example\n")
+  expect ann is not none and Mailbox.read(spelling)?.digest() == ann
+  expect Mailbox.read("ann@other.example")?.digest() != ann
+}
+
+expect Mailbox.read("+1@mail.example")?.digest() != Mailbox.read("+2@mail.example")?.digest()
+expect Mailbox.read(each("ann", "@mail.example", "ann@", "Ann <ann@mail.example>")) is none
+expect Mailbox.read(each("ann@mail.example..", "ann@mail.example .", "ann@mail")) is none
+
+// The rest writes mailboxes in the ways that mail's standards allow (RFC 3464, 5321, 5322, 6068 and
+// 6532).
 
 // Names that differ in any of these are different mailboxes.
 table Letter | text: Str | needs_quotes: Bool {

@@ -293,6 +293,16 @@ proof fn no_better_days_weigh_no_better(a: Ledger, b: Ledger, name: Text, today:
   if age > -7_000_000 {
     time.date_round_trip_from_day(time.epoch_day(today) - (age - 1))
     no_better_days_weigh_no_better(a, b, name, today, age - 1)
+    weighing.more_that_counts_harms_no_less(
+      Evidence {
+        age: age - 1,
+        tally: standings.sent_at_age(a, name, today, age - 1) else Tally {},
+      },
+      Evidence {
+        age: age - 1,
+        tally: standings.sent_at_age(b, name, today, age - 1) else Tally {},
+      },
+    )
   }
 }
 

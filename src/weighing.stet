@@ -121,3 +121,11 @@ pub proof fn a_recent_day_gets_just_its_allowance(day: Evidence) {
   claim day.waiting().complaints == min(day.tally.complaints, day.tally.delivered / 1000)
   claim day.waiting().bad_addresses == min(day.tally.bad_addresses, day.tally.delivered / 50)
 }
+
+pub proof fn more_that_counts_harms_no_less(ours: Evidence, theirs: Evidence) {
+  require ours.age == theirs.age
+  require counted_complaints(ours) >= counted_complaints(theirs)
+  require counted_bad_addresses(ours) >= counted_bad_addresses(theirs)
+
+  claim defined_harm(ours) >= defined_harm(theirs)
+}

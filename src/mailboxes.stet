@@ -1,8 +1,11 @@
 // Which addresses are one mailbox. All of its spellings get one digest, so that no rule can be got
 // around by writing an address another way.
+part mailboxes/old_digests
+
 import sha256
 import unicode
 import ./domains { Domain }
+import ./reactions { Reaction, Reactions }
 
 // A recipient. It can't be printed, sent or saved, and all that it gives out is a digest.
 pub type Mailbox { local: Text, domain: Text }
@@ -34,15 +37,6 @@ pub type Digest = [u8; 32]
 // mailbox. Returns none if there's only a prefix before the @.
 pub fn Mailbox.digest(self) -> Digest? { @hash(untagged(plain_name(try @name()))) }
 
-// The digests that earlier releases gave this spelling, oldest first. The first two kept a prefix,
-// and the first only ignored case and a +tag. The third refused a name that's only a prefix.
-pub fn Mailbox.old_digests(self) -> [Digest; 3] {
-  first = sha256.sha256("{unicode.fold_simple(old_untagged(@local))}@{@domain}")
-  second = sha256.sha256("{old_untagged(plain_name(@local))}@{@domain}")
-  third = @name().map(name => @hash(old_untagged(plain_name(name))))
-  [first, second, third else second]
-}
-
 // What's left before the @, without one prefix.
 fn Mailbox.name(self) -> Str? {
   name = unicode.trim(@local)
@@ -50,7 +44,8 @@ fn Mailbox.name(self) -> Str? {
   if rest.is_empty() { none } else { rest }
 }
 
-// A name that still has a prefix is marked, or this would be an old digest of the name after it.
+// A second prefix, or one in quotes, is part of the name. That gets a mark, which keeps its digest
+// apart from any that's saved for the name after the prefix.
 fn Mailbox.hash(self, name: Str) -> Digest {
   mark = if after_prefix(name) is none { "" } else { `\` }
   sha256.sha256("{mark}{name}@{@domain}")
@@ -70,9 +65,4 @@ fn plain_name(local: Str) -> Text {
 fn untagged(local: Str) -> Str {
   start = if local.starts_with("+") { 1 } else { 0 }
   local[..start + local[start..].cut('+').0.size]
-}
-
-// Earlier releases found no tag in a name that begins with a +.
-fn old_untagged(local: Str) -> Str {
-  if local.starts_with("+") { local } else { local.cut('+').0 }
 }

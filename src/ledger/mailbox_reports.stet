@@ -123,9 +123,8 @@ pub fn Ledger.add_reaction(
   true
 }
 
-// A digest can't be converted, so a row that an earlier release saved stays under its own. This
-// finds it there, so that its complaint can still be retracted, and isn't counted again. Returns
-// none for a spelling that's no longer an address, unless it has such a row.
+// The digest that this mailbox's row has for the batch's sender and day, or will have. Returns none
+// if it isn't an address.
 pub fn Ledger.digest_of(self, mailbox: Mailbox, batch: Batch, reaction: Reaction) -> Digest? {
   // Senders see bad addresses, so where one goes doesn't depend on who has complained.
   claim if reaction is :bad_address {
@@ -141,21 +140,8 @@ pub fn Ledger.digest_of(self, mailbox: Mailbox, batch: Batch, reaction: Reaction
     }
   }
 
-  (earlier, current) = (mailbox.old_digests(), mailbox.digest())
-  if earlier.all(it => it == current) { return current }
-
-  rows = earlier.map(it => @reactions_at(batch, it))
-  if reaction is :bad_address {
-    return earlier[rows.find_where(it => it.is_bad_address) else return current]
-  }
-
-  // A complaint's row comes first, since an old one may only have a retraction that missed it.
-  if rows.find_where(it => it.complained_at is not none) is some(at) { return earlier[at] }
-  if current is some(digest) and @reactions_at(batch, digest).complained_at is not none {
-    return digest
-  }
-
-  earlier[rows.find_where(it => it.retracted_at is not none) else return current]
+  (current, earlier) = (mailbox.digest(), mailbox.old_digests())
+  mailboxes.digest_to_use(current, earlier, reaction, digest => @reactions_at(batch, digest))
 }
 
 fn Ledger.reactions_at(self, batch: Batch, mailbox: Digest) -> Reactions {

@@ -1,5 +1,5 @@
 // Runs the server on rows that earlier releases saved under digests of their own. The texts that
-// they hashed are written out, so that a change to mailboxes.stet can't change them too.
+// they hashed are written out, so that a change to the code can't change them too.
 import sha256
 import time
 import server/rules

@@ -54,23 +54,24 @@ pub spec fn is_at_or_above(upper: Str, name: Str) -> Bool {
   name == upper or dot >= 0 and name.bytes[dot] == '.' and name.bytes[dot + 1..] == upper.bytes
 }
 
-// This domain, then the one above it, and so on. Marks.lineage stops short of a shared one.
-pub fn Domain.lineage(self) -> List<Domain> {
+// This domain, then the one above it, and so on, whatever is shared. A sender's line of parents is
+// Marks.lineage, which is the part of this that's below any shared domain.
+pub fn Domain.self_and_ancestors(self) -> List<Domain> {
   claim result.size > 0 and result[0] == self
   claim every i in 1..result.size { parent_of(result[i - 1].name) == result[i].name }
   claim parent_of(result[result.size - 1].name) is none
 
   if @is_ip_address() { return [self] }
 
-  var lineage: List<Domain> = [self], rest: Str = @name
+  var found: List<Domain> = [self], rest: Str = @name
   while rest.cut('.').1 is some(parent) and parent.contains(".") {
-    invariant lineage.size > 0 and lineage[0] == self and lineage[lineage.size - 1].name == rest
+    invariant found.size > 0 and found[0] == self and found[found.size - 1].name == rest
 
-    lineage.push(Domain { name: parent })
+    found.push(Domain { name: parent })
     rest = parent
   }
 
-  lineage
+  found
 }
 
 // A name from its last character to its first, and then a dot. In this order, a domain and all
@@ -95,9 +96,9 @@ fn is_label(label: Str) -> Bool {
 
 expect Domain.read("News.Example.COM.")?.name == "news.example.com"
 
-test "a lineage stops short of the top-level domain" {
+test "a domain's ancestors stop short of the top-level domain" {
   domain = Domain.read("a.b.c.com") else panic("that's a domain")
-  expect domain.lineage().map(it => it.name).join(" ") == "a.b.c.com b.c.com c.com"
+  expect domain.self_and_ancestors().map(it => it.name).join(" ") == "a.b.c.com b.c.com c.com"
 }
 
 test "what isn't a domain name is refused" {

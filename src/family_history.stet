@@ -35,15 +35,15 @@ pub fn records(
   records
 }
 
-data Heard { heard_on: Date, sent_on: Date }
+data ReportDates { heard_on: Date, sent_on: Date }
 
 // `known` is by the day of sending. `reports` are those that it still includes, oldest first.
-data Pool { known: Map<Date, Pooled>, reports: List<(Heard, Pooled)> }
+data Pool { known: Map<Date, Pooled>, reports: List<(ReportDates, Pooled)> }
 
 // All that's needed to go back as far as the end of `first`.
 fn pool_of(ledger: Ledger, senders: [Domain], first: Date) -> Pool {
   oldest = standings.oldest_with_weight(first)
-  var known = Map<Date, Pooled>(), reports = Map<Heard, Pooled>()
+  var known = Map<Date, Pooled>(), reports = Map<ReportDates, Pooled>()
 
   // An allowance goes by one sender's mail, so its days are undone apart.
   var own = Map<Date, Tally>()
@@ -60,20 +60,20 @@ fn pool_of(ledger: Ledger, senders: [Domain], first: Date) -> Pool {
     rows = ledger.reported.all().under(name).after((name, first)).to_list()
     for ((_, heard_on, sent_on), reported) in reverse rows {
       edit tally = own.get(sent_on) else continue  // That mail is too old to weigh anything.
-      edit net = reports.get_or_insert(Heard { heard_on, sent_on }, Pooled {})
+      edit net = reports.get_or_insert(ReportDates { heard_on, sent_on }, Pooled {})
       net.add(Pooled.of(tally))
       reported.undo(edit tally)
       net.take_back(Pooled.of(tally))
     }
   }
 
-  Pool { known, reports: reports.map((heard, net) => (heard, net)).sorted_by(it => it.0.heard_on) }
+  Pool { known, reports: reports.map((dates, net) => (dates, net)).sorted_by(it => it.0.heard_on) }
 }
 
 // This takes back the reports that were heard later, so call it for the latest date first.
 fn Pool.record_on(edit self, date: Date) -> Record {
-  while @reports.last() is some((heard, net)) and heard.heard_on > date {
-    edit day = @known.get(heard.sent_on) else panic("a pool has the day of each of its reports")
+  while @reports.last() is some((dates, net)) and dates.heard_on > date {
+    edit day = @known.get(dates.sent_on) else panic("a pool has the day of each of its reports")
     day.take_back(net)
     _ = @reports.pop()
   }

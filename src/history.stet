@@ -18,7 +18,8 @@ import ./weighing { Evidence }
 // The mail whose deliveries began to count that day.
 data Settled { sent_on: Date, delivered: Int }
 
-data Heard { sent_on: Date, reported: format.Flat<Reported> }
+// The reports that were heard on one date about one day's mail.
+data ReportsView { sent_on: Date, reported: format.Flat<Reported> }
 
 data Change {
   date: Date,
@@ -27,7 +28,7 @@ data Change {
   change: Int,
   causes: Causes,
   settled: Settled,
-  reports: List<Heard>,
+  reports: List<ReportsView>,
 }
 
 pub data History is Json { sender: Domain, days: List<Change> }
@@ -36,11 +37,13 @@ pub data History is Json { sender: Domain, days: List<Change> }
 pub fn history(ledger: Ledger, marks: Marks, sender: Domain, first: Date, last: Date) -> History {
   eve = shifted(first, -1)
   dates = List.filled_by(time.days_between(eve, last) + 1, back => shifted(last, -back))
+
+  // Marks decide how far up the sender's line of parents goes on each date.
   depths = dates.map(date => marks.lineage_on(sender, date).size)
-  longest = sender.lineage()[..depths.max() else panic("a history has a day")]
-  lineage = longest.map(domain => replay(ledger, domain, eve, last))
+  longest = sender.self_and_ancestors()[..depths.max() else panic("a history has a day")]
+  replays = longest.map(domain => replay(ledger, domain, eve, last))
   records =
-    List.filled_by(dates.size, at => lineage[..depths[at]].map(steps => steps[at].own.at_end))
+    List.filled_by(dates.size, at => replays[..depths[at]].map(steps => steps[at].own.at_end))
   families = family_history.records(ledger, marks, sender, longest[longest.size - 1], dates)
   scores = List.filled_by(
     dates.size,
@@ -49,7 +52,7 @@ pub fn history(ledger: Ledger, marks: Marks, sender: Domain, first: Date, last: 
 
   var days = List<Change>()
   for at in 0..=time.days_between(first, last) {
-    step = lineage[0][at]
+    step = replays[0][at]
     change = scores[at] - scores[at + 1]
     days.push(Change {
       date: dates[at],
@@ -66,7 +69,7 @@ pub fn history(ledger: Ledger, marks: Marks, sender: Domain, first: Date, last: 
 }
 
 // What one day did to one domain's own record.
-data Step { own: Stages, settled: Settled, reports: List<Heard> }
+data Step { own: Stages, settled: Settled, reports: List<ReportsView> }
 
 // Returns a step for each day, from `last` back to `first`. It starts from what's known now, and
 // takes back each day's reports in turn.
@@ -82,7 +85,8 @@ fn replay(ledger: Ledger, domain: Domain, first: Date, last: Date) -> List<Step>
   for date in reverse first.through(last) {
     at_end = weighing.weigh(aged(known, date))
     heard = ledger.reported.all().under((name, date))
-    reports = heard.map(row => Heard { sent_on: row.key().2, reported: format.Flat(row.value()) })
+    reports =
+      heard.map(row => ReportsView { sent_on: row.key().2, reported: format.Flat(row.value()) })
     for report in reports { take_back(edit known, report.sent_on, report.reported.value) }
 
     settled_from = shifted(date, -weighing.settled_age)

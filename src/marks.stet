@@ -103,7 +103,7 @@ pub fn Marks.lineage_on(self, sender: Domain, date: Date) -> List<Domain> {
 }
 
 fn lineage_below(sender: Domain, is_shared: fn(Str) -> Bool) -> List<Domain> {
-  var lineage = sender.lineage()
+  var lineage = sender.self_and_ancestors()
   if lineage[1..].find_where(it => is_shared(it.name)) is some(at) { lineage.truncate(at + 1) }
   lineage
 }

@@ -8,7 +8,7 @@ limits src/main.stet
   may edit ($DATA or data) including $MORE_DATA
   // Standings and evidence are for analysts, only reporters change the ledger, and only admins
   // the marks.
-  only src/analysis, src/fairness, src/family_history, src/history, src/sender_list may use src/standings.stet
+  only src/analysis, src/fairness, src/sender_list may use src/standings.stet
   only src/analysis may use src/history.stet, src/sender_list.page
   only src/history may use src/causes.stet, src/family_history.stet
   only src/sender_list may use src/sender_list.Baselines.find, src/sender_list.Baselines.keep

@@ -7,7 +7,6 @@ import ./domains { Domain }
 import ./ledger { Ledger }
 import ./marks { Marks }
 import ./pools { Amounts, Pooled }
-import ./standings
 import ./tallies { Tally }
 import ./weighing { Record }
 
@@ -21,8 +20,7 @@ pub fn records(
   dates: [Date],
 ) -> List<Record> {
   var records = List.filled(dates.size, Record {})
-  senders = ledger.senders_under(head).filter(it => it == head or not it.is_ip_address())
-  for between, group in senders.group_by(it => marks.between(sender, it)) {
+  for between, group in possible_members(ledger, head).group_by(it => marks.between(sender, it)) {
     is_related = dates.map(date => not between.any(name => marks.was_shared(name, date)))
     if not is_related.has(true) { continue }
 
@@ -35,6 +33,13 @@ pub fn records(
   records
 }
 
+// The senders that are in the family on any day when no mark cuts them off. A standing asks for
+// each sender's family, but a history goes by marks alone. So it has to know that an IP address has
+// no relatives, even though 51.100.7 is spelled as if it were under 100.7.
+fn possible_members(ledger: Ledger, head: Domain) -> List<Domain> {
+  if head.is_ip_address() { [head] } else { ledger.senders_under(head) }
+}
+
 data ReportDates { heard_on: Date, sent_on: Date }
 
 // `known` is by the day of sending. `reports` are those that it still includes, oldest first.
@@ -42,7 +47,7 @@ data Pool { known: Map<Date, Pooled>, reports: List<(ReportDates, Pooled)> }
 
 // All that's needed to go back as far as the end of `first`.
 fn pool_of(ledger: Ledger, senders: [Domain], first: Date) -> Pool {
-  oldest = standings.oldest_with_weight(first)
+  oldest = weighing.oldest_with_weight(first)
   var known = Map<Date, Pooled>(), reports = Map<ReportDates, Pooled>()
 
   // An allowance goes by one sender's mail, so its days are undone apart.

@@ -11,7 +11,6 @@ import ./family_history
 import ./ledger { Ledger }
 import ./marks { Marks }
 import ./scoring { Grade, Score }
-import ./standings
 import ./tallies { Tally }
 import ./weighing { Evidence }
 
@@ -75,7 +74,7 @@ data Step { own: Stages, settled: Settled, reports: List<ReportsView> }
 // takes back each day's reports in turn.
 fn replay(ledger: Ledger, domain: Domain, first: Date, last: Date) -> List<Step> {
   name = domain.name
-  days = ledger.days.all().under(name).from((name, standings.oldest_with_weight(first)))
+  days = ledger.days.all().under(name).from((name, weighing.oldest_with_weight(first)))
   var known = Map.of_pairs(days.map(row => (row.key().1, row.value())))
   for row in ledger.reported.all().under(name).after((name, last)).reversed() {
     take_back(edit known, row.key().2, row.value())
@@ -89,15 +88,17 @@ fn replay(ledger: Ledger, domain: Domain, first: Date, last: Date) -> List<Step>
       heard.map(row => ReportsView { sent_on: row.key().2, reported: format.Flat(row.value()) })
     for report in reports { take_back(edit known, report.sent_on, report.reported.value) }
 
-    settled_from = shifted(date, -weighing.settled_age)
-    var evidence = aged(known, date)
-    after_settling = weighing.weigh(evidence)
-    for edit day in evidence {
-      if day.age == weighing.settled_age { day.tally = day.tally.unsettled() }
+    // With its reports taken back, that's the evidence that the day began with.
+    evidence = aged(known, date)
+    own = Stages {
+      after_fading: weighing.weigh_before_settling(evidence),
+      after_settling: weighing.weigh(evidence),
+      at_end,
     }
 
+    settled_from = shifted(date, -weighing.settled_age)
     steps.push(Step {
-      own: Stages { after_fading: weighing.weigh(evidence), after_settling, at_end },
+      own,
       settled: Settled {
         sent_on: settled_from,
         delivered: known.get(settled_from)?.delivered else 0,

@@ -48,8 +48,6 @@ pub fn own_record(ledger: Ledger, sender: Domain, today: Date) -> Record {
   weighing.weigh(evidence(ledger, sender, today))
 }
 
-pub fn oldest_with_weight(today: Date) -> Date { shifted(today, 1 - weighing.forgotten_age) }
-
 type Fraction = Decimal(6)
 
 // `settled` says whether the day's deliveries count yet, and those that are `waiting` with them.

@@ -80,12 +80,6 @@ pub fn Tally.beyond_allowance(self) -> Harms {
   @harms().without(@waiting())
 }
 
-// The part of a day that counts before it settles.
-pub fn Tally.unsettled(self) -> Tally {
-  Harms { complaints, bad_addresses } = @beyond_allowance()
-  Tally { complaints, bad_addresses }
-}
-
 // The rest is for claims. Its numbers are written out, so that a slip in a constant above doesn't
 // change the claims too.
 

@@ -1,4 +1,6 @@
 // How days of mail fade with age, and add up to a record.
+import time { Date }
+import ./dates
 import ./tallies { Harms, Tally }
 
 // Evidence loses half of its weight in this many days.
@@ -20,6 +22,8 @@ const first_weights: [Weight; half_life] = [
 
 // From this age on, evidence weighs less than a millionth, and so nothing.
 pub const forgotten_age = 20 * half_life
+
+pub fn oldest_with_weight(today: Date) -> Date { dates.shifted(today, 1 - forgotten_age) }
 
 pub fn weight(age: Int) -> Weight {
   if age < 0 { return full_weight }
@@ -54,21 +58,34 @@ pub fn Evidence.waiting(self) -> Harms {
   if @is_settled() { Harms {} } else { @tally.waiting() }
 }
 
-fn Evidence.volume(self) -> Size {
-  if @is_settled() { weight(@age) * @tally.delivered } else { 0 }
+// While a day is recent, its deliveries don't count, and nor does what waits with them.
+
+fn Evidence.volume(self, is_settled: Bool) -> Size {
+  if is_settled { weight(@age) * @tally.delivered } else { 0 }
 }
 
-fn Evidence.harm(self) -> Int {
-  weight(@age) * @tally.harms().without(@waiting()).as_bad_addresses()
+fn Evidence.harm(self, is_settled: Bool) -> Int {
+  counting = if is_settled { @tally.harms() } else { @tally.beyond_allowance() }
+  weight(@age) * counting.as_bad_addresses()
 }
 
 pub fn weigh(days: [Evidence]) -> Record {
   claim result.volume == days.sum(defined_volume) and result.harm == days.sum(defined_harm)
 
+  weigh_settling_at(days, settled_age)
+}
+
+// The same, but the mail that settles today is still taken as recent. That's how a history tells
+// what fading did from what settling did.
+pub fn weigh_before_settling(days: [Evidence]) -> Record {
+  weigh_settling_at(days, settled_age + 1)
+}
+
+inline fn weigh_settling_at(days: [Evidence], age: Int) -> Record {
   var volume: i128 = 0, harm: i128 = 0
   for day in days {
-    volume += day.volume()
-    harm += day.harm()
+    volume += day.volume(is_settled: day.age >= age)
+    harm += day.harm(is_settled: day.age >= age)
   }
 
   Record { volume, harm }

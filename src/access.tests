@@ -3,7 +3,7 @@ import server/request_search
 import server/scenarios { Reply, TestClient, anonymous, day, move_clock }
 import server/two_worlds
 import ./scenes {
-  admin, analyst, bounce, changed, complain, correct, deliver, holder_of, issue_key,
+  admin, analyst, bounce, changed, complain, complain_times, correct, deliver, holder_of,
   issue_sender_key, reporter, retract, sender, share, unshare, with_server,
 }
 
@@ -80,15 +80,6 @@ test "a sender can't tell whether anyone complained" {
   })
 }
 
-// Returns the last reply.
-fn outcry(mta: TestClient, batch: Str, crowd: Str, size: Int) -> Reply {
-  for n in 1..size {
-    expect changed(complain(mta, batch, "{crowd}{n}@mail.example"))
-  }
-
-  complain(mta, batch, "{crowd}0@mail.example")
-}
-
 test "nor can a sender tell who complained, when whole crowds do" {
   set_time_limit(5m)
   two_worlds.run(with_server, worlds => {
@@ -96,12 +87,18 @@ test "nor can a sender tell who complained, when whole crowds do" {
     _ = deliver(mta, "to its own accounts", "shop.example", "2027-02-22", 100)
     _ = deliver(mta, "to the anns", "shop.example", "2027-02-22", 10)
     _ = deliver(mta, "to the bos", "shop.example", "2027-02-28", 10)
-    _ = outcry(mta, "to its own accounts", "own", 60)
+    complain_times(mta, "to its own accounts", 60, crowd: "own")
     _ = worlds.secretly_either(
       owner: analyst(),
       outsiders: [shop, anonymous()],
-      () => outcry(mta, "to the anns", "ann", 10),
-      () => outcry(mta, "to the bos", "bo", 10),
+      () => {
+        complain_times(mta, "to the anns", 9, crowd: "ann")
+        complain(mta, "to the anns", "ann@mail.example")
+      },
+      () => {
+        complain_times(mta, "to the bos", 9, crowd: "bo")
+        complain(mta, "to the bos", "bo@mail.example")
+      },
     )
 
     move_clock(day * 9)
@@ -128,7 +125,7 @@ test "nor can it tell by mailing them in different weeks" {
         _ = deliver(mta, "{name} {weekday}", "shop.example", "2027-02-{monday + weekday}", 17)
       }
 
-      _ = outcry(mta, "{name} 0", "own", 16)
+      complain_times(mta, "{name} 0", 16, crowd: "own")
     }
 
     _ = worlds.secretly_either(
@@ -150,12 +147,12 @@ test "a sender can't tell what other senders did, even its parent and its subdom
       _ = deliver(mta, date, "news.shop.example", date, 99)
     }
 
-    _ = outcry(mta, "2027-02-22", "reader", 60)
+    complain_times(mta, "2027-02-22", 60, crowd: "reader")
     _ = worlds.secretly(owner: analyst(), outsiders: [shop, anonymous()], () => {
       for other in ["shop.example", "a.news.shop.example", "news.shop.example.net"] {
         _ = deliver(mta, other, other, "2027-02-22", 5000)
         _ = correct(mta, other, other, 4000)
-        _ = outcry(mta, other, "reader", 30)
+        complain_times(mta, other, 30, crowd: "reader")
       }
 
       bounce(mta, "shop.example", "nobody@mail.example")

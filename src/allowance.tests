@@ -1,36 +1,11 @@
-import tasks
 import server/scenarios { TestClient, day, kill, move_clock, start }
 import ./scenes {
-  analyst, blamed, bounce, changed, complain, correct, deliver, reporter, retract, risk_and_score,
-  sender, waiting, with_server,
+  analyst, blamed, bounce_times, changed, complain, complain_times, correct, deliver, past_scores,
+  race_and_retry, reporter, retract, risk_and_score, send, sender, today, waiting, with_server,
+  yesterday,
 }
 
 with scenarios
-
-const today = "2027-03-01"
-const yesterday = "2027-02-28"
-
-// Each mailbox is named by its batch and a number from `first` on.
-fn complain_times(mta: TestClient, batch: Str, times: Int, first: Int = 0) {
-  for n in first..first + times { expect changed(complain(mta, batch, "{n}@{batch}")) }
-}
-
-fn bounce_times(mta: TestClient, batch: Str, times: Int, first: Int = 0) {
-  for n in first..first + times { expect changed(bounce(mta, batch, "gone{n}@{batch}")) }
-}
-
-// Reports a batch whose id is its sender's name, and then its reactions.
-fn send(mta: TestClient, domain: Str, date: Str, delivered: Int, complaints: Int, bad: Int = 0) {
-  expect changed(deliver(mta, domain, domain, date, delivered))
-  complain_times(mta, domain, complaints)
-  bounce_times(mta, domain, bad)
-}
-
-// The scores of a history's last days, newest first.
-fn scores(reader: TestClient, domain: Str, days: Int) -> List<Int> {
-  history = reader.get("/senders/{domain}/history?days={days}")
-  List.filled_by(days, back => history.int_at("days.{back}.score"))
-}
 
 test "a first mailing's ordinary complaints and bad addresses settle with its deliveries" {
   set_time_limit(2m)
@@ -92,7 +67,7 @@ test "each allowance goes by whole thousands or fifties, after retractions" {
     expect risk_and_score(reader, "edge.example") == (3000, 50)
     bounce_times(mta, "edge.example", 1, first: 59)
     expect risk_and_score(reader, "edge.example") == (3050, 49)
-    expect changed(retract(mta, "edge.example", "0@edge.example"))
+    expect changed(retract(mta, "edge.example", "0@mail.example"))
     expect risk_and_score(reader, "edge.example") == (2050, 59)
 
     send(mta, "small.example", today, 999, 1)
@@ -126,7 +101,7 @@ test "relatives answer only for what's beyond each one's own allowance" {
 
     move_clock(day * 4)
     expect blamed(reader, "new.shop.example") == "a.shop.example b.shop.example"
-    expect scores(reader, "new.shop.example", 6) == [60, 46, 45, 44, 42, 60]
+    expect past_scores(reader, "new.shop.example", 6) == [60, 46, 45, 44, 42, 60]
   })
 }
 
@@ -139,7 +114,7 @@ test "a day's batches share one allowance" {
     }
 
     complain_times(mta, "a.example", first)
-    complain_times(mta, "b.example", second)
+    complain_times(mta, "b.example", second, crowd: "b")
     expect waiting(reader, "twice.example") == (60, 0)
     expect risk_and_score(reader, "twice.example") == (2000, 60)
   })
@@ -161,16 +136,16 @@ test "a flood doesn't make what already counts wait, for its sender, a relative 
     // Later reactions get the larger allowance, and retracting those frees no earlier one.
     complain_times(mta, spammer, 5, first: 8)
     bounce_times(mta, spammer, 5, first: 40)
-    expect changed(retract(mta, spammer, "8@{spammer}"))
+    expect changed(retract(mta, spammer, "8@mail.example"))
     expect waiting(reader, spammer) == (5, 25)
     expect (risk_and_score(reader, spammer), risk_and_score(reader, "b.shop.example")) == before
     expect reader.get("/senders/{spammer}/history").int_at("days.0.causes.reports") == 0
 
     move_clock(day)
-    for n in 0..7 { expect changed(retract(mta, spammer, "{n}@{spammer}")) }
+    for n in 0..7 { expect changed(retract(mta, spammer, "{n}@mail.example")) }
     expect waiting(reader, spammer) == (5, 25)
-    expect scores(reader, spammer, 3) == [50, 23, 23]
-    expect scores(reader, "b.shop.example", 3) == [60, 28, 27]
+    expect past_scores(reader, spammer, 3) == [50, 23, 23]
+    expect past_scores(reader, "b.shop.example", 3) == [60, 28, 27]
 
     move_clock(day * 2)
     expect waiting(reader, spammer) == (0, 0) and risk_and_score(reader, spammer) == (0, 100)
@@ -181,18 +156,18 @@ test "a history holds just what it has heard when the clock is set back over mid
   with_server(() => {
     (mta, reader) = (reporter(), analyst())
     send(mta, "a.example", today, 100, 2)
-    send(mta, "b.example", today, 100, 0)
+    send(mta, "b.example", today, 100)
     move_clock(day)
     _ = deliver(mta, "more a", "a.example", today, 5000)
     complain_times(mta, "b.example", 2)
 
     // A retraction is filed before the batch that held it, and a batch before what it holds.
     move_clock(-day)
-    expect changed(retract(mta, "a.example", "0@a.example"))
+    expect changed(retract(mta, "a.example", "0@mail.example"))
     _ = deliver(mta, "more b", "b.example", today, 5000)
     move_clock(day)
-    expect scores(reader, "a.example", 2) == [50, 50]
-    expect scores(reader, "b.example", 2) == [43, 60]
+    expect past_scores(reader, "a.example", 2) == [50, 50]
+    expect past_scores(reader, "b.example", 2) == [43, 60]
   })
 }
 
@@ -201,7 +176,7 @@ test "a history holds just what it has heard when the clock is set back over mid
 fn send_report(mta: TestClient, i: Int) -> scenarios.Reply {
   match i {
     0 | 1 => deliver(mta, "flood", "shop.example", today, 1_000_000)
-    2 | 3 => retract(mta, "shop.example", "0@shop.example")
+    2 | 3 => retract(mta, "shop.example", "0@mail.example")
     4 => complain(mta, "shop.example", "ann@mail.example")
     else => retract(mta, "shop.example", "ann@mail.example")
   }
@@ -212,12 +187,7 @@ test "whatever fails, retractions that race with a flood cancel just their own c
   with_server(() => {
     (mta, reader) = (reporter(), analyst())
     send(mta, "shop.example", today, 1000, 4)
-    replies = simulate(() => tasks.map_index(6, i => send_report(mta, i)))
-
-    // An accepted report isn't sent again, so it has to have been kept.
-    for i, reply in replies {
-      if reply.end is not :status(200) { expect send_report(mta, i).status() == 200 }
-    }
+    race_and_retry(6, i => send_report(mta, i))
 
     expect reader.get("/senders/shop.example").int_at("evidence.0.complaints") == 3
     expect waiting(reader, "shop.example") == (1, 0)

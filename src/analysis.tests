@@ -1,16 +1,10 @@
-import tasks
 import server/scenarios { TestClient, day, move_clock }
 import ./scenes {
-  analyst, bounce, changed, complain, correct, deliver, reporter, retract, share, with_server,
+  analyst, bounce, changed, complain, complain_times, correct, deliver, race_and_retry, reporter,
+  retract, score, share, with_server,
 }
 
 with scenarios
-
-fn score(reader: TestClient, sender: Str) -> Int { reader.get("/senders/{sender}").int_at("score") }
-
-fn complain_times(mta: TestClient, batch: Str, times: Int) {
-  for n in 0..times { expect changed(complain(mta, batch, "{n}@mail.example")) }
-}
 
 test "a standing shows late reactions under the day of sending" {
   with_server(() => {
@@ -190,12 +184,7 @@ test "whatever fails, reports that are sent at once and then retried count once"
   with_server(() => {
     (mta, reader) = (reporter(), analyst())
     _ = deliver(mta, "b1", "shop.example", "2027-02-15", 10)
-    replies = simulate(() => tasks.map_index(6, i => send_report(mta, i)))
-
-    // An accepted report isn't sent again, so it has to have been kept.
-    for i, reply in replies {
-      if reply.end is not :status(200) { expect send_report(mta, i).status() == 200 }
-    }
+    race_and_retry(6, i => send_report(mta, i))
 
     standing = reader.get("/senders/shop.example")
     expect standing.int_at("evidence.0.complaints") == 1

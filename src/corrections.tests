@@ -1,27 +1,17 @@
-import tasks
 import server/scenarios { TestClient, day, kill, move_clock, start }
 import ./scenes {
-  analyst, changed, complain, correct, deliver, refusal, reporter, risk_and_score, sender,
-  with_server,
+  analyst, changed, complain, correct, deliver, race_and_retry, refusal, reporter, risk_and_score,
+  send, sender, two_weeks_ago, with_server,
 }
 
 with scenarios
 
-// This is 14 days before a scene starts, so its mail weighs a half.
-const sent_on = "2027-02-15"
-
-// Reports a batch of 2,000 as 2,000,000, with its 20 complaints.
-fn overcount(mta: TestClient, batch: Str, domain: Str) {
-  expect changed(deliver(mta, batch, domain, sent_on, 2_000_000))
-  for n in 0..20 { expect changed(complain(mta, batch, "{n}@mail.example")) }
-}
-
 test "a correction lowers the standing, the evidence and the totals, and leaves a trace" {
   with_server(() => {
     (mta, reader) = (reporter(), analyst())
-    overcount(mta, "a", "a.example")
+    send(mta, "a.example", two_weeks_ago, 2_000_000, 20)
     expect risk_and_score(reader, "a.example") == (10, 99)
-    expect correct(mta, "a", "a.example", 2000).body
+    expect correct(mta, "a.example", "a.example", 2000).body
       == `{"sender":"a.example","sent_on":"2027-02-15","changed":true}`
     expect risk_and_score(reader, "a.example") == (10_000, 23)
     expect risk_and_score(reader, "news.a.example") == (10_000, 23)
@@ -45,31 +35,32 @@ test "a correction lowers the standing, the evidence and the totals, and leaves 
 test "nothing restores a corrected count" {
   with_server(() => {
     (mta, reader) = (reporter(), analyst())
-    overcount(mta, "a", "a.example")
-    _ = correct(mta, "a", "a.example", 2000)
+    send(mta, "a.example", two_weeks_ago, 2_000_000, 20)
+    _ = correct(mta, "a.example", "a.example", 2000)
 
     for count in [2000, 5000, 2_000_000] {
-      expect not changed(correct(mta, "a", "a.example", count))
+      expect not changed(correct(mta, "a.example", "a.example", count))
     }
 
-    expect not changed(deliver(mta, "a", "a.example", sent_on, 2_000_000))
-    expect refusal(deliver(mta, "a", "a.example", sent_on, 2000)) == "409 batch_differs"
+    expect not changed(deliver(mta, "a.example", "a.example", two_weeks_ago, 2_000_000))
+    expect refusal(deliver(mta, "a.example", "a.example", two_weeks_ago, 2000))
+      == "409 batch_differs"
     for count in [2_000_001, 10_000_000_001] {
-      expect refusal(correct(mta, "a", "a.example", count)) == "422 above_reported"
+      expect refusal(correct(mta, "a.example", "a.example", count)) == "422 above_reported"
     }
 
-    expect correct(mta, "a", "a.example", -1).status() == 400
-    expect mta.post("/corrections", `{"batch":"a","delivered":0}`).status() == 400
-    expect mta.post("/corrections", `{"batch":"a","sender":"a.example"}`).status() == 400
+    expect correct(mta, "a.example", "a.example", -1).status() == 400
+    expect mta.post("/corrections", `{"batch":"a.example","delivered":0}`).status() == 400
+    expect mta.post("/corrections", `{"batch":"a.example","sender":"a.example"}`).status() == 400
     expect refusal(correct(mta, "none", "a.example", 0)) == "409 unknown_batch"
     for client in [reader, sender("a.example")] {
-      expect correct(client, "a", "a.example", 0).status() == 403
+      expect correct(client, "a.example", "a.example", 0).status() == 403
     }
 
     expect risk_and_score(reader, "a.example") == (10_000, 23)
     kill()
     start([])
-    expect not changed(correct(mta, "a", "a.example", 5000))
+    expect not changed(correct(mta, "a.example", "a.example", 5000))
     expect risk_and_score(reader, "a.example") == (10_000, 23)
     expect reader.get("/senders/a.example/reports/2027-03-01").int_at("items.size") == 22
   })
@@ -78,10 +69,13 @@ test "nothing restores a corrected count" {
 test "a batch that's corrected to 0 keeps its complaints, and takes more" {
   with_server(() => {
     (mta, reader) = (reporter(), analyst())
-    overcount(mta, "a", "a.example")
-    for count in [2000, 0] { expect changed(correct(mta, "a", "a.example", count)) }
+    send(mta, "a.example", two_weeks_ago, 2_000_000, 20)
+    for count in [2000, 0] {
+      expect changed(correct(mta, "a.example", "a.example", count))
+    }
+
     expect risk_and_score(reader, "a.example") == (12_000, 20)
-    expect changed(complain(mta, "a", "20@mail.example"))
+    expect changed(complain(mta, "a.example", "20@mail.example"))
     expect risk_and_score(reader, "a.example") == (12_500, 19)
   })
 }
@@ -90,7 +84,7 @@ test "a correction of another sender's batch is refused, whatever its count" {
   (other, count) = (each("spam.example", "news.bank.example"), each(0, 2000, 2001))
   with_server(() => {
     mta = reporter()
-    _ = deliver(mta, "1001", "bank.example", sent_on, 2000)
+    _ = deliver(mta, "1001", "bank.example", two_weeks_ago, 2000)
     expect refusal(correct(mta, "1001", other, count)) == "409 wrong_sender"
     expect risk_and_score(analyst(), "bank.example") == (0, 100)
     expect changed(correct(mta, "1001", "BANK.example.", 0))
@@ -100,10 +94,10 @@ test "a correction of another sender's batch is refused, whatever its count" {
 test "a history shows a correction on the day that it was heard" {
   with_server(() => {
     (mta, reader) = (reporter(), analyst())
-    overcount(mta, "h", "h.example")
+    send(mta, "h.example", two_weeks_ago, 2_000_000, 20)
     first_day = reader.get("/senders/h.example/history").json_at("days.0")
     move_clock(day)
-    _ = correct(mta, "h", "h.example", 2000)
+    _ = correct(mta, "h.example", "h.example", 2000)
 
     history = reader.get("/senders/h.example/history")
     expect history.int_at("days.1.score") == 99 and history.json_at("days.1") == first_day
@@ -119,7 +113,7 @@ fn send_report(mta: TestClient, i: Int) -> scenarios.Reply {
     0 | 1 => correct(mta, "b1", "shop.example", 30)
     2 => correct(mta, "b1", "shop.example", 70)
     3 => complain(mta, "b1", "ann@mail.example")
-    else => deliver(mta, "b1", "shop.example", sent_on, 100)
+    else => deliver(mta, "b1", "shop.example", two_weeks_ago, 100)
   }
 }
 
@@ -127,13 +121,8 @@ test "whatever fails, corrections that are sent at once and then retried leave t
   set_time_limit(5m)
   with_server(() => {
     (mta, reader, shop) = (reporter(), analyst(), sender("shop.example"))
-    _ = deliver(mta, "b1", "shop.example", sent_on, 100)
-    replies = simulate(() => tasks.map_index(5, i => send_report(mta, i)))
-
-    // An accepted report isn't sent again, so it has to have been kept.
-    for i, reply in replies {
-      if reply.end is not :status(200) { expect send_report(mta, i).status() == 200 }
-    }
+    _ = deliver(mta, "b1", "shop.example", two_weeks_ago, 100)
+    race_and_retry(5, i => send_report(mta, i))
 
     standing = reader.get("/senders/shop.example")
     expect standing.int_at("evidence.0.delivered") == 30

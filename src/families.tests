@@ -1,21 +1,11 @@
 import server/scenarios { TestClient, day, kill, move_clock, start }
 import ./scenes {
-  admin, analyst, blamed, bounce, changed, complain, correct, deliver, reporter, retract,
-  risk_and_score, sender, share, unshare, with_server,
+  admin, analyst, blamed, bounce_times, changed, complain, complain_times, correct, deliver,
+  five_days_ago, reporter, retract, risk_and_score, score, send, sender, share, today,
+  two_weeks_ago, unshare, with_server, yesterday,
 }
 
 with scenarios
-
-// This is 14 days before a scene starts, so its mail weighs a half.
-const sent_on = "2027-02-15"
-
-// Reports a batch whose id is its sender's name, and its complaints.
-fn send(mta: TestClient, domain: Str, delivered: Int, complaints: Int = 0, date: Str = sent_on) {
-  expect changed(deliver(mta, domain, domain, date, delivered))
-  for n in 0..complaints { expect changed(complain(mta, domain, "{n}@mail.example")) }
-}
-
-fn score(reader: TestClient, domain: Str) -> Int { risk_and_score(reader, domain).1 }
 
 fn risk_of(reader: TestClient, domain: Str, part: Str) -> Int {
   reader.get("/senders/{domain}").int_at("{part}.risk")
@@ -27,7 +17,7 @@ fn relatives(reader: TestClient, domain: Str) -> Text {
 }
 
 fn check_fresh_subdomains(mta: TestClient, reader: TestClient) {
-  for name in ["s1", "s2"] { send(mta, "{name}.spam.example", 2000, 20) }
+  for name in ["s1", "s2"] { send(mta, "{name}.spam.example", two_weeks_ago, 2000, 20) }
   for name in ["s1.", "s2.", "s3.", "x.y.", ""] {
     expect risk_and_score(reader, "{name}spam.example") == (10_000, 23)
     expect relatives(reader, "{name}spam.example") == "spam.example 10000"
@@ -43,7 +33,7 @@ fn check_fresh_subdomains(mta: TestClient, reader: TestClient) {
 }
 
 fn check_later_reports(mta: TestClient, reader: TestClient) {
-  send(mta, "s4.spam.example", 1_000_000, date: "2027-02-28")
+  send(mta, "s4.spam.example", yesterday, 1_000_000)
   expect risk_and_score(reader, "s3.spam.example").0 == 10_000
   expect changed(retract(mta, "s1.spam.example", "0@mail.example"))
   expect risk_and_score(reader, "s3.spam.example").0 == 9750
@@ -55,14 +45,14 @@ fn check_later_reports(mta: TestClient, reader: TestClient) {
 }
 
 fn check_thin_records(mta: TestClient, reader: TestClient) {
-  for n in 1..=4 { send(mta, "t{n}.thin.example", 400, 4) }
+  for n in 1..=4 { send(mta, "t{n}.thin.example", two_weeks_ago, 400, 4) }
   expect risk_and_score(reader, "t5.thin.example") == (8000, 27)
   expect risk_of(reader, "t1.thin.example", "relatives") == 6000
   expect risk_of(reader, "t1.thin.example", "inherited") == 6000
   expect risk_and_score(reader, "t1.thin.example") == (6800, 30)
 
   // Its own complaints don't come back to it through its parent.
-  send(mta, "only.lone.example", 400, 20)
+  send(mta, "only.lone.example", two_weeks_ago, 400, 20)
   expect risk_of(reader, "only.lone.example", "relatives") == 0
   expect risk_of(reader, "only.lone.example", "inherited") == 2000
   expect risk_and_score(reader, "only.lone.example") == (11_600, 20)
@@ -70,24 +60,24 @@ fn check_thin_records(mta: TestClient, reader: TestClient) {
 }
 
 fn check_clean_relatives(mta: TestClient, reader: TestClient) {
-  send(mta, "bank.example", 18_000)
-  send(mta, "promo.bank.example", 2000, 100)
+  send(mta, "bank.example", two_weeks_ago, 18_000)
+  send(mta, "promo.bank.example", two_weeks_ago, 2000, 100)
   expect score(reader, "bank.example") == 100 and score(reader, "promo.bank.example") == 5
   expect risk_of(reader, "new.bank.example", "inherited") == 0
   expect risk_of(reader, "new.bank.example", "relatives") == 5000
   expect score(reader, "new.bank.example") == 37
-  send(mta, "new.bank.example", 1000)
+  send(mta, "new.bank.example", two_weeks_ago, 1000)
   expect risk_and_score(reader, "new.bank.example") == (2500, 54)
-  expect changed(deliver(mta, "second", "new.bank.example", sent_on, 1000))
+  expect changed(deliver(mta, "second", "new.bank.example", two_weeks_ago, 1000))
   expect score(reader, "new.bank.example") == 100
 
-  send(mta, "mail.good.example", 2_000_000)
+  send(mta, "mail.good.example", two_weeks_ago, 2_000_000)
   expect score(reader, "good.example") == 60 and score(reader, "new.good.example") == 60
 }
 
 fn send_from_host(mta: TestClient) {
-  send(mta, "host.example", 18_000)
-  send(mta, "a.host.example", 2000, 100)
+  send(mta, "host.example", two_weeks_ago, 18_000)
+  send(mta, "a.host.example", two_weeks_ago, 2000, 100)
 }
 
 fn check_shared_host(mta: TestClient, reader: TestClient) {
@@ -117,14 +107,11 @@ fn check_shared_host(mta: TestClient, reader: TestClient) {
 
 fn check_blame(mta: TestClient, reader: TestClient) {
   for (name, complaints) in [("", 0), ("c.", 1), ("b.", 0), ("x.e.", 2)] {
-    send(mta, "{name}rank.example", 2000, complaints)
+    send(mta, "{name}rank.example", two_weeks_ago, 2000, complaints)
   }
 
-  for n in 0..20 {
-    expect changed(bounce(mta, "b.rank.example", "{n}@mail.example"))
-  }
-
-  send(mta, "d.rank.example", 2000, 3, date: "2027-02-01")
+  bounce_times(mta, "b.rank.example", 20)
+  send(mta, "d.rank.example", "2027-02-01", 2000, 3)
 
   expect reader.get("/senders/rank.example/relatives").body
     == `{"items":[{"sender":"x.e.rank.example","score":75,"grade":"good","risk":1000},`
@@ -154,7 +141,7 @@ test "only the worst twenty relatives are shown, and never the sender itself" {
     (mta, reader) = (reporter(), analyst())
     names = List.filled_by(22, n => "s{n.zero_pad(2)}.spam.example")
     for n, name in names {
-      send(mta, name, 2000, if n == 21 { 2 } else { 1 })
+      send(mta, name, two_weeks_ago, 2000, if n == 21 { 2 } else { 1 })
     }
 
     expect blamed(reader, "spam.example") == (names[21..] + names[..19]).join(" ")
@@ -191,14 +178,11 @@ test "a history has the marks as they stood when each day ended" {
 test "a relative counts in a history from the day it was heard, and while no mark cuts it off" {
   with_server(() => {
     (mta, reader) = (reporter(), analyst())
-    send(mta, "ann.blogs.host.example", 4000, 20)
+    send(mta, "ann.blogs.host.example", two_weeks_ago, 4000, 20)
     move_clock(day)
     _ = share("blogs.host.example")
     move_clock(day)
-    for n in 20..40 {
-      _ = complain(mta, "ann.blogs.host.example", "{n}@mail.example")
-    }
-
+    complain_times(mta, "ann.blogs.host.example", 20, first: 20)
     move_clock(day)
     _ = unshare("blogs.host.example")
     move_clock(day)
@@ -215,8 +199,8 @@ test "a relative counts in a history from the day it was heard, and while no mar
 test "a shared domain stays in its own family, and strangers under it don't join that" {
   with_server(() => {
     (mta, reader) = (reporter(), analyst())
-    send(mta, "blogs.host.example", 2000, 10)
-    send(mta, "x.ann.blogs.host.example", 2000, 30)
+    send(mta, "blogs.host.example", two_weeks_ago, 2000, 10)
+    send(mta, "x.ann.blogs.host.example", two_weeks_ago, 2000, 30)
     _ = share("blogs.host.example")
     expect relatives(reader, "mail.host.example") == "host.example 5000"
     expect relatives(reader, "blogs.host.example") == "host.example 0"
@@ -227,16 +211,14 @@ test "a shared domain stays in its own family, and strangers under it don't join
 test "relatives may add up to more than one sender can send, and their risk stops at a million" {
   with_server(() => {
     (mta, reader) = (reporter(), analyst())
-    for n in 0..3 { send(mta, "s{n}.big.example", 10_000_000_000) }
+    for n in 0..3 { send(mta, "s{n}.big.example", two_weeks_ago, 10_000_000_000) }
     expect relatives(reader, "new.big.example") == "big.example 0"
     expect reader.get("/senders/new.big.example/history").int_at("days.0.score") == 60
 
-    for n in 0..2 { send(mta, "s{n}.spam.example", 0, 501, date: "2027-03-01") }
+    for n in 0..2 { send(mta, "s{n}.spam.example", today, 0, 501) }
     expect relatives(reader, "new.spam.example") == "spam.example 1000000"
   })
 }
-
-const five_days_ago = "2027-02-24"
 
 fn expect_to_stand_alone(reader: TestClient, name: Str, expected: Int) {
   expect score(reader, name) == expected and relatives(reader, name) == "{name} 0"
@@ -248,7 +230,7 @@ fn expect_to_stand_alone(reader: TestClient, name: Str, expected: Int) {
 test "an IP address has no parent and no relatives" {
   with_server(() => {
     (mta, reader) = (reporter(), analyst())
-    send(mta, "198.51.100.7", 1000, 100, five_days_ago)
+    send(mta, "198.51.100.7", five_days_ago, 1000, 100)
     for stranger in ["203.0.100.7", "198.51.100.8", "100.7"] {
       expect_to_stand_alone(reader, stranger, 60)
     }
@@ -298,12 +280,12 @@ test "a number elsewhere in a name, or in a mailbox's domain, is nothing special
   with_server(() => {
     (mta, reader) = (reporter(), analyst())
     for domain in ["shop.example", "shop.x7"] {
-      send(mta, "7.{domain}", 1000, 100, five_days_ago)
+      send(mta, "7.{domain}", five_days_ago, 1000, 100)
       expect reader.get("/senders/8.{domain}").text_at("inherited.parent") == domain
       expect score(reader, "8.{domain}") == 3
     }
 
-    send(mta, "ip.example", 1000, 0, five_days_ago)
+    send(mta, "ip.example", five_days_ago, 1000)
     expect changed(complain(mta, "ip.example", "ann@192.0.2.1"))
     expect score(reader, "ip.example") == 71
   })

@@ -1,5 +1,7 @@
 import server/scenarios { day, move_clock }
-import ./scenes { analyst, changed, complain, correct, deliver, reporter, retract, with_server }
+import ./scenes {
+  analyst, changed, complain, complain_times, correct, deliver, reporter, retract, with_server,
+}
 
 with scenarios
 
@@ -8,7 +10,7 @@ test "each change is put down to its cause, and a late complaint doesn't rewrite
     (mta, reader) = (reporter(), analyst())
     _ = deliver(mta, "b1", "shop.example", "2027-02-26", 10_000)
     move_clock(day * 2)
-    for n in 0..30 { _ = complain(mta, "b1", "{n}@mail.example") }
+    complain_times(mta, "b1", 30)
 
     history = reader.get("/senders/shop.example/history?days=3")
     expect history.int_at("days.size") == 3

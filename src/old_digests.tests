@@ -11,8 +11,7 @@ import ./events { Stamp }
 import ./ledger { Batch }
 import ./reactions { Reaction }
 import ./scenes {
-  analyst, bounce, changed, complain, correct, reporter, retract, risk_and_score, sender,
-  with_saved_data,
+  analyst, bounce, changed, complain, correct, reporter, retract, score, sender, with_saved_data,
 }
 import ./state { database }
 
@@ -73,10 +72,10 @@ test "a saved complaint from a tagged phone number keeps its score until it's re
     () => save([(tagged, :complaint(on("2027-02-25")))], "2027-02-24", 1000),
     () => {
       (mta, reader) = (reporter(), analyst())
-      expect risk_and_score(reader, "old.example").1 == 71
+      expect score(reader, "old.example") == 71
       expect not changed(complain(mta, "old", tagged, "2027-02-25T08:00:00Z"))
       expect changed(retract(mta, "old", tagged))
-      expect risk_and_score(reader, "old.example").1 == 87
+      expect score(reader, "old.example") == 87
     },
   )
 }

@@ -12,7 +12,8 @@ import ./ledger { Batch, KnownSender, SendingDay }
 import ./mailboxes { Digest }
 import ./reactions { Reactions }
 import ./scenes {
-  analyst, blamed, changed, deliver, reporter, retract, risk_and_score, waiting, with_saved_data,
+  analyst, blamed, changed, deliver, reporter, retract, risk_and_score, score, waiting,
+  with_saved_data,
 }
 import ./tallies { Count }
 
@@ -122,8 +123,8 @@ test "a saved IP address keeps its standing, and has no relatives" {
     () => save_mail(["198.51.100.7"], 5, OldTally { delivered: 1000, complaints: 100 }),
     () => {
       reader = analyst()
-      expect risk_and_score(reader, "198.51.100.7").1 == 3
-      expect risk_and_score(reader, "203.0.100.7").1 == 60
+      expect score(reader, "198.51.100.7") == 3
+      expect score(reader, "203.0.100.7") == 60
     },
   )
 }

@@ -1,7 +1,7 @@
 import server/scenarios { checkpoint, count_writes_containing, kill, start }
 import ./scenes {
   analyst, bounce, changed, complain, deliver, deliver_at, refusal, reporter, retract,
-  risk_and_score, sender, with_server,
+  risk_and_score, score, sender, with_server,
 }
 
 with scenarios
@@ -109,11 +109,11 @@ test "a phone number complains once, whatever its tag" {
     _ = deliver(mta, "k", "k.example", "2027-02-24", 1000)
     for tag in ["", "+shop", "+news"] {
       expect changed(complain(mta, "k", "+15551234567{tag}@mail.example")) == tag.is_empty()
-      expect risk_and_score(reader, "k.example").1 == 71
+      expect score(reader, "k.example") == 71
     }
 
     expect changed(complain(mta, "k", "+15557654321@mail.example"))
-    expect risk_and_score(reader, "k.example").1 == 60
+    expect score(reader, "k.example") == 60
   })
 }
 
@@ -123,7 +123,7 @@ test "a phone number's tag is ignored in a retraction and in a bad address" {
     _ = deliver(mta, "r", "r.example", "2027-02-24", 1000)
     expect changed(complain(mta, "r", "+15551234567+shop@mail.example"))
     expect changed(retract(mta, "r", "+15551234567@mail.example"))
-    expect risk_and_score(analyst(), "r.example").1 == 87
+    expect score(analyst(), "r.example") == 87
 
     expect changed(bounce(mta, "r", "+15551234567+shop@mail.example"))
     expect not changed(bounce(mta, "r", "+15551234567@mail.example"))
@@ -157,9 +157,9 @@ test "a bad address counts once, even if its domain is mistyped" {
   with_server(() => {
     (mta, reader) = (reporter(), analyst())
     _ = deliver(mta, "t", "typo.example", "2027-02-24", 1000)
-    for (typo, score) in [("gmail,com", 86), ("gmail..com", 85), ("gmail", 84)] {
+    for (typo, points) in [("gmail,com", 86), ("gmail..com", 85), ("gmail", 84)] {
       expect changed(bounce(mta, "t", "ann@{typo}"))
-      expect risk_and_score(reader, "typo.example").1 == score
+      expect score(reader, "typo.example") == points
     }
 
     for again in ["ANN@Gmail,com", "ann+shop@gmail."] {

@@ -1,8 +1,14 @@
 // Helpers for the tests that run the real server on a simulated network, disk and clock. Each scene
 // starts on Monday 2027-03-01, just after 09:00 UTC.
 import json
+import tasks
 import server/scenarios { Reply, TestClient, as_user }
 import ./main
+
+pub const today = "2027-03-01"
+pub const yesterday = "2027-02-28"
+pub const five_days_ago = "2027-02-24"
+pub const two_weeks_ago = "2027-02-15"  // Its mail weighs a half.
 
 const admin_token = "an-admin-token-for-tests"
 
@@ -99,6 +105,41 @@ fn reaction(batch: Str, mailbox: Str, at: Str?, sender: Str?) -> Text {
   report.finish()
 }
 
+// Each is from another mailbox, and has to count. Those are numbered from `first` on, after the
+// name of their `crowd`, as in 0@mail.example or ann0@mail.example.
+pub fn complain_times(by: TestClient, batch: Str, times: Int, first: Int = 0, crowd: Str = "") {
+  for n in first..first + times {
+    expect changed(complain(by, batch, "{crowd}{n}@mail.example"))
+  }
+}
+
+pub fn bounce_times(by: TestClient, batch: Str, times: Int, first: Int = 0) {
+  for n in first..first + times { expect changed(bounce(by, batch, "gone{n}@mail.example")) }
+}
+
+// Reports a batch whose id is its sender's name, and then its complaints and bad addresses.
+pub fn send(
+  by: TestClient,
+  domain: Str,
+  date: Str,
+  delivered: Int,
+  complaints: Int = 0,
+  bad: Int = 0,
+) {
+  expect changed(deliver(by, domain, domain, date, delivered))
+  complain_times(by, domain, complaints)
+  bounce_times(by, domain, bad)
+}
+
+// Sends `count` reports at once while anything may fail, and then those that weren't accepted. One
+// that was isn't sent again, so it has to have been kept.
+pub fn race_and_retry(count: Int, send_report: concurrent fn(Int) -> Reply) {
+  replies = simulate(() => tasks.map_index(count, i => send_report(i)))
+  for i, reply in replies {
+    if reply.end is not :status(200) { expect send_report(i).status() == 200 }
+  }
+}
+
 // Whether a report changed a count. It has to have been accepted.
 pub fn changed(reply: Reply) -> Bool {
   expect reply.status() == 200
@@ -117,6 +158,14 @@ pub fn blamed(reader: TestClient, sender: Str) -> Text {
 pub fn risk_and_score(reader: TestClient, sender: Str) -> (Int, Int) {
   standing = reader.get("/senders/{sender}")
   (standing.int_at("risk"), standing.int_at("score"))
+}
+
+pub fn score(reader: TestClient, sender: Str) -> Int { risk_and_score(reader, sender).1 }
+
+// The scores of a history's last days, newest first.
+pub fn past_scores(reader: TestClient, sender: Str, days: Int) -> List<Int> {
+  history = reader.get("/senders/{sender}/history?days={days}")
+  List.filled_by(days, back => history.int_at("days.{back}.score"))
 }
 
 // The complaints and bad addresses that are waiting, of the sender's latest day.

@@ -5,8 +5,8 @@ import server/scenarios {
   Reply, TestClient, becomes_true, day, kill, move_clock, set_disk_fault, start,
 }
 import ./scenes {
-  analyst, bounce, changed, complain, correct, deliver, deliver_at, reporter, retract,
-  risk_and_score, share, unshare, with_server,
+  analyst, bounce, changed, complain, complain_times, correct, deliver, deliver_at, reporter,
+  retract, risk_and_score, share, unshare, with_server,
 }
 
 with scenarios
@@ -41,7 +41,7 @@ test "a later page has the senders and the scores of its own moment" {
       _ = deliver(mta, name, "{name}.page.example", "2027-02-15", 200)
     }
 
-    for n in 0..10 { expect changed(complain(mta, "a", "{n}@mail.example")) }
+    complain_times(mta, "a", 10)
     rest = reader.get("/senders?cursor={first.text_at("next")}")
     expect scores_on(rest) == "e.page.example 40, f.page.example 40"
     expect rest.int_at("items.0.risk") == 4500 and rest.int_at("items.1.risk") == 4500

@@ -1,5 +1,5 @@
 import server/scenarios { day, kill, move_clock, start }
-import ./scenes { bounce, changed, complain, deliver, reporter, retract, sender, with_server }
+import ./scenes { bounce, changed, complain_times, deliver, reporter, retract, sender, with_server }
 
 with scenarios
 
@@ -45,7 +45,7 @@ test "complaints and retractions never show, however many there are and however 
     (mta, shop) = (reporter(), sender("shop.example"))
     _ = deliver(mta, "b1", "shop.example", "2027-03-01", 5000)
     before = shop.get("/totals").body
-    for n in 0..150 { expect changed(complain(mta, "b1", "{n}@mail.example")) }
+    complain_times(mta, "b1", 150)
     for days in [0, 14, 1, 300] {
       move_clock(day * days)
       expect shop.get("/totals").body == before

@@ -16,123 +16,129 @@ fn relatives(reader: TestClient, domain: Str) -> Text {
   "{standing.text_at("relatives.family")} {standing.int_at("relatives.risk")}"
 }
 
-fn check_fresh_subdomains(mta: TestClient, reader: TestClient) {
+fn send_spam(mta: TestClient) {
   for name in ["s1", "s2"] { send(mta, "{name}.spam.example", two_weeks_ago, 2000, 20) }
-  for name in ["s1.", "s2.", "s3.", "x.y.", ""] {
-    expect risk_and_score(reader, "{name}spam.example") == (10_000, 23)
-    expect relatives(reader, "{name}spam.example") == "spam.example 10000"
-  }
-
-  for alike in ["notspam.example", "spam.example.org"] {
-    expect score(reader, alike) == 60 and risk_of(reader, alike, "relatives") == 0
-  }
-
-  expect reader.get("/senders").json_at("items")
-    == `[{"sender":"s1.spam.example","score":23,"grade":"poor","risk":10000},`
-      + `{"sender":"s2.spam.example","score":23,"grade":"poor","risk":10000}]`
 }
 
-fn check_later_reports(mta: TestClient, reader: TestClient) {
-  send(mta, "s4.spam.example", yesterday, 1_000_000)
-  expect risk_and_score(reader, "s3.spam.example").0 == 10_000
-  expect changed(retract(mta, "s1.spam.example", "0@mail.example"))
-  expect risk_and_score(reader, "s3.spam.example").0 == 9750
-  expect risk_and_score(reader, "s1.spam.example") == (9500, 24)
-  expect changed(correct(mta, "s2.spam.example", "s2.spam.example", 0))
-  expect risk_and_score(reader, "s3.spam.example") == (19_500, 13)
-  expect risk_and_score(reader, "s1.spam.example") == (9500, 24)
-  expect sender("s1.spam.example").get("/totals").int_at("items.0.delivered") == 2000
-}
-
-fn check_thin_records(mta: TestClient, reader: TestClient) {
-  for n in 1..=4 { send(mta, "t{n}.thin.example", two_weeks_ago, 400, 4) }
-  expect risk_and_score(reader, "t5.thin.example") == (8000, 27)
-  expect risk_of(reader, "t1.thin.example", "relatives") == 6000
-  expect risk_of(reader, "t1.thin.example", "inherited") == 6000
-  expect risk_and_score(reader, "t1.thin.example") == (6800, 30)
-
-  // Its own complaints don't come back to it through its parent.
-  send(mta, "only.lone.example", two_weeks_ago, 400, 20)
-  expect risk_of(reader, "only.lone.example", "relatives") == 0
-  expect risk_of(reader, "only.lone.example", "inherited") == 2000
-  expect risk_and_score(reader, "only.lone.example") == (11_600, 20)
-  expect risk_and_score(reader, "lone.example").0 == 10_000
-}
-
-fn check_clean_relatives(mta: TestClient, reader: TestClient) {
-  send(mta, "bank.example", two_weeks_ago, 18_000)
-  send(mta, "promo.bank.example", two_weeks_ago, 2000, 100)
-  expect score(reader, "bank.example") == 100 and score(reader, "promo.bank.example") == 5
-  expect risk_of(reader, "new.bank.example", "inherited") == 0
-  expect risk_of(reader, "new.bank.example", "relatives") == 5000
-  expect score(reader, "new.bank.example") == 37
-  send(mta, "new.bank.example", two_weeks_ago, 1000)
-  expect risk_and_score(reader, "new.bank.example") == (2500, 54)
-  expect changed(deliver(mta, "second", "new.bank.example", two_weeks_ago, 1000))
-  expect score(reader, "new.bank.example") == 100
-
-  send(mta, "mail.good.example", two_weeks_ago, 2_000_000)
-  expect score(reader, "good.example") == 60 and score(reader, "new.good.example") == 60
-}
-
-fn send_from_host(mta: TestClient) {
-  send(mta, "host.example", two_weeks_ago, 18_000)
-  send(mta, "a.host.example", two_weeks_ago, 2000, 100)
-}
-
-fn check_shared_host(mta: TestClient, reader: TestClient) {
-  send_from_host(mta)
-  expect score(reader, "b.host.example") == 37
-  expect changed(share("HOST.example.")) and not changed(share("host.example"))
-  for is_restarted in [false, true] {
-    if is_restarted {
-      kill()
-      start([])
-    }
-
-    expect score(reader, "b.host.example") == 60
-    expect reader.get("/senders/b.host.example").json_at("inherited")
-      == `{"risk":2000,"percent":100}`
-    expect relatives(reader, "b.host.example") == "b.host.example 0"
-    expect score(reader, "x.a.host.example") == 5
-    expect relatives(reader, "x.a.host.example") == "a.host.example 50000"
-    expect score(reader, "host.example") == 100
-    expect relatives(reader, "host.example") == "host.example 0"
-    expect admin().get("/shared-domains").json_at("items")
-      == `[{"domain":"host.example","since":"2027-03-01"}]`
-  }
-
-  expect unshare("host.example").status() == 204 and score(reader, "b.host.example") == 37
-}
-
-fn check_blame(mta: TestClient, reader: TestClient) {
-  for (name, complaints) in [("", 0), ("c.", 1), ("b.", 0), ("x.e.", 2)] {
-    send(mta, "{name}rank.example", two_weeks_ago, 2000, complaints)
-  }
-
-  bounce_times(mta, "b.rank.example", 20)
-  send(mta, "d.rank.example", "2027-02-01", 2000, 3)
-
-  expect reader.get("/senders/rank.example/relatives").body
-    == `{"items":[{"sender":"x.e.rank.example","score":75,"grade":"good","risk":1000},`
-      + `{"sender":"d.rank.example","score":75,"grade":"good","risk":1000},`
-      + `{"sender":"b.rank.example","score":85,"grade":"good","risk":500},`
-      + `{"sender":"c.rank.example","score":85,"grade":"good","risk":500}]}`
-  expect risk_of(reader, "rank.example", "relatives") == 785
-  expect blamed(reader, "x.e.rank.example") == "d.rank.example b.rank.example c.rank.example"
-  expect blamed(reader, "notspam.example") == ""
-}
-
-test "senders without a record of their own answer for their relatives" {
-  set_time_limit(2m)
+test "a spammer's fresh subdomains answer for its others, and look-alikes don't" {
   with_server(() => {
     (mta, reader) = (reporter(), analyst())
-    check_fresh_subdomains(mta, reader)
-    check_later_reports(mta, reader)
-    check_thin_records(mta, reader)
-    check_clean_relatives(mta, reader)
-    check_shared_host(mta, reader)
-    check_blame(mta, reader)
+    send_spam(mta)
+    for name in ["s1.", "s2.", "s3.", "x.y.", ""] {
+      expect risk_and_score(reader, "{name}spam.example") == (10_000, 23)
+      expect relatives(reader, "{name}spam.example") == "spam.example 10000"
+    }
+
+    for alike in ["notspam.example", "spam.example.org"] {
+      expect score(reader, alike) == 60 and risk_of(reader, alike, "relatives") == 0
+      expect blamed(reader, alike) == ""
+    }
+
+    expect reader.get("/senders").json_at("items")
+      == `[{"sender":"s1.spam.example","score":23,"grade":"poor","risk":10000},`
+        + `{"sender":"s2.spam.example","score":23,"grade":"poor","risk":10000}]`
+  })
+}
+
+test "a family follows retractions and corrections, and recent mail doesn't help it" {
+  with_server(() => {
+    (mta, reader) = (reporter(), analyst())
+    send_spam(mta)
+    send(mta, "s4.spam.example", yesterday, 1_000_000)
+    expect risk_and_score(reader, "s3.spam.example").0 == 10_000
+    expect changed(retract(mta, "s1.spam.example", "0@mail.example"))
+    expect risk_and_score(reader, "s3.spam.example").0 == 9750
+    expect risk_and_score(reader, "s1.spam.example") == (9500, 24)
+    expect changed(correct(mta, "s2.spam.example", "s2.spam.example", 0))
+    expect risk_and_score(reader, "s3.spam.example") == (19_500, 13)
+    expect risk_and_score(reader, "s1.spam.example") == (9500, 24)
+    expect sender("s1.spam.example").get("/totals").int_at("items.0.delivered") == 2000
+  })
+}
+
+test "relatives with thin records are pooled, and a sender's own mail is left out" {
+  with_server(() => {
+    (mta, reader) = (reporter(), analyst())
+    for n in 1..=4 { send(mta, "t{n}.thin.example", two_weeks_ago, 400, 4) }
+    expect risk_and_score(reader, "t5.thin.example") == (8000, 27)
+    expect risk_of(reader, "t1.thin.example", "relatives") == 6000
+    expect risk_of(reader, "t1.thin.example", "inherited") == 6000
+    expect risk_and_score(reader, "t1.thin.example") == (6800, 30)
+
+    // Its own complaints don't come back to it through its parent.
+    send(mta, "only.lone.example", two_weeks_ago, 400, 20)
+    expect risk_of(reader, "only.lone.example", "relatives") == 0
+    expect risk_of(reader, "only.lone.example", "inherited") == 2000
+    expect risk_and_score(reader, "only.lone.example") == (11_600, 20)
+    expect risk_and_score(reader, "lone.example").0 == 10_000
+  })
+}
+
+test "a bad relative counts until a sender earns its record, and a clean one never helps" {
+  with_server(() => {
+    (mta, reader) = (reporter(), analyst())
+    send(mta, "bank.example", two_weeks_ago, 18_000)
+    send(mta, "promo.bank.example", two_weeks_ago, 2000, 100)
+    expect score(reader, "bank.example") == 100 and score(reader, "promo.bank.example") == 5
+    expect risk_of(reader, "new.bank.example", "inherited") == 0
+    expect risk_of(reader, "new.bank.example", "relatives") == 5000
+    expect score(reader, "new.bank.example") == 37
+    send(mta, "new.bank.example", two_weeks_ago, 1000)
+    expect risk_and_score(reader, "new.bank.example") == (2500, 54)
+    expect changed(deliver(mta, "second", "new.bank.example", two_weeks_ago, 1000))
+    expect score(reader, "new.bank.example") == 100
+
+    send(mta, "mail.good.example", two_weeks_ago, 2_000_000)
+    expect score(reader, "good.example") == 60 and score(reader, "new.good.example") == 60
+  })
+}
+
+test "a mark parts the strangers under a host, even after a restart, until it's removed" {
+  with_server(() => {
+    (mta, reader) = (reporter(), analyst())
+    send(mta, "host.example", two_weeks_ago, 18_000)
+    send(mta, "a.host.example", two_weeks_ago, 2000, 100)
+    expect score(reader, "b.host.example") == 37
+    expect changed(share("HOST.example.")) and not changed(share("host.example"))
+    for is_restarted in [false, true] {
+      if is_restarted {
+        kill()
+        start([])
+      }
+
+      expect score(reader, "b.host.example") == 60
+      expect reader.get("/senders/b.host.example").json_at("inherited")
+        == `{"risk":2000,"percent":100}`
+      expect relatives(reader, "b.host.example") == "b.host.example 0"
+      expect score(reader, "x.a.host.example") == 5
+      expect relatives(reader, "x.a.host.example") == "a.host.example 50000"
+      expect score(reader, "host.example") == 100
+      expect relatives(reader, "host.example") == "host.example 0"
+      expect admin().get("/shared-domains").json_at("items")
+        == `[{"domain":"host.example","since":"2027-03-01"}]`
+    }
+
+    expect unshare("host.example").status() == 204 and score(reader, "b.host.example") == 37
+  })
+}
+
+test "relatives are blamed by their weighted harm, and then by name" {
+  with_server(() => {
+    (mta, reader) = (reporter(), analyst())
+    for (name, complaints) in [("", 0), ("c.", 1), ("b.", 0), ("x.e.", 2)] {
+      send(mta, "{name}rank.example", two_weeks_ago, 2000, complaints)
+    }
+
+    bounce_times(mta, "b.rank.example", 20)
+    send(mta, "d.rank.example", "2027-02-01", 2000, 3)
+
+    expect reader.get("/senders/rank.example/relatives").body
+      == `{"items":[{"sender":"x.e.rank.example","score":75,"grade":"good","risk":1000},`
+        + `{"sender":"d.rank.example","score":75,"grade":"good","risk":1000},`
+        + `{"sender":"b.rank.example","score":85,"grade":"good","risk":500},`
+        + `{"sender":"c.rank.example","score":85,"grade":"good","risk":500}]}`
+    expect risk_of(reader, "rank.example", "relatives") == 785
+    expect blamed(reader, "x.e.rank.example") == "d.rank.example b.rank.example c.rank.example"
   })
 }
 
@@ -152,7 +158,8 @@ test "only the worst twenty relatives are shown, and never the sender itself" {
 test "a history has the marks as they stood when each day ended" {
   with_server(() => {
     (mta, reader) = (reporter(), analyst())
-    send_from_host(mta)
+    send(mta, "host.example", two_weeks_ago, 18_000)
+    send(mta, "a.host.example", two_weeks_ago, 2000, 100)
     move_clock(day)
     _ = share("host.example")
     move_clock(day)

@@ -1,3 +1,4 @@
+// Which of a recent day's complaints and bad addresses wait, and which count at once.
 import server/scenarios { TestClient, day, kill, move_clock, start }
 import ./scenes {
   analyst, blamed, bounce_times, changed, complain, complain_times, correct, deliver, past_scores,
@@ -149,25 +150,6 @@ test "a flood doesn't make what already counts wait, for its sender, a relative 
 
     move_clock(day * 2)
     expect waiting(reader, spammer) == (0, 0) and risk_and_score(reader, spammer) == (0, 100)
-  })
-}
-
-test "a history holds just what it has heard when the clock is set back over midnight" {
-  with_server(() => {
-    (mta, reader) = (reporter(), analyst())
-    send(mta, "a.example", today, 100, 2)
-    send(mta, "b.example", today, 100)
-    move_clock(day)
-    _ = deliver(mta, "more a", "a.example", today, 5000)
-    complain_times(mta, "b.example", 2)
-
-    // A retraction is filed before the batch that held it, and a batch before what it holds.
-    move_clock(-day)
-    expect changed(retract(mta, "a.example", "0@mail.example"))
-    _ = deliver(mta, "more b", "b.example", today, 5000)
-    move_clock(day)
-    expect past_scores(reader, "a.example", 2) == [50, 50]
-    expect past_scores(reader, "b.example", 2) == [43, 60]
   })
 }
 

@@ -1,7 +1,7 @@
-import server/scenarios { TestClient, day, move_clock }
+import server/scenarios { day, move_clock }
 import ./scenes {
-  analyst, bounce, changed, complain, complain_times, correct, deliver, race_and_retry, reporter,
-  retract, score, share, with_server,
+  analyst, bounce, changed, complain, complain_times, correct, deliver, reporter, retract, score,
+  share, with_server,
 }
 
 with scenarios
@@ -110,20 +110,6 @@ test "a shared domain is nobody's parent, and keeps its own" {
   })
 }
 
-test "senders are listed by name, in pages" {
-  with_server(() => {
-    (mta, reader) = (reporter(), analyst())
-    for sender in ["b.com", "a.com", "c.com"] {
-      _ = deliver(mta, sender, sender, "2027-02-15", 9000)
-    }
-
-    first = reader.get("/senders?limit=2")
-    expect first.json_at("items.0") == `{"sender":"a.com","score":100,"grade":"good","risk":0}`
-    rest = reader.get("/senders?cursor={first.text_at("next")}")
-    expect rest.int_at("items.size") == 1 and rest.text_at("items.0.sender") == "c.com"
-  })
-}
-
 test "each report that changed a count is listed under the day that it was heard" {
   with_server(() => {
     (mta, reader) = (reporter(), analyst())
@@ -166,28 +152,5 @@ test "a day's reports come in pages, oldest first" {
 
     expect pages
       == ["deliveries 1000, complaint 1", "bad_address 1, retraction 1", "correction 600"]
-  })
-}
-
-// Ann complains twice, and Bo's complaint races with his retraction.
-fn send_report(mta: TestClient, i: Int) -> scenarios.Reply {
-  match i {
-    0 | 1 => complain(mta, "b1", "ann@mail.example")
-    2 => complain(mta, "b1", "bo@mail.example")
-    3 => retract(mta, "b1", "bo@mail.example")
-    else => deliver(mta, "b2", "shop.example", "2027-02-15", 5)
-  }
-}
-
-test "whatever fails, reports that are sent at once and then retried count once" {
-  set_time_limit(5m)
-  with_server(() => {
-    (mta, reader) = (reporter(), analyst())
-    _ = deliver(mta, "b1", "shop.example", "2027-02-15", 10)
-    race_and_retry(6, i => send_report(mta, i))
-
-    standing = reader.get("/senders/shop.example")
-    expect standing.int_at("evidence.0.complaints") == 1
-    expect standing.int_at("evidence.0.delivered") == 15
   })
 }

@@ -1,4 +1,5 @@
-import server/scenarios { TestClient, day, kill, move_clock, start }
+// What lowering a batch's count does, and what it can't undo.
+import server/scenarios { TestClient, kill, start }
 import ./scenes {
   analyst, changed, complain, correct, deliver, race_and_retry, refusal, reporter, risk_and_score,
   send, sender, two_weeks_ago, with_server,
@@ -88,22 +89,6 @@ test "a correction of another sender's batch is refused, whatever its count" {
     expect refusal(correct(mta, "1001", other, count)) == "409 wrong_sender"
     expect risk_and_score(analyst(), "bank.example") == (0, 100)
     expect changed(correct(mta, "1001", "BANK.example.", 0))
-  })
-}
-
-test "a history shows a correction on the day that it was heard" {
-  with_server(() => {
-    (mta, reader) = (reporter(), analyst())
-    send(mta, "h.example", two_weeks_ago, 2_000_000, 20)
-    first_day = reader.get("/senders/h.example/history").json_at("days.0")
-    move_clock(day)
-    _ = correct(mta, "h.example", "h.example", 2000)
-
-    history = reader.get("/senders/h.example/history")
-    expect history.int_at("days.1.score") == 99 and history.json_at("days.1") == first_day
-    expect history.int_at("days.0.score") == 23
-    expect history.json_at("days.0.causes")
-      == `{"fading":0,"settling":0,"reports":-76,"parent":0,"relatives":0}`
   })
 }
 

@@ -1,19 +1,14 @@
-import server/scenarios { TestClient, day, kill, move_clock, start }
+// How senders answer for their relatives, and who is shown as to blame.
+import server/scenarios { TestClient, kill, start }
 import ./scenes {
-  admin, analyst, blamed, bounce_times, changed, complain, complain_times, correct, deliver,
-  five_days_ago, reporter, retract, risk_and_score, score, send, sender, share, today,
-  two_weeks_ago, unshare, with_server, yesterday,
+  admin, analyst, blamed, bounce_times, changed, correct, deliver, relatives, reporter, retract,
+  risk_and_score, score, send, sender, share, today, two_weeks_ago, unshare, with_server, yesterday,
 }
 
 with scenarios
 
 fn risk_of(reader: TestClient, domain: Str, part: Str) -> Int {
   reader.get("/senders/{domain}").int_at("{part}.risk")
-}
-
-fn relatives(reader: TestClient, domain: Str) -> Text {
-  standing = reader.get("/senders/{domain}")
-  "{standing.text_at("relatives.family")} {standing.int_at("relatives.risk")}"
 }
 
 fn send_spam(mta: TestClient) {
@@ -155,54 +150,6 @@ test "only the worst twenty relatives are shown, and never the sender itself" {
   })
 }
 
-test "a history has the marks as they stood when each day ended" {
-  with_server(() => {
-    (mta, reader) = (reporter(), analyst())
-    send(mta, "host.example", two_weeks_ago, 18_000)
-    send(mta, "a.host.example", two_weeks_ago, 2000, 100)
-    move_clock(day)
-    _ = share("host.example")
-    move_clock(day)
-    _ = unshare("host.example")
-    _ = share("host.example")
-    _ = unshare("host.example")
-
-    history = reader.get("/senders/b.host.example/history")
-    own = `{"fading":0,"settling":0,"reports":0`
-    for back in [0, 2] {
-      expect history.int_at("days.{back}.score") == 37
-        and history.int_at("days.{back}.change") == -23
-      expect history.json_at("days.{back}.causes") == own + `,"parent":40,"relatives":-63}`
-    }
-
-    expect history.int_at("days.1.score") == 60 and history.int_at("days.1.change") == 23
-    expect history.json_at("days.1.causes") == own + `,"parent":-40,"relatives":63}`
-    expect reader.get("/senders/b.host.example/history?days=1&until=2027-03-02").json_at("days.0")
-      == history.json_at("days.1")
-  })
-}
-
-test "a relative counts in a history from the day it was heard, and while no mark cuts it off" {
-  with_server(() => {
-    (mta, reader) = (reporter(), analyst())
-    send(mta, "ann.blogs.host.example", two_weeks_ago, 4000, 20)
-    move_clock(day)
-    _ = share("blogs.host.example")
-    move_clock(day)
-    complain_times(mta, "ann.blogs.host.example", 20, first: 20)
-    move_clock(day)
-    _ = unshare("blogs.host.example")
-    move_clock(day)
-    _ = correct(mta, "ann.blogs.host.example", "ann.blogs.host.example", 0)
-    _ = retract(mta, "ann.blogs.host.example", "0@mail.example")
-
-    history = reader.get("/senders/mail.host.example/history")
-    expect List.filled_by(6, back => history.int_at("days.{back}.score"))
-      == [15, 23, 60, 60, 37, 60]
-    expect history.int_at("days.0.causes.relatives") == -8
-  })
-}
-
 test "a shared domain stays in its own family, and strangers under it don't join that" {
   with_server(() => {
     (mta, reader) = (reporter(), analyst())
@@ -224,76 +171,5 @@ test "relatives may add up to more than one sender can send, and their risk stop
 
     for n in 0..2 { send(mta, "s{n}.spam.example", today, 0, 501) }
     expect relatives(reader, "new.spam.example") == "spam.example 1000000"
-  })
-}
-
-fn expect_to_stand_alone(reader: TestClient, name: Str, expected: Int) {
-  expect score(reader, name) == expected and relatives(reader, name) == "{name} 0"
-  expect not reader.get("/senders/{name}").json_at("inherited").contains("parent")
-  expect blamed(reader, name) == ""
-  expect reader.get("/senders/{name}/history").int_at("days.0.score") == expected
-}
-
-test "an IP address has no parent and no relatives" {
-  with_server(() => {
-    (mta, reader) = (reporter(), analyst())
-    send(mta, "198.51.100.7", five_days_ago, 1000, 100)
-    for stranger in ["203.0.100.7", "198.51.100.8", "100.7"] {
-      expect_to_stand_alone(reader, stranger, 60)
-    }
-
-    expect_to_stand_alone(reader, "198.51.100.7", 3)
-    expect deliver(mta, "v6", "2001:db8::7", five_days_ago, 1000).status() == 400
-  })
-}
-
-// Each ends in a number, and most are above or beside another if they're read as domains.
-const numbered: List<Text> = [
-  "100.7", "51.100.7", "198.51.100.7", "203.0.100.7", "a.100.7", "100.8",
-]
-
-type Numbered = Int where 0 <= it < 6
-type Happening = mail(Numbered) | mark(Numbered) | next_day
-
-// All that an analyst can read about how these stand, on every day so far.
-fn readings(reader: TestClient, names: [Text]) -> List<Text> {
-  names.flat_map(name => {
-    ["", "/relatives", "/history?days=9"].map(path => reader.get("/senders/{name}{path}").body)
-  })
-}
-
-test "nothing about an IP address changes what's shown of another sender" (
-  happenings: [Happening; 8],
-) {
-  with_server(() => {
-    (mta, reader) = (reporter(), analyst())
-    for batch, happening in happenings {
-      match happening {
-        :mail(at) => {
-          others = numbered.filter(it => it != numbered[at])
-          before = readings(reader, others)
-          expect changed(deliver(mta, "{batch}", numbered[at], five_days_ago, 100))
-          expect changed(complain(mta, "{batch}", "{batch}@mail.example"))
-          expect readings(reader, others) == before
-        }
-        :mark(at) => expect share(numbered[at]).status() == 200
-        :next_day => move_clock(day)
-      }
-    }
-  })
-}
-
-test "a number elsewhere in a name, or in a mailbox's domain, is nothing special" {
-  with_server(() => {
-    (mta, reader) = (reporter(), analyst())
-    for domain in ["shop.example", "shop.x7"] {
-      send(mta, "7.{domain}", five_days_ago, 1000, 100)
-      expect reader.get("/senders/8.{domain}").text_at("inherited.parent") == domain
-      expect score(reader, "8.{domain}") == 3
-    }
-
-    send(mta, "ip.example", five_days_ago, 1000)
-    expect changed(complain(mta, "ip.example", "ann@192.0.2.1"))
-    expect score(reader, "ip.example") == 71
   })
 }

@@ -1,6 +1,7 @@
 import server/scenarios { day, move_clock }
 import ./scenes {
-  analyst, changed, complain, complain_times, correct, deliver, reporter, retract, with_server,
+  analyst, changed, complain, complain_times, correct, deliver, past_scores, reporter, retract,
+  send, share, today, two_weeks_ago, unshare, with_server,
 }
 
 with scenarios
@@ -46,6 +47,70 @@ test "a quiet sender's score moves by fading alone" {
   })
 }
 
+test "a history shows a correction on the day that it was heard" {
+  with_server(() => {
+    (mta, reader) = (reporter(), analyst())
+    send(mta, "h.example", two_weeks_ago, 2_000_000, 20)
+    first_day = reader.get("/senders/h.example/history").json_at("days.0")
+    move_clock(day)
+    _ = correct(mta, "h.example", "h.example", 2000)
+
+    history = reader.get("/senders/h.example/history")
+    expect history.int_at("days.1.score") == 99 and history.json_at("days.1") == first_day
+    expect history.int_at("days.0.score") == 23
+    expect history.json_at("days.0.causes")
+      == `{"fading":0,"settling":0,"reports":-76,"parent":0,"relatives":0}`
+  })
+}
+
+test "a history has the marks as they stood when each day ended" {
+  with_server(() => {
+    (mta, reader) = (reporter(), analyst())
+    send(mta, "host.example", two_weeks_ago, 18_000)
+    send(mta, "a.host.example", two_weeks_ago, 2000, 100)
+    move_clock(day)
+    _ = share("host.example")
+    move_clock(day)
+    _ = unshare("host.example")
+    _ = share("host.example")
+    _ = unshare("host.example")
+
+    history = reader.get("/senders/b.host.example/history")
+    own = `{"fading":0,"settling":0,"reports":0`
+    for back in [0, 2] {
+      expect history.int_at("days.{back}.score") == 37
+        and history.int_at("days.{back}.change") == -23
+      expect history.json_at("days.{back}.causes") == own + `,"parent":40,"relatives":-63}`
+    }
+
+    expect history.int_at("days.1.score") == 60 and history.int_at("days.1.change") == 23
+    expect history.json_at("days.1.causes") == own + `,"parent":-40,"relatives":63}`
+    expect reader.get("/senders/b.host.example/history?days=1&until=2027-03-02").json_at("days.0")
+      == history.json_at("days.1")
+  })
+}
+
+test "a relative counts in a history from the day it was heard, and while no mark cuts it off" {
+  with_server(() => {
+    (mta, reader) = (reporter(), analyst())
+    send(mta, "ann.blogs.host.example", two_weeks_ago, 4000, 20)
+    move_clock(day)
+    _ = share("blogs.host.example")
+    move_clock(day)
+    complain_times(mta, "ann.blogs.host.example", 20, first: 20)
+    move_clock(day)
+    _ = unshare("blogs.host.example")
+    move_clock(day)
+    _ = correct(mta, "ann.blogs.host.example", "ann.blogs.host.example", 0)
+    _ = retract(mta, "ann.blogs.host.example", "0@mail.example")
+
+    history = reader.get("/senders/mail.host.example/history")
+    expect List.filled_by(6, back => history.int_at("days.{back}.score"))
+      == [15, 23, 60, 60, 37, 60]
+    expect history.int_at("days.0.causes.relatives") == -8
+  })
+}
+
 test "a retraction stays with its complaint when the clock is set back over midnight" {
   with_server(() => {
     (mta, reader) = (reporter(), analyst())
@@ -81,6 +146,25 @@ test "so does a batch with the correction that made room for it" {
     move_clock(-day)
     expect changed(deliver(mta, "b2", "shop.example", "2027-02-15", most))
     expect reader.get("/senders/shop.example/history").int_at("days.0.reports.0.delivered") == most
+  })
+}
+
+test "a history holds just what it has heard when the clock is set back over midnight" {
+  with_server(() => {
+    (mta, reader) = (reporter(), analyst())
+    send(mta, "a.example", today, 100, 2)
+    send(mta, "b.example", today, 100)
+    move_clock(day)
+    _ = deliver(mta, "more a", "a.example", today, 5000)
+    complain_times(mta, "b.example", 2)
+
+    // A retraction is filed before the batch that held it, and a batch before what it holds.
+    move_clock(-day)
+    expect changed(retract(mta, "a.example", "0@mail.example"))
+    _ = deliver(mta, "more b", "b.example", today, 5000)
+    move_clock(day)
+    expect past_scores(reader, "a.example", 2) == [50, 50]
+    expect past_scores(reader, "b.example", 2) == [43, 60]
   })
 }
 

@@ -1,5 +1,6 @@
-// Runs the server on rows that earlier releases saved under digests of their own. The texts that
-// they hashed are written out, so that a change to the code can't change them too.
+// Runs the server on today's tables, with mailboxes' rows under the digests that earlier releases
+// gave them. The texts that they hashed are written out, so that a change to the code can't change
+// them too.
 import sha256
 import time
 import server/rules

@@ -176,3 +176,9 @@ pub fn waiting(reader: TestClient, sender: Str) -> (Int, Int) {
     standing.int_at("evidence.0.waiting.bad_addresses"),
   )
 }
+
+// The sender's family and its relatives' risk, such as "spam.example 10000".
+pub fn relatives(reader: TestClient, domain: Str) -> Text {
+  standing = reader.get("/senders/{domain}")
+  "{standing.text_at("relatives.family")} {standing.int_at("relatives.risk")}"
+}

@@ -1,4 +1,3 @@
-// The list has to give each sender the same score as its standing, whatever came before.
 import sim
 import tasks
 import server/scenarios {
@@ -18,6 +17,20 @@ fn scores_on(page: Reply) -> Text {
   })
 
   items.join(", ")
+}
+
+test "senders are listed by name, in pages" {
+  with_server(() => {
+    (mta, reader) = (reporter(), analyst())
+    for sender in ["b.com", "a.com", "c.com"] {
+      _ = deliver(mta, sender, sender, "2027-02-15", 9000)
+    }
+
+    first = reader.get("/senders?limit=2")
+    expect first.json_at("items.0") == `{"sender":"a.com","score":100,"grade":"good","risk":0}`
+    rest = reader.get("/senders?cursor={first.text_at("next")}")
+    expect rest.int_at("items.size") == 1 and rest.text_at("items.0.sender") == "c.com"
+  })
 }
 
 test "a page has from 1 to 200 senders" {
@@ -71,6 +84,9 @@ test "mail that's dated tomorrow counts alike in the list, a standing and a hist
     }
   })
 }
+
+// The rest checks that the list gives each sender the same score as its standing, whatever came
+// before.
 
 // Marks can split the first five into several families. The last two are IP addresses.
 const senders: List<Text> = [

@@ -1,5 +1,5 @@
-// Runs the server on data from before there were families or allowances. A sender's key was then
-// its name, and a day held nothing.
+// Runs the server on tables as they were laid out before there were families or allowances. A
+// sender's key was then its name, and a day held nothing.
 import sha256
 import time { Date }
 import server/rules

@@ -5,20 +5,15 @@
 //
 //     DATA=$(mktemp -d) PORT=8091 URL=http://127.0.0.1:8091 PROGRAM=tmp/main \
 //       stet run slow/large_family.stet
-import exec
-import json { Json }
 import tasks
-import time
 import web
-import ../test/built { Receipt, admin, client_for, deliver, start, timed }
+import ../test/built {
+  History, Scored, Senders, client_for, deliver, react, share, start, stop, timed,
+}
 
 const relatives = 5000
 const strangers = 45_000
 const days = 30
-
-data Scored is Json { score: Int }
-data Senders is Json { items: List<Scored> }
-data History is Json { days: List<Scored> }
 
 fn in_time<E>(what: Str, is_right: fn() -> Bool fails E) {
   began = Clock.monotonic()
@@ -38,7 +33,7 @@ fn read_about(analyst: web.Client, sender: Str, score: Int, blamed: Int) {
 }
 
 fn main() {
-  var server = start()
+  server = start()
   (reporter, analyst, now) = (client_for("reporter"), client_for("analyst"), Clock.now())
   _ = tasks.map_index(relatives * days, max_tasks: 128, i => {
     deliver(reporter, "{i}", "s{i % relatives}.big.example", now - 24h * (4 + i / relatives), 10)
@@ -50,13 +45,12 @@ fn main() {
 
   // Each relative draws a complaint about its mail of 14 days ago. That's a risk of about 3,800.
   _ = tasks.map_index(relatives, max_tasks: 128, i => {
-    report = json.object().put("batch", "{relatives * 10 + i}").put("at", time.format(now))
-    reporter.post_json<Receipt>("/complaints", report.put("mailbox", "ann@mail.example").finish())
+    react(reporter, "complaints", "{relatives * 10 + i}", 0, now)
   })
 
-  _ = admin().post_json<Receipt>("/shared-domains", `{"domain":"co.uk"}`)
+  share("co.uk")
   read_about(analyst, "new.big.example", score: 44, blamed: 20)
   read_about(analyst, "new.co.uk", score: 60, blamed: 0)
   in_time("a page", () => analyst.get_json<Senders>("/senders?limit=200").items.size == 200)
-  if exec.stop(server, :term, 10s) is not :exited(0) { panic("the server didn't stop cleanly") }
+  stop(server)
 }

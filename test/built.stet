@@ -10,6 +10,14 @@ const admin_token: Literal = "an-admin-token-for-this-script"
 pub data Key is Json { token: Text }
 pub data Receipt is Json { changed: Bool }
 
+// A standing, or one day of a history.
+pub data Scored is Json { score: Int }
+pub data History is Json { days: List<Scored> }
+
+// A page of the list, or the relatives that are to blame.
+pub data Summary is Json { sender: Text, score: Int }
+pub data Senders is Json { items: List<Summary>, next: Text? }
+
 // Starts the server, and waits until it says that it's ready.
 pub fn start() -> exec.Child {
   program = settings.program("PROGRAM") else panic("PROGRAM isn't set")
@@ -24,6 +32,10 @@ pub fn start() -> exec.Child {
   server
 }
 
+pub fn stop(take server: exec.Child) {
+  if exec.stop(server, :term, 10s) is not :exited(0) { panic("the server didn't stop cleanly") }
+}
+
 pub fn client(token: Str) -> web.Client {
   url = settings.url("URL") else panic("URL isn't set")
   web.Client { site: web.site(url), auth: web.bearer_from_secret(token, url) }
@@ -36,12 +48,21 @@ pub fn client_for(role: Str) -> web.Client {
   client(admin().post_json<Key>("/keys", key).token)
 }
 
+pub fn share(domain: Str) {
+  _ = admin().post_json<Receipt>("/shared-domains", json.object().put("domain", domain).finish())
+}
+
 pub fn deliver(reporter: web.Client, batch: Str, sender: Str, sent_at: Moment, delivered: Int) {
   report = json.object().put("batch", batch).put("sender", sender).put("delivered", delivered)
   _ = reporter.post_json<Receipt>(
     "/deliveries",
     report.put("sent_at", time.format(sent_at)).finish(),
   )
+}
+
+pub fn correct(reporter: web.Client, batch: Str, sender: Str, delivered: Int) {
+  report = json.object().put("batch", batch).put("sender", sender).put("delivered", delivered)
+  _ = reporter.post_json<Receipt>("/corrections", report.finish())
 }
 
 pub fn react(reporter: web.Client, route: Str, batch: Str, mailbox: Int, at: Moment) -> Receipt {

@@ -2,20 +2,15 @@
 // the pages of each shape of family against those of strangers, while two analysts read at once and
 // reports about the same senders keep arriving. It compares medians, so a busy machine doesn't
 // matter.
-import exec
-import json { Json }
 import tasks
 import web
-import ./built { Receipt, admin, client_for, deliver, start }
+import ./built { Senders, client_for, deliver, share, start, stop }
 
 const senders_per_shape = 4000
 const page_size = 50
 const pages_per_shape = senders_per_shape / page_size
 const days = 2
 const most_times_slower = 6
-
-data Summary is Json { sender: Text }
-data Page is Json { items: List<Summary>, next: Text? }
 
 // The families take turns in the list. `middle` and `top` are the labels below and above the one
 // that names a family.
@@ -48,7 +43,7 @@ fn time_pages(reporter: web.Client, shapes: [Shape], reader: Int, now: Moment) -
     first = sender(shapes, at * page_size)
     deliver(reporter, "further {reader} {at}", first, now, 10)
     began = Clock.monotonic()
-    page = analyst.get_json<Page>("/senders?cursor={cursor}")
+    page = analyst.get_json<Senders>("/senders?cursor={cursor}")
     if page.items.size != page_size or page.items[0].sender != first { panic("a page is wrong") }
     cursor = page.next else ""
     Clock.monotonic() - began
@@ -56,9 +51,9 @@ fn time_pages(reporter: web.Client, shapes: [Shape], reader: Int, now: Moment) -
 }
 
 fn main() {
-  var server = start()
+  server = start()
   (reporter, shapes, now) = (client_for("reporter"), all_shapes(), Clock.now())
-  _ = admin().post_json<Receipt>("/shared-domains", `{"domain":"co.uk"}`)
+  share("co.uk")
   _ = tasks.map_index(shapes.size * senders_per_shape * days, max_tasks: 128, i => {
     deliver(reporter, "{i}", sender(shapes, i / days), now - 24h * 5 * (i % days), 10)
   })
@@ -72,5 +67,5 @@ fn main() {
     }
   }
 
-  if exec.stop(server, :term, 10s) is not :exited(0) { panic("the server didn't stop cleanly") }
+  stop(server)
 }

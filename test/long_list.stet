@@ -1,17 +1,12 @@
 // Reads the list of senders to its end on the built server, when one spammer has 50,000 subdomains
 // and reports about them keep arriving. The pages have to take under ten seconds in all.
-import exec
-import json { Json }
 import tasks
-import ./built { client_for, deliver, react, start }
+import ./built { Senders, client_for, deliver, react, start, stop }
 
 const subdomains = 50_000
 
-data Summary is Json { sender: Text, score: Int }
-data Page is Json { items: List<Summary>, next: Text? }
-
 fn main() {
-  var server = start()
+  server = start()
   (reporter, analyst, now) = (client_for("reporter"), client_for("analyst"), Clock.now())
   _ = tasks.map_index(subdomains, max_tasks: 128, i => {
     deliver(reporter, "{i}", "s{i}.spam.example", now, 10)
@@ -20,7 +15,7 @@ fn main() {
   var listed = Set<Text>(), cursor = "", spent = 0s
   loop {
     began = Clock.monotonic()
-    page = analyst.get_json<Page>("/senders?cursor={cursor}")
+    page = analyst.get_json<Senders>("/senders?cursor={cursor}")
     spent += Clock.monotonic() - began
     if spent >= 10s {
       panic("only {listed.size} senders were listed in ten seconds")
@@ -44,5 +39,5 @@ fn main() {
 
   if listed.size != subdomains { panic("a sender is missing") }
   Console.print("{subdomains} senders of one family: {spent}")
-  if exec.stop(server, :term, 10s) is not :exited(0) { panic("the server didn't stop cleanly") }
+  stop(server)
 }

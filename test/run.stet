@@ -5,17 +5,17 @@ import exec
 import json { Json }
 import tasks
 import web
-import ./built { Key, Receipt, admin, client, client_for, deliver, react, start, timed }
+import ./built {
+  History, Key, Scored, Senders, admin, client, client_for, correct, deliver, react, start, stop,
+  timed,
+}
 
 const depth = 123
 const days = 280
 
-data Standing is Json { score: Int }
 data Waiting { complaints: Int }
 data Day is Json { delivered: Int, complaints: Int, waiting: Waiting }
 data Evidence is Json { evidence: List<Day> }
-data History is Json { days: List<Standing> }
-data Senders is Json { items: List<Standing> }
 data Week is Json { delivered: Int }
 data Totals is Json { items: List<Week>, next: Text? }
 
@@ -45,9 +45,7 @@ fn read_every_week(reporter: web.Client, now: Moment) {
 // The largest count is corrected 1,000 times at once, in no order, and the lowest is 1.
 fn correct_in_a_race(reporter: web.Client, batch: Str, sender: Str) {
   _ = tasks.map_index(1000, max_tasks: 32, i => {
-    report = json.object().put("batch", batch).put("sender", sender)
-    delivered = (i * 387 + 500) % 1000 * 10_000_000 + 1
-    reporter.post_json<Receipt>("/corrections", report.put("delivered", delivered).finish())
+    correct(reporter, batch, sender, (i * 387 + 500) % 1000 * 10_000_000 + 1)
   })
 }
 
@@ -104,8 +102,7 @@ fn main() {
   // They're within the allowance, until that's corrected away.
   check_page(analyst, score => score >= 90)
   leaf = "000.{ancestor(depth - 1)}"
-  correction = json.object().put("batch", "leaf 0").put("sender", leaf).put("delivered", 0)
-  _ = reporter.post_json<Receipt>("/corrections", correction.finish())
+  correct(reporter, "leaf 0", leaf, 0)
 
   corrected = "001.{ancestor(depth - 1)}"
   timed("1000 corrections", () => correct_in_a_race(reporter, "leaf 1", corrected))
@@ -114,7 +111,7 @@ fn main() {
   _ = exec.stop(server, :kill, 0s)
   server = start()
   timed("a standing", () => {
-    if analyst.get_json<Standing>("/senders/{leaf}").score != 0 { panic("the complaints are lost") }
+    if analyst.get_json<Scored>("/senders/{leaf}").score != 0 { panic("the complaints are lost") }
   })
 
   if analyst.get_json<Evidence>("/senders/{corrected}").evidence[0].delivered != 1 {
@@ -135,5 +132,5 @@ fn main() {
 
   read_every_week(reporter, now)
   timed("1000 holds", () => hold_and_retract(reporter, analyst, now))
-  if exec.stop(server, :term, 10s) is not :exited(0) { panic("the server didn't stop cleanly") }
+  stop(server)
 }

@@ -81,7 +81,7 @@ pub fn weigh_before_settling(days: [Evidence]) -> Record {
   weigh_settling_at(days, settled_age + 1)
 }
 
-inline fn weigh_settling_at(days: [Evidence], age: Int) -> Record {
+fn weigh_settling_at(days: [Evidence], age: Int) -> Record {
   var volume: i128 = 0, harm: i128 = 0
   for day in days {
     volume += day.volume(is_settled: day.age >= age)

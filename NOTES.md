@@ -9,7 +9,8 @@ None.
 2. A retraction cancels exactly that complaint, however late, early or often either is reported.
 3. Mail that's too recent to have drawn complaints never improves a standing.
 4. A sender never learns which recipient complained, so nothing that it sees depends on complaints
-   or retractions. It sees no totals but its own.
+   or retractions. It can mail one person and its own accounts, so any count would name a recipient,
+   and a blurred one would after a few tries. It sees no totals but its own.
 5. A day's mail never weighs more as it gets older.
 6. A new subdomain starts from its parent's record, or its relatives' if that's worse. So one that
    has sent nothing never scores above its parent. Relatives never raise a score above what its own
@@ -43,7 +44,7 @@ These are the ones that neither SPEC.md nor README.md gives.
   a tie. So a recipient can complain again after retracting.
 - A retraction leaves as many complaints waiting as if its own had never been made. One that's made
   again is heard anew, and may use the allowance of the batches since.
-- A bad address counts once for each sender and day of sending, and can't be retracted.
+- A bad address counts once for each sender and day of sending.
 - These get 422: a time over five minutes ahead of the server's clock, a reaction over five minutes
   before its batch was sent, mail from before 1970, and over ten billion deliveries from one sender
   in a day, after corrections.
@@ -56,8 +57,6 @@ These are the ones that neither SPEC.md nor README.md gives.
   make a different mailbox.
 - A `+` that begins a name is part of it, as in a phone number, and the tag starts at the next `+`.
 - An address with only `mailto:` or `rfc822;` before its @ gets 400.
-- No recipient's address is saved, logged or shown to anyone. The store keeps its SHA-256, which
-  someone who has the data folder could check a guess against.
 
 ### Standings and totals
 - Any domain has a standing, even one that has sent nothing. Only those that have sent are listed.
@@ -66,10 +65,6 @@ These are the ones that neither SPEC.md nor README.md gives.
   about it keep arriving.
 - A history shows each day as it was known when that day ended. A late report, a correction or a
   change to a mark affects the day that it was heard, and not the days before.
-- The mailbox team verifies a sender outside this service, and an admin then issues its key. That
-  key covers one exact domain, and not its subdomains.
-- A sender never sees its score or any count of complaints. It can mail one person and its own
-  accounts, so any count names a recipient, and a blurred one does after a few tries.
 - A sender's weeks run from Monday, and go by the day of sending. A late report updates its week.
 
 ### If the clock is set back over midnight

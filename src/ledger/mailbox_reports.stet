@@ -140,6 +140,7 @@ pub fn Ledger.digest_of(self, mailbox: Mailbox, batch: Batch, reaction: Reaction
     }
   }
 
+  // privacy.stet can use that claim only while both digests are worked out here.
   (current, earlier) = (mailbox.digest(), mailbox.old_digests())
   mailboxes.digest_to_use(current, earlier, reaction, digest => @reactions_at(batch, digest))
 }
